@@ -1,0 +1,46 @@
+// Groups layers into firings. Each firing is just hot enough for the most demanding layer that's
+// still waiting, and takes every layer that can stand that heat and has nothing left to wait for.
+import ./layers { Layer }
+import ./materials { Celsius }
+
+// The layers are in the order that they go on. The kiln may peak anywhere from `coolest` to
+// `hottest`, whatever the other firings do within their own windows.
+pub data Firing { layers: List<Layer>, coolest: Celsius, hottest: Celsius }
+
+// The kiln is set to the middle of the window, which leaves the most room for it to stray.
+pub fn Firing.heat(self) -> Int {
+  claim if @coolest <= @hottest { @coolest <= result <= @hottest }
+
+  (@coolest + @hottest) / 2
+}
+
+// Returns none if the layers can't be fired in any order.
+pub fn schedule(layers: [Layer]) -> List<Firing>? {
+  var waiting: List<Layer> = layers
+  var firings = List<Firing>()
+  while waiting.max_by(layer => layer.low) is some(most_demanding) {
+    coolest = most_demanding.low
+    load = take_load(edit waiting, coolest)
+    most_delicate = try load.min_by(layer => layer.high)
+    hottest = min(most_delicate.high, firings.last()?.hottest else most_delicate.high)
+    firings.push(Firing { layers: load, coolest, hottest })
+  }
+
+  firings
+}
+
+// Takes from `waiting` all that can go into one firing at this heat.
+fn take_load(edit waiting: List<Layer>, heat: Int) -> List<Layer> {
+  var load = List<Layer>()
+  while waiting.find_where(layer => can_join(layer, load, waiting, heat)) is some(at) {
+    load.push(waiting.remove(at))
+  }
+
+  load
+}
+
+fn can_join(layer: Layer, load: [Layer], waiting: [Layer], heat: Int) -> Bool {
+  heat <= layer.high
+    and waiting.all(other => not layer.covers(other))
+    and load.all(other => other.takes_cover_unfired or not layer.covers(other))
+}

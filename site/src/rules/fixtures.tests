@@ -1,0 +1,25 @@
+// Layers for the tests of the rules.
+import ./layers { Layer }
+import ./materials { Celsius }
+
+pub fn layer(id: Int, low: Celsius, high: Celsius, over: List<Int> = []) -> Layer {
+  Layer { id, name: "L{id}", low, high, beneath: over }
+}
+
+// With so few heats and ids, generated layers often tie, overlap and cover each other.
+pub type Few = Int where 0 <= it <= 3
+pub data Sketch { low: Few, width: Few, over: Few?, also_over: Few?, takes_cover_unfired: Bool }
+
+pub fn sketched(sketches: [Sketch]) -> List<Layer> {
+  var layers = List<Layer>()
+  for id, sketch in sketches[..min(4, sketches.size)] {
+    low = 700 + 50 * sketch.low
+    beneath = [sketch.over, sketch.also_over].filter_map(it => it).filter(it => it != id)
+    layers.push(Layer {
+      ..layer(id, low, low + 50 * sketch.width, over: beneath),
+      takes_cover_unfired: sketch.takes_cover_unfired,
+    })
+  }
+
+  layers
+}
