@@ -2,6 +2,7 @@
 // still waiting, and takes every layer that can stand that heat and has nothing left to wait for.
 import ./layers { Layer }
 import ./materials { Celsius }
+import ./soundness { is_in_order, is_sound, keeps_order, matures_all, none_covers, ruins_none }
 
 // The layers are in the order that they go on. The kiln may peak anywhere from `coolest` to
 // `hottest`, whatever the other firings do within their own windows.
@@ -16,9 +17,21 @@ pub fn Firing.heat(self) -> Int {
 
 // Returns none if the layers can't be fired in any order.
 pub fn schedule(layers: [Layer]) -> List<Firing>? {
+  claim if result is some(plan) { is_sound(plan, layers) }
+  claim terminates
+
   var waiting: List<Layer> = layers
   var firings = List<Firing>()
   while waiting.max_by(layer => layer.low) is some(most_demanding) {
+    invariant is_permutation(firings.flat_map(firing => firing.layers) + waiting, layers)
+    invariant matures_all(firings) and ruins_none(firings) and keeps_order(firings)
+    invariant every firing in firings { none_covers(firing.layers, waiting) }
+    invariant every firing in firings {
+      every layer in waiting { layer.low <= firing.coolest }
+    }
+
+    decreases waiting.size
+
     coolest = most_demanding.low
     load = take_load(edit waiting, coolest)
     most_delicate = try load.min_by(layer => layer.high)
@@ -31,8 +44,17 @@ pub fn schedule(layers: [Layer]) -> List<Firing>? {
 
 // Takes from `waiting` all that can go into one firing at this heat.
 fn take_load(edit waiting: List<Layer>, heat: Int) -> List<Layer> {
+  claim is_permutation(result + waiting, old waiting)
+  claim every layer in result { heat <= layer.high }
+  claim is_in_order(result) and none_covers(result, waiting)
+  claim every layer in waiting { not can_join(layer, result, waiting, heat) }
+
   var load = List<Layer>()
   while waiting.find_where(layer => can_join(layer, load, waiting, heat)) is some(at) {
+    invariant is_permutation(load + waiting, old waiting)
+    invariant every layer in load { heat <= layer.high }
+    invariant is_in_order(load) and none_covers(load, waiting)
+
     load.push(waiting.remove(at))
   }
 
