@@ -1,5 +1,6 @@
 // Groups layers into firings. Each firing is just hot enough for the most demanding layer that's
 // still waiting, and takes every layer that can stand that heat and has nothing left to wait for.
+import ./fewest { Round, is_yet_to_fire }
 import ./layers { Layer }
 import ./materials { Celsius }
 import ./soundness { is_in_order, is_sound, keeps_order, matures_all, none_covers, ruins_none }
@@ -18,6 +19,12 @@ pub fn Firing.heat(self) -> Int {
 // Returns none if the layers can't be fired in any order.
 pub fn schedule(layers: [Layer]) -> List<Firing>? {
   claim if result is some(plan) { is_sound(plan, layers) }
+
+  // Nothing that could be fired is refused, and no other plan has fewer firings.
+  claim every rival: List<Firing> {
+    if is_sound(rival, layers) { result is some(plan) and plan.size <= rival.size }
+  }
+
   claim terminates
 
   var waiting: List<Layer> = layers
@@ -30,10 +37,30 @@ pub fn schedule(layers: [Layer]) -> List<Firing>? {
       every layer in waiting { layer.low <= firing.coolest }
     }
 
+    invariant every rival: List<Firing> {
+      if is_sound(rival, layers) {
+        firings.size <= rival.size and is_yet_to_fire(rival, firings.size, waiting)
+      }
+    }
+
     decreases waiting.size
 
     coolest = most_demanding.low
+    spec before = waiting
     load = take_load(edit waiting, coolest)
+    spec round = Round { waiting: before, heat: coolest, load, left: waiting }
+    prove round.is_full(layers)
+    prove every rival: List<Firing> {
+      if is_sound(rival, layers) {
+        not load.is_empty() and is_yet_to_fire(rival, firings.size + 1, waiting)
+      }
+    } by {
+      if is_sound(rival, layers) {
+        if load.is_empty() { fewest.rival_is_stuck_too(rival, layers, rival.size, round) }
+        fewest.rival_leaves_out(rival, layers, firings.size, round)
+      }
+    }
+
     most_delicate = try load.min_by(layer => layer.high)
     hottest = min(most_delicate.high, firings.last()?.hottest else most_delicate.high)
     firings.push(Firing { layers: load, coolest, hottest })
@@ -61,7 +88,7 @@ fn take_load(edit waiting: List<Layer>, heat: Int) -> List<Layer> {
   load
 }
 
-fn can_join(layer: Layer, load: [Layer], waiting: [Layer], heat: Int) -> Bool {
+pub fn can_join(layer: Layer, load: [Layer], waiting: [Layer], heat: Int) -> Bool {
   heat <= layer.high
     and waiting.all(other => not layer.covers(other))
     and load.all(other => other.takes_cover_unfired or not layer.covers(other))
