@@ -20,3 +20,41 @@ pub data Layer {
 }
 
 pub fn Layer.covers(self, other: Layer) -> Bool { @beneath.has(other.id) }
+
+// A layer that hasn't been given a name goes by its looks, as in "Rose blossoms".
+pub fn Layer.title(self) -> Text {
+  if @name.is_blank() { @default_title() } else { @name.trim() }
+}
+
+pub fn Layer.default_title(self) -> Text { "{@colour.label} {@motif.label.lower_ascii()}" }
+
+// A new material brings its own range, and the colour has to be one that it comes in.
+pub fn Layer.set_material(edit self, material: Material) {
+  @material = material
+  @low = material.low
+  @high = material.high
+  @is_dishwasher_safe = material.is_dishwasher_safe
+  if not material.colours().has(@colour) { @colour = material.usual_colour }
+}
+
+pub fn Layer.new(id: Int, material: Material) -> Layer {
+  Layer {
+    id,
+    material,
+    colour: material.usual_colour,
+    motif: material.usual_motif,
+    low: material.low,
+    high: material.high,
+    is_dishwasher_safe: material.is_dishwasher_safe,
+  }
+}
+
+// What a customer may want the china to stand.
+pub type Wish = dishwasher | microwave
+
+pub fn Layer.suits(self, wish: Wish) -> Bool {
+  match wish {
+    :dishwasher => @is_dishwasher_safe
+    :microwave => not @material.has_metal
+  }
+}

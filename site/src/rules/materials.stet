@@ -9,19 +9,24 @@ pub table Family | label: Str {
 // The ranges are typical ones for bone china. They only start a layer off, and the clerk corrects
 // them from the supplier's sheet.
 pub table Material | label: Str | family: Family | low: Celsius | high: Celsius
-    | is_dishwasher_safe: Bool | has_metal: Bool {
-  in_glaze_colour   | "In-glaze colour"   | :colour   | 1020 | 1060 | true  | false
-  groundlay         | "Groundlay"         | :colour   | 820  | 880  | true  | false
-  enamel            | "Enamel"            | :colour   | 780  | 840  | true  | false
-  soft_enamel       | "Soft enamel"       | :colour   | 740  | 790  | false | false
-  in_glaze_transfer | "In-glaze transfer" | :transfer | 1000 | 1050 | true  | false
-  litho             | "Litho transfer"    | :transfer | 800  | 860  | true  | false
-  copperplate       | "Copperplate print" | :transfer | 780  | 850  | true  | false
-  burnish_gold      | "Burnish gold"      | :gilding  | 740  | 790  | false | true
-  bright_gold       | "Bright gold"       | :gilding  | 720  | 780  | false | true
-  hard_gold         | "Hard-fired gold"   | :gilding  | 780  | 840  | true  | true
-  platinum          | "Platinum"          | :gilding  | 730  | 790  | false | true
-  mica_gold         | "Mica gold"         | :gilding  | 770  | 840  | true  | false
+    | is_dishwasher_safe: Bool | has_metal: Bool | usual_colour: Colour | usual_motif: Motif {
+  in_glaze_colour   | "In-glaze colour"   | :colour   | 1020 | 1060 | true  | false | :mazarine | :rim_ground
+  groundlay         | "Groundlay"         | :colour   | 820  | 880  | true  | false | :celeste  | :rim_ground
+  enamel            | "Enamel"            | :colour   | 780  | 840  | true  | false | :apple    | :garland
+  soft_enamel       | "Soft enamel"       | :colour   | 740  | 790  | false | false | :rose     | :flowers
+  in_glaze_transfer | "In-glaze transfer" | :transfer | 1000 | 1050 | true  | false | :willow   | :trellis
+  litho             | "Litho transfer"    | :transfer | 800  | 860  | true  | false | :iron_red | :blossoms
+  copperplate       | "Copperplate print" | :transfer | 780  | 850  | true  | false | :sepia    | :foliage
+  burnish_gold      | "Burnish gold"      | :gilding  | 740  | 790  | false | true  | :gold     | :lines
+  bright_gold       | "Bright gold"       | :gilding  | 720  | 780  | false | true  | :gold     | :scrolls
+  hard_gold         | "Hard-fired gold"   | :gilding  | 780  | 840  | true  | true  | :gold     | :beads
+  platinum          | "Platinum"          | :gilding  | 730  | 790  | false | true  | :platinum | :lines
+  mica_gold         | "Mica gold"         | :gilding  | 770  | 840  | true  | false | :gold     | :cypher
+}
+
+pub fn Material.colours(self) -> List<Colour> {
+  if @family == :gilding { return [@usual_colour] }
+  Colour.all.filter(colour => colour is not (:gold | :platinum))
 }
 
 // Nothing fuses to a glaze below this range, and no china survives above it.

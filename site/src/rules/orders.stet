@@ -1,0 +1,100 @@
+// An order as the clerk has entered it. It may be unfinished or impossible, which problems.stet
+// finds out.
+import json { Json }
+import time
+import ./breakage { Loss, Quantity }
+import ./layers { Layer, Wish }
+import ./materials { Material }
+
+// One shape in the service. It carries every layer of the pattern but those that it goes `without`.
+pub data Piece { key id: Int, name: Text, quantity: Quantity, without: List<Int> = [] }
+
+pub fn Piece.carries(self, layer: Layer) -> Bool { not @without.has(layer.id) }
+
+pub data Losses {
+  sorting: Loss = 2,
+  hard_firing: Loss = 5,
+  enamel_firing: Loss = 2,
+  inspection: Loss = 1.5,
+}
+
+pub data Order {
+  key number: Int,
+  customer: Text = "",
+  pattern: Text = "",
+  due: time.Date? = none,
+  notes: Text = "",
+  wishes: List<Wish> = [],
+  layers: List<Layer> = [],
+  pieces: List<Piece> = [],
+  losses: Losses = Losses {},
+  is_example: Bool = false,
+}
+
+pub Order is Json
+
+fn unused_id(ids: [Int]) -> Int { (ids.max() else 0) + 1 }
+
+fn set_membership<T: Equal + Copy + Owned>(edit items: List<T>, item: T, is_member: Bool) {
+  items.retain(other => other != item)
+  if is_member { items.push(item) }
+}
+
+pub fn Order.set_wish(edit self, wish: Wish, is_wished: Bool) {
+  set_membership(edit @wishes, wish, is_wished)
+}
+
+// Returns the new layer's id.
+pub fn Order.add_layer(edit self, material: Material) -> Int {
+  id = unused_id(@layers.map(layer => layer.id))
+  @layers.push(Layer(id, material))
+  id
+}
+
+pub fn Order.change_layer(edit self, id: Int, change: fn(edit Layer)) {
+  if edit @layers.first_where(layer => layer.id == id) is some(layer) { change(edit layer) }
+}
+
+// Whatever covered the layer comes to cover what it covered, so the rest keep their order.
+pub fn Order.remove_layer(edit self, id: Int) {
+  removed = @layers.remove(@layers.find_where(layer => layer.id == id) else return)
+  for edit layer in @layers {
+    if not layer.covers(removed) { continue }
+    for lower in removed.beneath { set_membership(edit layer.beneath, lower, lower != layer.id) }
+    set_membership(edit layer.beneath, id, false)
+  }
+
+  for edit piece in @pieces { set_membership(edit piece.without, id, false) }
+}
+
+pub fn Order.set_covering(edit self, upper: Int, lower: Int, does_cover: Bool) {
+  @change_layer(upper, layer => set_membership(edit layer.beneath, lower, does_cover))
+}
+
+pub fn Order.add_piece(edit self, name: Str, quantity: Quantity) {
+  @pieces.push(Piece { id: unused_id(@pieces.map(piece => piece.id)), name, quantity })
+}
+
+pub fn Order.change_piece(edit self, id: Int, change: fn(edit Piece)) {
+  if edit @pieces.first_where(piece => piece.id == id) is some(piece) { change(edit piece) }
+}
+
+pub fn Order.remove_piece(edit self, id: Int) { @pieces.retain(piece => piece.id != id) }
+
+pub fn Order.set_carried(edit self, piece_id: Int, layer_id: Int, is_carried: Bool) {
+  @change_piece(piece_id, piece => set_membership(edit piece.without, layer_id, not is_carried))
+}
+
+// Whether the customer can be told that this piece is safe in a dishwasher, or in a microwave.
+pub fn Order.is_safe_for(self, wish: Wish, piece: Piece) -> Bool {
+  claim result == every layer in @layers {
+    if piece.carries(layer) { layer.suits(wish) }
+  }
+
+  // Metal sparks in a microwave.
+  claim if result and wish == :microwave {
+    every layer in @layers { not layer.material.has_metal or piece.without.has(layer.id) }
+  }
+
+  not @layers.any(layer => piece.carries(layer) and not layer.suits(wish))
+}

@@ -1,0 +1,50 @@
+import ./fixtures { layer }
+
+fn stack_of_three() -> Order {
+  layers = [layer(1, 800, 900), layer(2, 800, 900, over: [1]), layer(3, 800, 900, over: [2])]
+  Order { number: 1, layers, pieces: [Piece { id: 1, name: "Cup", quantity: 6, without: [3] }] }
+}
+
+test "removing a middle layer leaves the top one over the bottom one" {
+  var order = stack_of_three()
+  order.remove_layer(2)
+  expect order.layers.map(it => (it.id, it.beneath)) == [(1, []), (3, [1])]
+}
+
+test "removing one of two layers that cover each other doesn't leave the other over itself" {
+  var order = Order {
+    number: 1,
+    layers: [layer(1, 800, 900, over: [2]), layer(2, 800, 900, over: [1])],
+  }
+
+  order.remove_layer(2)
+  expect order.layers[0].beneath == []
+}
+
+test "a new layer inherits nothing from a removed one that had its id" {
+  var order = stack_of_three()
+  order.set_covering(1, 3, true)
+  order.remove_layer(3)
+  expect order.add_layer(:enamel) == 3
+  expect order.pieces[0].carries(order.layers[2])
+  expect not order.layers.any(it => it.covers(order.layers[2]))
+}
+
+test "a new material brings its range, and keeps the colour if it can" {
+  var band = Layer(1, :in_glaze_colour)
+  band.set_material(:soft_enamel)
+  expect (band.title(), band.low, band.high) == ("Mazarine blue rim ground", 740, 790)
+  expect not band.suits(:dishwasher) and band.suits(:microwave)
+  band.set_material(:hard_gold)
+  expect band.title() == "Gold rim ground"
+  expect band.suits(:dishwasher) and not band.suits(:microwave)
+}
+
+test "a piece that goes without the gold is safe in a microwave" {
+  var order = Order { number: 1 }
+  gold = order.add_layer(:burnish_gold)
+  order.add_piece("Plate", 6)
+  order.add_piece("Cup", 6)
+  order.set_carried(2, gold, false)
+  expect order.pieces.map(piece => order.is_safe_for(:microwave, piece)) == [false, true]
+}
