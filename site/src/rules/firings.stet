@@ -16,6 +16,11 @@ pub fn Firing.heat(self) -> Int {
   (@coolest + @hottest) / 2
 }
 
+// A firing that's set this hot softens the glaze, and has a rate of loss of its own.
+pub const hard_firing_heat = 1000
+
+pub fn Firing.is_hard(self) -> Bool { @heat() >= hard_firing_heat }
+
 // Returns none if the layers can't be fired in any order.
 pub fn schedule(layers: [Layer]) -> List<Firing>? {
   claim if result is some(plan) { is_sound(plan, layers) }

@@ -1,0 +1,95 @@
+// A job is an order that can go to the shop. The confirmation and the route card are only ever
+// drawn from one, so they can't be issued for an order that breaks the rules.
+import ./breakage { Loss, Quantity, is_tally }
+import ./firings { Firing }
+import ./orders { Losses, Order, Piece }
+import ./soundness { is_sound }
+
+// A place where pieces are lost. A firing is known by its position in the plan.
+pub type Stage = sorting | firing(Size) | inspection
+
+pub fn stages_of(plan: [Firing]) -> List<Stage> {
+  claim result.size == plan.size + 2
+    and result[0] == :sorting
+    and result[plan.size + 1] == :inspection
+  claim every at in 0..plan.size { result[at + 1] == :firing(at) }
+
+  var stages: List<Stage> = [:sorting]
+  for at in 0..plan.size { stages.push(:firing(at)) }
+  stages.push(:inspection)
+  stages
+}
+
+pub fn Stage.loss(self, plan: [Firing], losses: Losses) -> Loss {
+  match self {
+    :sorting => losses.sorting
+    :firing(at) => if plan.get(at)?.is_hard() == true {
+      losses.hard_firing
+    } else {
+      losses.enamel_firing
+    }
+    :inspection => losses.inspection
+  }
+}
+
+// A piece stays out of a firing that has none of its layers.
+fn goes_through(piece: Piece, stage: Stage, plan: [Firing]) -> Bool {
+  :firing(at) = stage else return true
+  firing = plan.get(at) else return false
+  firing.layers.any(layer => piece.carries(layer))
+}
+
+// One shape's way through the shop. `counts` has the number that go into each stage, and then the
+// number that are delivered.
+pub data Batch { piece: Piece, stages: List<Stage>, counts: List<Quantity> }
+  where counts.size == stages.size + 1
+
+pub fn Batch.blanks(self) -> Quantity { @counts[0] }
+
+// How many go into a stage, and how many should come out. It's none for a stage that's skipped.
+pub fn Batch.passage(self, stage: Stage) -> (Quantity, Quantity)? {
+  at = try @stages.find(stage)
+  (@counts[at], @counts[at + 1])
+}
+
+spec fn is_batch_for(batch: Batch, piece: Piece, plan: [Firing], losses: Losses) -> Bool {
+  batch.piece == piece
+    and batch.stages.has(:sorting)
+    and batch.stages.has(:inspection)
+    and (every at, firing in plan {
+      batch.stages.has(:firing(at)) == any layer in firing.layers { piece.carries(layer) }
+    })
+    and is_tally(batch.counts, piece.quantity, batch.stages.map(stage => stage.loss(plan, losses)))
+}
+
+// Returns none if the piece would take too many blanks.
+pub fn batch_for(piece: Piece, plan: [Firing], losses: Losses) -> Batch? {
+  claim if result is some(batch) { is_batch_for(batch, piece, plan, losses) }
+
+  stages = stages_of(plan).filter(stage => goes_through(piece, stage, plan))
+  counts = try breakage.counts(piece.quantity, stages.map(stage => stage.loss(plan, losses)))
+  Batch { piece, stages, counts }
+}
+
+pub type Job {
+  pub readonly order: Order,
+  pub readonly plan: List<Firing>,
+  pub readonly batches: List<Batch>,
+}
+  claim is_sound(@plan, @order.layers)
+  claim @batches.size == @order.pieces.size
+  claim every at, piece in @order.pieces { is_batch_for(@batches[at], piece, @plan, @order.losses) }
+  // Every layer stands up to everything that the customer asked for.
+  claim every wish in @order.wishes {
+    every layer in @order.layers { layer.suits(wish) }
+  }
+
+pub fn Job.of(order: Order) -> Job? {
+  claim if result is some(job) { job.order == order }
+
+  if order.wishes.any(wish => order.layers.any(layer => not layer.suits(wish))) { return none }
+  plan = try firings.schedule(order.layers)
+  var batches = List<Batch>()
+  for piece in order.pieces { batches.push(try batch_for(piece, plan, order.losses)) }
+  Job { order, plan, batches }
+}

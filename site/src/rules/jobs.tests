@@ -1,0 +1,42 @@
+import ./fixtures { layer }
+
+fn gilded_blue_service() -> Order {
+  Order {
+    number: 1,
+    layers: [layer(1, 1020, 1060), layer(2, 740, 790, over: [1])],
+    pieces: [
+      Piece { id: 1, name: "Plate", quantity: 48 },
+      Piece { id: 2, name: "Cup", quantity: 48, without: [2] },
+    ],
+    losses: Losses { sorting: 2.5, hard_firing: 10, enamel_firing: 5, inspection: 0 },
+  }
+}
+
+test "each firing costs a piece the loss for its kind of kiln" {
+  job = Job.of(gilded_blue_service()) else panic("the order is possible")
+  expect job.batches[0].stages == [:sorting, :firing(0), :firing(1), :inspection]
+  expect job.batches[0].counts == [59, 57, 51, 48, 48]
+  expect job.batches[0].passage(:firing(1)) == (51, 48)
+}
+
+test "a piece stays out of a firing that has none of its layers" {
+  job = Job.of(gilded_blue_service()) else panic("the order is possible")
+  expect job.batches[1].counts == [56, 54, 48, 48]
+  expect job.batches[1].passage(:firing(1)) is none
+}
+
+test "a firing is hard from 1000 degrees up" {
+  expect Firing { layers: [], coolest: 990, hottest: 1010 }.is_hard()
+  expect not Firing { layers: [], coolest: 990, hottest: 1008 }.is_hard()
+}
+
+test "there's no job while a wish can't be met, or the layers can't be fired" {
+  var order = gilded_blue_service()
+  order.set_wish(:microwave, true)
+  expect Job.of(order) is not none
+  order.layers[1].set_material(:burnish_gold)
+  expect Job.of(order) is none
+  order.set_wish(:microwave, false)
+  order.set_covering(1, 2, true)
+  expect Job.of(order) is none
+}
