@@ -1,9 +1,20 @@
-// Layers for the tests of the rules.
+// Layers and orders for the tests of the rules.
 import ./layers { Layer }
 import ./materials { Celsius }
+import ./orders { Order, Piece }
 
 pub fn layer(id: Int, low: Celsius, high: Celsius, over: List<Int> = []) -> Layer {
   Layer { id, name: "L{id}", low, high, beneath: over }
+}
+
+// An order that lacks nothing else.
+pub fn order_of(take layers: List<Layer>) -> Order {
+  Order {
+    number: 1,
+    customer: "Ann",
+    layers,
+    pieces: [Piece { id: 1, name: "Plate", quantity: 6 }],
+  }
 }
 
 // With so few heats and ids, generated layers often tie, overlap and cover each other.
