@@ -1,0 +1,76 @@
+// Suggests changes that would mend a problem. Each is tried on a copy of the order first.
+import ./layers { Layer, Wish }
+import ./materials { Material }
+import ./orders { Order }
+import ./problems { Problem, top_of }
+
+pub type Remedy =
+  | turn_over(upper: Layer, lower: Layer)
+  | uncover(upper: Layer, lower: Layer)
+  | substitute(List<Layer>, Material)
+  | swap_ends(Layer)
+  | waive(Wish)
+  | remove(Layer)
+
+pub fn Remedy.apply(self, edit order: Order) {
+  match self {
+    :turn_over(upper, lower) => {
+      order.set_covering(upper.id, lower.id, false)
+      order.set_covering(lower.id, upper.id, true)
+    }
+    :uncover(upper, lower) => order.set_covering(upper.id, lower.id, false)
+    :substitute(layers, material) => for layer in layers {
+      order.change_layer(layer.id, it => it.set_material(material))
+    }
+    :swap_ends(layer) =>
+      order.change_layer(layer.id, it => (it.low, it.high) = (layer.high, layer.low))
+    :waive(wish) => order.set_wish(wish, false)
+    :remove(layer) => order.remove_layer(layer.id)
+  }
+}
+
+// Taking a covering away can't do harm, so that's offered even if another would have to go too.
+pub fn suggest(problem: Problem, order: Order) -> List<Remedy> {
+  match problem {
+    :upside_down(layer) => [:swap_ends(layer)]
+    :circle(chain) => uncoverings(chain + [chain[0]])
+    :too_hot(chain) => {
+      (ruined, hottest) = (chain[0], top_of(chain))
+      turn_over = Remedy.turn_over(hottest, ruined)
+      (if cures(turn_over, problem, order) { [turn_over] } else { [] })
+        + substitution([hottest], problem, order)
+        + substitution([ruined], problem, order)
+        + uncoverings(chain)
+    }
+    :against_wish(wish, layers) => substitution(layers, problem, order) + [:waive(wish)]
+    :on_no_piece(layer) => [:remove(layer)]
+    :too_many_blanks(_) | :same_title(_) | :missing(_) => []
+  }
+}
+
+fn uncoverings(chain: [Layer]) -> List<Remedy> {
+  List.filled_by(chain.size - 1, at => Remedy.uncover(chain[at + 1], chain[at]))
+}
+
+// Offers the first material of the same family that would do, if there is one.
+fn substitution(layers: [Layer], problem: Problem, order: Order) -> List<Remedy> {
+  for material in Material.all {
+    if material.family != layers[0].material.family { continue }
+    if not order.wishes.all(wish => Layer(0, material).suits(wish)) { continue }
+
+    // The layer's own material would only undo what the clerk copied from the supplier's sheet.
+    if layers.any(layer => layer.material == material) { continue }
+    remedy = Remedy.substitute(layers, material)
+    if cures(remedy, problem, order) { return [remedy] }
+  }
+
+  []
+}
+
+// Whether the problem goes, and no new one comes in its place.
+fn cures(remedy: Remedy, problem: Problem, order: Order) -> Bool {
+  var mended = order
+  remedy.apply(edit mended)
+  others = problems.find(order).map(it => it.subject()).filter(it => it != problem.subject())
+  problems.find(mended).all(it => others.has(it.subject()))
+}
