@@ -1,0 +1,1 @@
+.cypher { font-family: var(--font-heading); font-style: italic; }
