@@ -1,11 +1,14 @@
 import ./rules/examples
-import ./views/plate { Paints, Plate }
+import ./rules/review { Review }
+import ./views/kiln_panel { KilnPanel }
+import ./views/plate { Paints }
 
 view Page() {
+  order = examples.trentham()
+
   <Paints/>
-  <main class="row">
-    for order in examples.all() {
-      <Plate layers={order.layers} label={order.pattern} width="400"/>
-    }
+  <main class="order-form">
+    <div></div>
+    <KilnPanel order={order} review={Review.of(order)}/>
   </main>
 }

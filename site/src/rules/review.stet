@@ -1,0 +1,29 @@
+// Everything that the page works out from an order.
+import ./firings { Firing }
+import ./jobs { Batch, Job }
+import ./layers { Layer }
+import ./orders { Order }
+import ./problems { Problem }
+
+// The plan and the batches are shown as soon as they're known, but the job waits until there are
+// no problems at all.
+pub data Review { plan: List<Firing>?, batches: List<Batch>, problems: List<Problem>, job: Job? }
+
+pub fn Review.of(order: Order) -> Review {
+  plan = firings.schedule(order.layers)
+  batches = match plan {
+    some(found) => order.pieces.filter_map(piece => jobs.batch_for(piece, found, order.losses))
+    none => []
+  }
+
+  found = problems.find(order)
+  Review {
+    plan,
+    batches,
+    problems: found,
+    job: if found.is_empty() { Job.of(order) } else { none },
+  }
+}
+
+// The layers of these firings, in the order that they go on.
+pub fn layers_of(plan: [Firing]) -> List<Layer> { plan.flat_map(firing => firing.layers) }

@@ -1,0 +1,27 @@
+// The sentences that explain a plan. A layer's title may be singular or plural, so each sentence is
+// worded to suit both.
+import ./firings { Firing }
+
+pub fn degrees(heat: Int) -> Text { "{heat}\u{a0}°C" }
+
+pub fn degree_range(low: Int, high: Int) -> Text {
+  if low == high { degrees(low) } else { "{low}–{degrees(high)}" }
+}
+
+// Says why a firing couldn't be part of the one before it.
+pub fn why_separate(plan: [Firing], at: Size) -> Text? {
+  previous = try plan.get(at - 1)
+  first = try plan[at].layers.first()
+  if first.high < previous.coolest { return "Firing {at} is too hot for {first.title()}." }
+  beneath = try previous.layers.first_where(it => first.covers(it) and not it.takes_cover_unfired)
+  "{beneath.title()} must be fired before {first.title()} can go on."
+}
+
+// Few kilns hold their heat more closely than this.
+const narrowest_easy_window = 10
+
+pub fn caution(firing: Firing) -> Text? {
+  room = firing.hottest - firing.coolest
+  if room >= narrowest_easy_window { return none }
+  "The kiln has {if room == 0 { "no room" } else { "only {degrees(room)}" }} to stray in this firing."
+}

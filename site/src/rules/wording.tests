@@ -1,0 +1,23 @@
+import ./firings
+import ./fixtures { Sketch, layer, sketched }
+
+test "a firing is kept apart for the heat, or for a layer that it covers" {
+  plan = firings.schedule([layer(1, 1000, 1050), layer(2, 800, 850), layer(3, 800, 850, over: [2])])
+    else panic("these can be fired")
+  expect why_separate(plan, 0) is none
+  expect why_separate(plan, 1) == "Firing 1 is too hot for L2."
+  expect why_separate(plan, 2) == "L2 must be fired before L3 can go on."
+}
+
+test "every firing but the first has a reason" (sketches: List<Sketch>) {
+  plan = firings.schedule(sketched(sketches)) else return
+  for at in 1..plan.size { expect why_separate(plan, at) is not none }
+}
+
+test "a window of under ten degrees gets a caution" {
+  expect caution(Firing { layers: [], coolest: 800, hottest: 810 }) is none
+  expect caution(Firing { layers: [], coolest: 800, hottest: 809 })
+    == "The kiln has only 9\u{a0}°C to stray in this firing."
+  expect caution(Firing { layers: [], coolest: 800, hottest: 800 })
+    == "The kiln has no room to stray in this firing."
+}

@@ -1,0 +1,58 @@
+// The side of the form that shows what the order comes to.
+import ../rules/firings { Firing }
+import ../rules/orders { Order }
+import ../rules/review { Review, layers_of }
+import ./heat_chart { HeatChart }
+import ./plate { Plate }
+
+pub view KilnPanel(order: Order, review: Review) {
+  <aside class="kiln" aria-label="Firing plan">
+    if review.plan is some(plan) {
+      <Progress plan={plan} review={review} key={order.number}/>
+      if not plan.is_empty() { <HeatChart plan={plan}/> }
+    }
+  </aside>
+}
+
+// Shows the finished plate, or how it looks after any one of its firings.
+view Progress(plan: [Firing], review: Review) {
+  var chosen: Size? = none
+  live fired = min(@chosen else plan.size, plan.size)
+
+  <div class="showcase">
+    <Plate class="hero" layers={layers_of(plan[..@fired])} label="The plate: {stage_name(@fired)}"/>
+    <div class="verdict">
+      <h2>
+        if plan.is_empty() { "A blank plate" } else { {plan.size.with_noun("firing", "firings")} }
+      </h2>
+      <p role="status"><Totals review={review}/></p>
+      <div class="stages" role="group" aria-label="Show the plate">
+        for count in 0..=plan.size if plan.size > 0 {
+          <button
+            class="plain"
+            aria-label={stage_name(count)}
+            aria-pressed={count == @fired}
+            on.click={@chosen = if count == plan.size { none } else { count }}
+          >
+            <Plate layers={layers_of(plan[..count])}/>
+            if count == 0 { "Blank" } else { "{count}" }
+          </button>
+        }
+      </div>
+    </div>
+  </div>
+}
+
+fn stage_name(fired: Int) -> Text {
+  if fired == 0 { "Blank" } else { "After firing {fired}" }
+}
+
+view Totals(review: Review) {
+  if review.batches.is_empty() { return }
+
+  blanks = review.batches.sum(batch => batch.blanks())
+  ordered = review.batches.sum(batch => batch.piece.quantity)
+
+  "Start with " <strong>{blanks.with_noun("blank", "blanks")}</strong>
+  " to deliver {ordered.with_noun("piece", "pieces")}."
+}
