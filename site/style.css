@@ -5,6 +5,7 @@
 :root {
   --font-heading: "Iowan Old Style", "Palatino Linotype", Palatino, "Book Antiqua", Georgia, "Liberation Serif", serif;
   --radius: 7px;
+  --margin: max(1.5rem, 50vw - 46rem);
   --desk: #f6f2e9;
   --cobalt: #1a2766;
   --gilt: #d9b659;
@@ -20,7 +21,18 @@
 html, body { background: var(--desk); }
 h1, h2, h3 { font-family: var(--font-heading); letter-spacing: 0; }
 
-.order-form { display: grid; grid-template-columns: minmax(0, 1fr) 33rem; align-items: start; gap: 1.5rem; padding: 1.5rem; }
+main { padding: 1rem var(--margin) 3rem; }
+
+/* A part of the order form. */
+.part { display: grid; grid-template-columns: 100%; gap: .75rem; padding: 1rem 1.25rem 1.15rem; border: 1px solid var(--border); border-radius: 14px; background: var(--card); }
+.part > header { display: flex; align-items: start; justify-content: space-between; gap: 1rem; }
+.part h2 { margin: 0; font-size: 1.25rem; }
+.part hgroup p { margin: .1rem 0 0; color: var(--muted-foreground); font-size: .8125rem; }
+
+@media (width < 36rem) {
+  :root { --margin: .75rem; }
+  .part { padding-inline: .85rem; }
+}
 
 @media (prefers-reduced-motion: reduce) {
   * { transition: none !important; }

@@ -1,14 +1,30 @@
-import ./rules/examples
-import ./rules/review { Review }
-import ./views/kiln_panel { KilnPanel }
+// A pottery's order form, which arranges layers of decoration into kiln firings.
+import widgets/shortcuts { Command }
+import widgets/tooltips { Tooltips }
+import ./desk
+import ./views/order_form { OrderForm }
 import ./views/plate { Paints }
+import ./views/top_bar { TopBar }
+
+type Shortcut = undo | redo
 
 view Page() {
-  order = examples.trentham()
+  var listener = shortcuts.Listener()
+  live commands = [
+    Command { id: Shortcut.undo, label: "Undo", keys: "mod+z" },
+    Command { id: Shortcut.redo, label: "Redo", keys: "mod+shift+z" },
+  ]
 
-  <Paints/>
-  <main class="order-form">
-    <div></div>
-    <KilnPanel order={order} review={Review.of(order)}/>
-  </main>
+  <div
+    on.keydown={match @listener.press(event, @commands) {
+      some(:undo) => desk.undo()
+      some(:redo) => desk.redo()
+      none => {}
+    }}
+  >
+    <Paints/>
+    <TopBar/>
+    <main><OrderForm key={desk.order.number}/></main>
+    <Tooltips/>
+  </div>
 }

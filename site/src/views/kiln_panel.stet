@@ -1,14 +1,13 @@
 // The side of the form that shows what the order comes to.
 import ../rules/firings { Firing }
-import ../rules/orders { Order }
 import ../rules/review { Review, layers_of }
 import ./heat_chart { HeatChart }
 import ./plate { Plate }
 
-pub view KilnPanel(order: Order, review: Review) {
-  <aside class="kiln" aria-label="Firing plan">
+pub view KilnPanel(review: Review, ...aside) {
+  <aside class="kiln" aria-label="Firing plan" ...>
     if review.plan is some(plan) {
-      <Progress plan={plan} review={review} key={order.number}/>
+      <Progress plan={plan} review={review}/>
       if not plan.is_empty() { <HeatChart plan={plan}/> }
     }
   </aside>

@@ -1,0 +1,50 @@
+// The page's state: the order book, the order that's open, and its undo history.
+import storage
+import extra/undo
+import ./rules/books { Book }
+import ./rules/orders { Order }
+import ./rules/review { Review }
+
+live store = storage.slot("order book", Book.of_examples(), on.outside_change: forget_history())
+
+// Each tab can have a different order open.
+live opened = storage.slot("open order", 0, area: :tab)
+
+var history = undo.History<Order>.new(max_steps: 200)
+
+// The field that made the last change, if that was a keystroke.
+var typing_in: Text? = none
+
+pub live order = @store.value.nearest(@opened.value)
+pub live review = Review.of(@order)
+pub live can_undo = @history.can_undo()
+pub live can_redo = @history.can_redo()
+
+// Changes the open order as one step. Keystrokes that name the same `field` join into one step.
+pub fn change(make_change: fn(edit Order), field: Str? = none) {
+  var changed = copy @order
+  make_change(edit changed)
+  if changed == @order { return }
+  if field is none or field != @typing_in { @history.record(@order) }
+  @typing_in = field
+  save(changed)
+}
+
+pub fn undo() {
+  var restored = copy @order
+  @typing_in = none
+  if @history.undo(edit restored) { save(restored) }
+}
+
+pub fn redo() {
+  var restored = copy @order
+  @typing_in = none
+  if @history.redo(edit restored) { save(restored) }
+}
+
+fn save(changed: Order) { @store.change(book => book.put(changed)) }
+
+fn forget_history() {
+  @history.clear()
+  @typing_in = none
+}

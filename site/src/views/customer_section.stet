@@ -1,0 +1,65 @@
+// Who the order is for, and what they've asked for.
+import ../desk
+import ../rules/layers { Wish }
+import ../rules/orders { Order }
+
+pub view CustomerSection(order: Order) {
+  <section class="part">
+    <header><h2>"Customer"</h2></header>
+    <div class="fields">
+      <label>
+        "Name"
+        <input
+          id="customer"
+          autocomplete="off"
+          value={order.customer}
+          on.input={desk.change(it => it.customer = value, field: "customer")}
+        />
+      </label>
+      <label>
+        "Pattern"
+        <input
+          autocomplete="off"
+          value={order.pattern}
+          on.input={desk.change(it => it.pattern = value, field: "pattern")}
+        />
+      </label>
+      <label>
+        "Wanted by"
+        <input
+          type="date"
+          value={order.due}
+          on.change={desk.change(it => it.due = value, field: "due")}
+        />
+      </label>
+    </div>
+    <div class="row wishes">
+      for wish in Wish.all {
+        <label>
+          <input
+            type="checkbox"
+            checked={order.wishes.has(wish)}
+            on.change={desk.change(it => it.set_wish(wish, checked))}
+          />
+          "Must be {wish.name} safe"
+        </label>
+      }
+    </div>
+  </section>
+}
+
+pub view NotesSection(order: Order) {
+  <section class="part">
+    <header>
+      <hgroup>
+        <h2>"Notes for the shop"</h2>
+        <p>"These go on the route card. The customer doesn't see them."</p>
+      </hgroup>
+    </header>
+    <textarea
+      aria-label="Notes for the shop"
+      value={order.notes}
+      on.input={desk.change(it => it.notes = value, field: "notes")}
+    ></textarea>
+  </section>
+}
