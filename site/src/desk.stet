@@ -2,6 +2,7 @@
 import storage
 import extra/undo
 import ./rules/books { Book }
+import ./rules/layers { Layer }
 import ./rules/orders { Order }
 import ./rules/review { Review }
 
@@ -28,6 +29,10 @@ pub fn change(make_change: fn(edit Order), field: Str? = none) {
   if field is none or field != @typing_in { @history.record(@order) }
   @typing_in = field
   save(changed)
+}
+
+pub fn change_layer(id: Int, make_change: fn(edit Layer), field: Str? = none) {
+  change(it => it.change_layer(id, make_change), field: field)
 }
 
 pub fn undo() {

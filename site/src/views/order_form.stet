@@ -1,11 +1,13 @@
 import ../desk
 import ./customer_section { CustomerSection, NotesSection }
 import ./kiln_panel { KilnPanel }
+import ./layers_section { LayersSection }
 
 pub view OrderForm() {
   <div class="order-form">
     <div class="parts">
       <CustomerSection order={desk.order}/>
+      <LayersSection order={desk.order}/>
       <NotesSection order={desk.order}/>
     </div>
     <KilnPanel class="outcome" review={desk.review}/>

@@ -4,7 +4,13 @@ import ../rules/materials { Colour }
 import ./motifs { Artwork }
 
 // The layers are painted in the order given. Those whose ids are in `ruined` look burnt away.
-pub view Plate(layers: [Layer], ruined: [Int] = [], label: Str? = none, ...svg) {
+pub view Plate(
+  layers: [Layer],
+  ruined: [Int] = [],
+  label: Str? = none,
+  is_dark: Bool = false,
+  ...svg,
+) {
   <svg
     class="plate"
     viewBox="-101 -101 202 202"
@@ -15,6 +21,7 @@ pub view Plate(layers: [Layer], ruined: [Int] = [], label: Str? = none, ...svg) 
   >
     <circle r="99.5" fill="url(#china)" stroke="#cfc8b8" stroke-width=".6"/>
     <circle r="66" fill="url(#well)"/>
+    if is_dark { <circle r="99.5" fill="#3b3833" fill-opacity=".92"/> }
     for layer in layers {
       <g
         data-motif={layer.motif}
@@ -28,6 +35,11 @@ pub view Plate(layers: [Layer], ruined: [Int] = [], label: Str? = none, ...svg) 
     }
     <circle r="99.5" fill="url(#glaze)"/>
   </svg>
+}
+
+// One layer by itself. A pale one would be lost on white china, so it gets a dark plate.
+pub view Sample(layer: Layer, ...Plate) {
+  <Plate layers={[layer]} is_dark={layer.colour is :ivory | :primrose | :gold | :platinum} .../>
 }
 
 fn paint(colour: Colour) -> Literal {

@@ -1,0 +1,136 @@
+// The list of layers, with each one's range and what it covers.
+import icons { Icon }
+import text_search
+import widgets/combobox { MultiSelect, Option }
+import widgets/menus { Menu, MenuItem }
+import ../desk
+import ../rules/layers { Layer }
+import ../rules/materials { Family, Material }
+import ../rules/orders { Order }
+import ../rules/wording { degree_range }
+import ./layer_details { LayerDetails }
+import ./plate { Sample }
+
+pub view LayersSection(order: Order) {
+  // The id of the layer whose details are showing.
+  var opened: Int? = none
+
+  fn add(material: Material) {
+    desk.change(it => _ = it.add_layer(material))
+    added = desk.order.layers.last() else return
+    @opened = added.id
+    Window.focus("layer-name-{added.id}")
+  }
+
+  <section class="part">
+    <header>
+      <hgroup>
+        <h2>"Decoration"</h2>
+        <p>"A layer must reach the bottom of its range, and never pass the top in any firing."</p>
+      </hgroup>
+      <AddMenu on.pick={add(value)}/>
+    </header>
+    if order.layers.is_empty() {
+      <p class="empty">"No layers yet. Add a colour, a transfer or some gilding, in any order."</p>
+    } else {
+      <div class="headings" aria-hidden="true">
+        <span>"Layer"</span><span>"Firing range"</span><span>"Covers"</span>
+      </div>
+    }
+    <ul class="layers" tabindex="-1" aria-label="Layers">
+      for layer in order.layers {
+        <LayerRow
+          layer={layer}
+          layers={order.layers}
+          is_open={@opened == layer.id}
+          on.toggle={@opened = if @opened == layer.id { none } else { layer.id }}
+        />
+      }
+    </ul>
+  </section>
+}
+
+view AddMenu(on.pick: Material) {
+  <Menu id="add-layer" popup_class="materials">
+    view label() { <Icon name={icons.plus}/>"Add a layer" }
+    for family in Family.all {
+      <div role="group" aria-label={family.label}>
+        <div class="family" aria-hidden="true">{family.label}</div>
+        for material in Material.all if material.family == family {
+          <MenuItem aria-label={material.label} on.click={on.pick(material)}>
+            {material.label}
+            <small class="usual-range">{degree_range(material.low, material.high)}</small>
+          </MenuItem>
+        }
+      </div>
+    }
+  </Menu>
+}
+
+view LayerRow(layer: Layer, layers: [Layer], is_open: Bool, on.toggle) {
+  title = layer.title()
+
+  <li class="layer" class.open={is_open}>
+    <button
+      class="plain summary"
+      aria-label="Details of {title}"
+      aria-expanded={is_open}
+      on.click={on.toggle()}
+    >
+      <Sample class="thumbnail" layer={layer}/>
+      <span><strong>{title}</strong><small>{layer.material.label}</small></span>
+      <Icon class="chevron" name={icons.chevron_down}/>
+    </button>
+    <RangeFields layer={layer}/>
+    <CoversField layer={layer} layers={layers}/>
+    if is_open { <LayerDetails class="details" layer={layer}/> }
+  </li>
+}
+
+view RangeFields(layer: Layer) {
+  <div class="heats">
+    <input
+      inputmode="numeric"
+      aria-label="Lowest heat for {layer.title()}"
+      aria-invalid={layer.low > layer.high}
+      value={layer.low}
+      on.change={desk.change_layer(layer.id, it => it.low = value)}
+    />
+    "–"
+    <input
+      inputmode="numeric"
+      aria-label="Heat limit for {layer.title()}"
+      aria-invalid={layer.low > layer.high}
+      value={layer.high}
+      on.change={desk.change_layer(layer.id, it => it.high = value)}
+    />
+    "°C"
+  </div>
+}
+
+view CoversField(layer: Layer, layers: [Layer]) {
+  var search = ""
+  live others =
+    layers.filter(other => other.id != layer.id and text_search.contains(other.title(), @search))
+
+  fn cover(chosen: [Option]) {
+    desk.change_layer(
+      layer.id,
+      it => it.beneath = chosen.filter_map(option => option.value.to_int()),
+    )
+  }
+
+  <div class="covers">
+    <MultiSelect
+      aria-label="{layer.title()} covers"
+      placeholder={if layer.beneath.is_empty() { "On the bare glaze" } else { "" }}
+      chosen={layers.filter(other => layer.covers(other)).map(as_option)}
+      options={@others.map(as_option)}
+      no_options="No other layer to cover"
+      on.search={@search = value}
+      on.change={cover(value)}
+    />
+  </div>
+}
+
+fn as_option(layer: Layer) -> Option { Option { value: "{layer.id}", label: layer.title() } }

@@ -1,0 +1,69 @@
+import test_tabs { css, open_tab }
+import ./reading { cover, enter, firings_shown }
+
+with test_tabs
+
+test "a new layer starts with its material's range, and joins a firing that suits it" {
+  tab = open_tab("/")
+  tab.click("Add a layer")
+  tab.click("Litho transfer")
+  expect tab.is_focused("Layer's name")
+  expect tab.value("Lowest heat for Iron red blossoms") == "800"
+  expect tab.value("Heat limit for Iron red blossoms") == "860"
+  expect firings_shown(tab)[1]
+    == "Firing 2 at 830 °C: Ivory panels, Printed leaves, Painted roses, Iron red blossoms"
+}
+
+test "covering a layer that has to be fired first adds a firing, and uncovering it saves that" {
+  tab = open_tab("/")
+  cover(tab, "Gold lines", "Gold scrolls")
+  expect firings_shown(tab)[2..]
+    == ["Firing 3 at 765 °C: Rosebuds, Gold scrolls", "Firing 4 at 765 °C: Gold lines"]
+  tab.click("Details of Gold scrolls")
+  tab.click("Can be covered before it's fired")
+  expect firings_shown(tab)[2..] == ["Firing 3 at 765 °C: Rosebuds, Gold scrolls, Gold lines"]
+}
+
+test "a new range regroups the firings, and a tight one gets a caution" {
+  tab = open_tab("/")
+  enter(tab, "Heat limit for Gold lines", "825")
+  expect firings_shown(tab)[1]
+    == "Firing 2 at 822 °C: Ivory panels, Printed leaves, Painted roses, Gold lines"
+  expect tab.texts(css(".caution")) == ["The kiln has only 5 °C to stray in this firing."]
+}
+
+test "a heat that isn't a kiln's changes nothing" {
+  tab = open_tab("/")
+  enter(tab, "Heat limit for Gold lines", each("", "hot", "79", "7900", "790.5"))
+  tab.click("Blank")
+  expect tab.value("Heat limit for Gold lines") == "790" and tab.is_disabled("Undo")
+}
+
+test "a layer's looks name it until it's given a name" {
+  tab = open_tab("/")
+  tab.click("Details of Ivory panels")
+  tab.click("Primrose")
+  tab.click("Cypher")
+  tab.type("Letters", "IA")
+  expect tab.is_visible("Details of Primrose cypher")
+  expect tab.texts(css(".hero text")) == ["IA"]
+  tab.type("Layer's name", "Initials")
+  expect firings_shown(tab)[1] == "Firing 2 at 830 °C: Initials, Printed leaves, Painted roses"
+}
+
+test "a new material brings its range" {
+  tab = open_tab("/")
+  tab.click("Details of Gold lines")
+  tab.type("Material", "Platinum")
+  expect tab.value("Lowest heat for Gold lines") == "730"
+}
+
+test "a removed layer comes back with Undo, along with what covered it" {
+  tab = open_tab("/")
+  chips = tab.texts(css(".chip"))
+  tab.click("Details of Mazarine ground")
+  tab.click("Remove this layer")
+  expect firings_shown(tab).size == 2 and tab.count(css(".chip")) == 2
+  tab.click("Undo")
+  expect firings_shown(tab).size == 3 and tab.texts(css(".chip")) == chips
+}
