@@ -71,7 +71,7 @@ fn clash_over(layer: Layer, layers: [Layer]) -> Problem? {
 pub fn top_of(chain: [Layer]) -> Layer { chain.last() else panic("a chain is never empty") }
 
 // Gives a shortest chain of coverings to `bottom` itself and to each layer above it, nearest first.
-fn chains_up_from(bottom: Layer, layers: [Layer]) -> List<List<Layer>> {
+pub fn chains_up_from(bottom: Layer, layers: [Layer]) -> List<List<Layer>> {
   var chains: List<List<Layer>> = [[bottom]]
   var reached = Set.of([bottom.id]), next = 0
   while next < chains.size {

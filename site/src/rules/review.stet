@@ -27,3 +27,14 @@ pub fn Review.of(order: Order) -> Review {
 
 // The layers of these firings, in the order that they go on.
 pub fn layers_of(plan: [Firing]) -> List<Layer> { plan.flat_map(firing => firing.layers) }
+
+// The layers in an order to draw them in, even if there's no plan.
+pub fn Review.bottom_up(self, layers: [Layer]) -> List<Layer> {
+  if @plan is some(plan) { return layers_of(plan) }
+  layers.sorted_by(layer => -problems.chains_up_from(layer, layers).size)
+}
+
+// The ids of the layers that a later firing would ruin.
+pub fn Review.ruined(self) -> List<Int> {
+  @problems.filter_map(problem => if problem is :too_hot(chain) { chain[0].id } else { none })
+}

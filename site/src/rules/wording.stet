@@ -1,6 +1,15 @@
 // The sentences that explain a plan. A layer's title may be singular or plural, so each sentence is
 // worded to suit both.
 import ./firings { Firing }
+import ./layers { Layer }
+
+// Joins items as in "red, white and blue".
+pub fn listed(items: [Text]) -> Text {
+  if items.size < 2 { return items.join("") }
+  "{items[..items.size - 1].join(", ")} and {items[items.size - 1]}"
+}
+
+pub fn titles(layers: [Layer]) -> Text { listed(layers.map(layer => layer.title())) }
 
 pub fn degrees(heat: Int) -> Text { "{heat}\u{a0}°C" }
 

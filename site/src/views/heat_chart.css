@@ -23,5 +23,9 @@
 .heat.later { border-left: 1px dashed var(--flame); }
 .overlay .heat { position: absolute; inset-block: 0; translate: -50%; transition: left .3s; }
 
+.clash { padding: .5rem .65rem 1.5rem; border-radius: 7px; background: var(--card); }
+.gap { position: absolute; inset-block: 0; border-inline: 1px solid var(--destructive); background: repeating-linear-gradient(135deg, #e0303040 0 2px, transparent 2px 6px); }
+.gap b { position: absolute; top: 100%; left: 50%; translate: -50%; color: var(--destructive); font-size: .75rem; white-space: nowrap; }
+
 .legend { display: flex; flex-wrap: wrap; gap: 0 1.25rem; margin: 0; padding-top: .5rem; border-top: 1px solid var(--border); color: var(--muted-foreground); font-size: .75rem; }
 .legend .heat { margin-right: .4rem; }

@@ -1,6 +1,7 @@
 // Charts of firing ranges, along a scale of heat.
 import ../rules/firings { Firing }
 import ../rules/layers { Layer }
+import ../rules/problems { top_of }
 import ../rules/review { layers_of }
 import ../rules/wording { degree_range, degrees }
 
@@ -56,6 +57,28 @@ pub view HeatChart(plan: [Firing]) {
       <span><i class="heat"></i>"Its own firing"</span>
       <span><i class="heat later"></i>"A later firing that it must also stand"</span>
     </p>
+  </div>
+}
+
+// Shows the gap between what the lowest layer of a chain can stand and what the top one needs.
+pub view ClashChart(chain: [Layer]) {
+  scale = Scale.fitting(chain)
+  limit = chain[0].high
+  excess = top_of(chain).low - limit
+
+  <div class="chart clash">
+    <div class="ranges">
+      for layer in chain.reversed() { <Range layer={layer} scale={scale}/> }
+      <div class="overlay">
+        <span
+          class="gap"
+          style.left="{scale.position(limit)}%"
+          style.width="{scale.share(excess)}%"
+        >
+          <b>"{degrees(excess)} too hot"</b>
+        </span>
+      </div>
+    </div>
   </div>
 }
 

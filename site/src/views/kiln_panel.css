@@ -1,4 +1,4 @@
-.kiln { display: grid; gap: 1rem; padding: 1.25rem; border: 1px solid var(--border); border-radius: 14px; background: var(--card); box-shadow: var(--lift); }
+.kiln { display: grid; grid-template-columns: 100%; gap: 1rem; padding: 1.25rem; border: 1px solid var(--border); border-radius: 14px; background: var(--card); box-shadow: var(--lift); }
 
 .showcase { display: flex; align-items: center; gap: 1.5rem; }
 .hero { width: 46%; box-shadow: 0 10px 22px -8px #0006; }

@@ -1,16 +1,40 @@
 // The side of the form that shows what the order comes to.
 import ../rules/firings { Firing }
+import ../rules/orders { Order }
 import ../rules/review { Review, layers_of }
 import ./heat_chart { HeatChart }
 import ./plate { Plate }
+import ./problem_list { ProblemList }
 
-pub view KilnPanel(review: Review, ...aside) {
+pub view KilnPanel(order: Order, review: Review, ...aside) {
   <aside class="kiln" aria-label="Firing plan" ...>
-    if review.plan is some(plan) {
-      <Progress plan={plan} review={review}/>
-      if not plan.is_empty() { <HeatChart plan={plan}/> }
+    match review.plan {
+      some(plan) => <Progress plan={plan} review={review}/>
+      none => <Spoilt order={order} review={review}/>
     }
+    <ProblemList problems={review.problems} order={order}/>
+    if review.plan is some(plan) and not plan.is_empty() { <HeatChart plan={plan}/> }
   </aside>
+}
+
+view Spoilt(order: Order, review: Review) {
+  ruined = review.ruined()
+
+  <div class="showcase">
+    <Plate
+      class="hero"
+      layers={review.bottom_up(order.layers)}
+      ruined={ruined}
+      label="The plate as it's ordered"
+    />
+    <div class="verdict">
+      <h2 class="danger">"It can't be fired"</h2>
+      <p>
+        "No sequence of firings can make this."
+        if not ruined.is_empty() { " The plate shows what would burn." }
+      </p>
+    </div>
+  </div>
 }
 
 // Shows the finished plate, or how it looks after any one of its firings.

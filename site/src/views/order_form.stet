@@ -10,6 +10,6 @@ pub view OrderForm() {
       <LayersSection order={desk.order}/>
       <NotesSection order={desk.order}/>
     </div>
-    <KilnPanel class="outcome" review={desk.review}/>
+    <KilnPanel class="outcome" order={desk.order} review={desk.review}/>
   </div>
 }

@@ -21,7 +21,7 @@ pub view Plate(
   >
     <circle r="99.5" fill="url(#china)" stroke="#cfc8b8" stroke-width=".6"/>
     <circle r="66" fill="url(#well)"/>
-    if is_dark { <circle r="99.5" fill="#3b3833" fill-opacity=".92"/> }
+    if is_dark { <circle r="99.5" fill="#6d6a63" fill-opacity=".9"/> }
     for layer in layers {
       <g
         data-motif={layer.motif}
@@ -39,7 +39,7 @@ pub view Plate(
 
 // One layer by itself. A pale one would be lost on white china, so it gets a dark plate.
 pub view Sample(layer: Layer, ...Plate) {
-  <Plate layers={[layer]} is_dark={layer.colour is :ivory | :primrose | :gold | :platinum} .../>
+  <Plate class="sample" layers={[layer]} is_dark={layer.colour is :ivory | :primrose} .../>
 }
 
 fn paint(colour: Colour) -> Literal {

@@ -1,0 +1,38 @@
+// What's wrong with an order, and the buttons that would mend it.
+import icons { Icon }
+import ../desk
+import ../rules/explanations { detail, headline, offer }
+import ../rules/orders { Order }
+import ../rules/problems { Problem }
+import ../rules/remedies { Remedy }
+import ./heat_chart { ClashChart }
+
+pub view ProblemList(problems: [Problem], order: Order) {
+  <div class="problems" tabindex="-1" aria-live="polite">
+    for problem in problems key problem.subject() {
+      if problem is :missing(_) {
+        <p class="to-do"><Icon name={icons.circle_dashed}/>{headline(problem)}</p>
+      } else {
+        <ProblemCard problem={problem} order={order}/>
+      }
+    }
+  </div>
+}
+
+view ProblemCard(problem: Problem, order: Order) {
+  fn apply(remedy: Remedy) { desk.change(it => remedy.apply(edit it)) }
+
+  <section class="problem">
+    <h3>
+      <Icon name={if problem is :too_hot(_) { icons.flame } else { icons.triangle_alert }}/>
+      {headline(problem)}
+    </h3>
+    if detail(problem) is some(sentence) { <p>{sentence}</p> }
+    if problem is :too_hot(chain) { <ClashChart chain={chain}/> }
+    <div class="remedies">
+      for at, remedy in remedies.suggest(problem, order) key at {
+        <button class="small" on.click={apply(remedy)}>{offer(remedy)}</button>
+      }
+    </div>
+  </section>
+}

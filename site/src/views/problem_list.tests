@@ -1,0 +1,68 @@
+import test_tabs { BrowserTab, css, open_tab }
+import ./reading { cover, enter, firings_shown }
+
+with test_tabs
+
+fn headlines(tab: BrowserTab) -> List<Text> { tab.texts(css(".problem h3")) }
+
+test "a hot layer over a delicate one is explained, and no plan is shown" {
+  tab = open_tab("/")
+  cover(tab, "Mazarine ground", "Painted roses")
+  expect tab.texts(css(".verdict h2")) == ["It can't be fired"] and firings_shown(tab) == []
+  expect headlines(tab) == [
+    "Firing Mazarine ground would ruin Printed leaves",
+    "Firing Mazarine ground would ruin Painted roses",
+  ]
+  expect tab.texts(css(".problem p"))[0]
+    == "The order has Painted roses over Printed leaves and Mazarine ground over Painted roses. "
+      + "So Printed leaves would be on the ware when the kiln reaches 1020 °C for Mazarine ground, and can stand only 850 °C."
+  expect tab.texts(css(".gap")) == ["170 °C too hot", "180 °C too hot"]
+  expect tab.count(css(".hero .ruined")) == 2
+  expect tab.count(css(".ruined[data-motif=foliage], .ruined[data-motif=flowers]")) == 2
+}
+
+test "a remedy mends the order, and Undo brings the problem back" {
+  tab = open_tab("/")
+  cover(tab, "Mazarine ground", "Printed leaves")
+  tab.click("Put Printed leaves over Mazarine ground instead")
+  expect headlines(tab) == [] and firings_shown(tab).size == 3
+  tab.click("Undo")
+  expect headlines(tab) == ["Firing Mazarine ground would ruin Printed leaves"]
+}
+
+test "a circle is spelled out, and can be broken at any link" {
+  tab = open_tab("/")
+  cover(tab, "Mazarine ground", "Rosebuds")
+  expect tab.texts(css(".problem p")) == [
+    "The order has Ivory panels over Mazarine ground, Rosebuds over Ivory panels and Mazarine ground over Rosebuds. So none can go on first.",
+  ]
+  expect tab.count(css(".remedies button")) == 3
+  tab.click("Keep Mazarine ground clear of Rosebuds")
+  expect headlines(tab) == []
+}
+
+test "a range can pass through being upside down while it's retyped" {
+  tab = open_tab("/")
+  enter(tab, "Lowest heat for Gold lines", "800")
+  expect headlines(tab) == ["The range for Gold lines is upside down"]
+  enter(tab, "Heat limit for Gold lines", "840")
+  expect headlines(tab) == [] and firings_shown(tab)[1].ends_with("Gold lines")
+}
+
+test "a wish that the layers can't meet is met by other materials, or given up" {
+  tab = open_tab("/")
+  tab.click("Must be microwave safe")
+  expect headlines(tab) == ["Gold scrolls and Gold lines can't go in a microwave"]
+  tab.click("Use mica gold for Gold scrolls and Gold lines")
+  expect headlines(tab) == [] and tab.value("Heat limit for Gold lines") == "840"
+  tab.click("Must be dishwasher safe")
+  expect headlines(tab) == ["Rosebuds can't go in a dishwasher"]
+  tab.click("The customer will do without a dishwasher")
+  expect headlines(tab) == [] and not tab.is_checked("Must be dishwasher safe")
+}
+
+test "a missing name is asked for, without hiding the plan" {
+  tab = open_tab("/")
+  tab.type("Name", " ")
+  expect tab.texts(css(".to-do")) == ["Enter the customer's name"] and firings_shown(tab).size == 3
+}
