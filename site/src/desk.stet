@@ -3,7 +3,7 @@ import storage
 import extra/undo
 import ./rules/books { Book }
 import ./rules/layers { Layer }
-import ./rules/orders { Order }
+import ./rules/orders { Order, Piece }
 import ./rules/review { Review }
 
 live store = storage.slot("order book", Book.of_examples(), on.outside_change: forget_history())
@@ -33,6 +33,10 @@ pub fn change(make_change: fn(edit Order), field: Str? = none) {
 
 pub fn change_layer(id: Int, make_change: fn(edit Layer), field: Str? = none) {
   change(it => it.change_layer(id, make_change), field: field)
+}
+
+pub fn change_piece(id: Int, make_change: fn(edit Piece), field: Str? = none) {
+  change(it => it.change_piece(id, make_change), field: field)
 }
 
 pub fn undo() {

@@ -12,7 +12,7 @@ pub fn headline(problem: Problem) -> Text {
     :circle(_) => "These layers go round in a circle"
     :too_hot(chain) => "Firing {top_of(chain).title()} would ruin {chain[0].title()}"
     :against_wish(wish, layers) => "{titles(layers)} can't go in a {wish.name}"
-    :too_many_blanks(piece) => "{piece.name} would take too many blanks"
+    :too_many_blanks(piece) => "{piece.title()} would take too many blanks"
     :on_no_piece(layer) => "No piece has {layer.title()}"
     :same_title(title) => "Two layers are called {title}"
     :missing(:customer) => "Enter the customer's name"

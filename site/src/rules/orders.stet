@@ -1,5 +1,6 @@
 // An order as the clerk has entered it. It may be unfinished or impossible, which problems.stet
 // finds out.
+import fields
 import json { Json }
 import time
 import ./breakage { Loss, Quantity }
@@ -8,6 +9,12 @@ import ./materials { Material }
 
 // One shape in the service. It carries every layer of the pattern but those that it goes `without`.
 pub data Piece { key id: Int, name: Text, quantity: Quantity, without: List<Int> = [] }
+
+pub Piece is fields.Fields
+
+pub fn Piece.title(self) -> Str {
+  if @name.is_blank() { "Unnamed piece" } else { @name.trim() }
+}
 
 pub fn Piece.carries(self, layer: Layer) -> Bool { not @without.has(layer.id) }
 

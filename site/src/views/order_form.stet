@@ -2,12 +2,14 @@ import ../desk
 import ./customer_section { CustomerSection, NotesSection }
 import ./kiln_panel { KilnPanel }
 import ./layers_section { LayersSection }
+import ./pieces_section { PiecesSection }
 
 pub view OrderForm() {
   <div class="order-form">
     <div class="parts">
       <CustomerSection order={desk.order}/>
       <LayersSection order={desk.order}/>
+      <PiecesSection order={desk.order}/>
       <NotesSection order={desk.order}/>
     </div>
     <KilnPanel class="outcome" order={desk.order} review={desk.review}/>

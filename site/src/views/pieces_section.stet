@@ -1,0 +1,129 @@
+// The pieces in the service, and which layers each of them carries.
+import icons { Icon }
+import text_search
+import extra/data_table
+import widgets/combobox { Combobox }
+import ../desk
+import ../rules/breakage { Quantity }
+import ../rules/layers { Layer }
+import ../rules/orders { Order, Piece }
+import ./plate { Sample }
+import ./tables { all_rows }
+
+const usual_shapes: List<Text> = [
+  "Dinner plate", "Dessert plate", "Side plate", "Soup plate", "Cereal bowl", "Teacup",
+  "Coffee can", "Saucer", "Teapot", "Cream jug", "Sugar box", "Oval platter", "Sauce boat",
+  "Soup tureen",
+]
+
+pub view PiecesSection(order: Order) {
+  live columns = [
+    data_table.column("name", "Piece", sortable: false),
+    data_table.column("quantity", "Quantity", sortable: false),
+    data_table.column("layers", "Layers on it", cell_class: "wrap", has_data: false),
+    data_table.actions_column("Remove"),
+  ]
+  live table = data_table.table(order.pieces, piece => "{piece.id}", @columns, query: all_rows)
+
+  <section class="part">
+    <header>
+      <hgroup><h2>"Pieces"</h2><p>"Each piece has every layer, unless you untick it."</p></hgroup>
+    </header>
+    <data_table.Table
+      class="pieces"
+      table={@table}
+      label="Pieces"
+      empty="No pieces yet. Add the first below."
+    >
+      view cell(piece, field) {
+        match field {
+          "name" => <NameField piece={piece}/>
+          "quantity" => <QuantityField piece={piece}/>
+          "layers" => <LayerTicks piece={piece} layers={order.layers}/>
+          else => <RemoveButton piece={piece}/>
+        }
+      }
+    </data_table.Table>
+    <NewPieceForm/>
+  </section>
+}
+
+view NameField(piece: Piece) {
+  <input
+    class="name"
+    aria-label="Name of {piece.title()}"
+    autocomplete="off"
+    value={piece.name}
+    on.input={desk.change_piece(piece.id, it => it.name = value, field: "piece {piece.id}")}
+  />
+}
+
+view QuantityField(piece: Piece) {
+  <input
+    class="quantity"
+    aria-label="Quantity of {piece.title()}"
+    inputmode="numeric"
+    value={piece.quantity}
+    on.change={desk.change_piece(piece.id, it => it.quantity = value)}
+  />
+}
+
+view LayerTicks(piece: Piece, layers: [Layer]) {
+  <div class="ticks">
+    for layer in layers {
+      <label class="tick" data-tip={layer.title()}>
+        <input
+          type="checkbox"
+          aria-label="{layer.title()} on {piece.title()}"
+          checked={piece.carries(layer)}
+          on.change={desk.change(it => it.set_carried(piece.id, layer.id, checked))}
+        />
+        <Sample layer={layer}/>
+      </label>
+    }
+  </div>
+}
+
+view RemoveButton(piece: Piece) {
+  <button
+    class="ghost icon"
+    aria-label="Remove {piece.title()}"
+    on.click={desk.change(it => it.remove_piece(piece.id))}
+  >
+    <Icon name={icons.trash_2}/>
+  </button>
+}
+
+view NewPieceForm() {
+  var name = ""
+  var quantity: Quantity? = 12
+
+  fn add() {
+    count = @quantity else return
+    desk.change(it => it.add_piece(@name.trim(), count))
+    @name = ""
+    Window.focus("new-piece")
+  }
+
+  <form class="new-piece" on.submit={add()}>
+    <Combobox
+      id="new-piece"
+      aria-label="New piece"
+      placeholder="Teapot, side plate…"
+      text={@name}
+      options={usual_shapes.filter(shape => text_search.contains(shape, @name))}
+      on.input={@name = value}
+      on.pick={@name = value}
+    >
+      view row(shape) { {shape} }
+    </Combobox>
+    <input
+      class="quantity"
+      aria-label="How many"
+      inputmode="numeric"
+      required
+      value={edit @quantity}
+    />
+    <button disabled={@name.is_blank()}><Icon name={icons.plus}/>"Add piece"</button>
+  </form>
+}
