@@ -71,6 +71,13 @@ pub fn batch_for(piece: Piece, plan: [Firing], losses: Losses) -> Batch? {
   Batch { piece, stages, counts }
 }
 
+// Returns none unless every piece can be counted.
+pub fn batches_for(order: Order, plan: [Firing]) -> List<Batch>? {
+  var batches = List<Batch>()
+  for piece in order.pieces { batches.push(try batch_for(piece, plan, order.losses)) }
+  batches
+}
+
 pub type Job {
   pub readonly order: Order,
   pub readonly plan: List<Firing>,
@@ -89,7 +96,6 @@ pub fn Job.of(order: Order) -> Job? {
 
   if order.wishes.any(wish => order.layers.any(layer => not layer.suits(wish))) { return none }
   plan = try firings.schedule(order.layers)
-  var batches = List<Batch>()
-  for piece in order.pieces { batches.push(try batch_for(piece, plan, order.losses)) }
+  batches = try batches_for(order, plan)
   Job { order, plan, batches }
 }

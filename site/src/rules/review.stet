@@ -6,16 +6,12 @@ import ./orders { Order }
 import ./problems { Problem }
 
 // The plan and the batches are shown as soon as they're known, but the job waits until there are
-// no problems at all.
+// no problems at all. There's a batch for every piece or for none, so a total never falls short.
 pub data Review { plan: List<Firing>?, batches: List<Batch>, problems: List<Problem>, job: Job? }
 
 pub fn Review.of(order: Order) -> Review {
   plan = firings.schedule(order.layers)
-  batches = match plan {
-    some(found) => order.pieces.filter_map(piece => jobs.batch_for(piece, found, order.losses))
-    none => []
-  }
-
+  batches = if plan is some(known) { jobs.batches_for(order, known) else [] } else { [] }
   found = problems.find(order)
   Review {
     plan,

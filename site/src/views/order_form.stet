@@ -2,6 +2,7 @@ import ../desk
 import ./customer_section { CustomerSection, NotesSection }
 import ./kiln_panel { KilnPanel }
 import ./layers_section { LayersSection }
+import ./losses_section { LossesSection }
 import ./pieces_section { PiecesSection }
 
 pub view OrderForm() {
@@ -10,6 +11,7 @@ pub view OrderForm() {
       <CustomerSection order={desk.order}/>
       <LayersSection order={desk.order}/>
       <PiecesSection order={desk.order}/>
+      <LossesSection losses={desk.order.losses} review={desk.review}/>
       <NotesSection order={desk.order}/>
     </div>
     <KilnPanel class="outcome" order={desk.order} review={desk.review}/>

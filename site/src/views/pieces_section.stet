@@ -18,8 +18,8 @@ const usual_shapes: List<Text> = [
 
 pub view PiecesSection(order: Order) {
   live columns = [
-    data_table.column("name", "Piece", sortable: false),
-    data_table.column("quantity", "Quantity", sortable: false),
+    data_table.column("name", "Piece", sortable: false, width: 170),
+    data_table.column("quantity", "Quantity", sortable: false, width: 104),
     data_table.column("layers", "Layers on it", cell_class: "wrap", has_data: false),
     data_table.actions_column("Remove"),
   ]

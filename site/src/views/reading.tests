@@ -20,3 +20,9 @@ pub fn cover(tab: BrowserTab, upper: Str, lower: Str) {
   tab.click(css("[role=option]", text: lower))
   tab.press("escape")
 }
+
+// Each row of a table, with a bar between its cells.
+pub fn rows_of(tab: BrowserTab, table: Str) -> List<Text> {
+  width = tab.count(css("{table} thead th"))
+  tab.texts(css("{table} tbody :is(th, td)")).chunks(width).map(cells => cells.join(" | "))
+}

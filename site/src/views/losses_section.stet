@@ -1,0 +1,61 @@
+// The losses that the works expects, and the blanks that they call for.
+import ../desk
+import ../rules/breakage { Loss }
+import ../rules/firings { hard_firing_heat }
+import ../rules/orders { Losses }
+import ../rules/review { Review }
+import ../rules/wording { degrees }
+import ./count_table { CountTable }
+
+pub view LossesSection(losses: Losses, review: Review) {
+  <section class="part">
+    <header>
+      <hgroup>
+        <h2>"Expected breakage"</h2>
+        <p>"Half a plate can't break, so each loss is rounded up to a whole piece."</p>
+      </hgroup>
+    </header>
+    <div class="rates">
+      <Rate
+        label="Sorting"
+        hint="Flawed blanks"
+        loss={losses.sorting}
+        on.set={desk.change(it => it.losses.sorting = value)}
+      />
+      <Rate
+        label="Each hard firing"
+        hint="{degrees(hard_firing_heat)} or more"
+        loss={losses.hard_firing}
+        on.set={desk.change(it => it.losses.hard_firing = value)}
+      />
+      <Rate
+        label="Each enamel firing"
+        hint="Under {degrees(hard_firing_heat)}"
+        loss={losses.enamel_firing}
+        on.set={desk.change(it => it.losses.enamel_firing = value)}
+      />
+      <Rate
+        label="Final inspection"
+        hint="With packing"
+        loss={losses.inspection}
+        on.set={desk.change(it => it.losses.inspection = value)}
+      />
+    </div>
+    if review.plan is some(plan) and not review.batches.is_empty() {
+      <CountTable plan={plan} batches={review.batches}/>
+    } else {
+      <p class="muted">"The blanks are counted once there are pieces, and a way to make them."</p>
+    }
+  </section>
+}
+
+view Rate(label: Str, hint: Str, loss: Loss, on.set: Loss) {
+  <label>
+    {label}
+    <span class="input">
+      <input aria-label={label} inputmode="decimal" value={loss} on.change={on.set(value)}/>
+      <span>"%"</span>
+    </span>
+    <small>{hint}</small>
+  </label>
+}

@@ -1,0 +1,47 @@
+import test_tabs { css, open_tab }
+import ./reading { cover, enter, rows_of }
+
+with test_tabs
+
+test "each piece is followed from its blanks to its delivery" {
+  tab = open_tab("/")
+  expect tab.texts(css(".counts thead th"))
+    == ["Piece", "Blanks", "Sorted", "Firing 1", "Firing 2", "Firing 3", "Delivered"]
+  expect rows_of(tab, ".counts") == [
+    "Dinner plate | 57 | 55 (−2) | 52 (−3) | 50 (−2) | 49 (−1) | 48 (−1)",
+    "Soup plate | 30 | 29 (−1) | 27 (−2) | 26 (−1) | 25 (−1) | 24 (−1)",
+    "Teacup | 30 | 29 (−1) | 27 (−2) | 26 (−1) | 25 (−1) | 24 (−1)",
+    "Saucer | 29 | 28 (−1) | 26 (−2) | stays out | 25 (−1) | 24 (−1)",
+  ]
+}
+
+test "each rate applies to its own stages" {
+  tab = open_tab("/")
+  enter(tab, "Sorting", "0")
+  enter(tab, "Each hard firing", "50")
+  enter(tab, "Each enamel firing", "20")
+  enter(tab, "Final inspection", "12.5")
+  expect rows_of(tab, ".counts")[0]
+    == "Dinner plate | 174 | 174 (−0) | 87 (−87) | 69 (−18) | 55 (−14) | 48 (−7)"
+}
+
+test "a loss has to be under 100%, and not negative" {
+  tab = open_tab("/")
+  enter(tab, "Sorting", each("100", "-1", "a few", ""))
+  tab.click("Blank")
+  expect tab.value("Sorting") == "2.0" and tab.is_disabled("Undo")
+}
+
+test "ruinous losses are reported, and no total is given without them" {
+  tab = open_tab("/")
+  enter(tab, "Each enamel firing", "99.9")
+  expect tab.texts(css(".problem h3"))[0] == "Dinner plate would take too many blanks"
+  expect tab.count(css(".counts")) == 0
+  expect tab.texts(css(".verdict p")) == [""]
+}
+
+test "no blanks are counted for layers that can't be fired" {
+  tab = open_tab("/")
+  cover(tab, "Mazarine ground", "Printed leaves")
+  expect tab.count(css(".counts")) == 0
+}
