@@ -24,10 +24,13 @@ h1, h2, h3 { font-family: var(--font-heading); letter-spacing: 0; }
 main { padding: 1rem var(--margin) 3rem; }
 
 /* A part of the order form. */
-.part { --background: var(--card); display: grid; grid-template-columns: 100%; gap: .75rem; padding: 1rem 1.25rem 1.15rem; border: 1px solid var(--border); border-radius: 14px; background: var(--card); }
+.part { display: grid; grid-template-columns: 100%; gap: .75rem; padding: 1rem 1.25rem 1.15rem; border: 1px solid var(--border); border-radius: 14px; background: var(--card); }
 .part > header { display: flex; align-items: start; justify-content: space-between; gap: 1rem; }
 .part h2 { margin: 0; font-size: 1.25rem; }
 .part hgroup p { margin: .1rem 0 0; color: var(--muted-foreground); font-size: .8125rem; }
+
+/* A table takes the colour of the card or the paper that it's on. */
+:is(.part, .paper) :is(table, thead, tr, th, td) { --row-background: transparent; background: none; }
 
 @media (width < 36rem) {
   :root { --margin: .75rem; }

@@ -2,8 +2,8 @@
 import widgets/shortcuts { Command }
 import widgets/tooltips { Tooltips }
 import ./desk
-import ./views/order_form { OrderForm }
 import ./views/plate { Paints }
+import ./views/sheets { OpenSheet }
 import ./views/top_bar { TopBar }
 
 type Shortcut = undo | redo
@@ -24,7 +24,7 @@ view Page() {
   >
     <Paints/>
     <TopBar/>
-    <main><OrderForm key={desk.order.number}/></main>
+    <main><OpenSheet/></main>
     <Tooltips/>
   </div>
 }

@@ -18,6 +18,7 @@ var typing_in: Text? = none
 
 pub live order = @store.value.nearest(@opened.value)
 pub live review = Review.of(@order)
+pub live works = @store.value.works
 pub live can_undo = @history.can_undo()
 pub live can_redo = @history.can_redo()
 
@@ -50,6 +51,8 @@ pub fn redo() {
   @typing_in = none
   if @history.redo(edit restored) { save(restored) }
 }
+
+pub fn rename_works(name: Str) { @store.change(book => book.works = name) }
 
 fn save(changed: Order) { @store.change(book => book.put(changed)) }
 

@@ -3,7 +3,12 @@ import json { Json }
 import ./examples
 import ./orders { Order }
 
-pub data Book { orders: List<Order>, last_number: Int }
+pub data Book {
+  orders: List<Order>,
+  last_number: Int,
+  // The name at the head of each paper.
+  works: Text = "Trentside China Works, Staffordshire",
+}
 
 pub Book is Json
 

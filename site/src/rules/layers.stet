@@ -28,6 +28,14 @@ pub fn Layer.title(self) -> Text {
 
 pub fn Layer.default_title(self) -> Text { "{@colour.label} {@motif.label.lower_ascii()}" }
 
+// Says what the layer is, whatever it's called, as in "Enamel, claret, lettered SC".
+pub fn Layer.specification(self) -> Text {
+  var text: Text = @material.label
+  if @material.colours().size > 1 { text.add(", {@colour.label.lower_ascii()}") }
+  if @motif == :cypher and not @lettering.is_blank() { text.add(", lettered {@lettering.trim()}") }
+  text
+}
+
 // A new material brings its own range, and the colour has to be one that it comes in.
 pub fn Layer.set_material(edit self, material: Material) {
   @material = material

@@ -3,6 +3,16 @@ h1 { margin: 0; font-size: 1.3rem; font-weight: 400; }
 h1 span { margin-left: .4rem; color: var(--gilt); white-space: nowrap; }
 .tools { display: flex; gap: .25rem; margin-left: auto; }
 
+.tools button:enabled { color: #fff; }
+
+nav :global([role=tablist]) { margin: 0; border: 0; box-shadow: none; }
+nav :global([role=tab]) { color: #c9cfee; }
+nav :global([role=tab][aria-selected=true]) { border-color: var(--gilt); color: #fff; }
+
+@media (width < 56rem) {
+  nav { order: 1; width: 100%; }
+}
+
 @media print {
   .top-bar { display: none; }
 }

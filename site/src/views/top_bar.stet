@@ -1,9 +1,11 @@
 import icons { Icon }
 import ../desk
+import ./sheets { SheetTabs }
 
 pub view TopBar() {
   <header class="top-bar dark">
     <h1>"China Decoration Order " <span>"No. {desk.order.number}"</span></h1>
+    <nav><SheetTabs/></nav>
     <div class="tools">
       <button
         class="ghost icon"

@@ -1,0 +1,28 @@
+// What the confirmation tells the customer.
+import ./layers { Layer, Wish }
+import ./orders { Order, Piece }
+import ./wording { titles }
+
+// Names the layers that a piece has, or those that it lacks, whichever are fewer.
+pub fn decoration_of(piece: Piece, layers: [Layer]) -> Text {
+  carried = layers.filter(layer => piece.carries(layer))
+  omitted = layers.filter(layer => not piece.carries(layer))
+  if omitted.is_empty() { return "The full pattern" }
+  if carried.is_empty() { return "Left plain" }
+  if omitted.size <= carried.size { "Without {titles(omitted)}" } else { "Only {titles(carried)}" }
+}
+
+pub fn care_advice(order: Order, wish: Wish) -> Text {
+  unfit = order.layers.filter(layer => not layer.suits(wish))
+  if unfit.is_empty() {
+    opening = if order.wishes.has(wish) { "As you asked, every" } else { "Every" }
+    return "{opening} piece is safe in a {wish.name}."
+  }
+
+  match wish {
+    :dishwasher =>
+      "A dishwasher would wear away {titles(unfit)}, so please wash the pieces marked No by hand."
+    :microwave =>
+      "There is metal in {titles(unfit)}, so the pieces marked No must never go in a microwave."
+  }
+}

@@ -1,0 +1,49 @@
+// The frame that the confirmation and the route card share.
+import icons { Icon }
+import locale
+import ../desk
+import ../rules/jobs { Job }
+import ../rules/orders { Order }
+import ./problem_list { ProblemList }
+
+// Draws the paper if the order is a job, and otherwise says what's holding it up.
+pub view Paper(name: Str, content: view(Job)) {
+  if desk.review.job is some(job) {
+    <Toolbar name={name}/>
+    <article class="paper light">content(job)</article>
+  } else {
+    <section class="part held">
+      <h2>"The {name} can't be issued yet"</h2>
+      <ProblemList problems={desk.review.problems} order={desk.order}/>
+    </section>
+  }
+}
+
+view Toolbar(name: Str) {
+  <div class="toolbar">
+    <label>
+      "Letterhead"
+      <input autocomplete="organization" value={desk.works} on.input={desk.rename_works(value)}/>
+    </label>
+    <button class="primary" on.click={Window.print()}>
+      <Icon name={icons.printer}/>"Print the {name}"
+    </button>
+  </div>
+}
+
+pub view Facts(order: Order) {
+  var today = locale.local_date(Clock.now())
+
+  <dl class="facts">
+    <div><dt>"Customer"</dt><dd>{order.customer.trim()}</dd></div>
+    if not order.pattern.is_blank() {
+      <div><dt>"Pattern"</dt><dd>{order.pattern.trim()}</dd></div>
+    }
+    if order.due is some(due) {
+      <div><dt>"Wanted by"</dt><dd>{locale.date(due, :long)}</dd></div>
+    }
+    if @today is some(day) {
+      <div><dt>"Issued"</dt><dd>{locale.date(day, :long)}</dd></div>
+    }
+  </dl>
+}

@@ -1,0 +1,32 @@
+// The tabs that go between the form and its papers.
+import widgets/tabs { Panel, Tabs }
+import ../desk
+import ./confirmation { Confirmation }
+import ./order_form { OrderForm }
+import ./paper { Paper }
+
+pub table Sheet | label: Str {
+  order_form    | "Order form"
+  confirmation  | "Confirmation"
+}
+
+var shown = Sheet.order_form
+
+pub fn show(sheet: Sheet) { @shown = sheet }
+
+pub view SheetTabs() {
+  <Tabs id="sheets" aria-label="Sheets" items={Sheet.all} selected={@shown} on.select={show(value)}>
+    view label(sheet) { {sheet.label} }
+  </Tabs>
+}
+
+pub view OpenSheet() {
+  <Panel id="sheets">
+    match @shown {
+      :order_form => <OrderForm key={desk.order.number}/>
+      :confirmation => <Paper name="confirmation">
+        view content(job) { <Confirmation job={job}/> }
+      </Paper>
+    }
+  </Panel>
+}
