@@ -4,10 +4,12 @@ import ../desk
 import ./confirmation { Confirmation }
 import ./order_form { OrderForm }
 import ./paper { Paper }
+import ./route_card { RouteCard }
 
 pub table Sheet | label: Str {
   order_form    | "Order form"
   confirmation  | "Confirmation"
+  route_card    | "Route card"
 }
 
 var shown = Sheet.order_form
@@ -26,6 +28,9 @@ pub view OpenSheet() {
       :order_form => <OrderForm key={desk.order.number}/>
       :confirmation => <Paper name="confirmation">
         view content(job) { <Confirmation job={job}/> }
+      </Paper>
+      :route_card => <Paper name="route card">
+        view content(job) { <RouteCard job={job}/> }
       </Paper>
     }
   </Panel>

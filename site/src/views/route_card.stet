@@ -1,0 +1,110 @@
+// The card that travels through the decorating shop with the ware.
+import ../desk
+import ../rules/firings { Firing }
+import ../rules/jobs { Job, Stage, stages_of }
+import ../rules/layers { Layer }
+import ../rules/orders { Order }
+import ../rules/review { layers_of }
+import ../rules/wording { degrees, listed, titles }
+import ./count_table { CountTable }
+import ./paper { Facts }
+import ./plate { Plate }
+
+pub view RouteCard(job: Job) {
+  <header>
+    <h2>"Route card No. {job.order.number}"</h2>
+    <p>{desk.works}</p>
+  </header>
+  <Facts order={job.order}/>
+  if not job.order.notes.is_blank() { <p class="notes">{job.order.notes.trim()}</p> }
+  <ol class="route">
+    for stage in stages_of(job.plan) key stage { <Step job={job} stage={stage}/> }
+  </ol>
+  <section class="tally">
+    <h3>"The fewest that must come through each stage"</h3>
+    <CountTable plan={job.plan} batches={job.batches}/>
+  </section>
+}
+
+view Step(job: Job, stage: Stage) {
+  fired = match stage {
+    :sorting => 0
+    :firing(at) => at + 1
+    :inspection => job.plan.size
+  }
+
+  <li class="step">
+    <Plate class="so-far" layers={layers_of(job.plan[..fired])}/>
+    <div class="work">
+      match stage {
+        :sorting => {
+          <h3>"Draw and sort the blanks"</h3>
+          <p>
+            {
+              job.batches
+                .map(batch => "{batch.piece.title()} × {batch.blanks().with_commas()}")
+                .join(", ")
+            }
+          </p>
+        }
+        :firing(at) => <FiringWork job={job} at={at} firing={job.plan[at]}/>
+        :inspection => {
+          <h3>"Inspect and pack"</h3>
+          <p>
+            {job.order.pieces
+              .map(piece => "{piece.title()} × {piece.quantity.with_commas()}")
+              .join(", ")}
+          </p>
+        }
+      }
+    </div>
+    <SignOff job={job} stage={stage}/>
+  </li>
+}
+
+view FiringWork(job: Job, at: Size, firing: Firing) {
+  staying_out = job.batches.filter(batch => batch.passage(:firing(at)) is none)
+
+  <h3>"Firing {at + 1} at {degrees(firing.heat())}"</h3>
+  <ol class="coats">
+    for layer in firing.layers {
+      <li><strong>{layer.title()}</strong> ". {instruction(layer, firing, job.order)}"</li>
+    }
+  </ol>
+  <p class="window">
+    "The kiln must reach {degrees(firing.coolest)}, and never pass {degrees(firing.hottest)}."
+    if wording.caution(firing) is some(caution) { " " <strong>{caution}</strong> }
+  </p>
+  if not staying_out.is_empty() {
+    <p class="out">
+      "Keep out of this firing: {listed(staying_out.map(batch => batch.piece.title()))}."
+    </p>
+  }
+}
+
+fn instruction(layer: Layer, firing: Firing, order: Order) -> Text {
+  fired = order.layers.filter(other => layer.covers(other) and not firing.layers.has(other))
+  unfired = firing.layers.filter(other => layer.covers(other))
+  left_off = order.pieces.filter(piece => not piece.carries(layer))
+
+  var text = "{layer.specification()}."
+  if not fired.is_empty() { text.add(" Over {titles(fired)}.") }
+  if not unfired.is_empty() { text.add(" Over {titles(unfired)}, still unfired.") }
+  if not left_off.is_empty() {
+    text.add(" Not on {listed(left_off.map(piece => piece.title()))}.")
+  }
+
+  text
+}
+
+view SignOff(job: Job, stage: Stage) {
+  passages = job.batches.filter_map(batch => batch.passage(stage))
+  going_in = passages.sum(passage => passage.0)
+  coming_out = passages.sum(passage => passage.1)
+
+  <div class="sign-off">
+    <p class="flow-count">"{going_in.with_commas()} in, {coming_out.with_commas()} out"</p>
+    <p class="allowance">"Allows {stage.loss(job.plan, job.order.losses)}% loss"</p>
+    <p class="blank">"Count, initials"</p>
+  </div>
+}

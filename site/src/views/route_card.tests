@@ -1,0 +1,59 @@
+import test_tabs { css, open_tab }
+import ./reading { cover, rows_of }
+
+with test_tabs
+
+test "the route card takes the shop through each stage in turn" {
+  tab = open_tab("/")
+  tab.click("Route card")
+  expect tab.texts(css(".step h3")) == [
+    "Draw and sort the blanks",
+    "Firing 1 at 1040 °C",
+    "Firing 2 at 830 °C",
+    "Firing 3 at 765 °C",
+    "Inspect and pack",
+  ]
+  expect tab.texts(css(".window")) == [
+    "The kiln must reach 1020 °C, and never pass 1060 °C.",
+    "The kiln must reach 820 °C, and never pass 840 °C.",
+    "The kiln must reach 740 °C, and never pass 790 °C.",
+  ]
+  expect tab.texts(css(".coats li")) == [
+    "Mazarine ground. In-glaze colour, mazarine blue.",
+    "Ivory panels. Groundlay, ivory. Over Mazarine ground. Not on Saucer.",
+    "Printed leaves. Copperplate print, brunswick green. Not on Teacup and Saucer.",
+    "Painted roses. Enamel, rose. Over Printed leaves, still unfired. Not on Teacup and Saucer.",
+    "Rosebuds. Soft enamel, rose. Over Ivory panels. Not on Saucer.",
+    "Gold scrolls. Burnish gold. Over Mazarine ground.",
+    "Gold lines. Burnish gold. Over Mazarine ground.",
+  ]
+  expect tab.texts(css(".step:nth-child(3) .out")) == ["Keep out of this firing: Saucer."]
+  expect tab.count(css(".out")) == 1
+  expect tab.texts(css(".notes"))[0].starts_with("Match the blue")
+}
+
+test "its counts start at the blanks and end at the order" {
+  tab = open_tab("/")
+  tab.click("Route card")
+  expect tab.texts(css(".step:first-child .work p"))
+    == ["Dinner plate × 57, Soup plate × 30, Teacup × 30, Saucer × 29"]
+  expect tab.texts(css(".step:last-child .work p"))
+    == ["Dinner plate × 48, Soup plate × 24, Teacup × 24, Saucer × 24"]
+  expect tab.texts(css(".flow-count")) == [
+    "146 in, 141 out", "141 in, 132 out", "106 in, 102 out", "128 in, 124 out", "124 in, 120 out",
+  ]
+  expect tab.texts(css(".allowance"))
+    == ["2.0", "5.0", "2.0", "2.0", "1.5"].map(rate => "Allows {rate}% loss")
+  expect rows_of(tab, ".counts")[3]
+    == "Saucer | 29 | 28 (−1) | 26 (−2) | stays out | 25 (−1) | 24 (−1)"
+}
+
+test "there's no route card for an order that the kiln would ruin" {
+  tab = open_tab("/")
+  cover(tab, "Mazarine ground", "Printed leaves")
+  tab.click("Route card")
+  expect tab.is_visible("The route card can't be issued yet")
+  expect not tab.is_visible("Print the route card") and tab.count(css(".step")) == 0
+  tab.click("Undo")
+  expect tab.is_visible("Print the route card") and tab.count(css(".step")) == 5
+}
