@@ -1,4 +1,5 @@
 // A pottery's order form, which arranges layers of decoration into kiln firings.
+import widgets/dialog { ConfirmDialog }
 import widgets/shortcuts { Command }
 import widgets/tooltips { Tooltips }
 import ./desk
@@ -25,6 +26,7 @@ view Page() {
     <Paints/>
     <TopBar/>
     <main><OpenSheet/></main>
+    <ConfirmDialog/>
     <Tooltips/>
   </div>
 }

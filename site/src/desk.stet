@@ -18,6 +18,7 @@ var typing_in: Text? = none
 
 pub live order = @store.value.nearest(@opened.value)
 pub live review = Review.of(@order)
+pub live orders = @store.value.orders
 pub live works = @store.value.works
 pub live can_undo = @history.can_undo()
 pub live can_redo = @history.can_redo()
@@ -50,6 +51,24 @@ pub fn redo() {
   var restored = copy @order
   @typing_in = none
   if @history.redo(edit restored) { save(restored) }
+}
+
+pub fn find(number: Int) -> Order { @store.value.nearest(number) }
+
+pub fn open(number: Int) {
+  if number != @order.number { forget_history() }
+  @opened.set(number)
+}
+
+// Returns the number that the order is entered under.
+pub fn add(new_order: Order) -> Int { @store.change(book => book.add(new_order)) }
+
+// A works' losses change little from job to job, so a new order starts with those of the open one.
+pub fn start_order() { open(add(Order { number: 0, losses: @order.losses })) }
+
+pub fn delete(number: Int) {
+  if number == @order.number { forget_history() }
+  @store.change(book => book.remove(number))
 }
 
 pub fn rename_works(name: Str) { @store.change(book => book.works = name) }

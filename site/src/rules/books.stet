@@ -33,3 +33,11 @@ pub fn Book.put(edit self, take order: Order) {
     none => @orders.push(order)
   }
 }
+
+// Enters a copy of the order under a number that has never been used, and returns that number.
+pub fn Book.add(edit self, order: Order) -> Int {
+  @put(Order { ..order, number: @last_number + 1, is_example: false })
+  @last_number
+}
+
+pub fn Book.remove(edit self, number: Int) { @orders.retain(order => order.number != number) }

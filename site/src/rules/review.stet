@@ -1,4 +1,5 @@
 // Everything that the page works out from an order.
+import fields
 import ./firings { Firing }
 import ./jobs { Batch, Job }
 import ./layers { Layer }
@@ -24,13 +25,28 @@ pub fn Review.of(order: Order) -> Review {
 // The layers of these firings, in the order that they go on.
 pub fn layers_of(plan: [Firing]) -> List<Layer> { plan.flat_map(firing => firing.layers) }
 
-// The layers in an order to draw them in, even if there's no plan.
-pub fn Review.bottom_up(self, layers: [Layer]) -> List<Layer> {
-  if @plan is some(plan) { return layers_of(plan) }
+// The layers in an order to draw them in, even if they can't be fired.
+pub fn bottom_up(layers: [Layer]) -> List<Layer> {
+  if firings.schedule(layers) is some(plan) { return layers_of(plan) }
   layers.sorted_by(layer => -problems.chains_up_from(layer, layers).size)
 }
 
 // The ids of the layers that a later firing would ruin.
 pub fn Review.ruined(self) -> List<Int> {
   @problems.filter_map(problem => if problem is :too_hot(chain) { chain[0].id } else { none })
+}
+
+pub table State | label: Str       | tone: Literal {
+  ready         | "Ready"          | "success"
+  unfinished    | "Unfinished"     | "muted"
+  queried       | "Has a problem"  | "warning"
+  impossible    | "Can't be fired" | "danger"
+}
+
+pub State is fields.Fields
+
+pub fn Review.state(self) -> State {
+  if @job is not none { return :ready }
+  if @plan is none { return :impossible }
+  if @problems.all(problem => problem is :missing(_)) { :unfinished } else { :queried }
 }

@@ -1,7 +1,7 @@
 // The side of the form that shows what the order comes to.
 import ../rules/firings { Firing }
 import ../rules/orders { Order }
-import ../rules/review { Review, layers_of }
+import ../rules/review { Review, bottom_up, layers_of }
 import ./heat_chart { HeatChart }
 import ./plate { Plate }
 import ./problem_list { ProblemList }
@@ -23,7 +23,7 @@ view Spoilt(order: Order, review: Review) {
   <div class="showcase">
     <Plate
       class="hero"
-      layers={review.bottom_up(order.layers)}
+      layers={bottom_up(order.layers)}
       ruined={ruined}
       label="The plate as it's ordered"
     />

@@ -2,6 +2,8 @@
 .layers { margin: 0; padding: 0; list-style: none; outline: none; }
 .layer, .headings { display: grid; grid-template-columns: minmax(0, 1fr) 9.6rem minmax(0, 1.05fr); align-items: center; gap: .4rem .75rem; }
 .layer { margin: 0; padding-block: .45rem; border-top: 1px solid var(--border); }
+.layers:empty { display: none; }
+.none-yet { margin: 0; padding: 1rem; border: 1px dashed var(--input); border-radius: 10px; color: var(--muted-foreground); text-align: center; }
 .layer:last-child { padding-bottom: 0; }
 .headings { margin-bottom: -.5rem; color: var(--muted-foreground); font-size: .75rem; }
 

@@ -31,7 +31,9 @@ pub view LayersSection(order: Order) {
       <AddMenu on.pick={add(value)}/>
     </header>
     if order.layers.is_empty() {
-      <p class="empty">"No layers yet. Add a colour, a transfer or some gilding, in any order."</p>
+      <p class="none-yet">
+        "No layers yet. Add a colour, a transfer or some gilding, in any order."
+      </p>
     } else {
       <div class="headings" aria-hidden="true">
         <span>"Layer"</span><span>"Firing range"</span><span>"Covers"</span>

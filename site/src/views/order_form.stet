@@ -1,11 +1,13 @@
 import ../desk
 import ./customer_section { CustomerSection, NotesSection }
+import ./example_note { ExampleNote }
 import ./kiln_panel { KilnPanel }
 import ./layers_section { LayersSection }
 import ./losses_section { LossesSection }
 import ./pieces_section { PiecesSection }
 
 pub view OrderForm() {
+  if desk.order.is_example { <ExampleNote showing={desk.order.number}/> }
   <div class="order-form">
     <div class="parts">
       <CustomerSection order={desk.order}/>

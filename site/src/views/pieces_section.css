@@ -11,3 +11,4 @@
 .tick:not(:has(:checked)) :global(svg) { opacity: .25; }
 
 .new-piece { display: grid; grid-template-columns: minmax(0, 16rem) auto auto; justify-content: start; gap: .5rem; max-width: none; }
+.shape :global(input) { width: 100%; }

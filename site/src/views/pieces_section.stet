@@ -17,35 +17,36 @@ const usual_shapes: List<Text> = [
 ]
 
 pub view PiecesSection(order: Order) {
+  <section class="part">
+    <header>
+      <hgroup><h2>"Pieces"</h2><p>"Each piece has every layer, unless you untick it."</p></hgroup>
+    </header>
+    if not order.pieces.is_empty() {
+      <PieceTable pieces={order.pieces} layers={order.layers}/>
+    }
+    <NewPieceForm/>
+  </section>
+}
+
+view PieceTable(pieces: List<Piece>, layers: [Layer]) {
   live columns = [
     data_table.column("name", "Piece", sortable: false, width: 170),
     data_table.column("quantity", "Quantity", sortable: false, width: 104),
     data_table.column("layers", "Layers on it", cell_class: "wrap", has_data: false),
     data_table.actions_column("Remove"),
   ]
-  live table = data_table.table(order.pieces, piece => "{piece.id}", @columns, query: all_rows)
+  live table = data_table.table(pieces, piece => "{piece.id}", @columns, query: all_rows)
 
-  <section class="part">
-    <header>
-      <hgroup><h2>"Pieces"</h2><p>"Each piece has every layer, unless you untick it."</p></hgroup>
-    </header>
-    <data_table.Table
-      class="pieces"
-      table={@table}
-      label="Pieces"
-      empty="No pieces yet. Add the first below."
-    >
-      view cell(piece, field) {
-        match field {
-          "name" => <NameField piece={piece}/>
-          "quantity" => <QuantityField piece={piece}/>
-          "layers" => <LayerTicks piece={piece} layers={order.layers}/>
-          else => <RemoveButton piece={piece}/>
-        }
+  <data_table.Table class="pieces" table={@table} label="Pieces">
+    view cell(piece, field) {
+      match field {
+        "name" => <NameField piece={piece}/>
+        "quantity" => <QuantityField piece={piece}/>
+        "layers" => <LayerTicks piece={piece} layers={layers}/>
+        else => <RemoveButton piece={piece}/>
       }
-    </data_table.Table>
-    <NewPieceForm/>
-  </section>
+    }
+  </data_table.Table>
 }
 
 view NameField(piece: Piece) {
@@ -106,17 +107,20 @@ view NewPieceForm() {
   }
 
   <form class="new-piece" on.submit={add()}>
-    <Combobox
-      id="new-piece"
-      aria-label="New piece"
-      placeholder="Teapot, side plate…"
-      text={@name}
-      options={usual_shapes.filter(shape => text_search.contains(shape, @name))}
-      on.input={@name = value}
-      on.pick={@name = value}
-    >
-      view row(shape) { {shape} }
-    </Combobox>
+    <div class="shape">
+      <Combobox
+        id="new-piece"
+        aria-label="New piece"
+        placeholder="Teapot, side plate…"
+        no_options=""
+        text={@name}
+        options={usual_shapes.filter(shape => text_search.contains(shape, @name))}
+        on.input={@name = value}
+        on.pick={@name = value}
+      >
+        view row(shape) { {shape} }
+      </Combobox>
+    </div>
     <input
       class="quantity"
       aria-label="How many"

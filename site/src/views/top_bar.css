@@ -3,7 +3,10 @@ h1 { margin: 0; font-size: 1.3rem; font-weight: 400; }
 h1 span { margin-left: .4rem; color: var(--gilt); white-space: nowrap; }
 .tools { display: flex; gap: .25rem; margin-left: auto; }
 
-.tools button:enabled { color: #fff; }
+.tools button { color: #fff; }
+.tools button:disabled { opacity: .35; }
+.tools button:enabled:hover { background: #fff2; }
+.new { box-shadow: inset 0 0 0 1px var(--gilt); }
 
 nav :global([role=tablist]) { margin: 0; border: 0; box-shadow: none; }
 nav :global([role=tab]) { color: #c9cfee; }

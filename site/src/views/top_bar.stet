@@ -1,8 +1,17 @@
 import icons { Icon }
 import ../desk
+import ./order_book { OrderBook }
 import ./sheets { SheetTabs }
 
 pub view TopBar() {
+  var is_book_open = false
+
+  fn start_order() {
+    desk.start_order()
+    sheets.show(:order_form)
+    Window.focus("customer")
+  }
+
   <header class="top-bar dark">
     <h1>"China Decoration Order " <span>"No. {desk.order.number}"</span></h1>
     <nav><SheetTabs/></nav>
@@ -25,6 +34,13 @@ pub view TopBar() {
       >
         <Icon name={icons.redo_2}/>
       </button>
+      <button class="ghost" aria-label="Order book" on.click={@is_book_open = true}>
+        <Icon name={icons.book_open}/><span class="wide-only">"Order book"</span>
+      </button>
+      <button class="ghost new" aria-label="New order" on.click={start_order()}>
+        <Icon name={icons.plus}/><span class="wide-only">"New order"</span>
+      </button>
     </div>
   </header>
+  if @is_book_open { <OrderBook on.close={@is_book_open = false}/> }
 }

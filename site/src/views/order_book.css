@@ -1,0 +1,9 @@
+.book { width: min(52rem, 100vw - 1.5rem); max-width: none; }
+header { display: flex; align-items: center; justify-content: space-between; }
+h2 { margin: 0; font-size: 1.5rem; }
+
+.opener { display: flex; align-items: center; justify-content: start; gap: .75rem; width: 100%; padding-block: .35rem; text-align: start; }
+.opener:hover strong { text-decoration: underline; }
+.opener span { display: grid; overflow-wrap: anywhere; }
+.opener small { color: var(--muted-foreground); }
+.thumbnail { width: 3.25rem; height: 3.25rem; }

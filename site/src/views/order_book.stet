@@ -1,0 +1,108 @@
+// The dialog that lists every order.
+import fields
+import icons { Icon }
+import time
+import extra/data_table
+import widgets/dialog { Dialog }
+import widgets/menus { Menu, MenuItem }
+import ../desk
+import ../rules/orders { Order }
+import ../rules/review { Review, State, bottom_up }
+import ./plate { Plate }
+import ./sheets
+
+data Entry {
+  number: Int,
+  customer: Text,
+  pattern: Text,
+  pieces: Int,
+  due: time.Date?,
+  state: State,
+}
+
+Entry is fields.Fields
+
+fn Entry.of(order: Order) -> Entry {
+  Entry {
+    number: order.number,
+    customer: if order.customer.is_blank() { "No name yet" } else { order.customer.trim() },
+    pattern: order.pattern.trim(),
+    pieces: order.pieces.sum(piece => piece.quantity),
+    due: order.due,
+    state: Review.of(order).state(),
+  }
+}
+
+pub view OrderBook(on.close) {
+  live entries = desk.orders.map(Entry.of)
+  live columns = [
+    data_table.column("customer", "Customer", cell_class: "wrap", also_shows: ["pattern"]),
+    data_table.column("number", "No."),
+    data_table.column("pieces", "Pieces"),
+    data_table.column("due", "Wanted by"),
+    data_table.column("state", "State", searchable: false),
+    data_table.actions_column("Actions"),
+  ]
+  live table =
+    data_table.table(@entries, entry => "{entry.number}", @columns, default_sort: "-number")
+
+  fn open(number: Int) {
+    desk.open(number)
+    sheets.show(:order_form)
+    on.close()
+  }
+
+  <Dialog class="book" aria-label="Order book" on.close={on.close()}>
+    <header>
+      <h2>"Order book"</h2>
+      <button class="ghost icon" aria-label="Close" on.click={on.close()}>
+        <Icon name={icons.x}/>
+      </button>
+    </header>
+    <data_table.Search table={@table} label="Search the orders"/>
+    <data_table.Table class="orders" table={@table} label="Orders" empty="The book is empty.">
+      view cell(entry, field) {
+        match field {
+          "customer" => <Opener entry={entry} on.click={open(entry.number)}/>
+          "number" => "{entry.number}"
+          "state" => <span class="badge {entry.state.tone}">{entry.state.label}</span>
+          "actions" => <Actions
+            number={entry.number}
+            on.repeat={open(desk.add(desk.find(entry.number)))}
+          />
+          else => "{@table.cell_text(entry, field)}"
+        }
+      }
+    </data_table.Table>
+    <data_table.Footer table={@table}/>
+  </Dialog>
+}
+
+view Opener(entry: Entry, ...button) {
+  order = desk.find(entry.number)
+
+  <button class="plain opener" aria-label="Open order {entry.number}, {entry.customer}" ...>
+    <Plate class="thumbnail" layers={bottom_up(order.layers)}/>
+    <span><strong>{entry.customer}</strong><small>{entry.pattern}</small></span>
+  </button>
+}
+
+view Actions(number: Int, on.repeat) {
+  <Menu class="ghost icon" aria-label="More for order {number}">
+    view label() { <Icon name={icons.ellipsis}/> }
+    <MenuItem on.click={on.repeat()}>"Repeat as a new order"</MenuItem>
+    <MenuItem class="danger" on.click={ask_to_delete(number)}>"Delete…"</MenuItem>
+  </Menu>
+}
+
+action ask_to_delete(number: Int) {
+  skip if running
+
+  is_sure = await dialog.confirm(
+    "Delete order {number}?",
+    detail: "This can't be undone.",
+    accept: "Delete",
+    is_destructive: true,
+  )
+  if is_sure { desk.delete(number) }
+}

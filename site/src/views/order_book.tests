@@ -1,0 +1,104 @@
+import test_tabs { BrowserTab, css, open_tab }
+import ./reading { cover, enter, firings_shown, rows_of }
+
+with test_tabs
+
+fn heading(tab: BrowserTab) -> Text { tab.texts(css("h1 span")).join("") }
+
+fn delete(tab: BrowserTab, number: Int) {
+  tab.click("More for order {number}")
+  tab.click("Delete…")
+  tab.click("Delete")
+}
+
+test "the book lists each order with its state, and opens one" {
+  tab = open_tab("/")
+  tab.click("Order book")
+  expect tab.texts(css(".opener strong"))
+    == ["The Dovedale Hotel", "The Master of St Chad's College", "Mrs Imogen Ashworth"]
+  expect tab.texts(css(".orders .badge")) == ["Has a problem", "Can't be fired", "Ready"]
+  expect rows_of(tab, ".orders")[0].contains("| 1003 | 520 |")
+  tab.click("Open order 1002, The Master of St Chad's College")
+  tab.reload()
+  expect heading(tab) == "No. 1002"
+  expect tab.texts(css(".problem h3")) == ["Firing Blue trellis would ruin Gold garland"]
+}
+
+test "an order is taken from a blank form to its route card" {
+  tab = open_tab("/")
+  enter(tab, "Each hard firing", "10")
+  tab.click("New order")
+  expect heading(tab) == "No. 1004" and tab.is_focused("Name") and tab.is_disabled("Undo")
+  expect tab.count(css(".to-do")) == 3 and tab.count(css(".example")) == 0
+  tab.type("Name", "Ada")
+  for material in ["Burnish gold", "In-glaze colour"] {
+    tab.click("Add a layer")
+    tab.click(material)
+  }
+
+  cover(tab, "Gold edge and verge lines", "Mazarine blue rim ground")
+  tab.type("New piece", "Charger")
+  tab.click("Add piece")
+  expect firings_shown(tab) == [
+    "Firing 1 at 1040 °C: Mazarine blue rim ground",
+    "Firing 2 at 765 °C: Gold edge and verge lines",
+  ]
+  tab.click("Route card")
+  expect rows_of(tab, ".counts") == ["Charger | 17 | 16 (−1) | 14 (−2) | 13 (−1) | 12 (−1)"]
+}
+
+test "Undo never carries one order's changes into another" {
+  tab = open_tab("/")
+  tab.type("Name", "Ada")
+  tab.click("See one that the kiln would ruin")
+  expect heading(tab) == "No. 1002" and tab.is_disabled("Undo")
+  tab.click("See one that works")
+  expect tab.value("Name") == "Ada"
+}
+
+test "a repeat is a separate order" {
+  tab = open_tab("/")
+  tab.click("Order book")
+  tab.click("More for order 1001")
+  tab.click("Repeat as a new order")
+  expect heading(tab) == "No. 1004" and firings_shown(tab).size == 3
+  tab.type("Name", "Ada")
+  tab.click("Order book")
+  expect tab.is_visible("Open order 1001, Mrs Imogen Ashworth")
+    and tab.is_visible("Open order 1004, Ada")
+}
+
+test "deleting asks first, and Undo doesn't bring back the deleted order" {
+  tab = open_tab("/")
+  tab.type("Name", "Ada")
+  tab.click("Order book")
+  tab.click("More for order 1001")
+  tab.click("Delete…")
+  tab.click("Cancel")
+  expect tab.count(css(".opener")) == 3
+  delete(tab, 1001)
+  tab.click("Close")
+  expect heading(tab) == "No. 1002" and tab.is_disabled("Undo")
+  expect not tab.is_visible("See one that works")
+}
+
+test "an emptied book starts a blank order, under a number that hasn't been used" {
+  tab = open_tab("/")
+  tab.click("Order book")
+  for number in 1001..=1003 { delete(tab, number) }
+  expect tab.is_visible("The book is empty.")
+  tab.click("Close")
+  tab.type("Name", "Ada")
+  tab.reload()
+  expect heading(tab) == "No. 1004" and tab.value("Name") == "Ada"
+}
+
+test "two tabs start different orders, and each keeps its own open" {
+  (first, second) = (open_tab("/"), open_tab("/"))
+  first.click("New order")
+  second.click("New order")
+  first.type("Name", "Ada")
+  second.type("Name", "Bea")
+  expect (heading(first), first.value("Name")) == ("No. 1004", "Ada")
+  expect (heading(second), second.value("Name")) == ("No. 1005", "Bea")
+}
