@@ -1,11 +1,14 @@
 // The dialog that lists every order.
+import browser
 import fields
 import icons { Icon }
 import time
+import uploads { FileButton }
 import extra/data_table
 import widgets/dialog { Dialog }
 import widgets/menus { Menu, MenuItem }
 import ../desk
+import ../rules/order_files
 import ../rules/orders { Order }
 import ../rules/review { Review, State, bottom_up }
 import ./plate { Plate }
@@ -59,7 +62,10 @@ pub view OrderBook(on.close) {
         <Icon name={icons.x}/>
       </button>
     </header>
-    <data_table.Search table={@table} label="Search the orders"/>
+    <div class="finding">
+      <data_table.Search table={@table} label="Search the orders"/>
+      <FileOpener on.read={open(desk.add(value))}/>
+    </div>
     <data_table.Table class="orders" table={@table} label="Orders" empty="The book is empty.">
       view cell(entry, field) {
         match field {
@@ -75,6 +81,9 @@ pub view OrderBook(on.close) {
       }
     </data_table.Table>
     <data_table.Footer table={@table}/>
+    <p class="where">
+      "The book is kept in this browser only. To keep an order safe, save it to a file."
+    </p>
   </Dialog>
 }
 
@@ -91,8 +100,32 @@ view Actions(number: Int, on.repeat) {
   <Menu class="ghost icon" aria-label="More for order {number}">
     view label() { <Icon name={icons.ellipsis}/> }
     <MenuItem on.click={on.repeat()}>"Repeat as a new order"</MenuItem>
+    <MenuItem on.click={download(desk.find(number))}>"Save to a file"</MenuItem>
     <MenuItem class="danger" on.click={ask_to_delete(number)}>"Delete…"</MenuItem>
   </Menu>
+}
+
+fn download(order: Order) {
+  Files.download(File([order_files.write(order)], "china-order-{order.number}.json"))
+}
+
+view FileOpener(on.read: Order) {
+  var complaint: Text? = none
+
+  action read(file: File) {
+    restart if running
+
+    text = await Files.read_text(file)
+    match order_files.read(text else "") {
+      some(order) => await on.read(order)
+      none => @complaint = "{Files.name(file)} isn't an order that was saved from this page."
+    }
+  }
+
+  <FileButton accept=".json" multiple={false} on.files={for file in value { read(file) }}>
+    <Icon name={icons.folder_open}/>"Open a file"
+  </FileButton>
+  if @complaint is some(sentence) { <p class="alert danger" role="alert">{sentence}</p> }
 }
 
 action ask_to_delete(number: Int) {

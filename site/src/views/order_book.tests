@@ -102,3 +102,29 @@ test "two tabs start different orders, and each keeps its own open" {
   expect (heading(first), first.value("Name")) == ("No. 1004", "Ada")
   expect (heading(second), second.value("Name")) == ("No. 1005", "Bea")
 }
+
+test "an order that's saved to a file opens in another browser, as a new order" {
+  office = open_tab("/")
+  office.type("Name", "Ada")
+  office.click("Order book")
+  office.click("More for order 1001")
+  office.click("Save to a file")
+  saved = office.downloads()[0]
+  expect saved.name == "china-order-1001.json"
+
+  shop = open_tab("/", browser: "shop")
+  shop.add_file(saved.name, "application/json", saved.body)
+  shop.click("Order book")
+  shop.type(css("input[type=file]"), saved.name)
+  expect (heading(shop), shop.value("Name")) == ("No. 1004", "Ada")
+  expect firings_shown(shop).size == 3
+}
+
+test "a file that isn't an order is refused, and adds nothing" {
+  tab = open_tab("/")
+  tab.add_file("menu.json", "application/json", `{"soup": "leek"}`.bytes)
+  tab.click("Order book")
+  tab.type(css("input[type=file]"), "menu.json")
+  expect tab.is_visible("menu.json isn't an order that was saved from this page.")
+  expect tab.count(css(".opener")) == 3
+}

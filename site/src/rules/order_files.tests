@@ -1,0 +1,26 @@
+import ./examples
+
+test "an order reads back as it was written" {
+  for order in examples.all() { expect read(write(order)) == order }
+}
+
+test "other files are refused" {
+  for text in ["", "Dear Sir", "[]", `{}`, `{"number": 7, "street": "High Street"}`] {
+    expect read(text) is none
+  }
+}
+
+test "a file that's been edited into nonsense is refused" {
+  text = write(examples.trentham())
+  for (sound, broken) in [
+    (`"id":7`, `"id":6`),
+    (`"id":7`, `"id":9007199254740991`),
+    (`"beneath":[4]`, `"beneath":[8]`),
+    (`"without":[4,5]`, `"without":[4,8]`),
+    (`"quantity":48`, `"quantity":0`),
+    (`"high":1060`, `"high":10600`),
+    (`"sorting":2.0`, `"sorting":100`),
+  ] {
+    expect text.contains(sound) and read(text.replace(sound, broken)) is none
+  }
+}
