@@ -19,6 +19,7 @@
 }
 
 html, body { background: var(--desk); }
+html { scroll-padding-top: 5rem; }
 h1, h2, h3 { font-family: var(--font-heading); letter-spacing: 0; }
 
 main { padding: 1rem var(--margin) 3rem; }
@@ -35,6 +36,13 @@ main { padding: 1rem var(--margin) 3rem; }
 @media (width < 36rem) {
   :root { --margin: .75rem; }
   .part { padding-inline: .85rem; }
+}
+
+@page { margin: 14mm; }
+
+@media print {
+  html, body { background: none; }
+  main { padding: 0; }
 }
 
 @media (prefers-reduced-motion: reduce) {

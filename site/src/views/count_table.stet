@@ -3,20 +3,31 @@ import ../rules/firings { Firing }
 import ../rules/jobs { Batch, Stage, stages_of }
 import ./tables { Cell, Heading, TextTable }
 
+// A table that's any wider would lose columns on paper, so a long route goes on in another.
+const most_stages_across = 6
+
 pub view CountTable(plan: [Firing], batches: [Batch]) {
   stages = stages_of(plan)
-  headings: List<Heading> = [
+
+  for part in 0..stages.size.ceil_div(most_stages_across) {
+    from = part * most_stages_across
+    across = stages[from..min(from + most_stages_across, stages.size)]
+    <TextTable
+      class="counts"
+      label="Pieces left after each stage"
+      headings={headings(across)}
+      rows={batches.map(batch => row(batch, across))}
+    />
+  }
+}
+
+fn headings(stages: [Stage]) -> List<Heading> {
+  var all: List<Heading> = [
     Heading { label: "Piece" },
     Heading { label: "Blanks", is_figure: true },
   ]
-  rows = batches.map(batch => row(batch, stages))
-
-  <TextTable
-    class="counts"
-    label="Pieces left after each stage"
-    headings={headings + stages.map(stage => Heading { label: heading(stage), is_figure: true })}
-    rows={rows}
-  />
+  for stage in stages { all.push(Heading { label: heading(stage), is_figure: true }) }
+  all
 }
 
 fn heading(stage: Stage) -> Text {

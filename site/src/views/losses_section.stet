@@ -12,7 +12,7 @@ pub view LossesSection(losses: Losses, review: Review) {
     <header>
       <hgroup>
         <h2>"Expected breakage"</h2>
-        <p>"Half a plate can't break, so each loss is rounded up to a whole piece."</p>
+        <p>"Pieces are lost whole, so the loss at each stage is rounded up."</p>
       </hgroup>
     </header>
     <div class="rates">

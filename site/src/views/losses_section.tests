@@ -45,3 +45,14 @@ test "no blanks are counted for layers that can't be fired" {
   cover(tab, "Mazarine ground", "Printed leaves")
   expect tab.count(css(".counts")) == 0
 }
+
+test "a long route goes on in a second table" {
+  tab = open_tab("/")
+  cover(tab, "Gold scrolls", "Rosebuds")
+  cover(tab, "Gold lines", "Gold scrolls")
+  expect tab.count(css(".counts")) == 2
+  expect tab.texts(css(".counts + .counts thead th")) == ["Piece", "Blanks", "Delivered"]
+
+  // Working backward, the counts are 48, 49, 50, 52, 54, 56, 59 and 61.
+  expect rows_of(tab, ".counts + .counts")[0] == "Dinner plate | 61 | 48 (−1)"
+}

@@ -9,5 +9,5 @@ h2 { margin: 0; font-size: 1.5rem; }
 .opener { display: flex; align-items: center; justify-content: start; gap: .75rem; width: 100%; padding-block: .35rem; text-align: start; }
 .opener:hover strong { text-decoration: underline; }
 .opener span { display: grid; overflow-wrap: anywhere; }
-.opener small { color: var(--muted-foreground); }
+.opener small { font-weight: 400; color: var(--muted-foreground); }
 .thumbnail { width: 3.25rem; height: 3.25rem; }

@@ -3,7 +3,7 @@ import ./reading { cover, enter, firings_shown, rows_of }
 
 with test_tabs
 
-fn heading(tab: BrowserTab) -> Text { tab.texts(css("h1 span")).join("") }
+fn heading(tab: BrowserTab) -> Text { tab.texts(css(".serial")).join("") }
 
 fn delete(tab: BrowserTab, number: Int) {
   tab.click("More for order {number}")

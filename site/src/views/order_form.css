@@ -1,12 +1,16 @@
 .order-form { display: grid; gap: 1rem 1.25rem; }
 .parts { display: grid; gap: 1rem; min-width: 0; }
 
-@media (width < 68rem) {
-  .outcome { order: -1; }
+.warning-bar { display: none; }
+
+/* The plan is above the form, and may be out of sight when a change breaks it. */
+@media screen and (width < 68rem) {
+  .outcome { order: -1; overflow-anchor: none; }
+  .warning-bar { position: sticky; z-index: 4; bottom: .75rem; display: block; height: auto; padding-block: .6rem; box-shadow: 0 4px 16px #0005; white-space: normal; }
 }
 
 /* The plan stays in sight while the form scrolls past it. */
 @media screen and (width >= 68rem) {
   .order-form { grid-template-columns: minmax(0, 1fr) clamp(29rem, 40%, 38rem); align-items: start; }
-  .outcome { position: sticky; top: 1rem; max-height: calc(100dvh - 2rem); overflow-y: auto; }
+  .outcome { position: sticky; top: 4.6rem; max-height: calc(100dvh - 5.4rem); overflow-y: auto; }
 }

@@ -1,4 +1,5 @@
 import ../desk
+import ../rules/explanations { headline }
 import ./customer_section { CustomerSection, NotesSection }
 import ./example_note { ExampleNote }
 import ./kiln_panel { KilnPanel }
@@ -15,7 +16,12 @@ pub view OrderForm() {
       <PiecesSection order={desk.order}/>
       <LossesSection losses={desk.order.losses} review={desk.review}/>
       <NotesSection order={desk.order}/>
+      if desk.review.problems.first_where(problem => problem is not :missing(_)) is some(problem) {
+        <button class="primary danger warning-bar" on.click={Window.scroll_to("plan")}>
+          "{headline(problem)}. See why"
+        </button>
+      }
     </div>
-    <KilnPanel class="outcome" order={desk.order} review={desk.review}/>
+    <KilnPanel id="plan" class="outcome" order={desk.order} review={desk.review}/>
   </div>
 }

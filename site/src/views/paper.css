@@ -7,11 +7,14 @@
 
 .paper { display: flex; flex-direction: column; gap: 1.25rem; padding: clamp(1rem, 5vw, 3.25rem); background: #fff; color: var(--foreground); box-shadow: 0 1px 3px #0002, 0 18px 40px -18px #3a2a0a60; overflow-wrap: anywhere; }
 .paper :global(:is(h2, h3, p, ul, ol, dl)) { margin: 0; }
-.paper :global(:is(th, td)) { height: auto; padding-block: .4rem; }
 
 .facts { display: flex; flex-wrap: wrap; gap: .6rem 2.25rem; }
 dt { color: var(--muted-foreground); font-size: .6875rem; letter-spacing: .08em; text-transform: uppercase; }
 dd { margin: 0; font-family: var(--font-heading); font-size: 1.0625rem; }
+
+@media print, (width >= 48rem) {
+  .paper :global(:is(th, td)) { height: auto; padding-block: .4rem; }
+}
 
 @media print {
   .toolbar { display: none; }

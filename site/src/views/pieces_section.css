@@ -11,4 +11,9 @@
 .tick:not(:has(:checked)) :global(svg) { opacity: .25; }
 
 .new-piece { display: grid; grid-template-columns: minmax(0, 16rem) auto auto; justify-content: start; gap: .5rem; max-width: none; }
+@media (width < 30rem) {
+  .new-piece { grid-template-columns: auto 1fr; }
+  .shape { grid-column: 1 / -1; }
+}
+
 .shape :global(input) { width: 100%; }

@@ -111,7 +111,7 @@ view NewPieceForm() {
       <Combobox
         id="new-piece"
         aria-label="New piece"
-        placeholder="Teapot, side plate…"
+        placeholder="Shape, such as teapot"
         no_options=""
         text={@name}
         options={usual_shapes.filter(shape => text_search.contains(shape, @name))}

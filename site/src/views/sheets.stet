@@ -14,7 +14,10 @@ pub table Sheet | label: Str {
 
 var shown = Sheet.order_form
 
-pub fn show(sheet: Sheet) { @shown = sheet }
+pub fn show(sheet: Sheet) {
+  @shown = sheet
+  Window.scroll("html", 0, 0)
+}
 
 pub view SheetTabs() {
   <Tabs id="sheets" aria-label="Sheets" items={Sheet.all} selected={@shown} on.select={show(value)}>

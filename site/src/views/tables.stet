@@ -21,7 +21,7 @@ pub view TextTable(label: Str, headings: [Heading], rows: [List<Cell>], ...div) 
   live table = data_table.table(@lines, line => "{line.position}", @columns, query: all_rows)
 
   <div class="text-table" ...>
-    <data_table.Table table={@table} label={label} cards={false}>
+    <data_table.Table table={@table} label={label}>
       view cell(line, field) {
         at = field.to_int() else return
         shown = line.cells.get(at) else return

@@ -1,6 +1,6 @@
 .top-bar { display: flex; flex-wrap: wrap; align-items: center; gap: .25rem 1.5rem; padding: .6rem var(--margin); border-bottom: 3px double var(--gilt); background: var(--cobalt); color: #fff; }
 h1 { margin: 0; font-size: 1.3rem; font-weight: 400; }
-h1 span { margin-left: .4rem; color: var(--gilt); white-space: nowrap; }
+.serial { margin-left: .4rem; color: var(--gilt); white-space: nowrap; }
 .tools { display: flex; gap: .25rem; margin-left: auto; }
 
 .tools button { color: #fff; }
@@ -12,8 +12,18 @@ nav :global([role=tablist]) { margin: 0; border: 0; box-shadow: none; }
 nav :global([role=tab]) { color: #c9cfee; }
 nav :global([role=tab][aria-selected=true]) { border-color: var(--gilt); color: #fff; }
 
-@media (width < 56rem) {
+/* Undo stays within reach, wherever there's room for it. */
+@media (width >= 68rem) {
+  .top-bar { position: sticky; z-index: 5; top: 0; }
+}
+
+@media (width < 60rem) {
+  .top-bar { column-gap: .5rem; }
   nav { order: 1; width: 100%; }
+}
+
+@media (width < 42rem) {
+  .long-title { display: none; }
 }
 
 @media print {

@@ -13,7 +13,11 @@ pub view TopBar() {
   }
 
   <header class="top-bar dark">
-    <h1>"China Decoration Order " <span>"No. {desk.order.number}"</span></h1>
+    <h1>
+      <span class="long-title">"China Decoration "</span>
+      "Order "
+      <span class="serial">"No. {desk.order.number}"</span>
+    </h1>
     <nav><SheetTabs/></nav>
     <div class="tools">
       <button
