@@ -1,99 +1,122 @@
 // The artwork for each motif, on a plate whose radius is 100. Its rim runs from 68 to 97. The
 // shapes take their paint from the group that they're drawn in.
 import ../rules/layers { Layer }
+import ./paths { around, disc, mirrored, placed }
 
 pub view Artwork(layer: Layer) {
   match layer.motif {
     :rim_ground => <circle r="83" fill="none" stroke-width="28"/>
     :well_ground => <circle r="62" stroke="none"/>
-    :panels => <Around count={6}><Panel/></Around>
-    :trellis => <Around count={36}>
-      <path d="M-6.2-70L8.3-95M6.2-70L-8.3-95" stroke-width="1"/>
-    </Around>
-    :garland => <Around count={24}><Sprig/></Around>
-    :blossoms => <Around count={6}><Posy/></Around>
-    :scrolls => <Around count={6} turn={30}><Scroll/></Around>
-    :beads => <Around count={60}><circle cy="-64" r="1.7" stroke="none"/></Around>
-    :foliage => <Foliage/>
-    :flowers => <Flowers/>
+    :panels => <path d={@panels} stroke="none"/>
+    :trellis => <path d={@trellis} fill="none"/>
+    :garland => <Drawn figure={@garland}/>
+    :blossoms => <Roses roses={@blossoms} line={0.25}/>
+    :scrolls => <Drawn figure={@scrolls} class="fine"/>
+    :beads => <Beads radius={64} size={3.4} count={60}/>
+    :foliage => <Drawn figure={@foliage} fill-opacity=".8"/>
+    :flowers => <Roses roses={@flowers} line={0.6}/>
     :cypher => <Cypher letters={layer.lettering.trim()}/>
     :lines => {
-      <circle r="97.6" fill="none" stroke-width="3.2"/>
-      <circle r="68.6" fill="none" stroke-width="1.8"/>
+      <circle class="fine" r="97.6" fill="none" stroke-width="3.2"/>
+      <circle class="fine" r="68.6" fill="none" stroke-width="1.8"/>
     }
   }
 }
 
-view Around(count: Int, turn: Int = 0, children: view()) {
-  for step in 0..count {
-    <g transform="rotate({turn + 360 * step / count})">children()</g>
-  }
-}
+live panels = around(
+  6,
+  "M 0,-93.5 C 6,-95 11,-93.5 14,-90 C 20,-90 23,-85 22,-80 C 22,-74 16,-71 11,-73 "
+    + "C 8,-71.5 4,-72 0,-73 C -4,-72 -8,-71.5 -11,-73 C -16,-71 -22,-74 -22,-80 "
+    + "C -23,-85 -20,-90 -14,-90 C -11,-93.5 -6,-95 0,-93.5 Z",
+)
 
-view Panel() {
-  <path
-    stroke="none"
-    d="M0-93.5C6-95 11-93.5 14-90C20-90 23-85 22-80C22-74 16-71 11-73C8-71.5 4-72 0-73C-4-72-8-71.5-11-73C-16-71-22-74-22-80C-23-85-20-90-14-90C-11-93.5-6-95 0-93.5Z"
-  />
-}
+live trellis = around(48, mirrored("M -9.1,-69.4 L 12.4,-94.2"))
 
-view Sprig() {
-  <path d="M-11-82Q0-84 11-82" fill="none" stroke-width=".9"/>
-  <path d="M-8-82.5Q-5-92 7-91Q2-83-8-82.5ZM-1-82.5Q2-73 13-74Q9-82-1-82.5Z" stroke="none"/>
-  <circle cx="10" cy="-87" r="1.3" stroke="none"/>
-}
+// Stems are drawn as lines, and leaves are filled.
+data Figure { stems: Text, leaves: Text }
 
-view Posy() {
-  <g transform="translate(0 -83) scale(.42)"><Rose/></g>
-  <g transform="translate(12.5 -81.5) scale(.26)"><Rose/></g>
-  <g transform="translate(-12.5 -81.5) scale(.26)"><Rose/></g>
-}
-
-view Scroll() {
-  for side in [1, -1] {
-    <g transform="scale({side} 1)">
-      <path
-        d="M0-72C2-80 6-91 13-90C19-89 18-81 13.5-82C11-82.5 11.5-86 13.5-85.5M1-73C5-78 12-79 14-75C15-72 11-70.5 10-73"
-        fill="none"
-        stroke-width="1.2"
-      />
-      <circle cx="19.5" cy="-91" r="1" stroke="none"/>
-    </g>
-  }
-  <path d="M0-94.5Q4.5-88 0-81Q-4.5-88 0-94.5Z" stroke="none"/>
-}
-
-view Rose() {
-  <g stroke="#fff" stroke-opacity=".55" stroke-width=".7">
-    <Around count={6}><path d="M0 0C-13-7-8-17 0-15.5C8-17 13-7 0 0Z"/></Around>
-    <circle r="10" fill="#000" fill-opacity=".12" stroke="none"/>
-    <Around count={5} turn={25}><path d="M0 0C-9-4-6-11 0-10C6-11 9-4 0 0Z"/></Around>
-    <circle r="4.5" fill="#000" fill-opacity=".25"/>
-    <path d="M-2 1Q-2-2.5 1-2Q3 0 .5 1.2" fill="none"/>
+view Drawn(figure: Figure, ...g) {
+  <g ...>
+    <path d={figure.stems} fill="none" stroke-width="1.1"/>
+    <path d={figure.leaves} stroke="none"/>
   </g>
 }
 
-view Flowers() {
-  <g transform="translate(-7 3) scale(1.15)"><Rose/></g>
-  <g transform="translate(16 -12) rotate(20) scale(.8)"><Rose/></g>
-  <g transform="translate(15 17) rotate(40) scale(.6)"><Rose/></g>
-  <g transform="translate(-12 -24) scale(.4)"><Rose/></g>
+live garland = Figure {
+  stems: around(24, "M -11,-82 Q 0,-84 11,-82"),
+  leaves: around(
+    24,
+    "M -8,-82.5 Q -5,-92 7,-91 Q 2,-83 -8,-82.5 Z M -1,-82.5 Q 2,-73 13,-74 Q 9,-82 -1,-82.5 Z "
+      + placed(disc, scale: 1.3, x: 10.0, y: -87.0),
+  ),
 }
 
-view Foliage() {
-  for (angle, length) in [
-    (-62, 1.0), (-8, 0.9), (38, 1.05), (100, 0.95), (160, 1.0), (205, 0.8), (250, 1.0),
-  ]
-      key angle {
-    <g transform="rotate({angle}) scale({length})">
-      <path d="M0 0Q-2-20 1-36" fill="none" stroke-width=".9"/>
-      <path
-        d="M1-34Q-6-43 3-52Q9-42 1-34ZM0-27Q-11-27-13-38Q-2-38 0-27ZM0-25Q10-25 14-35Q3-37 0-25Z"
-        fill-opacity=".72"
-        stroke-width=".5"
-      />
-    </g>
+const curl = "M 0,-72 C 2,-80 6,-91 13,-90 C 19,-89 18,-81 13.5,-82 C 11,-82.5 11.5,-86 13.5,-85.5 "
+  + "M 1,-73 C 5,-78 12,-79 14,-75 C 15,-72 11,-70.5 10,-73"
+
+// The scrolls fall between the panels.
+live scrolls = Figure {
+  stems: around(6, mirrored(curl), turn: 30.0),
+  leaves: around(
+    6,
+    "M 0,-94.5 Q 4.5,-88 0,-81 Q -4.5,-88 0,-94.5 Z " + mirrored(placed(disc, x: 19.5, y: -91.0)),
+    turn: 30.0,
+  ),
+}
+
+live foliage = Figure {
+  stems: fanned("M 0,0 Q -2,-20 1,-36"),
+  leaves: fanned(
+    "M 1,-34 Q -6,-43 3,-52 Q 9,-42 1,-34 Z M 0,-27 Q -11,-27 -13,-38 Q -2,-38 0,-27 Z "
+      + "M 0,-25 Q 10,-25 14,-35 Q 3,-37 0,-25 Z"
+  ),
+}
+
+// Uneven turns and lengths make a spray look painted by hand.
+fn fanned(sprig: Str) -> Text {
+  [(-62.0, 1.0), (-8.0, 0.9), (38.0, 1.05), (100.0, 0.95), (160.0, 1.0), (205.0, 0.8), (250.0, 1.0)]
+    .map(((turn, scale)) => placed(sprig, scale: scale, turn: turn))
+    .join(" ")
+}
+
+data Rose { petals: Text, inner_petals: Text, heart: Text }
+
+// Makes a group of roses, by arranging each part of one rose in the same way.
+fn roses(arrange: fn(Str) -> Text) -> Rose {
+  Rose {
+    petals: arrange(around(6, "M 0,0 C -13,-7 -8,-17 0,-15.5 C 8,-17 13,-7 0,0 Z")),
+    inner_petals: arrange(around(5, "M 0,0 C -9,-4 -6,-11 0,-10 C 6,-11 9,-4 0,0 Z", turn: 25.0)),
+    heart: arrange(placed(disc, scale: 4.0)),
   }
+}
+
+live blossoms = roses(part => {
+  bud = placed(part, scale: 0.26, x: 12.5, y: -81.5)
+  around(6, "{placed(part, scale: 0.42, y: -83.0)} {mirrored(bud)}")
+})
+
+live flowers = roses(
+  part => [
+    placed(part, scale: 1.15, x: -8.0, y: 4.0),
+    placed(part, scale: 0.8, turn: 20.0, x: 17.0, y: -13.0),
+    placed(part, scale: 0.6, turn: 40.0, x: 17.0, y: 17.0),
+    placed(part, scale: 0.4, x: -12.0, y: -23.0),
+  ].join(" ")
+)
+
+view Roses(roses: Rose, line: F64) {
+  <g stroke="#fff" stroke-opacity=".55" stroke-width={line}>
+    <path d={roses.petals}/>
+    <path d={roses.inner_petals} stroke="none"/>
+    <path d={roses.inner_petals} fill="#000" fill-opacity=".14"/>
+    <path d={roses.heart} stroke="none"/>
+    <path d={roses.heart} fill="#000" fill-opacity=".32"/>
+  </g>
+}
+
+// A dash of no length, with round ends, is a dot.
+view Beads(radius: Int, size: F64, count: Int) {
+  <circle r={radius} fill="none" stroke-width={size} pathLength={count} stroke-dasharray="0 1"/>
 }
 
 view Cypher(letters: Str) {
@@ -101,6 +124,6 @@ view Cypher(letters: Str) {
   size = min(38, 70 / shown.char_count())
 
   <circle r="32" fill="none" stroke-width=".8"/>
-  <Around count={36}><circle cy="-36" r=".9" stroke="none"/></Around>
+  <Beads radius={36} size={1.8} count={36}/>
   <text class="cypher" font-size={size} text-anchor="middle" dy=".34em" stroke="none">{shown}</text>
 }

@@ -12,3 +12,4 @@ p { margin: 0; }
 .remedies button:hover { background: var(--accent); }
 
 .to-do { display: flex; align-items: center; gap: .5rem; padding: .5rem .75rem; border-radius: 8px; background: var(--warning-soft); color: var(--warning); }
+.more { color: var(--muted-foreground); }

@@ -7,14 +7,20 @@ import ../rules/problems { Problem }
 import ../rules/remedies { Remedy }
 import ./heat_chart { ClashChart }
 
+// One mistake can ruin every layer beneath it, and mending the first often mends the rest.
+const most_shown = 4
+
 pub view ProblemList(problems: [Problem], order: Order) {
   <div class="problems" tabindex="-1" aria-live="polite">
-    for problem in problems key problem.subject() {
+    for problem in problems[..min(most_shown, problems.size)] key problem.subject() {
       if problem is :missing(_) {
         <p class="to-do"><Icon name={icons.circle_dashed}/>{headline(problem)}</p>
       } else {
         <ProblemCard problem={problem} order={order}/>
       }
+    }
+    if problems.size > most_shown {
+      <p class="more">"And {problems.size - most_shown} more, once these are dealt with."</p>
     }
   </div>
 }

@@ -66,3 +66,12 @@ test "a missing name is asked for, without hiding the plan" {
   tab.type("Name", " ")
   expect tab.texts(css(".to-do")) == ["Enter the customer's name"] and firings_shown(tab).size == 3
 }
+
+test "a heap of problems is shown a few at a time" {
+  tab = open_tab("/")
+  cover(tab, "Mazarine ground", "Painted roses")
+  tab.click("Must be microwave safe")
+  tab.click("Must be dishwasher safe")
+  expect headlines(tab).size == 4
+  expect tab.texts(css(".more")) == ["And 1 more, once these are dealt with."]
+}
