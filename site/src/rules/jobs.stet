@@ -57,7 +57,8 @@ spec fn is_batch_for(batch: Batch, piece: Piece, plan: [Firing], losses: Losses)
     and batch.stages.has(:sorting)
     and batch.stages.has(:inspection)
     and (every at, firing in plan {
-      batch.stages.has(:firing(at)) == any layer in firing.layers { piece.carries(layer) }
+      batch.stages.has(:firing(at))
+        == any layer in firing.layers { not piece.without.has(layer.id) }
     })
     and is_tally(batch.counts, piece.quantity, batch.stages.map(stage => stage.loss(plan, losses)))
 }

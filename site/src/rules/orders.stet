@@ -98,6 +98,11 @@ pub fn Order.is_safe_for(self, wish: Wish, piece: Piece) -> Bool {
     if piece.carries(layer) { layer.suits(wish) }
   }
 
+  // Nobody is told to put a layer in the dishwasher unless its supplier allows that.
+  claim if result and wish == :dishwasher {
+    every layer in @layers { layer.is_dishwasher_safe or piece.without.has(layer.id) }
+  }
+
   // Metal sparks in a microwave.
   claim if result and wish == :microwave {
     every layer in @layers { not layer.material.has_metal or piece.without.has(layer.id) }

@@ -5,12 +5,16 @@ import ./jobs { Batch, Job }
 import ./layers { Layer }
 import ./orders { Order }
 import ./problems { Problem }
+import ./soundness
 
 // The plan and the batches are shown as soon as they're known, but the job waits until there are
 // no problems at all. There's a batch for every piece or for none, so a total never falls short.
 pub data Review { plan: List<Firing>?, batches: List<Batch>, problems: List<Problem>, job: Job? }
 
 pub fn Review.of(order: Order) -> Review {
+  claim if result.job is some(job) { job.order == order }
+  claim if result.plan is some(shown) { soundness.is_sound(shown, order.layers) }
+
   plan = firings.schedule(order.layers)
   batches = if plan is some(known) { jobs.batches_for(order, known) else [] } else { [] }
   found = problems.find(order)

@@ -37,7 +37,7 @@ pub spec fn keeps_order(plan: [Firing]) -> Bool {
 
 pub spec fn none_covers(first: [Layer], afterward: [Layer]) -> Bool {
   every upper in first {
-    every lower in afterward { not upper.covers(lower) }
+    every lower in afterward { not upper.beneath.has(lower.id) }
   }
 }
 
@@ -45,7 +45,7 @@ pub spec fn none_covers(first: [Layer], afterward: [Layer]) -> Bool {
 pub spec fn is_in_order(load: [Layer]) -> Bool {
   every i, upper in load {
     every j, lower in load {
-      if upper.covers(lower) { j < i and lower.takes_cover_unfired }
+      if upper.beneath.has(lower.id) { j < i and lower.takes_cover_unfired }
     }
   }
 }
