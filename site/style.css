@@ -23,6 +23,7 @@ html { scroll-padding-top: 5rem; }
 h1, h2, h3 { font-family: var(--font-heading); letter-spacing: 0; }
 
 main { padding: 1rem var(--margin) 3rem; }
+main > .alert { margin-bottom: 1rem; }
 
 /* A part of the order form. */
 .part { display: grid; grid-template-columns: 100%; gap: .75rem; padding: 1rem 1.25rem 1.15rem; border: 1px solid var(--border); border-radius: 14px; background: var(--card); }

@@ -1,4 +1,5 @@
 // A pottery's order form, which arranges layers of decoration into kiln firings.
+import site
 import widgets/dialog { ConfirmDialog }
 import widgets/shortcuts { Command }
 import widgets/tooltips { Tooltips }
@@ -6,6 +7,9 @@ import ./desk
 import ./views/plate { Paints }
 import ./views/sheets { OpenSheet }
 import ./views/top_bar { TopBar }
+
+// The released site works from any folder.
+const config = site.Config { base: "./" }
 
 type Shortcut = undo | redo
 
@@ -23,9 +27,17 @@ view Page() {
       none => {}
     }}
   >
+    <title>"No. {desk.order.number} · China Decoration Order"</title>
     <Paints/>
     <TopBar/>
-    <main><OpenSheet/></main>
+    <main>
+      if desk.is_book_unreadable {
+        <p class="alert warning" role="alert">
+          "The saved order book couldn't be read, so these are the examples."
+        </p>
+      }
+      <OpenSheet/>
+    </main>
     <ConfirmDialog/>
     <Tooltips/>
   </div>

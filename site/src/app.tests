@@ -42,10 +42,11 @@ test "only the paper is printed" {
   expect not tab.is_visible("New order") and not tab.is_visible("Print the route card")
 }
 
-test "a damaged order book doesn't stop the page from opening" {
+test "a damaged order book is owned up to, and doesn't stop the page from opening" {
   tab = open_tab("/")
   tab.store(:local, "order book", `{"orders": [{"number": "x"`)
   tab.reload()
+  expect tab.is_visible("The saved order book couldn't be read, so these are the examples.")
   expect tab.value("Pattern") == "Trentham"
 }
 

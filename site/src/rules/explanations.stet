@@ -19,6 +19,7 @@ pub fn headline(problem: Problem) -> Text {
     :missing(:layers) => "Add a layer of decoration"
     :missing(:pieces) => "Add the pieces that are wanted"
     :missing(:piece_name) => "Give every piece a name"
+    :missing(:lettering) => "Enter the letters for the cypher"
   }
 }
 

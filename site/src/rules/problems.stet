@@ -19,7 +19,7 @@ pub type Problem =
   | same_title(Text)
   | missing(Part)
 
-pub type Part = customer | layers | pieces | piece_name
+pub type Part = customer | layers | pieces | piece_name | lettering
 
 // This tells an order's problems apart, and stays the same while a problem's details change.
 pub fn Problem.subject(self) -> Text {
@@ -123,5 +123,9 @@ fn slips(order: Order) -> List<Problem> {
   if order.layers.is_empty() { found.push(:missing(:layers)) }
   if order.pieces.is_empty() { found.push(:missing(:pieces)) }
   if order.pieces.any(piece => piece.name.is_blank()) { found.push(:missing(:piece_name)) }
+  if order.layers.any(layer => layer.motif == :cypher and layer.lettering.is_blank()) {
+    found.push(:missing(:lettering))
+  }
+
   found
 }

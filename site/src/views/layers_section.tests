@@ -14,7 +14,7 @@ test "a new layer starts with its material's range, and joins a firing that suit
     == "Firing 2 at 830 °C: Ivory panels, Printed leaves, Painted roses, Iron red blossoms"
 }
 
-test "covering a layer that has to be fired first adds a firing, and uncovering it saves that" {
+test "covering a layer that has to be fired first adds a firing, unless it takes cover unfired" {
   tab = open_tab("/")
   cover(tab, "Gold lines", "Gold scrolls")
   expect firings_shown(tab)[2..]
@@ -22,6 +22,23 @@ test "covering a layer that has to be fired first adds a firing, and uncovering 
   tab.click("Details of Gold scrolls")
   tab.click("Can be covered before it's fired")
   expect firings_shown(tab)[2..] == ["Firing 3 at 765 °C: Rosebuds, Gold scrolls, Gold lines"]
+}
+
+test "taking a covering away lets the layer go in an earlier firing" {
+  tab = open_tab("/")
+  enter(tab, "Heat limit for Rosebuds", "830")
+  expect firings_shown(tab)[2].contains("Rosebuds")
+  tab.click(css(".layer:nth-child(3) .chip-remove"))
+  expect firings_shown(tab)[1]
+    == "Firing 2 at 825 °C: Ivory panels, Rosebuds, Printed leaves, Painted roses"
+}
+
+test "the supplier's word on dishwashers overrides the material's" {
+  tab = open_tab("/")
+  tab.click("Must be dishwasher safe")
+  tab.click("Details of Rosebuds")
+  tab.click("The supplier says it's dishwasher safe")
+  expect tab.texts(css(".problem h3")) == ["Gold scrolls and Gold lines can't go in a dishwasher"]
 }
 
 test "a new range regroups the firings, and a tight one gets a caution" {
@@ -44,7 +61,9 @@ test "a layer's looks name it until it's given a name" {
   tab.click("Details of Ivory panels")
   tab.click("Primrose")
   tab.click("Cypher")
+  expect tab.texts(css(".to-do")) == ["Enter the letters for the cypher"]
   tab.type("Letters", "IA")
+  expect tab.count(css(".to-do")) == 0
   expect tab.is_visible("Details of Primrose cypher")
   expect tab.texts(css(".hero text")) == ["IA"]
   tab.type("Layer's name", "Initials")
