@@ -18,6 +18,7 @@ test "the confirmation lists what was ordered, and not the blanks or the shop's 
     "Teacup | 24 | Without Printed leaves and Painted roses | No | No",
     "Saucer | 24 | Only Mazarine ground, Gold scrolls and Gold lines | No | No",
   ]
+  expect tab.count(css(".portrait [data-motif]")) == 7
   expect not tab.screen().contains("tureen")
 }
 

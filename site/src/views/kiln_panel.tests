@@ -37,3 +37,9 @@ test "the plate can be seen after each firing" {
   tab.click("Blank")
   expect tab.count(css(".hero [data-motif]")) == 0
 }
+
+test "the chart's axis is on the same scale" {
+  tab = open_tab("/")
+  expect tab.texts(css(".axis .track span")) == ["800°", "900°", "1000°"]
+  expect tab.attribute(css(".axis .track span", text: "900°"), "style") == "left: 50%;"
+}

@@ -75,3 +75,17 @@ test "a heap of problems is shown a few at a time" {
   expect headlines(tab).size == 4
   expect tab.texts(css(".more")) == ["And 1 more, once these are dealt with."]
 }
+
+test "a clash is drawn from the ruined layer's limit up to the heat that the other needs" {
+  tab = open_tab("/")
+  tab.click("See one that the kiln would ruin")
+
+  // The scale runs from 700 to 1070, and the gap from 780 to 1000.
+  gap = tab.attribute(css(".gap"), "style") else ""
+  expect gap.contains("left: 21.6%") and gap.contains("width: 59.4%")
+  expect tab.texts(css(".clash .name")) == ["Blue trellis", "Gold garland"]
+
+  // The garland is beneath everything else on the rim, so it's painted first.
+  expect tab.count(css(".hero [data-motif=garland] ~ [data-motif=trellis] ~ [data-motif=lines]"))
+    == 1
+}

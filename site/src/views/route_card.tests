@@ -1,5 +1,5 @@
 import test_tabs { css, open_tab }
-import ./reading { cover, rows_of }
+import ./reading { cover, enter, rows_of }
 
 with test_tabs
 
@@ -56,4 +56,19 @@ test "there's no route card for an order that the kiln would ruin" {
   expect not tab.is_visible("Print the route card") and tab.count(css(".step")) == 0
   tab.click("Undo")
   expect tab.is_visible("Print the route card") and tab.count(css(".step")) == 5
+}
+
+test "each stage is pictured as the ware should come out of it" {
+  tab = open_tab("/")
+  tab.click("Route card")
+  expect [1, 2, 3, 4, 5].map(step => tab.count(css(".step:nth-child({step}) [data-motif]")))
+    == [0, 1, 4, 7, 7]
+}
+
+test "the shop is warned of a tight window" {
+  tab = open_tab("/")
+  enter(tab, "Heat limit for Gold lines", "825")
+  tab.click("Route card")
+  expect tab.texts(css(".window"))[1]
+    == "The kiln must reach 820 °C, and never pass 825 °C. The kiln has only 5 °C to stray in this firing."
 }
