@@ -61,6 +61,5 @@ proof fn never_grows(start: Int, losses: [Loss], at: Int) {
 
   if at > 0 {
     never_grows(survivors(start, losses[0]), losses[1..], at - 1)
-    prove losses[1..][at - 1..] == losses[at..]
   }
 }

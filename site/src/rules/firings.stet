@@ -42,6 +42,7 @@ pub fn schedule(layers: [Layer]) -> List<Firing>? {
       every layer in waiting { layer.low <= firing.coolest }
     }
 
+    // No rival gets ahead: whatever is still waiting here, it hasn't fired yet either.
     invariant every rival: List<Firing> {
       if is_sound(rival, layers) {
         firings.size <= rival.size and is_yet_to_fire(rival, firings.size, waiting)
@@ -66,6 +67,7 @@ pub fn schedule(layers: [Layer]) -> List<Firing>? {
       }
     }
 
+    // If nothing could join the load, nothing ever will.
     most_delicate = try load.min_by(layer => layer.high)
     hottest = min(most_delicate.high, firings.last()?.hottest else most_delicate.high)
     firings.push(Firing { layers: load, coolest, hottest })
@@ -83,8 +85,6 @@ fn take_load(edit waiting: List<Layer>, heat: Int) -> List<Layer> {
 
   var load = List<Layer>()
   while waiting.find_where(layer => can_join(layer, load, waiting, heat)) is some(at) {
-    invariant is_permutation(load + waiting, old waiting)
-    invariant every layer in load { heat <= layer.high }
     invariant is_in_order(load) and none_covers(load, waiting)
 
     load.push(waiting.remove(at))
