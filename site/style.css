@@ -3,7 +3,8 @@
 @palette { color: #22357f; gray: warm }
 
 :root {
-  --font-heading: "Iowan Old Style", "Palatino Linotype", Palatino, "Book Antiqua", Georgia, "Liberation Serif", serif;
+  --font-heading: "Iowan Old Style", "Palatino Linotype", Palatino, "Book Antiqua", Georgia,
+    "Liberation Serif", serif;
   --radius: 7px;
   --margin: max(1.5rem, 50vw - 46rem);
   --desk: #f6f2e9;
@@ -26,13 +27,25 @@ main { padding: 1rem var(--margin) 3rem; }
 main > .alert { margin-bottom: 1rem; }
 
 /* A part of the order form. */
-.part { display: grid; grid-template-columns: 100%; gap: .75rem; padding: 1rem 1.25rem 1.15rem; border: 1px solid var(--border); border-radius: 14px; background: var(--card); }
+.part {
+  display: grid;
+  grid-template-columns: 100%;
+  gap: .75rem;
+  padding: 1rem 1.25rem 1.15rem;
+  border: 1px solid var(--border);
+  border-radius: 14px;
+  background: var(--card);
+}
+
 .part > header { display: flex; align-items: start; justify-content: space-between; gap: 1rem; }
 .part h2 { margin: 0; font-size: 1.25rem; }
 .part hgroup p { margin: .1rem 0 0; color: var(--muted-foreground); font-size: .8125rem; }
 
 /* A table takes the colour of the card or the paper that it's on. */
-:is(.part, .paper) :is(table, thead, tr, th, td) { --row-background: transparent; background: none; }
+:is(.part, .paper) :is(table, thead, tr, th, td) {
+  --row-background: transparent;
+  background: none;
+}
 
 @media (width < 36rem) {
   :root { --margin: .75rem; }

@@ -6,7 +6,16 @@ h2 { margin: 0; font-size: 1.5rem; }
 .finding .alert { width: 100%; margin: 0; }
 .where { color: var(--muted-foreground); font-size: .8125rem; }
 
-.opener { display: flex; align-items: center; justify-content: start; gap: .75rem; width: 100%; padding-block: .35rem; text-align: start; }
+.opener {
+  display: flex;
+  align-items: center;
+  justify-content: start;
+  gap: .75rem;
+  width: 100%;
+  padding-block: .35rem;
+  text-align: start;
+}
+
 .opener:hover strong { text-decoration: underline; }
 .opener span { display: grid; overflow-wrap: anywhere; }
 .opener small { font-weight: 400; color: var(--muted-foreground); }

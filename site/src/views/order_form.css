@@ -6,11 +6,25 @@
 /* The plan is above the form, and may be out of sight when a change breaks it. */
 @media screen and (width < 68rem) {
   .outcome { order: -1; overflow-anchor: none; }
-  .warning-bar { position: sticky; z-index: 4; bottom: .75rem; display: block; height: auto; padding-block: .6rem; box-shadow: 0 4px 16px #0005; white-space: normal; }
+
+  .warning-bar {
+    position: sticky;
+    z-index: 4;
+    bottom: .75rem;
+    display: block;
+    height: auto;
+    padding-block: .6rem;
+    box-shadow: 0 4px 16px #0005;
+    white-space: normal;
+  }
 }
 
 /* The plan stays in sight while the form scrolls past it. */
 @media screen and (width >= 68rem) {
-  .order-form { grid-template-columns: minmax(0, 1fr) clamp(29rem, 40%, 38rem); align-items: start; }
+  .order-form {
+    grid-template-columns: minmax(0, 1fr) clamp(29rem, 40%, 38rem);
+    align-items: start;
+  }
+
   .outcome { position: sticky; top: 4.6rem; max-height: calc(100dvh - 5.4rem); overflow-y: auto; }
 }

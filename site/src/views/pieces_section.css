@@ -4,13 +4,43 @@
 .ticks { display: flex; flex-wrap: wrap; gap: .35rem; padding-block: .25rem; }
 
 /* The checkbox covers its picture, unseen, so it still takes the clicks and the keys. */
-.tick { position: relative; display: block; width: 2rem; height: 2rem; border-radius: 50%; box-shadow: 0 0 0 1.5px var(--primary-text); }
-.tick input { position: absolute; z-index: 1; inset: 0; width: 100%; height: 100%; margin: 0; opacity: 0; cursor: pointer; }
+.tick {
+  position: relative;
+  display: block;
+  width: 2rem;
+  height: 2rem;
+  border-radius: 50%;
+  box-shadow: 0 0 0 1.5px var(--primary-text);
+}
+
+.tick input {
+  position: absolute;
+  z-index: 1;
+  inset: 0;
+  width: 100%;
+  height: 100%;
+  margin: 0;
+  opacity: 0;
+  cursor: pointer;
+}
+
 .tick:has(:focus-visible) { outline: 2px solid var(--ring); outline-offset: 3px; }
-.tick:not(:has(:checked)) { box-shadow: 0 0 0 1px var(--border); background: linear-gradient(135deg, transparent 48%, var(--muted-foreground) 48% 52%, transparent 52%); }
+
+.tick:not(:has(:checked)) {
+  box-shadow: 0 0 0 1px var(--border);
+  background: linear-gradient(135deg, transparent 48%, var(--muted-foreground) 48% 52%, transparent 52%);
+}
+
 .tick:not(:has(:checked)) :global(svg) { opacity: .25; }
 
-.new-piece { display: grid; grid-template-columns: minmax(0, 16rem) auto auto; justify-content: start; gap: .5rem; max-width: none; }
+.new-piece {
+  display: grid;
+  grid-template-columns: minmax(0, 16rem) auto auto;
+  justify-content: start;
+  gap: .5rem;
+  max-width: none;
+}
+
 @media (width < 30rem) {
   .new-piece { grid-template-columns: auto 1fr; }
   .shape { grid-column: 1 / -1; }

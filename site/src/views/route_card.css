@@ -1,10 +1,36 @@
-header { display: flex; flex-wrap: wrap; align-items: baseline; justify-content: space-between; gap: 0 1rem; padding-bottom: .5rem; border-bottom: 3px solid var(--cobalt); }
+header {
+  display: flex;
+  flex-wrap: wrap;
+  align-items: baseline;
+  justify-content: space-between;
+  gap: 0 1rem;
+  padding-bottom: .5rem;
+  border-bottom: 3px solid var(--cobalt);
+}
+
 h2 { color: var(--cobalt); font-size: 1.75rem; }
 h3 { font-size: 1.125rem; }
-.notes { padding: .55rem .8rem; border-left: 3px solid var(--gilt); background: #fbf6e6; white-space: pre-wrap; }
+
+.notes {
+  padding: .55rem .8rem;
+  border-left: 3px solid var(--gilt);
+  background: #fbf6e6;
+  white-space: pre-wrap;
+}
 
 .route { padding: 0; border-top: 1px solid var(--input); list-style: none; }
-.step { display: grid; grid-template-columns: 4.25rem minmax(0, 1fr) 8.5rem; align-items: start; gap: 1rem; margin: 0; padding-block: .7rem; border-bottom: 1px solid var(--input); break-inside: avoid; }
+
+.step {
+  display: grid;
+  grid-template-columns: 4.25rem minmax(0, 1fr) 8.5rem;
+  align-items: start;
+  gap: 1rem;
+  margin: 0;
+  padding-block: .7rem;
+  border-bottom: 1px solid var(--input);
+  break-inside: avoid;
+}
+
 .so-far { width: 100%; }
 .work { display: grid; gap: .25rem; }
 .coats { padding-left: 1.25rem; list-style: decimal; }
@@ -15,7 +41,15 @@ h3 { font-size: 1.125rem; }
 .sign-off { font-variant-numeric: tabular-nums; }
 .flow-count { font-weight: 600; }
 .allowance, .blank { color: var(--muted-foreground); font-size: .75rem; }
-.blank { height: 2.1rem; padding: .05rem .25rem; border: 1px solid var(--input); border-radius: 3px; font-size: .625rem; }
+
+.blank {
+  height: 2.1rem;
+  padding: .05rem .25rem;
+  border: 1px solid var(--input);
+  border-radius: 3px;
+  font-size: .625rem;
+}
+
 .tally { break-inside: avoid; }
 
 @media screen and (width < 36rem) {

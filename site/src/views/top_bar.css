@@ -1,4 +1,14 @@
-.top-bar { display: flex; flex-wrap: wrap; align-items: center; gap: .25rem 1.5rem; padding: .6rem var(--margin); border-bottom: 3px double var(--gilt); background: var(--cobalt); color: #fff; }
+.top-bar {
+  display: flex;
+  flex-wrap: wrap;
+  align-items: center;
+  gap: .25rem 1.5rem;
+  padding: .6rem var(--margin);
+  border-bottom: 3px double var(--gilt);
+  background: var(--cobalt);
+  color: #fff;
+}
+
 h1 { margin: 0; font-size: 1.3rem; font-weight: 400; }
 .serial { margin-left: .4rem; color: var(--gilt); white-space: nowrap; }
 .tools { display: flex; gap: .25rem; margin-left: auto; }
