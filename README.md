@@ -34,8 +34,8 @@ dishwasher rating from your supplier's sheet, since the plan is only as good as 
 
 ## The rules that it keeps
 
-These are proved, for every order. The definitions are in site/src/rules/soundness.stet, and
-harms.stet says the main ones again in other terms.
+These are proved, for every order. In site/src/rules, the claims are in firings.stet, breakage.stet,
+jobs.stet and orders.stet, and harms.stet says the main ones again in other terms.
 
 - **No layer gets more heat than its limit,** in its own firing or any later one. That holds
   anywhere in the window that's given for each firing, and the kiln's setting is inside that window.
@@ -47,14 +47,14 @@ harms.stet says the main ones again in other terms.
 - **The blanks are whole pieces that cover the order after each loss,** and one fewer wouldn't. A
   piece's losses include sorting, inspection and every firing that has one of its layers. Which
   rate goes with a stage, and that each stage is listed once and in order, are only tested.
-- **A job never has a layer that goes against the customer's wishes.** A piece counts as microwave
-  safe only if none of its materials is listed as having metal, and as dishwasher safe only if each
-  of its layers is marked so.
+- **An order isn't passed for the shop while a layer goes against the customer's wishes.** A piece
+  counts as microwave safe only if none of its materials is listed as having metal, and as
+  dishwasher safe only if each of its layers is marked so.
 
 The rest is only tested:
 
-- That the form and the papers show those results, and that the papers are drawn only from a job.
-  Page tests read back the firings, the charts, the counts and both papers.
+- That the form and the papers show those results, and that only an order that has been passed gets
+  papers. Page tests read back the firings, the charts, the counts and both papers.
 - That an order with no problems gets its papers, that every refusal has an explanation and it's a
   true one, and the suggested remedies.
 - Editing, Undo, saving, files, two tabs at once, and the phone and print layouts.
