@@ -1,6 +1,7 @@
 // What must never happen to a job, in the terms of those who would suffer it. These go by the
 // figures that are printed on the papers, and use none of the definitions in soundness.stet.
 import ./jobs { Job }
+import ./routes
 
 // The gilder never opens the kiln to find that a later firing has burnt an earlier layer.
 pub proof fn no_layer_is_burnt(job: Job) {
@@ -27,6 +28,33 @@ pub proof fn no_order_is_short(job: Job) {
       batch.counts[at] * (1000 - stage.loss(job.plan, job.order.losses).units)
         >= batch.counts[at + 1] * 1000
     }
+  }
+}
+
+// No line of the route card makes less allowance than the works stated for that kind of firing, and
+// a piece is kept out of a firing only if it has none of the layers in it.
+pub proof fn no_firing_is_undercharged(job: Job) {
+  claim every batch in job.batches {
+    every at, firing in job.plan {
+      match batch.passage(:firing(at)) {
+        some((going_in, coming_out)) => if firing.heat() >= 1000 {
+          going_in * (1000 - job.order.losses.hard_firing.units) >= coming_out * 1000
+        } else {
+          going_in * (1000 - job.order.losses.enamel_firing.units) >= coming_out * 1000
+        }
+        none => every layer in firing.layers { batch.piece.without.has(layer.id) }
+      }
+    }
+  }
+}
+
+// The shop never pays for a stage twice, or is sent back to an earlier firing. The blanks that it
+// draws are what goes into sorting, and the order is what comes out of inspection.
+pub proof fn no_stage_is_repeated(job: Job) {
+  claim every batch in job.batches { routes.is_in_turn(batch.stages) }
+  claim every batch in job.batches {
+    (batch.passage(:sorting) is some((drawn, _)) and drawn == batch.blanks())
+      and (batch.passage(:inspection) is some((_, packed)) and packed == batch.piece.quantity)
   }
 }
 

@@ -1,8 +1,9 @@
 // A job is an order that can go to the shop. The confirmation and the route card are only ever
 // drawn from one, so they can't be issued for an order that breaks the rules.
-import ./breakage { Loss, Quantity, is_tally }
+import ./breakage { Loss, Quantity }
 import ./firings { Firing }
 import ./orders { Losses, Order, Piece }
+import ./routes { firings_of, is_batch_for, route, stated_loss }
 import ./soundness { is_sound }
 
 // A place where pieces are lost. A firing is known by its position in the plan.
@@ -21,6 +22,8 @@ pub fn stages_of(plan: [Firing]) -> List<Stage> {
 }
 
 pub fn Stage.loss(self, plan: [Firing], losses: Losses) -> Loss {
+  claim result == stated_loss(self, plan, losses)
+
   match self {
     :sorting => losses.sorting
     :firing(at) => if plan.get(at)?.is_hard() == true {
@@ -33,10 +36,18 @@ pub fn Stage.loss(self, plan: [Firing], losses: Losses) -> Loss {
 }
 
 // A piece stays out of a firing that has none of its layers.
-fn goes_through(piece: Piece, stage: Stage, plan: [Firing]) -> Bool {
-  :firing(at) = stage else return true
-  firing = plan.get(at) else return false
-  firing.layers.any(layer => piece.carries(layer))
+fn stages_for(piece: Piece, plan: [Firing]) -> List<Stage> {
+  claim result == route(piece, plan)
+
+  var stages: List<Stage> = [:sorting]
+  for at, firing in plan {
+    invariant stages == [Stage.sorting] + firings_of(piece, plan, at)
+
+    if firing.layers.any(layer => piece.carries(layer)) { stages.push(:firing(at)) }
+  }
+
+  stages.push(:inspection)
+  stages
 }
 
 // One shape's way through the shop. `counts` has the number that go into each stage, and then the
@@ -52,22 +63,11 @@ pub fn Batch.passage(self, stage: Stage) -> (Quantity, Quantity)? {
   (@counts[at], @counts[at + 1])
 }
 
-spec fn is_batch_for(batch: Batch, piece: Piece, plan: [Firing], losses: Losses) -> Bool {
-  batch.piece == piece
-    and batch.stages.has(:sorting)
-    and batch.stages.has(:inspection)
-    and (every at, firing in plan {
-      batch.stages.has(:firing(at))
-        == any layer in firing.layers { not piece.without.has(layer.id) }
-    })
-    and is_tally(batch.counts, piece.quantity, batch.stages.map(stage => stage.loss(plan, losses)))
-}
-
 // Returns none if the piece would take too many blanks.
 pub fn batch_for(piece: Piece, plan: [Firing], losses: Losses) -> Batch? {
   claim if result is some(batch) { is_batch_for(batch, piece, plan, losses) }
 
-  stages = stages_of(plan).filter(stage => goes_through(piece, stage, plan))
+  stages = stages_for(piece, plan)
   counts = try breakage.counts(piece.quantity, stages.map(stage => stage.loss(plan, losses)))
   Batch { piece, stages, counts }
 }

@@ -30,6 +30,16 @@ test "a firing is hard from 1000 degrees up" {
   expect not Firing { layers: [], coolest: 990, hottest: 1008 }.is_hard()
 }
 
+test "a firing is charged by its setting, on either side of 1000 degrees" {
+  losses = Losses { sorting: 0, hard_firing: 50, enamel_firing: 20, inspection: 0 }
+  plan = [
+    Firing { layers: [layer(1, 990, 1010)], coolest: 990, hottest: 1010 },
+    Firing { layers: [layer(2, 990, 1009)], coolest: 990, hottest: 1009 },
+  ]
+  expect batch_for(Piece { id: 1, name: "Cup", quantity: 8 }, plan, losses)?.counts
+    == some([20, 20, 10, 8, 8])
+}
+
 test "there's no job while a wish can't be met, or the layers can't be fired" {
   var order = gilded_blue_service()
   order.set_wish(:microwave, true)

@@ -1,0 +1,59 @@
+// What's asked of a piece's way through the shop. These definitions never run, and call none of the
+// code that they judge. jobs.stet proves that its batches meet them.
+import ./breakage { Loss, is_tally }
+import ./firings { Firing }
+import ./jobs { Batch, Stage }
+import ./orders { Losses, Piece }
+
+// A piece is sorted, then fired in each firing that has one of its layers, and then inspected.
+pub spec fn route(piece: Piece, plan: [Firing]) -> List<Stage> {
+  claim is_in_turn(result)
+
+  [Stage.sorting] + firings_of(piece, plan, plan.size) + [Stage.inspection]
+}
+
+// Those of the plan's first `count` firings that the piece goes through.
+pub spec fn firings_of(piece: Piece, plan: [Firing], count: Int) -> List<Stage> {
+  claim every stage in result { stage is :firing(at) and at < count }
+  claim is_in_turn(result)
+
+  if count <= 0 or count > plan.size { return [] }
+  earlier = firings_of(piece, plan, count - 1)
+  is_in = any layer in plan[count - 1].layers { not piece.without.has(layer.id) }
+  if is_in { earlier + [Stage.firing(count - 1)] } else { earlier }
+}
+
+pub spec fn is_in_turn(stages: [Stage]) -> Bool {
+  every later in 0..stages.size {
+    every earlier in 0..later { comes_before(stages[earlier], stages[later]) }
+  }
+}
+
+spec fn comes_before(first: Stage, second: Stage) -> Bool {
+  match (first, second) {
+    (:firing(earlier), :firing(later)) => earlier < later
+    (:sorting, :firing(_) | :inspection) | (:firing(_), :inspection) => true
+    else => false
+  }
+}
+
+// A firing is charged the hard rate if the middle of its window is 1000 °C or more.
+pub spec fn stated_loss(stage: Stage, plan: [Firing], losses: Losses) -> Loss {
+  match stage {
+    :sorting => losses.sorting
+    :firing(at) if at < plan.size and plan[at].coolest + plan[at].hottest >= 2 * 1000 =>
+      losses.hard_firing
+    :firing(_) => losses.enamel_firing
+    :inspection => losses.inspection
+  }
+}
+
+pub spec fn losses_on_route(piece: Piece, plan: [Firing], losses: Losses) -> List<Loss> {
+  route(piece, plan).map(stage => stated_loss(stage, plan, losses))
+}
+
+pub spec fn is_batch_for(batch: Batch, piece: Piece, plan: [Firing], losses: Losses) -> Bool {
+  batch.piece == piece
+    and batch.stages == route(piece, plan)
+    and is_tally(batch.counts, piece.quantity, losses_on_route(piece, plan, losses))
+}
