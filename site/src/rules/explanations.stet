@@ -15,6 +15,7 @@ pub fn headline(problem: Problem) -> Text {
     :too_many_blanks(piece) => "{piece.title()} would take too many blanks"
     :on_no_piece(layer) => "No piece has {layer.title()}"
     :same_title(title) => "Two layers are called {title}"
+    :same_piece_title(title) => "Two pieces are called {title}"
     :missing(:customer) => "Enter the customer's name"
     :missing(:layers) => "Add a layer of decoration"
     :missing(:pieces) => "Add the pieces that are wanted"
@@ -35,7 +36,7 @@ pub fn detail(problem: Problem) -> Text? {
     :too_many_blanks(_) =>
       "It would take over {most_blanks.with_commas()}. Check the quantity and the expected losses."
     :on_no_piece(_) => "Tick it for at least one piece, or remove it."
-    :same_title(_) => "Rename one, so that the shop can tell them apart."
+    :same_title(_) | :same_piece_title(_) => "Rename one, so that the shop can tell them apart."
     :missing(_) => none
   }
 }

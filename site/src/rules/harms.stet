@@ -58,6 +58,17 @@ pub proof fn no_stage_is_repeated(job: Job) {
   }
 }
 
+// When the route card names a piece or a layer, the shop never has two to choose from.
+pub proof fn no_name_is_ambiguous(job: Job) {
+  claim every i, one in job.order.pieces {
+    every j, other in job.order.pieces { i == j or one.title() != other.title() }
+  }
+
+  claim every i, one in job.order.layers {
+    every j, other in job.order.layers { i == j or one.title() != other.title() }
+  }
+}
+
 // A customer who asked for microwave-safe china never gets any with metal on it.
 pub proof fn nothing_sparks(job: Job) {
   claim if job.order.wishes.has(:microwave) {

@@ -2,6 +2,7 @@
 // drawn from one, so they can't be issued for an order that breaks the rules.
 import ./breakage { Loss, Quantity }
 import ./firings { Firing }
+import ./names
 import ./orders { Losses, Order, Piece }
 import ./routes { firings_of, is_batch_for, route, stated_loss }
 import ./soundness { is_sound }
@@ -91,11 +92,15 @@ pub type Job {
   claim every wish in @order.wishes {
     every layer in @order.layers { layer.suits(wish) }
   }
+  // The shop can tell every layer from the others, and every piece.
+  claim names.all_differ(@order.layer_titles()) and names.all_differ(@order.piece_titles())
 
 pub fn Job.of(order: Order) -> Job? {
   claim if result is some(job) { job.order == order }
 
   if order.wishes.any(wish => order.layers.any(layer => not layer.suits(wish))) { return none }
+  if not names.repeated(order.layer_titles()).is_empty() { return none }
+  if not names.repeated(order.piece_titles()).is_empty() { return none }
   plan = try firings.schedule(order.layers)
   batches = try batches_for(order, plan)
   Job { order, plan, batches }

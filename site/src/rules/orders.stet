@@ -12,7 +12,7 @@ pub data Piece { key id: Int, name: Text, quantity: Quantity, without: List<Int>
 
 pub Piece is fields.Fields
 
-pub fn Piece.title(self) -> Str {
+pub fn Piece.title(self) -> Text {
   if @name.is_blank() { "Unnamed piece" } else { @name.trim() }
 }
 
@@ -39,6 +39,10 @@ pub data Order {
 }
 
 pub Order is Json
+
+pub fn Order.layer_titles(self) -> List<Text> { @layers.map(layer => layer.title()) }
+
+pub fn Order.piece_titles(self) -> List<Text> { @pieces.map(piece => piece.title()) }
 
 fn unused_id(ids: [Int]) -> Int { (ids.max() else 0) + 1 }
 

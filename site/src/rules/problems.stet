@@ -1,9 +1,9 @@
 // Finds out why an order can't go to the shop.
-import unicode
 import ./firings
 import ./jobs
 import ./layers { Layer, Wish }
 import ./materials { Family }
+import ./names
 import ./orders { Order, Piece }
 
 pub type Problem =
@@ -17,6 +17,7 @@ pub type Problem =
   | too_many_blanks(Piece)
   | on_no_piece(Layer)
   | same_title(Text)
+  | same_piece_title(Text)
   | missing(Part)
 
 pub type Part = customer | layers | pieces | piece_name | lettering
@@ -31,6 +32,7 @@ pub fn Problem.subject(self) -> Text {
     :too_many_blanks(piece) => "too many {piece.id}"
     :on_no_piece(layer) => "on no piece {layer.id}"
     :same_title(title) => "same title {title}"
+    :same_piece_title(title) => "same piece title {title}"
     :missing(part) => "missing {part.name}"
   }
 }
@@ -109,20 +111,24 @@ fn count_problems(order: Order) -> List<Problem> {
 // These would leave the papers incomplete, or open to being misread in the shop.
 fn slips(order: Order) -> List<Problem> {
   var found = List<Problem>()
-  for at, layer in order.layers {
+  for layer in order.layers {
     if not order.pieces.is_empty() and not order.pieces.any(piece => piece.carries(layer)) {
       found.push(:on_no_piece(layer))
     }
+  }
 
-    name = unicode.name_key(layer.title())
-    namesakes = order.layers[..at].count(other => unicode.name_key(other.title()) == name)
-    if namesakes == 1 { found.push(:same_title(layer.title())) }
+  for title in names.repeated(order.layer_titles()) { found.push(:same_title(title)) }
+
+  // Pieces that have no names yet aren't also told that they share one.
+  has_unnamed_piece = order.pieces.any(piece => piece.name.is_blank())
+  if not has_unnamed_piece {
+    for title in names.repeated(order.piece_titles()) { found.push(:same_piece_title(title)) }
   }
 
   if order.customer.is_blank() { found.push(:missing(:customer)) }
   if order.layers.is_empty() { found.push(:missing(:layers)) }
   if order.pieces.is_empty() { found.push(:missing(:pieces)) }
-  if order.pieces.any(piece => piece.name.is_blank()) { found.push(:missing(:piece_name)) }
+  if has_unnamed_piece { found.push(:missing(:piece_name)) }
   if order.layers.any(layer => layer.motif == :cypher and layer.lettering.is_blank()) {
     found.push(:missing(:lettering))
   }

@@ -42,6 +42,20 @@ test "slips in the paperwork are found" {
   expect subjects(order) == ["too many 1", "on no piece 1", "same title l1", "missing piece_name"]
 }
 
+test "two pieces may not share a name, though a piece and a layer may" {
+  var order = order_of([layer(1, 700, 800)])
+  order.add_piece("L1", 6)
+  expect find(order) == []
+  order.add_piece("plate ", 6)
+  expect find(order) == [:same_piece_title("plate")] and jobs.Job.of(order) is none
+}
+
+test "two pieces with no names are only asked for names" {
+  var order = order_of([layer(1, 700, 800)])
+  for _ in 0..2 { order.add_piece("", 6) }
+  expect find(order) == [:missing(:piece_name)]
+}
+
 fn is_chain(chain: [Layer]) -> Bool {
   for at in 1..chain.size {
     if not chain[at].beneath.has(chain[at - 1].id) { return false }

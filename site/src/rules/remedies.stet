@@ -44,7 +44,7 @@ pub fn suggest(problem: Problem, order: Order) -> List<Remedy> {
     }
     :against_wish(wish, layers) => substitution(layers, problem, order) + [:waive(wish)]
     :on_no_piece(layer) => [:remove(layer)]
-    :too_many_blanks(_) | :same_title(_) | :missing(_) => []
+    :too_many_blanks(_) | :same_title(_) | :same_piece_title(_) | :missing(_) => []
   }
 }
 

@@ -72,3 +72,19 @@ test "the shop is warned of a tight window" {
   expect tab.texts(css(".window"))[1]
     == "The kiln must reach 820 °C, and never pass 825 °C. The kiln has only 5 °C to stray in this firing."
 }
+
+test "there are no papers while two pieces have one name" {
+  tab = open_tab("/")
+  tab.type("Name of Saucer", "dinner plate")
+  for paper in ["Confirmation", "Route card"] {
+    tab.click(paper)
+    expect tab.texts(css(".problem h3")) == ["Two pieces are called dinner plate"]
+    expect tab.texts(css(".problem p")) == ["Rename one, so that the shop can tell them apart."]
+    expect tab.count(css(".paper")) == 0
+  }
+
+  tab.click("Order form")
+  tab.type("Name of dinner plate", "Plain plate")
+  tab.click("Route card")
+  expect tab.texts(css(".out")) == ["Keep out of this firing: Plain plate."]
+}

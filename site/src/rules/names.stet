@@ -1,0 +1,26 @@
+// The papers say by name alone which layers go on which pieces, so no two may have the same one.
+import unicode
+
+// Names that differ only in capitals or spacing would be taken for the same in the shop.
+pub fn as_read(name: Str) -> Text { unicode.name_key(unicode.words(name).join(" ")) }
+
+pub spec fn all_differ(names: [Text]) -> Bool {
+  every later in 0..names.size {
+    every earlier in 0..later { as_read(names[earlier]) != as_read(names[later]) }
+  }
+}
+
+// Gives each name that's used more than once, as it's written the second time.
+pub fn repeated(names: [Text]) -> List<Text> {
+  claim result.is_empty() == all_differ(names)
+
+  readings = names.map(name => as_read(name))
+  var found = List<Text>()
+  for at, name in names {
+    invariant found.is_empty() == all_differ(names[..at])
+
+    if readings[..at].count(reading => reading == readings[at]) == 1 { found.push(name) }
+  }
+
+  found
+}
