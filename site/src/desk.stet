@@ -2,8 +2,8 @@
 import storage
 import extra/undo
 import ./rules/books { Book }
-import ./rules/layers { Layer }
-import ./rules/orders { Order, Piece }
+import ./rules/edits { Edit }
+import ./rules/orders { Order }
 import ./rules/review { Review }
 
 live store = storage.slot("order book", Book.of_examples(), on.outside_change: forget_history())
@@ -24,22 +24,15 @@ pub live is_book_unreadable = @store.is_unreadable
 pub live can_undo = @history.can_undo()
 pub live can_redo = @history.can_redo()
 
-// Changes the open order as one step. Keystrokes that name the same `field` join into one step.
-pub fn change(make_change: fn(edit Order), field: Str? = none) {
+// Changes the open order as one step. Keystrokes in the same field join into one step.
+pub fn change(asked: Edit) {
   var changed = copy @order
-  make_change(edit changed)
+  asked.apply(edit changed)
   if changed == @order { return }
+  field = asked.typed_field()
   if field is none or field != @typing_in { @history.record(@order) }
   @typing_in = field
   save(changed)
-}
-
-pub fn change_layer(id: Int, make_change: fn(edit Layer), field: Str? = none) {
-  change(it => it.change_layer(id, make_change), field: field)
-}
-
-pub fn change_piece(id: Int, make_change: fn(edit Piece), field: Str? = none) {
-  change(it => it.change_piece(id, make_change), field: field)
 }
 
 pub fn undo() {

@@ -45,6 +45,34 @@ pub fn Layer.set_material(edit self, material: Material) {
   if not material.colours().has(@colour) { @colour = material.usual_colour }
 }
 
+// A change to one layer, other than to what it covers.
+pub type LayerEdit =
+  | name(Text)
+  | material(Material)
+  | colour(Colour)
+  | motif(Motif)
+  | lettering(Text)
+  | low(Celsius)
+  | high(Celsius)
+  | swap_ends
+  | takes_cover_unfired(Bool)
+  | is_dishwasher_safe(Bool)
+
+pub fn Layer.change(edit self, change: LayerEdit) {
+  match change {
+    :name(name) => @name = name
+    :material(material) => @set_material(material)
+    :colour(colour) => @colour = colour
+    :motif(motif) => @motif = motif
+    :lettering(letters) => @lettering = letters
+    :low(heat) => @low = heat
+    :high(heat) => @high = heat
+    :swap_ends => (@low, @high) = (@high, @low)
+    :takes_cover_unfired(does) => @takes_cover_unfired = does
+    :is_dishwasher_safe(is_safe) => @is_dishwasher_safe = is_safe
+  }
+}
+
 pub fn Layer.new(id: Int, material: Material) -> Layer {
   Layer {
     id,

@@ -4,7 +4,7 @@ import fields
 import json { Json }
 import time
 import ./breakage { Loss, Quantity }
-import ./layers { Layer, Wish }
+import ./layers { Layer, LayerEdit, Wish }
 import ./materials { Material }
 
 // One shape in the service. It carries every layer of the pattern but those that it goes `without`.
@@ -18,11 +18,24 @@ pub fn Piece.title(self) -> Text {
 
 pub fn Piece.carries(self, layer: Layer) -> Bool { not @without.has(layer.id) }
 
+pub type PieceEdit = name(Text) | quantity(Quantity)
+
 pub data Losses {
   sorting: Loss = 2,
   hard_firing: Loss = 5,
   enamel_firing: Loss = 2,
   inspection: Loss = 1.5,
+}
+
+pub type LossKind = sorting | hard_firing | enamel_firing | inspection
+
+pub fn Losses.set(edit self, kind: LossKind, loss: Loss) {
+  match kind {
+    :sorting => @sorting = loss
+    :hard_firing => @hard_firing = loss
+    :enamel_firing => @enamel_firing = loss
+    :inspection => @inspection = loss
+  }
 }
 
 pub data Order {
@@ -62,8 +75,9 @@ pub fn Order.add_layer(edit self, material: Material) -> Int {
   id
 }
 
-pub fn Order.change_layer(edit self, id: Int, change: fn(edit Layer)) {
-  if edit @layers.first_where(layer => layer.id == id) is some(layer) { change(edit layer) }
+pub fn Order.change_layer(edit self, id: Int, change: LayerEdit) {
+  at = @layers.find_where(layer => layer.id == id) else return
+  @layers[at].change(change)
 }
 
 // Whatever covered the layer comes to cover what it covered, so the rest keep their order.
@@ -79,21 +93,27 @@ pub fn Order.remove_layer(edit self, id: Int) {
 }
 
 pub fn Order.set_covering(edit self, upper: Int, lower: Int, does_cover: Bool) {
-  @change_layer(upper, layer => set_membership(edit layer.beneath, lower, does_cover))
+  at = @layers.find_where(layer => layer.id == upper) else return
+  set_membership(edit @layers[at].beneath, lower, does_cover)
 }
 
 pub fn Order.add_piece(edit self, name: Str, quantity: Quantity) {
   @pieces.push(Piece { id: unused_id(@pieces.map(piece => piece.id)), name, quantity })
 }
 
-pub fn Order.change_piece(edit self, id: Int, change: fn(edit Piece)) {
-  if edit @pieces.first_where(piece => piece.id == id) is some(piece) { change(edit piece) }
+pub fn Order.change_piece(edit self, id: Int, change: PieceEdit) {
+  at = @pieces.find_where(piece => piece.id == id) else return
+  match change {
+    :name(name) => @pieces[at].name = name
+    :quantity(quantity) => @pieces[at].quantity = quantity
+  }
 }
 
 pub fn Order.remove_piece(edit self, id: Int) { @pieces.retain(piece => piece.id != id) }
 
 pub fn Order.set_carried(edit self, piece_id: Int, layer_id: Int, is_carried: Bool) {
-  @change_piece(piece_id, piece => set_membership(edit piece.without, layer_id, not is_carried))
+  at = @pieces.find_where(piece => piece.id == piece_id) else return
+  set_membership(edit @pieces[at].without, layer_id, not is_carried)
 }
 
 // Whether the customer can be told that this piece is safe in a dishwasher, or in a microwave.

@@ -20,10 +20,9 @@ pub fn Remedy.apply(self, edit order: Order) {
     }
     :uncover(upper, lower) => order.set_covering(upper.id, lower.id, false)
     :substitute(layers, material) => for layer in layers {
-      order.change_layer(layer.id, it => it.set_material(material))
+      order.change_layer(layer.id, :material(material))
     }
-    :swap_ends(layer) =>
-      order.change_layer(layer.id, it => (it.low, it.high) = (layer.high, layer.low))
+    :swap_ends(layer) => order.change_layer(layer.id, :swap_ends)
     :waive(wish) => order.set_wish(wish, false)
     :remove(layer) => order.remove_layer(layer.id)
   }

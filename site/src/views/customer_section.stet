@@ -13,24 +13,16 @@ pub view CustomerSection(order: Order) {
           id="customer"
           autocomplete="off"
           value={order.customer}
-          on.input={desk.change(it => it.customer = value, field: "customer")}
+          on.input={desk.change(:customer(value))}
         />
       </label>
       <label>
         "Pattern"
-        <input
-          autocomplete="off"
-          value={order.pattern}
-          on.input={desk.change(it => it.pattern = value, field: "pattern")}
-        />
+        <input autocomplete="off" value={order.pattern} on.input={desk.change(:pattern(value))}/>
       </label>
       <label>
         "Wanted by"
-        <input
-          type="date"
-          value={order.due}
-          on.change={desk.change(it => it.due = value, field: "due")}
-        />
+        <input type="date" value={order.due} on.change={desk.change(:due(value))}/>
       </label>
     </div>
     <div class="row wishes">
@@ -39,7 +31,7 @@ pub view CustomerSection(order: Order) {
           <input
             type="checkbox"
             checked={order.wishes.has(wish)}
-            on.change={desk.change(it => it.set_wish(wish, checked))}
+            on.change={desk.change(:wish(wish, checked))}
           />
           "Must be {wish.name} safe"
         </label>
@@ -59,7 +51,7 @@ pub view NotesSection(order: Order) {
     <textarea
       aria-label="Notes for the shop"
       value={order.notes}
-      on.input={desk.change(it => it.notes = value, field: "notes")}
+      on.input={desk.change(:notes(value))}
     ></textarea>
   </section>
 }

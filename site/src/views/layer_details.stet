@@ -12,7 +12,7 @@ pub view LayerDetails(layer: Layer, ...div) {
     if layer.material.colours().size > 1 { <ColourPicker layer={layer}/> }
     <div class="ending">
       <div class="stack"><BehaviourFields layer={layer}/></div>
-      <button class="ghost danger" on.click={desk.change(it => it.remove_layer(layer.id))}>
+      <button class="ghost danger" on.click={desk.change(:remove_layer(layer.id))}>
         <Icon name={icons.trash_2}/>"Remove this layer"
       </button>
     </div>
@@ -27,15 +27,12 @@ view NamingFields(layer: Layer) {
       autocomplete="off"
       placeholder={layer.default_title()}
       value={layer.name}
-      on.input={desk.change_layer(layer.id, it => it.name = value, field: "name {layer.id}")}
+      on.input={desk.change(:layer(layer.id, :name(value)))}
     />
   </label>
   <label>
     "Material"
-    <select
-      value={layer.material}
-      on.change={desk.change_layer(layer.id, it => it.set_material(value))}
-    >
+    <select value={layer.material} on.change={desk.change(:layer(layer.id, :material(value)))}>
       for family in Family.all {
         <optgroup label={family.label}>
           for material in Material.all if material.family == family {
@@ -52,11 +49,7 @@ view NamingFields(layer: Layer) {
         autocomplete="off"
         maxlength="8"
         value={layer.lettering}
-        on.input={desk.change_layer(
-          layer.id,
-          it => it.lettering = value,
-          field: "letters {layer.id}",
-        )}
+        on.input={desk.change(:layer(layer.id, :lettering(value)))}
       />
     </label>
   }
@@ -72,7 +65,7 @@ view MotifPicker(layer: Layer) {
           name="motif"
           aria-label={motif.label}
           checked={motif == layer.motif}
-          on.change={desk.change_layer(layer.id, it => it.motif = motif)}
+          on.change={desk.change(:layer(layer.id, :motif(motif)))}
         />
         <Plate layers={[Layer { ..layer, motif, colour: :mazarine }]}/>
       </label>
@@ -90,7 +83,7 @@ view ColourPicker(layer: Layer) {
           name="colour"
           aria-label={colour.label}
           checked={colour == layer.colour}
-          on.change={desk.change_layer(layer.id, it => it.colour = colour)}
+          on.change={desk.change(:layer(layer.id, :colour(colour)))}
         />
       </label>
     }
@@ -102,7 +95,7 @@ view BehaviourFields(layer: Layer) {
     <input
       type="checkbox"
       checked={layer.takes_cover_unfired}
-      on.change={desk.change_layer(layer.id, it => it.takes_cover_unfired = checked)}
+      on.change={desk.change(:layer(layer.id, :takes_cover_unfired(checked)))}
     />
     "Can be covered before it's fired"
   </label>
@@ -110,7 +103,7 @@ view BehaviourFields(layer: Layer) {
     <input
       type="checkbox"
       checked={layer.is_dishwasher_safe}
-      on.change={desk.change_layer(layer.id, it => it.is_dishwasher_safe = checked)}
+      on.change={desk.change(:layer(layer.id, :is_dishwasher_safe(checked)))}
     />
     "The supplier says it's dishwasher safe"
   </label>

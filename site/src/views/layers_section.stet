@@ -16,7 +16,7 @@ pub view LayersSection(order: Order) {
   var opened: Int? = none
 
   fn add(material: Material) {
-    desk.change(it => _ = it.add_layer(material))
+    desk.change(:add_layer(material))
     added = desk.order.layers.last() else return
     @opened = added.id
     Window.focus("layer-name-{added.id}")
@@ -96,7 +96,7 @@ view RangeFields(layer: Layer) {
       aria-label="Lowest heat for {layer.title()}"
       aria-invalid={layer.low > layer.high}
       value={layer.low}
-      on.change={desk.change_layer(layer.id, it => it.low = value)}
+      on.change={desk.change(:layer(layer.id, :low(value)))}
     />
     "–"
     <input
@@ -104,7 +104,7 @@ view RangeFields(layer: Layer) {
       aria-label="Heat limit for {layer.title()}"
       aria-invalid={layer.low > layer.high}
       value={layer.high}
-      on.change={desk.change_layer(layer.id, it => it.high = value)}
+      on.change={desk.change(:layer(layer.id, :high(value)))}
     />
     "°C"
   </div>
@@ -115,11 +115,12 @@ view CoversField(layer: Layer, layers: [Layer]) {
   live others =
     layers.filter(other => other.id != layer.id and text_search.contains(other.title(), @search))
 
+  // Asks for just the covering that was picked or dropped, and leaves the others be.
   fn cover(chosen: [Option]) {
-    desk.change_layer(
-      layer.id,
-      it => it.beneath = chosen.filter_map(option => option.value.to_int()),
-    )
+    for other in layers {
+      is_chosen = chosen.any(option => option.value == as_option(other).value)
+      if is_chosen != layer.covers(other) { desk.change(:covering(layer.id, other.id, is_chosen)) }
+    }
   }
 
   <div class="covers">

@@ -20,25 +20,25 @@ pub view LossesSection(losses: Losses, review: Review) {
         label="Sorting"
         hint="Flawed blanks"
         loss={losses.sorting}
-        on.set={desk.change(it => it.losses.sorting = value)}
+        on.set={desk.change(:loss(:sorting, value))}
       />
       <Rate
         label="Each hard firing"
         hint="{degrees(hard_firing_heat)} or more"
         loss={losses.hard_firing}
-        on.set={desk.change(it => it.losses.hard_firing = value)}
+        on.set={desk.change(:loss(:hard_firing, value))}
       />
       <Rate
         label="Each enamel firing"
         hint="Under {degrees(hard_firing_heat)}"
         loss={losses.enamel_firing}
-        on.set={desk.change(it => it.losses.enamel_firing = value)}
+        on.set={desk.change(:loss(:enamel_firing, value))}
       />
       <Rate
         label="Final inspection"
         hint="With packing"
         loss={losses.inspection}
-        on.set={desk.change(it => it.losses.inspection = value)}
+        on.set={desk.change(:loss(:inspection, value))}
       />
     </div>
     if review.plan is some(plan) and not review.batches.is_empty() {

@@ -55,7 +55,7 @@ view NameField(piece: Piece) {
     aria-label="Name of {piece.title()}"
     autocomplete="off"
     value={piece.name}
-    on.input={desk.change_piece(piece.id, it => it.name = value, field: "piece {piece.id}")}
+    on.input={desk.change(:piece(piece.id, :name(value)))}
   />
 }
 
@@ -65,7 +65,7 @@ view QuantityField(piece: Piece) {
     aria-label="Quantity of {piece.title()}"
     inputmode="numeric"
     value={piece.quantity}
-    on.change={desk.change_piece(piece.id, it => it.quantity = value)}
+    on.change={desk.change(:piece(piece.id, :quantity(value)))}
   />
 }
 
@@ -77,7 +77,7 @@ view LayerTicks(piece: Piece, layers: [Layer]) {
           type="checkbox"
           aria-label="{layer.title()} on {piece.title()}"
           checked={piece.carries(layer)}
-          on.change={desk.change(it => it.set_carried(piece.id, layer.id, checked))}
+          on.change={desk.change(:carrying(piece.id, layer.id, checked))}
         />
         <Sample layer={layer}/>
       </label>
@@ -89,7 +89,7 @@ view RemoveButton(piece: Piece) {
   <button
     class="ghost icon"
     aria-label="Remove {piece.title()}"
-    on.click={desk.change(it => it.remove_piece(piece.id))}
+    on.click={desk.change(:remove_piece(piece.id))}
   >
     <Icon name={icons.trash_2}/>
   </button>
@@ -101,7 +101,7 @@ view NewPieceForm() {
 
   fn add() {
     count = @quantity else return
-    desk.change(it => it.add_piece(@name.trim(), count))
+    desk.change(:add_piece(@name.trim(), count))
     @name = ""
     Window.focus("new-piece")
   }

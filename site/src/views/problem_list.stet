@@ -4,7 +4,7 @@ import ../desk
 import ../rules/explanations { detail, headline, offer }
 import ../rules/orders { Order }
 import ../rules/problems { Problem }
-import ../rules/remedies { Remedy }
+import ../rules/remedies
 import ./heat_chart { ClashChart }
 
 // One mistake can ruin every layer beneath it, and mending the first often mends the rest.
@@ -26,8 +26,6 @@ pub view ProblemList(problems: [Problem], order: Order) {
 }
 
 view ProblemCard(problem: Problem, order: Order) {
-  fn apply(remedy: Remedy) { desk.change(it => remedy.apply(edit it)) }
-
   <section class="problem">
     <h3>
       <Icon name={if problem is :too_hot(_) { icons.flame } else { icons.triangle_alert }}/>
@@ -37,7 +35,7 @@ view ProblemCard(problem: Problem, order: Order) {
     if problem is :too_hot(chain) { <ClashChart chain={chain}/> }
     <div class="remedies">
       for at, remedy in remedies.suggest(problem, order) key at {
-        <button class="small" on.click={apply(remedy)}>{offer(remedy)}</button>
+        <button class="small" on.click={desk.change(:remedy(remedy))}>{offer(remedy)}</button>
       }
     </div>
   </section>

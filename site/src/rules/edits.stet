@@ -1,0 +1,59 @@
+// Everything that the clerk can ask to change in an order. The page changes an order in no other
+// way, so a claim about `apply` covers every control, including those that are added later.
+import time
+import ./breakage { Loss, Quantity }
+import ./layers { LayerEdit, Wish }
+import ./materials { Material }
+import ./orders { LossKind, Order, PieceEdit }
+import ./remedies { Remedy }
+
+pub type Edit =
+  | customer(Text)
+  | pattern(Text)
+  | due(time.Date?)
+  | notes(Text)
+  | wish(Wish, Bool)
+  | loss(LossKind, Loss)
+  | add_layer(Material)
+  | layer(id: Int, change: LayerEdit)
+  | covering(upper: Int, lower: Int, does_cover: Bool)
+  | remove_layer(Int)
+  | add_piece(Text, Quantity)
+  | piece(id: Int, change: PieceEdit)
+  | carrying(piece: Int, layer: Int, is_carried: Bool)
+  | remove_piece(Int)
+  | remedy(Remedy)
+
+pub fn Edit.apply(self, edit order: Order) {
+  match self {
+    :customer(name) => order.customer = name
+    :pattern(name) => order.pattern = name
+    :due(date) => order.due = date
+    :notes(notes) => order.notes = notes
+    :wish(wish, is_wished) => order.set_wish(wish, is_wished)
+    :loss(kind, loss) => order.losses.set(kind, loss)
+    :add_layer(material) => _ = order.add_layer(material)
+    :layer(id, change) => order.change_layer(id, change)
+    :covering(upper, lower, does_cover) => order.set_covering(upper, lower, does_cover)
+    :remove_layer(id) => order.remove_layer(id)
+    :add_piece(name, quantity) => order.add_piece(name, quantity)
+    :piece(id, change) => order.change_piece(id, change)
+    :carrying(piece, layer, is_carried) => order.set_carried(piece, layer, is_carried)
+    :remove_piece(id) => order.remove_piece(id)
+    :remedy(remedy) => remedy.apply(edit order)
+  }
+}
+
+// Names the field, if this edit is made a keystroke at a time.
+pub fn Edit.typed_field(self) -> Text? {
+  match self {
+    :customer(_) => "customer"
+    :pattern(_) => "pattern"
+    :due(_) => "due"
+    :notes(_) => "notes"
+    :layer(id, :name(_)) => "name {id}"
+    :layer(id, :lettering(_)) => "letters {id}"
+    :piece(id, :name(_)) => "piece {id}"
+    else => none
+  }
+}
