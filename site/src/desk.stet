@@ -58,7 +58,7 @@ pub fn open(number: Int) {
 pub fn add(new_order: Order) -> Int { @store.change(book => book.add(new_order)) }
 
 // A works' losses change little from job to job, so a new order starts with those of the open one.
-pub fn start_order() { open(add(Order { number: 0, losses: @order.losses })) }
+pub fn start_order() { open(add(Order(0, losses: @order.losses))) }
 
 pub fn delete(number: Int) {
   if number == @order.number { forget_history() }

@@ -22,7 +22,7 @@ pub fn Book.of_examples() -> Book {
 pub fn Book.nearest(self, number: Int) -> Order {
   @orders.first_where(order => order.number == number)
     else @orders.first()
-    else Order { number: @last_number + 1 }
+    else Order(@last_number + 1)
 }
 
 // Replaces the order that has the same number, or else adds this one.
@@ -35,8 +35,10 @@ pub fn Book.put(edit self, take order: Order) {
 }
 
 // Enters a copy of the order under a number that has never been used, and returns that number.
-pub fn Book.add(edit self, order: Order) -> Int {
-  @put(Order { ..order, number: @last_number + 1, is_example: false })
+pub fn Book.add(edit self, take order: Order) -> Int {
+  order.number = @last_number + 1
+  order.is_example = false
+  @put(order)
   @last_number
 }
 

@@ -5,8 +5,8 @@ import ./orders { Order, Piece }
 pub fn all() -> List<Order> { [trentham(), gilt_under_blue(), hotel_service()] }
 
 pub fn trentham() -> Order {
-  Order {
-    number: 1001,
+  Order(
+    1001,
     customer: "Mrs Imogen Ashworth",
     pattern: "Trentham",
     notes: "Match the blue to the family's 1912 tureen, which is in the pattern safe.",
@@ -37,13 +37,13 @@ pub fn trentham() -> Order {
       Piece { id: 4, name: "Saucer", quantity: 24, without: [2, 3, 4, 5] },
     ],
     is_example: true,
-  }
+  )
 }
 
 // The customer has drawn the gold running under the blue.
 pub fn gilt_under_blue() -> Order {
-  Order {
-    number: 1002,
+  Order(
+    1002,
     customer: "The Master of St Chad's College",
     pattern: "High Table",
     layers: [
@@ -57,13 +57,13 @@ pub fn gilt_under_blue() -> Order {
       Piece { id: 2, name: "Side plate", quantity: 120 },
     ],
     is_example: true,
-  }
+  )
 }
 
 // The customer wants gilding, and a dishwasher and a microwave too.
 pub fn hotel_service() -> Order {
-  Order {
-    number: 1003,
+  Order(
+    1003,
     customer: "The Dovedale Hotel",
     pattern: "Morning Room",
     wishes: [:dishwasher, :microwave],
@@ -79,5 +79,5 @@ pub fn hotel_service() -> Order {
       Piece { id: 3, name: "Saucer", quantity: 160 },
     ],
     is_example: true,
-  }
+  )
 }

@@ -1,5 +1,5 @@
 // Layers and orders for the tests of the rules.
-import ./layers { Layer }
+import ./layers { Layer, Wish }
 import ./materials { Celsius }
 import ./orders { Order, Piece }
 
@@ -8,13 +8,10 @@ pub fn layer(id: Int, low: Celsius, high: Celsius, over: List<Int> = []) -> Laye
 }
 
 // An order that lacks nothing else.
-pub fn order_of(take layers: List<Layer>) -> Order {
-  Order {
-    number: 1,
-    customer: "Ann",
-    layers,
-    pieces: [Piece { id: 1, name: "Plate", quantity: 6 }],
-  }
+pub fn order_of(layers: [Layer], wishes: [Wish] = []) -> Order {
+  Order(1, customer: "Ann", wishes: wishes, layers: layers, pieces: [
+    Piece { id: 1, name: "Plate", quantity: 6 },
+  ])
 }
 
 // With so few heats and ids, generated layers often tie, overlap and cover each other.
@@ -33,4 +30,12 @@ pub fn sketched(sketches: [Sketch]) -> List<Layer> {
   }
 
   layers
+}
+
+// An order can't name a layer that it doesn't have, so those coverings are left out.
+pub fn sketched_order(sketches: [Sketch]) -> Order {
+  var layers = sketched(sketches)
+  count = layers.size
+  for edit it in layers { it.beneath.retain(id => id < count) }
+  order_of(layers)
 }

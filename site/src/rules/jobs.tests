@@ -1,15 +1,15 @@
 import ./fixtures { layer }
 
 fn gilded_blue_service() -> Order {
-  Order {
-    number: 1,
+  Order(
+    1,
     layers: [layer(1, 1020, 1060), layer(2, 740, 790, over: [1])],
     pieces: [
       Piece { id: 1, name: "Plate", quantity: 48 },
       Piece { id: 2, name: "Cup", quantity: 48, without: [2] },
     ],
     losses: Losses { sorting: 2.5, hard_firing: 10, enamel_firing: 5, inspection: 0 },
-  }
+  )
 }
 
 test "each firing costs a piece the loss for its kind of kiln" {
@@ -44,7 +44,7 @@ test "there's no job while a wish can't be met, or the layers can't be fired" {
   var order = gilded_blue_service()
   order.set_wish(:microwave, true)
   expect Job.of(order) is not none
-  order.layers[1].set_material(:burnish_gold)
+  order.change_layer(2, :material(:burnish_gold))
   expect Job.of(order) is none
   order.set_wish(:microwave, false)
   order.set_covering(1, 2, true)

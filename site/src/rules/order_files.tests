@@ -14,6 +14,7 @@ test "a file that's been edited into nonsense is refused" {
   text = write(examples.trentham())
   for (sound, broken) in [
     (`"id":7`, `"id":6`),
+    (`"id":4,"name":"Saucer"`, `"id":3,"name":"Saucer"`),
     (`"id":7`, `"id":9007199254740991`),
     (`"beneath":[4]`, `"beneath":[8]`),
     (`"without":[4,5]`, `"without":[4,8]`),

@@ -38,28 +38,64 @@ pub fn Losses.set(edit self, kind: LossKind, loss: Loss) {
   }
 }
 
-pub data Order {
-  key number: Int,
-  customer: Text = "",
-  pattern: Text = "",
-  due: time.Date? = none,
-  notes: Text = "",
-  wishes: List<Wish> = [],
-  layers: List<Layer> = [],
-  pieces: List<Piece> = [],
-  losses: Losses = Losses {},
-  is_example: Bool = false,
+pub type Order {
+  pub key number: Int,
+  pub customer: Text = "",
+  pub pattern: Text = "",
+  pub due: time.Date? = none,
+  pub notes: Text = "",
+  pub wishes: List<Wish> = [],
+  pub readonly layers: List<Layer> = [],
+  pub readonly pieces: List<Piece> = [],
+  pub losses: Losses = Losses {},
+  pub is_example: Bool = false,
 }
+  claim hangs_together(@layers, @pieces)
 
 pub Order is Json
+
+// An edit finds a layer or a piece by its id, so a repeated id would change the wrong one. A stray
+// id would attach itself to the next new layer.
+pub fn hangs_together(layers: [Layer], pieces: [Piece]) -> Bool {
+  (every later in 0..layers.size {
+    every earlier in 0..later { layers[earlier].id != layers[later].id }
+  })
+    and (every later in 0..pieces.size {
+      every earlier in 0..later { pieces[earlier].id != pieces[later].id }
+    })
+    and (layers.all(layer => layer.beneath.all(id => has_id(layers, id))))
+    and (pieces.all(piece => piece.without.all(id => has_id(layers, id))))
+}
+
+pub fn Order.new(
+  number: Int,
+  customer: Str = "",
+  pattern: Str = "",
+  notes: Str = "",
+  wishes: [Wish] = [],
+  layers: [Layer] = [],
+  pieces: [Piece] = [],
+  losses: Losses = Losses {},
+  is_example: Bool = false,
+) -> Order {
+  require hangs_together(layers, pieces)
+
+  Order { number, customer, pattern, notes, wishes, layers, pieces, losses, is_example }
+}
 
 pub fn Order.layer_titles(self) -> List<Text> { @layers.map(layer => layer.title()) }
 
 pub fn Order.piece_titles(self) -> List<Text> { @pieces.map(piece => piece.title()) }
 
+pub fn has_id(layers: [Layer], id: Int) -> Bool { layers.any(layer => layer.id == id) }
+
 fn unused_id(ids: [Int]) -> Int { (ids.max() else 0) + 1 }
 
 fn set_membership<T: Equal + Copy + Owned>(edit items: List<T>, item: T, is_member: Bool) {
+  claim every other: T {
+    items.has(other) == if other == item { is_member } else { (old items).has(other) }
+  }
+
   items.retain(other => other != item)
   if is_member { items.push(item) }
 }
@@ -82,17 +118,52 @@ pub fn Order.change_layer(edit self, id: Int, change: LayerEdit) {
 
 // Whatever covered the layer comes to cover what it covered, so the rest keep their order.
 pub fn Order.remove_layer(edit self, id: Int) {
-  removed = @layers.remove(@layers.find_where(layer => layer.id == id) else return)
-  for edit layer in @layers {
-    if not layer.covers(removed) { continue }
-    for lower in removed.beneath { set_membership(edit layer.beneath, lower, lower != layer.id) }
-    set_membership(edit layer.beneath, id, false)
+  at = @layers.find_where(layer => layer.id == id) else return
+  removed = @layers.remove(at)
+  spec rest = @layers
+  prove every i, layer in rest {
+    layer == (old @layers)[if i < at { i } else { i + 1 }]
   }
 
-  for edit piece in @pieces { set_membership(edit piece.without, id, false) }
+  @layers = @layers.map(layer => bridged(layer, removed))
+  prove every i, layer in old @layers {
+    if i != at {
+      @layers[if i < at { i } else { i - 1 }].id == layer.id
+    }
+  }
+
+  prove every other: Int {
+    if other != id and has_id(old @layers, other) { has_id(@layers, other) }
+  }
+
+  prove every layer in @layers {
+    every lower in layer.beneath { lower != id and has_id(old @layers, lower) }
+  }
+
+  @pieces = @pieces.map(piece => Piece { ..piece, without: piece.without.filter(it => it != id) })
+  prove every piece in @pieces {
+    every lower in piece.without { lower != id and has_id(old @layers, lower) }
+  }
+}
+
+fn bridged(layer: Layer, removed: Layer) -> Layer {
+  claim result == Layer { ..layer, beneath: result.beneath }
+  claim every id: Int {
+    result.beneath.has(id) == covers_once_removed(layer, id, removed)
+  }
+
+  if not layer.covers(removed) { return layer }
+  inherited = removed.beneath.filter(id => id != layer.id and not layer.beneath.has(id))
+  Layer { ..layer, beneath: (layer.beneath + inherited).filter(id => id != removed.id) }
+}
+
+pub spec fn covers_once_removed(upper: Layer, lower: Int, removed: Layer) -> Bool {
+  is_through_it = upper.beneath.has(removed.id) and removed.beneath.has(lower) and lower != upper.id
+  lower != removed.id and (upper.beneath.has(lower) or is_through_it)
 }
 
 pub fn Order.set_covering(edit self, upper: Int, lower: Int, does_cover: Bool) {
+  if not has_id(@layers, lower) { return }
   at = @layers.find_where(layer => layer.id == upper) else return
   set_membership(edit @layers[at].beneath, lower, does_cover)
 }
@@ -112,6 +183,7 @@ pub fn Order.change_piece(edit self, id: Int, change: PieceEdit) {
 pub fn Order.remove_piece(edit self, id: Int) { @pieces.retain(piece => piece.id != id) }
 
 pub fn Order.set_carried(edit self, piece_id: Int, layer_id: Int, is_carried: Bool) {
+  if not has_id(@layers, layer_id) { return }
   at = @pieces.find_where(piece => piece.id == piece_id) else return
   set_membership(edit @pieces[at].without, layer_id, not is_carried)
 }

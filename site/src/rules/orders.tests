@@ -2,7 +2,7 @@ import ./fixtures { layer }
 
 fn stack_of_three() -> Order {
   layers = [layer(1, 800, 900), layer(2, 800, 900, over: [1]), layer(3, 800, 900, over: [2])]
-  Order { number: 1, layers, pieces: [Piece { id: 1, name: "Cup", quantity: 6, without: [3] }] }
+  Order(1, layers: layers, pieces: [Piece { id: 1, name: "Cup", quantity: 6, without: [3] }])
 }
 
 test "removing a middle layer leaves the top one over the bottom one" {
@@ -12,11 +12,7 @@ test "removing a middle layer leaves the top one over the bottom one" {
 }
 
 test "removing one of two layers that cover each other doesn't leave the other over itself" {
-  var order = Order {
-    number: 1,
-    layers: [layer(1, 800, 900, over: [2]), layer(2, 800, 900, over: [1])],
-  }
-
+  var order = Order(1, layers: [layer(1, 800, 900, over: [2]), layer(2, 800, 900, over: [1])])
   order.remove_layer(2)
   expect order.layers[0].beneath == []
 }
@@ -41,10 +37,18 @@ test "a new material brings its range, and keeps the colour if it can" {
 }
 
 test "a piece that goes without the gold is safe in a microwave" {
-  var order = Order { number: 1 }
+  var order = Order(1)
   gold = order.add_layer(:burnish_gold)
   order.add_piece("Plate", 6)
   order.add_piece("Cup", 6)
   order.set_carried(2, gold, false)
   expect order.pieces.map(piece => order.is_safe_for(:microwave, piece)) == [false, true]
+}
+
+test "an edit that names a layer that has gone changes nothing" {
+  var order = stack_of_three()
+  order.set_covering(1, 4, true)
+  order.set_covering(4, 1, true)
+  order.set_carried(1, 4, false)
+  expect order == stack_of_three()
 }

@@ -36,9 +36,11 @@ test "each wish lists the layers that go against it, by family" {
 }
 
 test "slips in the paperwork are found" {
-  expect subjects(Order { number: 1 }) == ["missing customer", "missing layers", "missing pieces"]
+  expect subjects(Order(1)) == ["missing customer", "missing layers", "missing pieces"]
   var order = order_of([layer(1, 700, 800), Layer { ..layer(2, 700, 800), name: " l1 " }])
-  order.pieces[0] = Piece { id: 1, name: " ", quantity: 1_000_000, without: [1] }
+  order.change_piece(1, :name(" "))
+  order.change_piece(1, :quantity(1_000_000))
+  order.set_carried(1, 1, false)
   expect subjects(order) == ["too many 1", "on no piece 1", "same title l1", "missing piece_name"]
 }
 

@@ -1,5 +1,5 @@
 import ./firings
-import ./fixtures { Sketch, layer, order_of, sketched }
+import ./fixtures { Sketch, layer, order_of, sketched_order }
 
 fn first_remedies(order: Order) -> List<Remedy> { suggest(problems.find(order)[0], order) }
 
@@ -18,7 +18,7 @@ test "layers aren't turned over if that would make a circle" {
 
 test "a substitute has to meet every wish" {
   gold = Layer(1, :burnish_gold)
-  var order = Order { ..order_of([gold]), wishes: [:dishwasher] }
+  var order = order_of([gold], wishes: [:dishwasher])
   expect first_remedies(order) == [:substitute([gold], :hard_gold), :waive(:dishwasher)]
   order.set_wish(:microwave, true)
   expect first_remedies(order) == [:substitute([gold], :mica_gold), :waive(:dishwasher)]
@@ -26,7 +26,7 @@ test "a substitute has to meet every wish" {
 
 test "a substitute isn't offered if it would ruin what's beneath it" {
   gold = Layer { ..Layer(2, :burnish_gold), beneath: [1] }
-  order = Order { ..order_of([layer(1, 700, 760), gold]), wishes: [:microwave] }
+  order = order_of([layer(1, 700, 760), gold], wishes: [:microwave])
   expect first_remedies(order) == [:waive(:microwave)]
 }
 
@@ -38,7 +38,7 @@ test "an upside-down range can have its ends swapped" {
 }
 
 test "taking the first suggestion each time ends in a plan" (sketches: List<Sketch>) {
-  var order = order_of(sketched(sketches))
+  var order = sketched_order(sketches)
   for _ in 0..20 {
     problem = problems.sequence_problems(order.layers).first() else break
     remedies = suggest(problem, order)
