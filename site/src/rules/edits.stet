@@ -6,6 +6,7 @@ import ./layers { LayerEdit, Wish }
 import ./materials { Material }
 import ./orders { LossKind, Order, PieceEdit }
 import ./remedies { Remedy }
+import ./requests { is_outcome }
 
 pub type Edit =
   | customer(Text)
@@ -25,6 +26,26 @@ pub type Edit =
   | remedy(Remedy)
 
 pub fn Edit.apply(self, edit order: Order) {
+  claim is_outcome(self, old order, order)
+
+  // Work on the rest of the order never brings back a limit that the clerk has corrected.
+  claim if self is not (:layer(_, _) | :remedy(:substitute(_, _) | :swap_ends(_))) {
+    every was in old order.layers {
+      every now in order.layers { now.id != was.id or now.high == was.high }
+    }
+  }
+
+  // Nor does it put a layer back on a piece that was to go without it.
+  claim if self is not :carrying(_, _, true) {
+    every was in old order.pieces {
+      every now in order.pieces {
+        every layer in order.layers {
+          now.id != was.id or was.carries(layer) or not now.carries(layer)
+        }
+      }
+    }
+  }
+
   match self {
     :customer(name) => order.customer = name
     :pattern(name) => order.pattern = name

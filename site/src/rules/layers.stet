@@ -36,8 +36,10 @@ pub fn Layer.specification(self) -> Text {
   text
 }
 
-// A new material brings its own range, and the colour has to be one that it comes in.
+// A new material brings its own range, and the colour has to be one that it comes in. Choosing
+// the same one again leaves what the clerk copied from the supplier's sheet.
 pub fn Layer.set_material(edit self, material: Material) {
+  if material == @material { return }
   @material = material
   @low = material.low
   @high = material.high

@@ -6,6 +6,7 @@ import time
 import ./breakage { Loss, Quantity }
 import ./layers { Layer, LayerEdit, Wish }
 import ./materials { Material }
+import ./requests { is_outcome }
 
 // One shape in the service. It carries every layer of the pattern but those that it goes `without`.
 pub data Piece { key id: Int, name: Text, quantity: Quantity, without: List<Int> = [] }
@@ -106,18 +107,33 @@ pub fn Order.set_wish(edit self, wish: Wish, is_wished: Bool) {
 
 // Returns the new layer's id.
 pub fn Order.add_layer(edit self, material: Material) -> Int {
+  claim is_outcome(:add_layer(material), old self, self)
+  claim @layers == old @layers + [Layer(result, material)]
+
   id = unused_id(@layers.map(layer => layer.id))
   @layers.push(Layer(id, material))
   id
 }
 
 pub fn Order.change_layer(edit self, id: Int, change: LayerEdit) {
+  claim is_outcome(:layer(id, change), old self, self)
+
   at = @layers.find_where(layer => layer.id == id) else return
   @layers[at].change(change)
 }
 
+pub fn Order.substitute(edit self, named: [Layer], material: Material) {
+  claim is_outcome(:remedy(:substitute(named, material)), old self, self)
+
+  for edit layer in @layers {
+    if named.any(it => it.id == layer.id) { layer.set_material(material) }
+  }
+}
+
 // Whatever covered the layer comes to cover what it covered, so the rest keep their order.
 pub fn Order.remove_layer(edit self, id: Int) {
+  claim is_outcome(:remove_layer(id), old self, self)
+
   at = @layers.find_where(layer => layer.id == id) else return
   removed = @layers.remove(at)
   spec rest = @layers
@@ -163,16 +179,24 @@ pub spec fn covers_once_removed(upper: Layer, lower: Int, removed: Layer) -> Boo
 }
 
 pub fn Order.set_covering(edit self, upper: Int, lower: Int, does_cover: Bool) {
+  claim is_outcome(:covering(upper, lower, does_cover), old self, self)
+
   if not has_id(@layers, lower) { return }
   at = @layers.find_where(layer => layer.id == upper) else return
   set_membership(edit @layers[at].beneath, lower, does_cover)
 }
 
 pub fn Order.add_piece(edit self, name: Str, quantity: Quantity) {
+  claim is_outcome(:add_piece(name, quantity), old self, self)
+  claim @pieces.last() is some(added) and added == Piece { id: added.id, name, quantity }
+  claim @pieces.size == old @pieces.size + 1
+
   @pieces.push(Piece { id: unused_id(@pieces.map(piece => piece.id)), name, quantity })
 }
 
 pub fn Order.change_piece(edit self, id: Int, change: PieceEdit) {
+  claim is_outcome(:piece(id, change), old self, self)
+
   at = @pieces.find_where(piece => piece.id == id) else return
   match change {
     :name(name) => @pieces[at].name = name
@@ -183,6 +207,8 @@ pub fn Order.change_piece(edit self, id: Int, change: PieceEdit) {
 pub fn Order.remove_piece(edit self, id: Int) { @pieces.retain(piece => piece.id != id) }
 
 pub fn Order.set_carried(edit self, piece_id: Int, layer_id: Int, is_carried: Bool) {
+  claim is_outcome(:carrying(piece_id, layer_id, is_carried), old self, self)
+
   if not has_id(@layers, layer_id) { return }
   at = @pieces.find_where(piece => piece.id == piece_id) else return
   set_membership(edit @pieces[at].without, layer_id, not is_carried)

@@ -3,6 +3,7 @@ import ./layers { Layer, Wish }
 import ./materials { Material }
 import ./orders { Order }
 import ./problems { Problem, top_of }
+import ./requests { is_outcome }
 
 pub type Remedy =
   | turn_over(upper: Layer, lower: Layer)
@@ -13,15 +14,15 @@ pub type Remedy =
   | remove(Layer)
 
 pub fn Remedy.apply(self, edit order: Order) {
+  claim is_outcome(:remedy(self), old order, order)
+
   match self {
     :turn_over(upper, lower) => {
       order.set_covering(upper.id, lower.id, false)
       order.set_covering(lower.id, upper.id, true)
     }
     :uncover(upper, lower) => order.set_covering(upper.id, lower.id, false)
-    :substitute(layers, material) => for layer in layers {
-      order.change_layer(layer.id, :material(material))
-    }
+    :substitute(layers, material) => order.substitute(layers, material)
     :swap_ends(layer) => order.change_layer(layer.id, :swap_ends)
     :waive(wish) => order.set_wish(wish, false)
     :remove(layer) => order.remove_layer(layer.id)

@@ -1,0 +1,39 @@
+import ./examples
+import ./explanations
+import ./problems
+
+fn after(asked: [Edit]) -> Order {
+  var order = examples.trentham()
+  for each_edit in asked { each_edit.apply(edit order) }
+  order
+}
+
+test "choosing a layer's own material again keeps what was copied from the supplier's sheet" {
+  corrections = [Edit.layer(7, :high(760)), :layer(7, :is_dishwasher_safe(true))]
+  expect after(corrections + [:layer(7, :material(:burnish_gold))]) == after(corrections)
+}
+
+test "a remedy changes the layers that it names, and keeps the others' corrections" {
+  var order = after([:layer(3, :high(760)), :carrying(1, 7, false), :wish(:microwave, true)])
+  remedy = remedies.suggest(problems.find(order)[0], order)[0]
+  expect explanations.offer(remedy) == "Use mica gold for Gold scrolls and Gold lines"
+  Edit.remedy(remedy).apply(edit order)
+  expect order.layers.map(layer => Int(layer.high)) == [1060, 880, 760, 850, 840, 840, 840]
+  expect order.layers[6].beneath == [1] and order.pieces[0].without == [7]
+}
+
+test "swapping the ends of a range swaps the heats that it has now" {
+  as_drawn = after([:layer(7, :low(800))]).layers[6]
+  swapped = after([:layer(7, :low(820)), :remedy(:swap_ends(as_drawn))]).layers[6]
+  expect (swapped.low, swapped.high) == (790, 820)
+}
+
+test "keystrokes join only within one field" {
+  typed = [
+    Edit.customer("A"), :pattern("A"), :due(none), :notes("A"), :layer(1, :name("A")),
+    :layer(2, :name("A")), :layer(1, :lettering("A")), :piece(1, :name("A")), :piece(2, :name("A")),
+  ]
+  expect Set.of(typed.filter_map(it => it.typed_field())).size == typed.size
+  expect Edit.layer(1, :name("A")).typed_field() == Edit.layer(1, :name("Ab")).typed_field()
+  expect Edit.layer(1, :high(800)).typed_field() is none
+}

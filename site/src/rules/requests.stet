@@ -1,0 +1,163 @@
+// What each edit asks for, and so all that it may change. These definitions never run, and call
+// none of the code that they judge. edits.stet proves that every edit meets them.
+import ./edits { Edit }
+import ./layers { Layer, LayerEdit, Wish }
+import ./orders { Losses, Order, Piece }
+
+pub spec fn is_outcome(asked: Edit, was: Order, now: Order) -> Bool {
+  now.number == was.number
+    and keeps_members(asked, was, now)
+    and keeps_layers(asked, was, now)
+    and keeps_coverings(asked, was, now)
+    and keeps_pieces(asked, was, now)
+    and keeps_wishes(asked, was, now)
+    and keeps_losses(asked, was.losses, now.losses)
+}
+
+// A layer or a piece goes only if it's the one that's removed, and comes only if one is added.
+spec fn keeps_members(asked: Edit, was: Order, now: Order) -> Bool {
+  (every old_layer in was.layers {
+    (any layer in now.layers { layer.id == old_layer.id }) == (removed_layer(asked) != old_layer.id)
+  })
+    and (every old_piece in was.pieces {
+      (any piece in now.pieces { piece.id == old_piece.id })
+        == (asked != :remove_piece(old_piece.id))
+    })
+    and (asked is :add_layer(_) or every layer in now.layers {
+      any old_layer in was.layers { layer.id == old_layer.id }
+    })
+    and (asked is :add_piece(_, _) or every piece in now.pieces {
+      any old_piece in was.pieces { piece.id == old_piece.id }
+    })
+}
+
+spec fn removed_layer(asked: Edit) -> Int? {
+  match asked {
+    :remove_layer(id) => id
+    :remedy(:remove(layer)) => layer.id
+    else => none
+  }
+}
+
+// A layer is left as it was, apart from what it covers, unless the edit names it.
+spec fn keeps_layers(asked: Edit, was: Order, now: Order) -> Bool {
+  every old_layer in was.layers {
+    every layer in now.layers {
+      if layer.id == old_layer.id {
+        match asked_of(old_layer, asked) {
+          some(change) => keeps_figures(change, old_layer, layer)
+          none => layer == Layer { ..old_layer, beneath: layer.beneath }
+        }
+      }
+    }
+  }
+}
+
+spec fn asked_of(layer: Layer, asked: Edit) -> LayerEdit? {
+  match asked {
+    :layer(id, change) if id == layer.id => change
+    :remedy(:swap_ends(named)) if named.id == layer.id => :swap_ends
+    :remedy(:substitute(named, material)) if named.any(it => it.id == layer.id) =>
+      :material(material)
+    else => none
+  }
+}
+
+// What the clerk copied from the supplier's sheet stands until it's retyped, or the layer is given
+// another material.
+spec fn keeps_figures(change: LayerEdit, was: Layer, now: Layer) -> Bool {
+  material = if change is :material(chosen) { chosen } else { was.material }
+  (low, high, is_dishwasher_safe) = match change {
+    :material(_) if material != was.material =>
+      (material.low, material.high, material.is_dishwasher_safe)
+    :low(heat) => (heat, was.high, was.is_dishwasher_safe)
+    :high(heat) => (was.low, heat, was.is_dishwasher_safe)
+    :swap_ends => (was.high, was.low, was.is_dishwasher_safe)
+    :is_dishwasher_safe(is_safe) => (was.low, was.high, is_safe)
+    else => (was.low, was.high, was.is_dishwasher_safe)
+  }
+
+  takes_cover = if change is :takes_cover_unfired(does) { does } else { was.takes_cover_unfired }
+  now.material == material
+    and now.low == low
+    and now.high == high
+    and now.is_dishwasher_safe == is_dishwasher_safe
+    and now.takes_cover_unfired == takes_cover
+}
+
+// One layer comes to cover another, or stops, only if the edit names them both or removes a layer.
+spec fn keeps_coverings(asked: Edit, was: Order, now: Order) -> Bool {
+  every old_layer in was.layers {
+    every layer in now.layers {
+      if layer.id == old_layer.id {
+        every lower in now.layers {
+          layer.beneath.has(lower.id) == should_cover(asked, was, old_layer, lower.id)
+        }
+      }
+    }
+  }
+}
+
+spec fn should_cover(asked: Edit, was: Order, upper: Layer, lower: Int) -> Bool {
+  pair = (upper.id, lower)
+  match asked {
+    :covering(top, bottom, does_cover) if (top, bottom) == pair => does_cover
+    :remedy(:turn_over(top, bottom)) if (bottom.id, top.id) == pair => true
+    :remedy(:turn_over(top, bottom) | :uncover(top, bottom)) if (top.id, bottom.id) == pair => false
+
+    // Whatever covered a removed layer comes to cover what that covered.
+    else => upper.beneath.has(lower) or any between in was.layers {
+      removed_layer(asked) == between.id
+        and upper.beneath.has(between.id)
+        and between.beneath.has(lower)
+        and lower != upper.id
+    }
+  }
+}
+
+// A piece keeps its name and quantity until they're retyped, and each layer until that's unticked.
+// One that was unticked stays so until it's ticked.
+spec fn keeps_pieces(asked: Edit, was: Order, now: Order) -> Bool {
+  every old_piece in was.pieces {
+    every piece in now.pieces {
+      if piece.id == old_piece.id {
+        keeps_entries(asked, old_piece, piece) and every layer in now.layers {
+          piece.without.has(layer.id) == match asked {
+            :carrying(piece_id, layer_id, is_carried)
+              if piece_id == piece.id and layer_id == layer.id => not is_carried
+            else => old_piece.without.has(layer.id)
+          }
+        }
+      }
+    }
+  }
+}
+
+spec fn keeps_entries(asked: Edit, was: Piece, now: Piece) -> Bool {
+  match asked {
+    :piece(id, :name(name)) if id == was.id => now.name == name and now.quantity == was.quantity
+    :piece(id, :quantity(count)) if id == was.id => now.name == was.name and now.quantity == count
+    else => now.name == was.name and now.quantity == was.quantity
+  }
+}
+
+// A wish stands until it's unticked or given up.
+spec fn keeps_wishes(asked: Edit, was: Order, now: Order) -> Bool {
+  every wish: Wish {
+    now.wishes.has(wish) == match asked {
+      :wish(named, is_wished) if named == wish => is_wished
+      :remedy(:waive(named)) if named == wish => false
+      else => was.wishes.has(wish)
+    }
+  }
+}
+
+spec fn keeps_losses(asked: Edit, was: Losses, now: Losses) -> Bool {
+  now == match asked {
+    :loss(:sorting, sorting) => Losses { ..was, sorting }
+    :loss(:hard_firing, hard_firing) => Losses { ..was, hard_firing }
+    :loss(:enamel_firing, enamel_firing) => Losses { ..was, enamel_firing }
+    :loss(:inspection, inspection) => Losses { ..was, inspection }
+    else => was
+  }
+}
