@@ -11,6 +11,9 @@ import ./views/top_bar { TopBar }
 // The released site works from any folder.
 const config = site.Config { base: "./" }
 
+// Undo doesn't bring a deleted order back, so nothing deletes one without asking.
+claim before desk.delete(_) { dialog.confirm returned true }
+
 type Shortcut = undo | redo
 
 view Page() {

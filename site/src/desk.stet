@@ -26,25 +26,23 @@ pub live can_redo = @history.can_redo()
 
 // Changes the open order as one step. Keystrokes in the same field join into one step.
 pub fn change(asked: Edit) {
-  var changed = copy @order
-  asked.apply(edit changed)
-  if changed == @order { return }
+  shown = copy @order
+  before = @store.change(book => book.change(shown, asked)) else return
   field = asked.typed_field()
-  if field is none or field != @typing_in { @history.record(@order) }
+  if field is none or field != @typing_in { @history.record(before) }
   @typing_in = field
-  save(changed)
 }
 
 pub fn undo() {
   var restored = copy @order
   @typing_in = none
-  if @history.undo(edit restored) { save(restored) }
+  if @history.undo(edit restored) { restore(restored) }
 }
 
 pub fn redo() {
   var restored = copy @order
   @typing_in = none
-  if @history.redo(edit restored) { save(restored) }
+  if @history.redo(edit restored) { restore(restored) }
 }
 
 pub fn find(number: Int) -> Order { @store.value.nearest(number) }
@@ -67,7 +65,10 @@ pub fn delete(number: Int) {
 
 pub fn rename_works(name: Str) { @store.change(book => book.works = name) }
 
-fn save(changed: Order) { @store.change(book => book.put(changed)) }
+fn restore(version: Order) {
+  shown = copy @order
+  if not @store.change(book => book.restore(shown, version)) { forget_history() }
+}
 
 fn forget_history() {
   @history.clear()

@@ -1,4 +1,5 @@
-import test_tabs { css, open_tab }
+import test_tabs { BrowserTab, css, open_tab }
+import ./views/reading { cover, enter }
 
 with test_tabs
 
@@ -54,4 +55,89 @@ test "two tabs share an order, and neither can undo the other's work" {
   second.type("Pattern", "Engine")
   expect (second.value("Name"), first.value("Pattern")) == ("Ada", "Engine")
   expect first.is_disabled("Undo")
+}
+
+// A tab that's frozen in the background doesn't hear what another saves meanwhile.
+fn correct_behind_the_back_of(tab: BrowserTab) {
+  other = open_tab("/", browser: "other")
+  other.store(:local, "order book", tab.stored(:local, "order book"))
+  enter(other, "Heat limit for Gold lines", "760")
+  other.click("Gold scrolls on Teacup")
+  cover(other, "Gold lines", "Rosebuds")
+  tab.store(:local, "order book", other.stored(:local, "order book"), is_heard: false)
+  expect tab.value("Heat limit for Gold lines") == "790"
+}
+
+fn has_the_corrections(tab: BrowserTab) -> Bool {
+  tab.value("Heat limit for Gold lines") == "760"
+    and not tab.is_checked("Gold scrolls on Teacup")
+    and tab.texts(css(".layer:nth-child(7) .chip")).any(chip => chip.starts_with("Rosebuds"))
+}
+
+test "an edit in a tab that has fallen behind keeps what another tab corrected" {
+  tab = open_tab("/")
+  tab.type("Name", "A")
+  correct_behind_the_back_of(tab)
+  tab.type("Name", "Ada")
+  expect has_the_corrections(tab) and tab.value("Name") == "Ada"
+
+  // Undo goes back as far as the other tab's work, and no further.
+  tab.click("Undo")
+  expect tab.value("Name") == "A" and tab.is_disabled("Undo")
+  tab.reload()
+  expect has_the_corrections(tab)
+}
+
+test "a covering that's added in a tab that has fallen behind joins the others" {
+  tab = open_tab("/")
+  correct_behind_the_back_of(tab)
+  cover(tab, "Gold lines", "Gold scrolls")
+  expect has_the_corrections(tab) and tab.count(css(".layer:nth-child(7) .chip")) == 3
+}
+
+test "a tab that has fallen behind can't undo or redo over what another tab corrected" {
+  tab = open_tab("/")
+  tab.type("Name", "Ada")
+  tab.type("Pattern", "Engine")
+  tab.click("Undo")
+  correct_behind_the_back_of(tab)
+  tab.click(each("Undo", "Redo"))
+  expect has_the_corrections(tab)
+    and (tab.value("Name"), tab.value("Pattern")) == ("Ada", "Trentham")
+  expect tab.is_disabled("Undo") and tab.is_disabled("Redo")
+}
+
+test "an edit that another tab has already made still ends what Undo can go back over" {
+  tab = open_tab("/")
+  tab.type("Name", "Ada")
+  correct_behind_the_back_of(tab)
+  tab.click("Gold scrolls on Teacup")
+  expect has_the_corrections(tab) and tab.is_disabled("Undo")
+}
+
+test "a heat that's half typed when another tab deletes the order doesn't land in the next one" {
+  (tab, other) = (open_tab("/"), open_tab("/"))
+  tab.type("Heat limit for Mazarine ground", "1100")
+  other.click("Order book")
+  other.click("More for order 1001")
+  other.click("Delete…")
+  other.click("Delete")
+  tab.press("enter")
+  tab.reload()
+  expect tab.value("Heat limit for Gold garland") == "780"
+}
+
+test "while the browser's storage is full, edits still add up, and are saved once there's room" {
+  tab = open_tab("/")
+  tab.type("Name", "Ada")
+  tab.set_storage_full(true)
+  enter(tab, "Heat limit for Gold lines", "760")
+  tab.type("Pattern", "Engine")
+  tab.type("Notes for the shop", "Pack in straw.")
+  tab.click("Undo")
+  tab.set_storage_full(false)
+  tab.click("Gold scrolls on Teacup")
+  tab.reload()
+  expect (tab.value("Heat limit for Gold lines"), tab.value("Pattern")) == ("760", "Engine")
+  expect tab.value("Notes for the shop").starts_with("Match the blue")
 }

@@ -1,14 +1,24 @@
 // The order book, which is all that the page saves.
 import json { Json }
+import ./edits { Edit }
 import ./examples
 import ./orders { Order }
+import ./requests { is_outcome }
 
-pub data Book {
-  orders: List<Order>,
-  last_number: Int,
+pub type Book {
+  pub readonly orders: List<Order>,
+  pub readonly last_number: Int,
   // The name at the head of each paper.
-  works: Text = "Trentside China Works, Staffordshire",
+  pub works: Text = "Trentside China Works, Staffordshire",
 }
+  // No two orders have one number, and the next number is free.
+  // allow(slow-guard): a browser's storage holds only a few thousand orders.
+  claim every later in 0..@orders.size {
+    every earlier in 0..later { @orders[earlier].number != @orders[later].number }
+  }
+  claim every order in @orders { order.number <= @last_number }
+  // So a number isn't used again, even after its order is deleted.
+  claim every method { @last_number >= old @last_number }
 
 pub Book is Json
 
@@ -20,26 +30,73 @@ pub fn Book.of_examples() -> Book {
 
 // Falls back on the first order if that one has gone, and on a blank one if they all have.
 pub fn Book.nearest(self, number: Int) -> Order {
-  @orders.first_where(order => order.number == number)
-    else @orders.first()
-    else Order(@last_number + 1)
+  claim every order in @orders { order.number != number or result == order }
+
+  @find(number) else @orders.first() else Order(@last_number + 1)
+}
+
+fn Book.find(self, number: Int) -> Order? { @orders.first_where(order => order.number == number) }
+
+// An order that isn't in the book, as the blank one isn't, is entered at its first change.
+fn Book.latest(self, shown: Order) -> Order { @find(shown.number) else shown }
+
+// Every order but this one is as it was.
+spec fn keeps_others(was: [Order], now: [Order], number: Int) -> Bool {
+  (every order in was { order.number == number or now.has(order) })
+    and (every order in now { order.number == number or was.has(order) })
+}
+
+// Makes the edit to the order as it's saved, which another tab may have changed since it was
+// `shown`. Returns the order as it was before, or none if the edit made no difference.
+pub fn Book.change(edit self, shown: Order, asked: Edit) -> Order? {
+  spec was = old @latest(shown)
+  claim is_outcome(asked, was, @latest(shown))
+  claim keeps_others(old @orders, @orders, shown.number)
+  claim result == if @latest(shown) == was { none } else { some(was) }
+
+  before = @latest(shown)
+  var changed = copy before
+  asked.apply(edit changed)
+  if changed == before { return none }
+  @put(changed)
+  before
+}
+
+// Puts back another version of the order that's `shown`, for Undo or Redo. Returns false if another
+// tab has changed or deleted the order, since that work would be lost.
+pub fn Book.restore(edit self, shown: Order, version: Order) -> Bool {
+  claim result == ((old @orders).has(shown) and version.number == shown.number)
+  claim if result {
+    @orders.has(version) and keeps_others(old @orders, @orders, shown.number)
+  }
+
+  claim if not result { identical(self, old self) }
+
+  if @find(shown.number) != shown or version.number != shown.number { return false }
+  @put(version)
+  true
+}
+
+// Enters a copy of the order under a number that has never been used, and returns that number.
+pub fn Book.add(edit self, order: Order) -> Int {
+  claim result > old @last_number and result == @last_number
+  claim @orders == old @orders + [order.copy_as(result)]
+
+  @put(order.copy_as(@last_number + 1))
+  @last_number
+}
+
+pub fn Book.remove(edit self, number: Int) {
+  claim keeps_others(old @orders, @orders, number) and @find(number) is none
+
+  @orders.retain(order => order.number != number)
 }
 
 // Replaces the order that has the same number, or else adds this one.
-pub fn Book.put(edit self, take order: Order) {
+fn Book.put(edit self, take order: Order) {
   @last_number = max(@last_number, order.number)
   match @orders.find_where(other => other.number == order.number) {
     some(at) => @orders[at] = order
     none => @orders.push(order)
   }
 }
-
-// Enters a copy of the order under a number that has never been used, and returns that number.
-pub fn Book.add(edit self, take order: Order) -> Int {
-  order.number = @last_number + 1
-  order.is_example = false
-  @put(order)
-  @last_number
-}
-
-pub fn Book.remove(edit self, number: Int) { @orders.retain(order => order.number != number) }

@@ -84,6 +84,13 @@ pub fn Order.new(
   Order { number, customer, pattern, notes, wishes, layers, pieces, losses, is_example }
 }
 
+pub fn Order.copy_as(self, number: Int) -> Order {
+  claim result.layers == @layers and result.pieces == @pieces
+  claim result.wishes == @wishes and result.losses == @losses
+
+  Order { ..self, number, is_example: false }
+}
+
 pub fn Order.layer_titles(self) -> List<Text> { @layers.map(layer => layer.title()) }
 
 pub fn Order.piece_titles(self) -> List<Text> { @pieces.map(piece => piece.title()) }
