@@ -27,6 +27,7 @@ pub type Edit =
 
 pub fn Edit.apply(self, edit order: Order) {
   claim is_outcome(self, old order, order)
+  claim if old order.has_usable_ids() { order.has_usable_ids() }
 
   // Work on the rest of the order never brings back a limit that the clerk has corrected.
   claim if self is not (:layer(_, _) | :remedy(:substitute(_, _) | :swap_ends(_))) {

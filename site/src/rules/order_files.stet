@@ -4,12 +4,14 @@ import ./orders { Order }
 
 pub fn write(order: Order) -> Text { json.encode(order) }
 
-// Returns none for anything that this page couldn't have written. Decoding tests Order's claims, so
+// Returns none for anything that this page couldn't have written. Decoding tests Order's claim, so
 // that covers a file that's been edited to repeat an id, or to have a stray one.
 pub fn read(text: Str) -> Order? {
   order = json.decode_strict<Order>(text) catch _ { return none }
-  ids = order.layers.map(layer => layer.id) + order.pieces.map(piece => piece.id)
+  if order.has_usable_ids() { order } else { none }
+}
 
-  // Ids have to leave room for the next one.
-  if ids.all(id => u32.of(id) is not none) { order } else { none }
+// A file gives back the order that was saved in it. edits.stet claims that ids stay usable.
+pub proof fn reads_back(order: Order) {
+  claim if order.has_usable_ids() { read(write(order)) == order }
 }

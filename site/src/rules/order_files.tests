@@ -4,6 +4,16 @@ test "an order reads back as it was written" {
   for order in examples.all() { expect read(write(order)) == order }
 }
 
+test "an order with the highest ids that a file may have can be added to, and saved again" {
+  text = write(examples.trentham())
+    .replace(`"id":7`, `"id":4294967295`)
+    .replace(`"id":4,"name":"Saucer"`, `"id":4294967295,"name":"Saucer"`)
+  var order = read(text) else panic("those ids are allowed")
+  _ = order.add_layer(:enamel)
+  order.add_piece("Teapot", 1)
+  expect read(write(order)) == order
+}
+
 test "other files are refused" {
   for text in ["", "Dear Sir", "[]", `{}`, `{"number": 7, "street": "High Street"}`] {
     expect read(text) is none

@@ -97,7 +97,20 @@ pub fn Order.piece_titles(self) -> List<Text> { @pieces.map(piece => piece.title
 
 pub fn has_id(layers: [Layer], id: Int) -> Bool { layers.any(layer => layer.id == id) }
 
-fn unused_id(ids: [Int]) -> Int { (ids.max() else 0) + 1 }
+// A file is refused if it has any other ids, since those might leave no room for the next one.
+pub fn Order.has_usable_ids(self) -> Bool {
+  @layers.all(layer => u32.of(layer.id) is not none)
+    and @pieces.all(piece => u32.of(piece.id) is not none)
+}
+
+// Ids count upward, and start again from 1 if a file has had the highest.
+fn unused_id(ids: [Int]) -> u32 {
+  claim not ids.has(result)
+
+  var id = u32.of((ids.max() else 0) + 1) else 1
+  while ids.has(id) { id += 1 }
+  id
+}
 
 fn set_membership<T: Equal + Copy + Owned>(edit items: List<T>, item: T, is_member: Bool) {
   claim every other: T {
