@@ -1,5 +1,6 @@
 // Groups layers into firings. Each firing is just hot enough for the most demanding layer that's
 // still waiting, and takes every layer that can stand that heat and has nothing left to wait for.
+import ./chains { has_fault }
 import ./fewest { Round, is_yet_to_fire }
 import ./layers { Layer }
 import ./materials { Celsius }
@@ -30,6 +31,7 @@ pub fn schedule(layers: [Layer]) -> List<Firing>? {
     if is_sound(rival, layers) { result is some(plan) and plan.size <= rival.size }
   }
 
+  claim (result is none) == has_fault(layers)
   claim terminates
 
   var waiting: List<Layer> = layers
@@ -53,6 +55,7 @@ pub fn schedule(layers: [Layer]) -> List<Firing>? {
 
     coolest = most_demanding.low
     spec before = waiting
+    spec top = most_demanding
     load = take_load(edit waiting, coolest)
     spec round = Round { waiting: before, heat: coolest, load, left: waiting }
     prove round.is_full(layers)
@@ -68,11 +71,13 @@ pub fn schedule(layers: [Layer]) -> List<Firing>? {
     }
 
     // If nothing could join the load, nothing ever will.
+    proof if load.is_empty() { chains.stuck_round_has_fault(layers, round, [top]) }
     most_delicate = try load.min_by(layer => layer.high)
     hottest = min(most_delicate.high, firings.last()?.hottest else most_delicate.high)
     firings.push(Firing { layers: load, coolest, hottest })
   }
 
+  proof chains.sound_plan_has_no_fault(firings, layers)
   firings
 }
 

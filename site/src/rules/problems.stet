@@ -1,4 +1,5 @@
 // Finds out why an order can't go to the shop.
+import ./chains { has_fault, has_top, ids_differ, is_chain, is_circle, is_clash, is_followed_up }
 import ./firings
 import ./jobs
 import ./layers { Layer, Wish }
@@ -43,17 +44,46 @@ pub fn find(order: Order) -> List<Problem> {
 
 // There's at least one of these just when the layers can't be scheduled.
 pub fn sequence_problems(layers: [Layer]) -> List<Problem> {
+  claim if ids_differ(layers) { result.is_empty() == not has_fault(layers) }
+  claim every problem in result { is_true_fault(problem, layers) }
+
   var found: List<Problem> =
     layers.filter(it => it.low > it.high).map(it => Problem.upside_down(it))
+  prove every layer in layers {
+    if layer.low > layer.high { is_clash([layer], layers) }
+  }
+
   found.append(circles(layers))
 
   // Until those are mended, it isn't clear what needs how much heat, or what lies on top.
-  if found.is_empty() { layers.filter_map(layer => clash_over(layer, layers)) } else { found }
+  if found.is_empty() { clashes(layers) } else { found }
+}
+
+spec fn is_true_fault(problem: Problem, layers: [Layer]) -> Bool {
+  match problem {
+    :upside_down(layer) => layers.has(layer) and layer.low > layer.high
+    :circle(chain) => is_circle(chain, layers)
+    :too_hot(chain) => is_clash(chain, layers)
+    else => false
+  }
 }
 
 fn circles(layers: [Layer]) -> List<Problem> {
+  claim every problem in result { problem is :circle(chain) and is_circle(chain, layers) }
+  claim if result.is_empty() and ids_differ(layers) {
+    every chain: List<Layer> { not is_circle(chain, layers) }
+  }
+
   var found = List<Problem>(), reported = List<Layer>()
-  for layer in layers {
+  for at, layer in layers {
+    invariant every problem in found { problem is :circle(chain) and is_circle(chain, layers) }
+    invariant if found.is_empty() { reported.is_empty() }
+    invariant if found.is_empty() and ids_differ(layers) {
+      every chain: List<Layer> {
+        if is_circle(chain, layers) { not layers[..at].has(chain[0]) }
+      }
+    }
+
     if reported.has(layer) { continue }
     circle =
       chains_up_from(layer, layers).first_where(chain => layer.covers(top_of(chain))) else continue
@@ -64,28 +94,86 @@ fn circles(layers: [Layer]) -> List<Problem> {
   found
 }
 
-// Blames the hottest layer above this one, if that would ruin it.
-fn clash_over(layer: Layer, layers: [Layer]) -> Problem? {
-  hottest = try chains_up_from(layer, layers).min_by(chain => -top_of(chain).low)
-  if top_of(hottest).low > layer.high { :too_hot(hottest) } else { none }
+fn clashes(layers: [Layer]) -> List<Problem> {
+  claim every problem in result { problem is :too_hot(chain) and is_clash(chain, layers) }
+  claim if result.is_empty() and ids_differ(layers) {
+    every chain: List<Layer> { not is_clash(chain, layers) }
+  }
+
+  var found = List<Problem>()
+  for at, layer in layers {
+    invariant every problem in found { problem is :too_hot(chain) and is_clash(chain, layers) }
+    invariant if found.is_empty() and ids_differ(layers) {
+      every chain: List<Layer> {
+        if is_clash(chain, layers) { not layers[..at].has(chain[0]) }
+      }
+    }
+
+    // The hottest layer above this one is blamed, if that would ruin it.
+    hottest = chains_up_from(layer, layers).min_by(chain => -top_of(chain).low) else continue
+    if top_of(hottest).low > layer.high { found.push(:too_hot(hottest)) }
+  }
+
+  found
 }
 
 pub fn top_of(chain: [Layer]) -> Layer { chain.last() else panic("a chain is never empty") }
 
 // Gives a shortest chain of coverings to `bottom` itself and to each layer above it, nearest first.
 pub fn chains_up_from(bottom: Layer, layers: [Layer]) -> List<List<Layer>> {
-  var chains: List<List<Layer>> = [[bottom]]
+  claim if layers.has(bottom) {
+    every chain in result { is_chain(chain, layers) and chain[0] == bottom }
+  }
+
+  claim every chain: List<Layer> {
+    if is_chain(chain, layers) and chain[0] == bottom { has_top(result, chain[chain.size - 1].id) }
+  }
+
+  var found: List<List<Layer>> = [[bottom]]
   var reached = Set.of([bottom.id]), next = 0
-  while next < chains.size {
-    chain = copy chains[next]
-    for layer in layers {
-      if layer.covers(top_of(chain)) and reached.add(layer.id) { chains.push(chain + [layer]) }
+  while next < found.size {
+    invariant 0 <= next <= found.size and reached.has(bottom.id)
+    invariant every id: Int {
+      if reached.has(id) { has_top(found, id) }
+    }
+
+    invariant if layers.has(bottom) {
+      every chain in found { is_chain(chain, layers) and chain[0] == bottom }
+    }
+
+    invariant is_followed_up(found, next, layers)
+
+    chain = copy found[next]
+    for at, layer in layers {
+      invariant next < found.size and found[next] == chain and reached.has(bottom.id)
+      invariant every id: Int {
+        if reached.has(id) { has_top(found, id) }
+      }
+
+      invariant if layers.has(bottom) {
+        every other in found { is_chain(other, layers) and other[0] == bottom }
+      }
+
+      invariant is_followed_up(found, next, layers)
+      invariant every done in layers[..at] {
+        if chain.size > 0 and done.beneath.has(chain[chain.size - 1].id) { reached.has(done.id) }
+      }
+
+      if layer.covers(top_of(chain)) and reached.add(layer.id) { found.push(chain + [layer]) }
     }
 
     next += 1
   }
 
-  chains
+  prove every chain: List<Layer> {
+    if is_chain(chain, layers) and chain[0] == bottom { has_top(found, chain[chain.size - 1].id) }
+  } by {
+    if is_chain(chain, layers) and chain[0] == bottom {
+      chains.search_misses_no_top(found, layers, chain)
+    }
+  }
+
+  found
 }
 
 fn wish_problems(order: Order) -> List<Problem> {

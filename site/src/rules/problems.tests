@@ -58,7 +58,7 @@ test "two pieces with no names are only asked for names" {
   expect find(order) == [:missing(:piece_name)]
 }
 
-fn is_chain(chain: [Layer]) -> Bool {
+fn is_stacked(chain: [Layer]) -> Bool {
   for at in 1..chain.size {
     if not chain[at].beneath.has(chain[at - 1].id) { return false }
   }
@@ -72,8 +72,8 @@ test "whatever can't be scheduled gets an explanation, and a true one" (sketches
   expect found.is_empty() == (firings.schedule(layers) is not none)
   for problem in found {
     expect match problem {
-      :circle(chain) => is_chain(chain + [chain[0]])
-      :too_hot(chain) => is_chain(chain) and top_of(chain).low > chain[0].high
+      :circle(chain) => is_stacked(chain + [chain[0]])
+      :too_hot(chain) => is_stacked(chain) and top_of(chain).low > chain[0].high
       else => false
     }
   }
