@@ -4,7 +4,8 @@ import ./breakage { Loss, Quantity }
 import ./firings { Firing }
 import ./names
 import ./orders { Losses, Order, Piece }
-import ./routes { firings_of, is_batch_for, route, stated_loss }
+import ./readiness
+import ./routes { firings_of, are_batches_for, is_batch_for, is_countable, route, stated_loss }
 import ./soundness { is_sound }
 
 // A place where pieces are lost. A firing is known by its position in the plan.
@@ -67,6 +68,7 @@ pub fn Batch.passage(self, stage: Stage) -> (Quantity, Quantity)? {
 // Returns none if the piece would take too many blanks.
 pub fn batch_for(piece: Piece, plan: [Firing], losses: Losses) -> Batch? {
   claim if result is some(batch) { is_batch_for(batch, piece, plan, losses) }
+  claim (result is not none) == is_countable(piece, plan, losses)
 
   stages = stages_for(piece, plan)
   counts = try breakage.counts(piece.quantity, stages.map(stage => stage.loss(plan, losses)))
@@ -75,6 +77,10 @@ pub fn batch_for(piece: Piece, plan: [Firing], losses: Losses) -> Batch? {
 
 // Returns none unless every piece can be counted.
 pub fn batches_for(order: Order, plan: [Firing]) -> List<Batch>? {
+  claim (result is not none)
+    == every piece in order.pieces { is_countable(piece, plan, order.losses) }
+  claim if result is some(counted) { are_batches_for(counted, order, plan) }
+
   var batches = List<Batch>()
   for piece in order.pieces { batches.push(try batch_for(piece, plan, order.losses)) }
   batches
@@ -86,8 +92,7 @@ pub type Job {
   pub readonly batches: List<Batch>,
 }
   claim is_sound(@plan, @order.layers)
-  claim @batches.size == @order.pieces.size
-  claim every at, piece in @order.pieces { is_batch_for(@batches[at], piece, @plan, @order.losses) }
+  claim are_batches_for(@batches, @order, @plan)
   // Every layer stands up to everything that the customer asked for.
   claim every wish in @order.wishes {
     every layer in @order.layers { layer.suits(wish) }
@@ -96,7 +101,12 @@ pub type Job {
   claim names.all_differ(@order.layer_titles()) and names.all_differ(@order.piece_titles())
 
 pub fn Job.of(order: Order) -> Job? {
-  claim if result is some(job) { job.order == order }
+  claim (result is not none) == readiness.can_be_made(order)
+  claim if result is some(job) {
+    job.order == order
+      and firings.schedule(order.layers) == job.plan
+      and batches_for(order, job.plan) == job.batches
+  }
 
   if order.wishes.any(wish => order.layers.any(layer => not layer.suits(wish))) { return none }
   if not names.repeated(order.layer_titles()).is_empty() { return none }

@@ -6,6 +6,7 @@ import ./layers { Layer, Wish }
 import ./materials { Family }
 import ./names
 import ./orders { Order, Piece }
+import ./readiness { can_be_counted, can_be_made, has_clear_names, is_complete, meets_wishes }
 
 pub type Problem =
   | upside_down(Layer)
@@ -39,6 +40,8 @@ pub fn Problem.subject(self) -> Text {
 }
 
 pub fn find(order: Order) -> List<Problem> {
+  claim result.is_empty() == (can_be_made(order) and is_complete(order))
+
   sequence_problems(order.layers) + wish_problems(order) + count_problems(order) + slips(order)
 }
 
@@ -177,6 +180,8 @@ pub fn chains_up_from(bottom: Layer, layers: [Layer]) -> List<List<Layer>> {
 }
 
 fn wish_problems(order: Order) -> List<Problem> {
+  claim result.is_empty() == meets_wishes(order)
+
   var found = List<Problem>()
   for wish in Wish.all.filter(it => order.wishes.has(it)) {
     for family in Family.all {
@@ -190,6 +195,8 @@ fn wish_problems(order: Order) -> List<Problem> {
 }
 
 fn count_problems(order: Order) -> List<Problem> {
+  claim result.is_empty() == (can_be_counted(order) or firings.schedule(order.layers) is none)
+
   plan = firings.schedule(order.layers) else return []
   order.pieces
     .filter(piece => jobs.batch_for(piece, plan, order.losses) is none)
@@ -198,19 +205,20 @@ fn count_problems(order: Order) -> List<Problem> {
 
 // These would leave the papers incomplete, or open to being misread in the shop.
 fn slips(order: Order) -> List<Problem> {
+  claim result.is_empty() == (is_complete(order) and has_clear_names(order))
+
+  unused = order.layers.filter(layer => not order.pieces.any(piece => piece.carries(layer)))
   var found = List<Problem>()
-  for layer in order.layers {
-    if not order.pieces.is_empty() and not order.pieces.any(piece => piece.carries(layer)) {
-      found.push(:on_no_piece(layer))
-    }
+  if not order.pieces.is_empty() {
+    found.append(unused.map(layer => Problem.on_no_piece(layer)))
   }
 
-  for title in names.repeated(order.layer_titles()) { found.push(:same_title(title)) }
+  found.append(names.repeated(order.layer_titles()).map(title => Problem.same_title(title)))
 
   // Pieces that have no names yet aren't also told that they share one.
   has_unnamed_piece = order.pieces.any(piece => piece.name.is_blank())
   if not has_unnamed_piece {
-    for title in names.repeated(order.piece_titles()) { found.push(:same_piece_title(title)) }
+    found.append(names.repeated(order.piece_titles()).map(title => Problem.same_piece_title(title)))
   }
 
   if order.customer.is_blank() { found.push(:missing(:customer)) }

@@ -5,6 +5,8 @@ import ./jobs { Batch, Job }
 import ./layers { Layer }
 import ./orders { Order }
 import ./problems { Problem }
+import ./readiness { can_be_counted, can_be_made, is_complete }
+import ./routes
 import ./soundness
 
 // The plan and the batches are shown as soon as they're known, but the job waits until there are
@@ -12,8 +14,23 @@ import ./soundness
 pub data Review { plan: List<Firing>?, batches: List<Batch>, problems: List<Problem>, job: Job? }
 
 pub fn Review.of(order: Order) -> Review {
-  claim if result.job is some(job) { job.order == order }
+  // An order gets its papers unless something is wrong with it, and then the clerk is told what.
+  claim (result.job is not none) == (can_be_made(order) and is_complete(order))
+  claim (result.job is not none) == result.problems.is_empty()
+
+  // The papers have the firings and the counts that the form shows.
+  claim if result.job is some(job) {
+    job.order == order and result.plan == job.plan and result.batches == job.batches
+  }
+
+  // The form has them right even while the papers are held back.
+  claim result.plan == firings.schedule(order.layers)
   claim if result.plan is some(shown) { soundness.is_sound(shown, order.layers) }
+  claim if can_be_counted(order) {
+    result.plan is some(shown) and routes.are_batches_for(result.batches, order, shown)
+  } else {
+    result.batches.is_empty()
+  }
 
   plan = firings.schedule(order.layers)
   batches = if plan is some(known) { jobs.batches_for(order, known) else [] } else { [] }

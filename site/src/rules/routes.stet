@@ -1,9 +1,9 @@
 // What's asked of a piece's way through the shop. These definitions never run, and call none of the
 // code that they judge. jobs.stet proves that its batches meet them.
-import ./breakage { Loss, is_tally }
+import ./breakage { Loss, is_tally, left_after }
 import ./firings { Firing }
 import ./jobs { Batch, Stage }
-import ./orders { Losses, Piece }
+import ./orders { Losses, Order, Piece }
 
 // A piece is sorted, then fired in each firing that has one of its layers, and then inspected.
 pub spec fn route(piece: Piece, plan: [Firing]) -> List<Stage> {
@@ -56,4 +56,14 @@ pub spec fn is_batch_for(batch: Batch, piece: Piece, plan: [Firing], losses: Los
   batch.piece == piece
     and batch.stages == route(piece, plan)
     and is_tally(batch.counts, piece.quantity, losses_on_route(piece, plan, losses))
+}
+
+pub spec fn are_batches_for(batches: [Batch], order: Order, plan: [Firing]) -> Bool {
+  batches.size == order.pieces.size
+    and every at, piece in order.pieces { is_batch_for(batches[at], piece, plan, order.losses) }
+}
+
+// A million blanks would be enough.
+pub spec fn is_countable(piece: Piece, plan: [Firing], losses: Losses) -> Bool {
+  left_after(1_000_000, losses_on_route(piece, plan, losses)) >= piece.quantity
 }
