@@ -2,6 +2,7 @@
 import site
 import widgets/dialog { ConfirmDialog }
 import widgets/shortcuts { Command }
+import widgets/toasts { ToastList }
 import widgets/tooltips { Tooltips }
 import ./desk
 import ./views/plate { Paints }
@@ -42,6 +43,7 @@ view Page() {
       <OpenSheet/>
     </main>
     <ConfirmDialog/>
+    <ToastList/>
     <Tooltips/>
   </div>
 }

@@ -1,5 +1,5 @@
 import test_tabs { css, open_tab }
-import ./views/reading { cover }
+import ./views/reading { cover, enter, refusals }
 
 with test_tabs
 
@@ -35,11 +35,14 @@ test "on a phone, the form stays still while the plan above it grows" {
 
 test "only the paper is printed" {
   tab = open_tab("/")
+  enter(tab, "Heat limit for Gold lines", "76")
   tab.click("Route card")
   expect tab.is_visible("New order") and tab.is_visible("Print the route card")
+  expect refusals(tab).size == 1
   tab.set_printing(true)
   expect tab.is_visible("Route card No. 1001")
   expect not tab.is_visible("New order") and not tab.is_visible("Print the route card")
+  expect refusals(tab).is_empty()
 }
 
 test "a damaged order book is owned up to, and doesn't stop the page from opening" {

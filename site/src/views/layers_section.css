@@ -42,7 +42,7 @@
 
 .heats { display: flex; align-items: center; gap: .25rem; color: var(--muted-foreground); }
 
-.heats input {
+.heats :global(input) {
   width: 3.6rem;
   padding-inline: .25rem;
   font-variant-numeric: tabular-nums;

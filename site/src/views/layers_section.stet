@@ -8,6 +8,7 @@ import ../rules/layers { Layer }
 import ../rules/materials { Family, Material }
 import ../rules/orders { Order }
 import ../rules/wording { degree_range }
+import ./figure_field { FigureField }
 import ./layer_details { LayerDetails }
 import ./plate { Sample }
 
@@ -91,20 +92,20 @@ view LayerRow(layer: Layer, layers: [Layer], is_open: Bool, on.toggle) {
 
 view RangeFields(layer: Layer) {
   <div class="heats">
-    <input
+    <FigureField
       inputmode="numeric"
-      aria-label="Lowest heat for {layer.title()}"
+      label="Lowest heat for {layer.title()}"
       aria-invalid={layer.low > layer.high}
-      value={layer.low}
-      on.change={desk.change(:layer(layer.id, :low(value)))}
+      figure={layer.low}
+      on.set={desk.change(:layer(layer.id, :low(value)))}
     />
     "–"
-    <input
+    <FigureField
       inputmode="numeric"
-      aria-label="Heat limit for {layer.title()}"
+      label="Heat limit for {layer.title()}"
       aria-invalid={layer.low > layer.high}
-      value={layer.high}
-      on.change={desk.change(:layer(layer.id, :high(value)))}
+      figure={layer.high}
+      on.set={desk.change(:layer(layer.id, :high(value)))}
     />
     "°C"
   </div>

@@ -1,5 +1,5 @@
-import test_tabs { css, open_tab }
-import ./reading { cover, enter, firings_shown }
+import test_tabs { becomes_true, css, open_tab, wait }
+import ./reading { cover, enter, firings_shown, refusals }
 
 with test_tabs
 
@@ -49,11 +49,28 @@ test "a new range regroups the firings, and a tight one gets a caution" {
   expect tab.texts(css(".caution")) == ["The kiln has only 5 °C to stray in this firing."]
 }
 
-test "a heat that isn't a kiln's changes nothing" {
+test "a heat that isn't a kiln's changes nothing, and the clerk is told what is" {
   tab = open_tab("/")
-  enter(tab, "Heat limit for Gold lines", each("", "hot", "79", "7900", "790.5"))
+  (field, heat) = each(("Heat limit for Gold lines", "790"), ("Lowest heat for Gold lines", "740"))
+  enter(tab, field, each("", "hot", "76", "79", "7900", "790.5"))
   tab.click("Blank")
-  expect tab.value("Heat limit for Gold lines") == "790" and tab.is_disabled("Undo")
+  expect tab.value(field) == heat and tab.is_disabled("Undo")
+  expect refusals(tab)
+    == ["{field} was left at {heat}. Enter a whole number of degrees, from 400 to 1400."]
+}
+
+test "a refusal stays until that heat is mended, and follows the clerk to the papers" {
+  tab = open_tab("/")
+  tab.type("Heat limit for Gold lines", "76")
+  tab.click("Route card")
+  wait(10m)
+  expect refusals(tab).size == 1 and tab.is_visible("Print the route card")
+  tab.click("Order form")
+  enter(tab, "Heat limit for Gold scrolls", "780")
+  expect refusals(tab).size == 1
+  enter(tab, "Heat limit for Gold lines", "760")
+  expect becomes_true(2s, () => refusals(tab).is_empty())
+  expect firings_shown(tab)[2].starts_with("Firing 3 at 750 °C")
 }
 
 test "a layer's looks name it until it's given a name" {

@@ -6,6 +6,7 @@ import ../rules/orders { Losses }
 import ../rules/review { Review }
 import ../rules/wording { degrees }
 import ./count_table { CountTable }
+import ./figure_field { FigureField }
 
 pub view LossesSection(losses: Losses, review: Review) {
   <section class="part">
@@ -53,7 +54,7 @@ view Rate(label: Str, hint: Str, loss: Loss, on.set: Loss) {
   <label>
     {label}
     <span class="input">
-      <input aria-label={label} inputmode="decimal" value={loss} on.change={on.set(value)}/>
+      <FigureField label={label} inputmode="decimal" figure={loss} on.set={on.set(value)}/>
       <span>"%"</span>
     </span>
     <small>{hint}</small>

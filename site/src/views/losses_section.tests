@@ -1,5 +1,5 @@
 import test_tabs { css, open_tab }
-import ./reading { cover, enter, rows_of }
+import ./reading { cover, enter, refusals, rows_of }
 
 with test_tabs
 
@@ -30,6 +30,7 @@ test "a loss has to be under 100%, and not negative" {
   enter(tab, "Sorting", each("100", "-1", "a few", ""))
   tab.click("Blank")
   expect tab.value("Sorting") == "2.0" and tab.is_disabled("Undo")
+  expect refusals(tab) == ["Sorting was left at 2.0. Enter a percentage from 0 to 99.9."]
 }
 
 test "ruinous losses are reported, and no total is given without them" {

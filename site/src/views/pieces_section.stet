@@ -7,6 +7,7 @@ import ../desk
 import ../rules/breakage { Quantity }
 import ../rules/layers { Layer }
 import ../rules/orders { Order, Piece }
+import ./figure_field { FigureField, checked_figure }
 import ./plate { Sample }
 import ./tables { all_rows }
 
@@ -60,12 +61,12 @@ view NameField(piece: Piece) {
 }
 
 view QuantityField(piece: Piece) {
-  <input
+  <FigureField
     class="quantity"
-    aria-label="Quantity of {piece.title()}"
+    label="Quantity of {piece.title()}"
     inputmode="numeric"
-    value={piece.quantity}
-    on.change={desk.change(:piece(piece.id, :quantity(value)))}
+    figure={piece.quantity}
+    on.set={desk.change(:piece(piece.id, :quantity(value)))}
   />
 }
 
@@ -97,10 +98,10 @@ view RemoveButton(piece: Piece) {
 
 view NewPieceForm() {
   var name = ""
-  var quantity: Quantity? = 12
+  var quantity = "12"
 
   fn add() {
-    count = @quantity else return
+    count = checked_figure<Quantity>("How many", @quantity, "The piece wasn't added.") else return
     desk.change(:add_piece(@name.trim(), count))
     @name = ""
     Window.focus("new-piece")
@@ -121,13 +122,7 @@ view NewPieceForm() {
         view row(shape) { {shape} }
       </Combobox>
     </div>
-    <input
-      class="quantity"
-      aria-label="How many"
-      inputmode="numeric"
-      required
-      value={edit @quantity}
-    />
+    <input class="quantity" aria-label="How many" inputmode="numeric" value={edit @quantity}/>
     <button disabled={@name.is_blank()}><Icon name={icons.plus}/>"Add piece"</button>
   </form>
 }

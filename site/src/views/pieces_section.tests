@@ -1,5 +1,5 @@
 import test_tabs { BrowserTab, css, open_tab }
-import ./reading { enter }
+import ./reading { enter, refusals }
 
 with test_tabs
 
@@ -21,6 +21,8 @@ test "a quantity has to be a whole number of pieces" {
   enter(tab, "Quantity of Teacup", each("0", "-3", "2.5", "a dozen", ""))
   tab.click("Blank")
   expect tab.value("Quantity of Teacup") == "24" and tab.is_disabled("Undo")
+  expect refusals(tab)
+    == ["Quantity of Teacup was left at 24. Enter a whole number, from 1 to a million."]
 }
 
 test "a piece is added once, with every layer" {
@@ -39,6 +41,7 @@ test "a piece with no quantity isn't added" {
   tab.type("New piece", "Egg cup")
   enter(tab, "How many", each("", "0"))
   expect tab.value("New piece") == "Egg cup" and tab.is_disabled("Undo")
+  expect refusals(tab) == ["The piece wasn't added. Enter a whole number, from 1 to a million."]
 }
 
 test "a double click removes only one piece" {

@@ -15,6 +15,11 @@ pub fn enter(tab: BrowserTab, field: Str, text: Str) {
   tab.press("enter")
 }
 
+// What the page is saying about a figure that it refused.
+pub fn refusals(tab: BrowserTab) -> List<Text> {
+  tab.texts(css("[data-kind=error]")).map(toast => Text(toast.cut_text(" OK").0))
+}
+
 pub fn cover(tab: BrowserTab, upper: Str, lower: Str) {
   tab.type("{upper} covers", lower)
   tab.click(css("[role=option]", text: lower))

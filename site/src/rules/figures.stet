@@ -1,0 +1,24 @@
+// Reads a heat, a quantity or a loss as the clerk typed it.
+import fields { Fields }
+
+data Entry<T> { figure: T }
+
+Entry<T: Fields> is Fields
+
+fn entered(text: Str) -> Map<Text, Text> {
+  var typed = Map<Text, Text>()
+  typed["figure"] = text
+  typed
+}
+
+// A comma may set off thousands, as in 1,020, or be a decimal mark, as in 2,5.
+pub fn read<T: Fields + Owned + Copy>(typed: Str) -> T? {
+  digits = typed.trim().replace(",", "")
+  is_grouped = digits.to_int()?.with_commas() == typed.trim()
+  fields.read<Entry<T>>(entered(if is_grouped { digits } else { typed.replace(",", ".") }))?.figure
+}
+
+// Gives the sentence in the type's `where`. No figure may be negative, so -1 draws that out.
+pub fn rule<T: Fields + Owned + Copy>() -> Text {
+  "{fields.inspect<Entry<T>>(entered("-1"))[1].problem else panic("no figure is negative")}"
+}
