@@ -84,8 +84,6 @@ proof fn goes_on_in_turn(plan: [Firing], layers: [Layer], chain: [Layer]) {
   require is_sound(plan, layers) and is_chain(chain, layers) and chain.size > 1
   claim is_before(plan, chain[0], chain[chain.size - 1])
 
-  prove is_before(plan, chain[chain.size - 2], chain[chain.size - 1])
-
   if chain.size > 2 {
     goes_on_in_turn(plan, layers, chain[..chain.size - 1])
     is_fired(plan, layers, chain[chain.size - 2])

@@ -156,6 +156,8 @@ pub fn Order.remove_layer(edit self, id: Int) {
 
   at = @layers.find_where(layer => layer.id == id) else return
   removed = @layers.remove(at)
+
+  // The steps show that every other id is still there, and that nothing names this one any more.
   spec rest = @layers
   prove every i, layer in rest {
     layer == (old @layers)[if i < at { i } else { i + 1 }]
@@ -193,7 +195,7 @@ fn bridged(layer: Layer, removed: Layer) -> Layer {
   Layer { ..layer, beneath: (layer.beneath + inherited).filter(id => id != removed.id) }
 }
 
-pub spec fn covers_once_removed(upper: Layer, lower: Int, removed: Layer) -> Bool {
+spec fn covers_once_removed(upper: Layer, lower: Int, removed: Layer) -> Bool {
   is_through_it = upper.beneath.has(removed.id) and removed.beneath.has(lower) and lower != upper.id
   lower != removed.id and (upper.beneath.has(lower) or is_through_it)
 }

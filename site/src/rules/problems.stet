@@ -79,7 +79,6 @@ fn circles(layers: [Layer]) -> List<Problem> {
 
   var found = List<Problem>(), reported = List<Layer>()
   for at, layer in layers {
-    invariant every problem in found { problem is :circle(chain) and is_circle(chain, layers) }
     invariant if found.is_empty() { reported.is_empty() }
     invariant if found.is_empty() and ids_differ(layers) {
       every chain: List<Layer> {
@@ -105,7 +104,6 @@ fn clashes(layers: [Layer]) -> List<Problem> {
 
   var found = List<Problem>()
   for at, layer in layers {
-    invariant every problem in found { problem is :too_hot(chain) and is_clash(chain, layers) }
     invariant if found.is_empty() and ids_differ(layers) {
       every chain: List<Layer> {
         if is_clash(chain, layers) { not layers[..at].has(chain[0]) }
@@ -135,16 +133,11 @@ pub fn chains_up_from(bottom: Layer, layers: [Layer]) -> List<List<Layer>> {
   var found: List<List<Layer>> = [[bottom]]
   var reached = Set.of([bottom.id]), next = 0
   while next < found.size {
-    invariant 0 <= next <= found.size and reached.has(bottom.id)
+    // So once every chain has had its turn, nothing above `bottom` has been missed.
+    invariant is_followed_up(found, next, layers)
     invariant every id: Int {
       if reached.has(id) { has_top(found, id) }
     }
-
-    invariant if layers.has(bottom) {
-      every chain in found { is_chain(chain, layers) and chain[0] == bottom }
-    }
-
-    invariant is_followed_up(found, next, layers)
 
     chain = copy found[next]
     for at, layer in layers {
@@ -157,7 +150,6 @@ pub fn chains_up_from(bottom: Layer, layers: [Layer]) -> List<List<Layer>> {
         every other in found { is_chain(other, layers) and other[0] == bottom }
       }
 
-      invariant is_followed_up(found, next, layers)
       invariant every done in layers[..at] {
         if chain.size > 0 and done.beneath.has(chain[chain.size - 1].id) { reached.has(done.id) }
       }
