@@ -128,7 +128,7 @@ pub fn Order.set_wish(edit self, wish: Wish, is_wished: Bool) {
 // Returns the new layer's id.
 pub fn Order.add_layer(edit self, material: Material) -> Int {
   claim is_outcome(:add_layer(material), old self, self)
-  claim @layers == old @layers + [Layer(result, material)]
+  claim @layers.last()?.id == result
 
   id = unused_id(@layers.map(layer => layer.id))
   @layers.push(Layer(id, material))
@@ -210,8 +210,6 @@ pub fn Order.set_covering(edit self, upper: Int, lower: Int, does_cover: Bool) {
 
 pub fn Order.add_piece(edit self, name: Str, quantity: Quantity) {
   claim is_outcome(:add_piece(name, quantity), old self, self)
-  claim @pieces.last() is some(added) and added == Piece { id: added.id, name, quantity }
-  claim @pieces.size == old @pieces.size + 1
 
   @pieces.push(Piece { id: unused_id(@pieces.map(piece => piece.id)), name, quantity })
 }

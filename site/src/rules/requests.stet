@@ -7,6 +7,7 @@ import ./orders { Losses, Order, Piece }
 pub spec fn is_outcome(asked: Edit, was: Order, now: Order) -> Bool {
   now.number == was.number
     and keeps_members(asked, was, now)
+    and adds_as_asked(asked, was, now)
     and keeps_layers(asked, was, now)
     and keeps_coverings(asked, was, now)
     and keeps_pieces(asked, was, now)
@@ -29,6 +30,21 @@ spec fn keeps_members(asked: Edit, was: Order, now: Order) -> Bool {
     and (asked is :add_piece(_, _) or every piece in now.pieces {
       any old_piece in was.pieces { piece.id == old_piece.id }
     })
+}
+
+// A new layer has its material's usual figures and covers nothing, and a new piece has every layer.
+spec fn adds_as_asked(asked: Edit, was: Order, now: Order) -> Bool {
+  match asked {
+    :add_layer(material) => now.layers.last() is some(added)
+      and now.layers == was.layers + [added]
+      and (added.material, added.low, added.high) == (material, material.low, material.high)
+      and added.is_dishwasher_safe == material.is_dishwasher_safe
+      and added.beneath.is_empty()
+      and not added.takes_cover_unfired
+    :add_piece(name, quantity) => now.pieces.last() is some(added)
+      and now.pieces == was.pieces + [Piece { id: added.id, name, quantity, without: [] }]
+    else => true
+  }
 }
 
 spec fn removed_layer(asked: Edit) -> Int? {
