@@ -13,6 +13,18 @@ pub fn decoration_of(piece: Piece, layers: [Layer]) -> Text {
 }
 
 pub fn care_advice(order: Order, wish: Wish) -> Text {
+  // The whole service is called safe just when every layer is.
+  spec is_safe = every layer in order.layers {
+    if wish == :microwave { not layer.material.has_metal } else { layer.is_dishwasher_safe }
+  }
+
+  claim if is_safe { result.ends_with(" piece is safe in a {wish.name}.") }
+  claim if not is_safe and wish == :dishwasher {
+    result.starts_with("A dishwasher would wear away ")
+  }
+
+  claim if not is_safe and wish == :microwave { result.starts_with("There is metal in ") }
+
   unfit = order.layers.filter(layer => not layer.suits(wish))
   if unfit.is_empty() {
     opening = if order.wishes.has(wish) { "As you asked, every" } else { "Every" }

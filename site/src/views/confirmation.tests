@@ -56,3 +56,27 @@ test "the letterhead is kept" {
   tab.click("Confirmation")
   expect tab.texts(css(".works")) == ["Longton Pottery"]
 }
+
+test "a single layer that can't stand a dishwasher is named, once the supplier's word is unticked" {
+  tab = open_tab("/")
+  for layer in ["Rosebuds", "Gold scrolls", "Gold lines", "Printed leaves"] {
+    tab.click("Details of {layer}")
+    tab.click("The supplier says it's dishwasher safe")
+  }
+
+  tab.click("Confirmation")
+  expect rows_of(tab, ".service").map(row => row.ends_with("| Yes | No"))
+    == [false, false, true, true]
+  expect tab.texts(css(".care p"))[0]
+    == "A dishwasher would wear away Printed leaves, so please wash the pieces marked No by hand."
+}
+
+test "a wish that's unticked no longer holds the confirmation back" {
+  tab = open_tab("/")
+  tab.click("See one that asks too much of its gold")
+  tab.click("Must be microwave safe")
+  expect tab.texts(css(".problem h3")) == ["Gold beads can't go in a dishwasher"]
+  tab.click("Must be dishwasher safe")
+  tab.click("Confirmation")
+  expect tab.is_visible("Confirmation of order No. 1003")
+}

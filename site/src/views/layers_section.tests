@@ -24,6 +24,16 @@ test "covering a layer that has to be fired first adds a firing, unless it takes
   expect firings_shown(tab)[2..] == ["Firing 3 at 765 °C: Rosebuds, Gold scrolls, Gold lines"]
 }
 
+test "a layer that no longer takes cover unfired is fired before what covers it" {
+  tab = open_tab("/")
+  tab.click("Details of Printed leaves")
+  tab.click("Can be covered before it's fired")
+  expect firings_shown(tab)[1..] == [
+    "Firing 2 at 835 °C: Ivory panels, Printed leaves",
+    "Firing 3 at 785 °C: Rosebuds, Painted roses, Gold scrolls, Gold lines",
+  ]
+}
+
 test "taking a covering away lets the layer go in an earlier firing" {
   tab = open_tab("/")
   enter(tab, "Heat limit for Rosebuds", "830")
