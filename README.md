@@ -34,8 +34,13 @@ dishwasher rating from your supplier's sheet, since the plan is only as good as 
 
 ## The rules that it keeps
 
-These are proved, for every order. In site/src/rules, the claims are in firings.stet, breakage.stet,
-jobs.stet and orders.stet, and harms.stet says the main ones again in other terms.
+### Proved
+
+These are proved, for every order. In site/src/rules, what's asked is written out in soundness.stet,
+routes.stet, readiness.stet and requests.stet, and the claims are on the code that has to meet it.
+harms.stet says the main ones again in other terms.
+
+The firings:
 
 - **No layer gets more heat than its limit,** in its own firing or any later one. That holds
   anywhere in the window that's given for each firing, and the kiln's setting is inside that window.
@@ -44,20 +49,68 @@ jobs.stet and orders.stet, and harms.stet says the main ones again in other term
   one can be covered before it's fired, and then it goes on first.
 - **The plan has the fewest firings** that keep those three rules for the pattern as a whole, and
   layers are refused only if no plan could keep them.
-- **The blanks are whole pieces that cover the order after each loss,** and one fewer wouldn't. A
-  piece's losses include sorting, inspection and every firing that has one of its layers. Which
-  rate goes with a stage, and that each stage is listed once and in order, are only tested.
-- **An order isn't passed for the shop while a layer goes against the customer's wishes.** A piece
-  counts as microwave safe only if none of its materials is listed as having metal, and as
-  dishwasher safe only if each of its layers is marked so.
+- **Layers that are refused always get a reason, and a true one:** a range that's upside down, a
+  circle of coverings, or a chain whose top needs more heat than its bottom can stand. Putting that
+  into words is only tested.
 
-The rest is only tested:
+The blanks:
 
-- That the form and the papers show those results, and that only an order that has been passed gets
-  papers. Page tests read back the firings, the charts, the counts and both papers.
-- That an order with no problems gets its papers, that every refusal has an explanation and it's a
-  true one, and the suggested remedies.
-- Editing, Undo, saving, files, two tabs at once, and the phone and print layouts.
+- **They're whole pieces that cover the order after each loss,** and one fewer wouldn't.
+- **A piece is charged for sorting, for each firing that has one of its layers, and for
+  inspection,** once each and in that order. A firing that's set to 1000 °C or more is charged the
+  hard rate, and any other the enamel rate.
+
+The papers:
+
+- **An order is passed for the shop just when it has no problems.** That's when its layers can be
+  fired and meet the customer's wishes, no piece would take over a million blanks on that plan, no
+  two layers or two pieces have one name, every layer is on some piece, and nothing is missing: the
+  customer, a layer, a piece, a piece's name or a cypher's letters. Which names count as the same is
+  only tested, as is naming the right problem when it isn't about the firings.
+- **The papers are given the same firings and counts as the form.**
+- **A piece counts as microwave safe only if none of its materials is listed as having metal,** and
+  as dishwasher safe only if each of its layers is marked so. The advice on care calls the whole
+  service safe just when every layer is.
+
+Changing an order:
+
+- **No two layers or two pieces have one id, and nothing names a layer that isn't there,** whatever
+  edits, remedies and Undo have been through.
+- **A covering, a heat, a dishwasher rating, an unticked layer, a quantity, a wish or a loss changes
+  only by an edit or a remedy that names it,** and then as that asks. There are two exceptions.
+  Another material brings its own range and rating, and when a layer is removed, whatever covered it
+  comes to cover what it covered.
+- **An edit is made to the order as it's saved,** and leaves the other orders alone. Undo and Redo
+  are refused if the saved order isn't the one on the screen. Which version they put back is only
+  tested.
+- **Order numbers are distinct and aren't reused.** Nothing deletes an order until the clerk has
+  said yes to a question.
+- **A file gives back the order that was saved in it,** and that's entered under a new number with
+  the same layers, pieces, wishes and losses. That leaves out an order whose ids were put beyond 0
+  to 4,294,967,295 by editing the browser's storage.
+
+The proofs stop at the views and at the browser's storage. They don't cover a call that panics, and
+the one about deleting relies on Stet's experimental model of a page.
+
+### Checked as it runs
+
+- A file or a saved book is tested against the rules on ids, order numbers and the ranges of its
+  figures as it's read, and is refused whole if it breaks one.
+- A heat, a quantity or a loss is tested against its range as it's entered. If it's refused, the old
+  one stays, and a message says so until it's mended or dismissed.
+
+### Only tested
+
+- That each control asks for the edit that its label says, that the form and the papers show the
+  results above, and that only an order that has been passed gets papers. Page tests read back the
+  firings, the charts, the counts and both papers. site/src/clerk.tests also plays random sessions,
+  and judges the printed route card by the brief alone.
+- Which remedies are suggested, and that they help.
+- Editing the customer's details, the notes, and a layer's name and looks.
+- Undo's steps, saving, a tab that has missed another's changes, and the phone and print layouts.
+
+If two tabs save within a few milliseconds of each other, one change can still be lost, since a
+browser has no lock on its storage.
 
 ## What was decided where the brief is silent
 
@@ -70,18 +123,23 @@ The rest is only tested:
 - Each loss is a share of the pieces that go into that stage, and is rounded up at every stage. So
   even a single tureen gets a spare for each stage that has a loss.
 - A wish holds the papers back until it's met or given up.
+- Two layers or two pieces with one name hold the papers back too, since the route card goes by
+  names alone. Capitals and spacing don't make a name different.
 - When a layer is removed, whatever covered it comes to cover what it covered.
 - A new order starts with the losses of the one that was open. Order numbers aren't reused, so an
   order that's opened from a file gets a new one.
-- Heats run from 400 to 1400 °C, and one shape can take up to a million blanks.
+- Heats run from 400 to 1400 °C, and one shape can take up to a million blanks. In a figure, a
+  comma may set off thousands or be a decimal mark.
 
 ## The code
 
 site/src/rules has the rules, with no vars or views. site/src/desk.stet has the state, and
-site/src/views has the views, with their styles and their page tests.
+site/src/views has the views, with their styles and their page tests. A control changes an order
+by passing an `Edit` to `desk.change`. So a new control needs a case in edits.stet, and if it changes
+anything that's proved to stay, a line in requests.stet.
 
-It uses Stet's look, data_table, undo, dialog, tabs, menus, tooltips, shortcuts, combobox, uploads
-and icons. These parts might have fitted, and were left out:
+It uses Stet's look, data_table, undo, dialog, tabs, menus, tooltips, shortcuts, combobox, toasts,
+uploads and icons. These parts might have fitted, and were left out:
 
 - **sortable,** since a layer's place in the list never overrides what it covers, and dragging would
   suggest that it does.
@@ -89,4 +147,4 @@ and icons. These parts might have fitted, and were left out:
 - **range_slider,** since heats are copied exactly from a supplier's sheet.
 - **data_table for the list of layers,** since each is a small form that unfolds.
 - **panes** and **zoomable,** since the plan and the plate are seen whole at one size.
-- **toasts,** since a change shows in the plan at once, and Undo is in the top bar.
+- **Stet's own reading of a number field,** since outside a form it doesn't say what the field takes.
