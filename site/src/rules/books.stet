@@ -38,7 +38,12 @@ pub fn Book.nearest(self, number: Int) -> Order {
 fn Book.find(self, number: Int) -> Order? { @orders.first_where(order => order.number == number) }
 
 // An order that isn't in the book, as the blank one isn't, is entered at its first change.
-fn Book.latest(self, shown: Order) -> Order { @find(shown.number) else shown }
+fn Book.latest(self, shown: Order) -> Order {
+  claim every order in @orders { order.number != shown.number or result == order }
+  claim @orders.has(result) or result == shown
+
+  @find(shown.number) else shown
+}
 
 // Every order but this one is as it was.
 spec fn keeps_others(was: [Order], now: [Order], number: Int) -> Bool {

@@ -85,7 +85,7 @@ pub fn Order.new(
 }
 
 pub fn Order.copy_as(self, number: Int) -> Order {
-  claim result.layers == @layers and result.pieces == @pieces
+  claim result.number == number and result.layers == @layers and result.pieces == @pieces
   claim result.wishes == @wishes and result.losses == @losses
 
   Order { ..self, number, is_example: false }
