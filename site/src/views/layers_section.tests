@@ -113,3 +113,14 @@ test "a removed layer comes back with Undo, along with what covered it" {
   tab.click("Undo")
   expect firings_shown(tab).size == 3 and tab.texts(css(".chip")) == chips
 }
+
+test "a heat's refusal outlasts another field's being refused and mended" {
+  tab = open_tab("/")
+  enter(tab, "Heat limit for Gold lines", "76")
+  enter(tab, "Quantity of Teacup", "3o")
+  enter(tab, "Quantity of Teacup", "30")
+  wait(2s)
+  expect refusals(tab) == [
+    "Heat limit for Gold lines was left at 790. Enter a whole number of degrees, from 400 to 1400.",
+  ]
+}
