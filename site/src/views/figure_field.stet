@@ -2,36 +2,49 @@
 // isn't valid.", and leave out the sentence that its type has for it.
 import fields { Fields }
 import widgets/toasts
+import ../desk
 import ../rules/figures
+import ../rules/orders { LossKind }
 
-// The label of the field whose refusal is showing.
-var refused: Text? = none
+// Which of an order's figures a field is for. Its label won't do, since that follows a name.
+pub type Entry =
+  | low(layer: Int)
+  | high(layer: Int)
+  | quantity(piece: Int)
+  | new_piece
+  | loss(LossKind)
 
 // The old figure comes back if the new one is refused, so the clerk is told which it is.
-pub view FigureField<T: Fields + Shown + Owned + Copy>(label: Str, figure: T, on.set: T, ...input) {
+pub view FigureField<T: Fields + Shown + Owned + Copy>(
+  entry: Entry,
+  label: Str,
+  figure: T,
+  on.set: T,
+  ...input,
+) {
   fn enter(typed: Str) {
-    on.set(checked_figure<T>(label, typed, "{label} was left at {figure}.") else return)
+    on.set(checked_figure<T>(entry, typed, "{label} was left at {figure}.") else return)
   }
 
   <input aria-label={label} autocomplete="off" value="{figure}" on.change={enter(value)} .../>
 }
 
 // Reads a figure, or else tells the clerk the `outcome`, and what the field takes.
-pub fn checked_figure<T: Fields + Owned + Copy>(label: Str, typed: Str, outcome: Str) -> T? {
+pub fn checked_figure<T: Fields + Owned + Copy>(entry: Entry, typed: Str, outcome: Str) -> T? {
   figure = figures.read<T>(typed)
+  place = (desk.order.number, entry)
   if figure is none {
-    @refused = label
-    complain("{outcome} {figures.rule<T>()}")
-  } else if @refused == label {
-    complain.stop()
+    complain(place, "{outcome} {figures.rule<T>()}")
+  } else {
+    complain.stop_for(place)
   }
 
   figure
 }
 
 // It stays until it's dismissed or mended, even if the clerk goes straight on to the papers.
-action complain(sentence: Text) {
-  restart if running
+action complain(place: (Int, Entry), sentence: Text) {
+  restart if running for place
 
   _ = await toasts.show_with_button(sentence, "OK", kind: :error, duration: 0s)
 }

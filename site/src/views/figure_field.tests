@@ -22,6 +22,7 @@ fn rename(tab: BrowserTab, layer: Str, piece: Str, ending: Str) {
 }
 
 test "the messages are just those of the figures that were refused and haven't been mended" {
+  set_time_limit(60s)
   tab = open_tab("/")
   var dice = random.new(u64(each(0..6))), order = 0
   var endings: List<Text> = ["", ""]

@@ -94,6 +94,7 @@ view RangeFields(layer: Layer) {
   <div class="heats">
     <FigureField
       inputmode="numeric"
+      entry={:low(layer.id)}
       label="Lowest heat for {layer.title()}"
       aria-invalid={layer.low > layer.high}
       figure={layer.low}
@@ -102,6 +103,7 @@ view RangeFields(layer: Layer) {
     "–"
     <FigureField
       inputmode="numeric"
+      entry={:high(layer.id)}
       label="Heat limit for {layer.title()}"
       aria-invalid={layer.low > layer.high}
       figure={layer.high}

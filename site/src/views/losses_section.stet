@@ -2,7 +2,7 @@
 import ../desk
 import ../rules/breakage { Loss }
 import ../rules/firings { hard_firing_heat }
-import ../rules/orders { Losses }
+import ../rules/orders { LossKind, Losses }
 import ../rules/review { Review }
 import ../rules/wording { degrees }
 import ./count_table { CountTable }
@@ -17,29 +17,24 @@ pub view LossesSection(losses: Losses, review: Review) {
       </hgroup>
     </header>
     <div class="rates">
-      <Rate
-        label="Sorting"
-        hint="Flawed blanks"
-        loss={losses.sorting}
-        on.set={desk.change(:loss(:sorting, value))}
-      />
+      <Rate label="Sorting" hint="Flawed blanks" loss={losses.sorting} kind={:sorting}/>
       <Rate
         label="Each hard firing"
         hint="{degrees(hard_firing_heat)} or more"
         loss={losses.hard_firing}
-        on.set={desk.change(:loss(:hard_firing, value))}
+        kind={:hard_firing}
       />
       <Rate
         label="Each enamel firing"
         hint="Under {degrees(hard_firing_heat)}"
         loss={losses.enamel_firing}
-        on.set={desk.change(:loss(:enamel_firing, value))}
+        kind={:enamel_firing}
       />
       <Rate
         label="Final inspection"
         hint="With packing"
         loss={losses.inspection}
-        on.set={desk.change(:loss(:inspection, value))}
+        kind={:inspection}
       />
     </div>
     if review.plan is some(plan) and not review.batches.is_empty() {
@@ -50,11 +45,17 @@ pub view LossesSection(losses: Losses, review: Review) {
   </section>
 }
 
-view Rate(label: Str, hint: Str, loss: Loss, on.set: Loss) {
+view Rate(label: Str, hint: Str, loss: Loss, kind: LossKind) {
   <label>
     {label}
     <span class="input">
-      <FigureField label={label} inputmode="decimal" figure={loss} on.set={on.set(value)}/>
+      <FigureField
+        entry={:loss(kind)}
+        label={label}
+        inputmode="decimal"
+        figure={loss}
+        on.set={desk.change(:loss(kind, value))}
+      />
       <span>"%"</span>
     </span>
     <small>{hint}</small>

@@ -63,6 +63,7 @@ view NameField(piece: Piece) {
 view QuantityField(piece: Piece) {
   <FigureField
     class="quantity"
+    entry={:quantity(piece.id)}
     label="Quantity of {piece.title()}"
     inputmode="numeric"
     figure={piece.quantity}
@@ -101,7 +102,7 @@ view NewPieceForm() {
   var quantity = "12"
 
   fn add() {
-    count = checked_figure<Quantity>("How many", @quantity, "The piece wasn't added.") else return
+    count = checked_figure<Quantity>(:new_piece, @quantity, "The piece wasn't added.") else return
     desk.change(:add_piece(@name.trim(), count))
     @name = ""
     Window.focus("new-piece")
