@@ -128,3 +128,9 @@ test "a file that isn't an order is refused, and adds nothing" {
   expect tab.is_visible("menu.json isn't an order that was saved from this page.")
   expect tab.count(css(".opener")) == 3
 }
+
+test "a double click starts only one order" {
+  tab = open_tab("/")
+  tab.double_click("New order")
+  expect heading(tab) == "No. 1004" and tab.is_focused("Name")
+}

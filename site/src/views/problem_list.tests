@@ -89,3 +89,24 @@ test "a clash is drawn from the ruined layer's limit up to the heat that the oth
   expect tab.count(css(".hero [data-motif=garland] ~ [data-motif=trellis] ~ [data-motif=lines]"))
     == 1
 }
+
+test "a double click on a remedy doesn't also take the one that comes next" {
+  tab = open_tab("/")
+  tab.click("See one that the kiln would ruin")
+  cover(tab, "Claret cypher", "Gold garland")
+  enter(tab, "Lowest heat for Claret cypher", "830")
+  cover(tab, "Gold lines", "Gold garland")
+  tab.double_click("Keep Blue trellis clear of Gold garland")
+  expect headlines(tab) == ["Firing Claret cypher would ruin Gold garland"]
+}
+
+test "a press that enters a heat doesn't take a remedy that the clerk hasn't seen" {
+  tab = open_tab("/")
+  tab.click("See one that the kiln would ruin")
+
+  // With this limit, a litho transfer is offered in the same place.
+  tab.type("Heat limit for Gold garland", "900")
+  tab.click("Use copperplate print for Blue trellis")
+  expect tab.texts(css(".summary small"))[1] == "In-glaze transfer"
+  expect tab.is_visible("Use litho transfer for Blue trellis")
+}
