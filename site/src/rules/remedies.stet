@@ -13,6 +13,18 @@ pub type Remedy =
   | waive(Wish)
   | remove(Layer)
 
+// This tells a problem's remedies apart, and stays the same while their layers' figures change.
+pub fn Remedy.subject(self) -> Text {
+  match self {
+    :turn_over(upper, lower) => "turn over {upper.id} {lower.id}"
+    :uncover(upper, lower) => "uncover {upper.id} {lower.id}"
+    :substitute(layers, material) => "{material.name} {layers.map(it => "{it.id}").join(" ")}"
+    :swap_ends(layer) => "swap ends {layer.id}"
+    :waive(wish) => "waive {wish.name}"
+    :remove(layer) => "remove {layer.id}"
+  }
+}
+
 pub fn Remedy.apply(self, edit order: Order) {
   claim is_outcome(:remedy(self), old order, order)
 

@@ -14,7 +14,8 @@ test "an order of exactly a million blanks gets its papers, and one more doesn't
   expect Review.of(order).problems == [:too_many_blanks(order.pieces[0])]
 }
 
-// The claims say nothing of a call that panics, and the page keys each problem by its subject.
+// The claims say nothing of a call that panics, and the page keys each problem and remedy by its
+// subject.
 test "any edited order is reviewed, and its problems put into words" (asked: List<Edit>) {
   var order = copy examples.all()[each(0..3)]
   for one in asked { one.apply(edit order) }
@@ -24,7 +25,9 @@ test "any edited order is reviewed, and its problems put into words" (asked: Lis
   for problem in found {
     expect not explanations.headline(problem).is_empty()
     expect (explanations.detail(problem) is none) == (problem is :missing(_))
-    for remedy in remedies.suggest(problem, order) {
+    offered = remedies.suggest(problem, order)
+    expect Set.of(offered.map(remedy => remedy.subject())).size == offered.size
+    for remedy in offered {
       var mended = copy order
       remedy.apply(edit mended)
       expect not explanations.offer(remedy).is_empty() and not problems.find(mended).has(problem)

@@ -34,7 +34,8 @@ view ProblemCard(problem: Problem, order: Order) {
     if detail(problem) is some(sentence) { <p>{sentence}</p> }
     if problem is :too_hot(chain) { <ClashChart chain={chain}/> }
     <div class="remedies">
-      for at, remedy in remedies.suggest(problem, order) key at {
+      // A different remedy gets a new button, so a press that was meant for the old one is dropped.
+      for remedy in remedies.suggest(problem, order) key remedy.subject() {
         <button class="small" on.click={desk.change(:remedy(remedy))}>{offer(remedy)}</button>
       }
     </div>

@@ -6,8 +6,9 @@ import ./sheets { SheetTabs }
 pub view TopBar() {
   var is_book_open = false
 
-  fn start_order() {
-    desk.start_order()
+  // The second half of a double click would leave a blank order behind in the book.
+  fn start_order(click_count: Int) {
+    if click_count <= 1 { desk.start_order() }
     sheets.show(:order_form)
     Window.focus("customer")
   }
@@ -41,7 +42,7 @@ pub view TopBar() {
       <button class="ghost" aria-label="Order book" on.click={@is_book_open = true}>
         <Icon name={icons.book_open}/><span class="wide-only">"Order book"</span>
       </button>
-      <button class="ghost new" aria-label="New order" on.click={start_order()}>
+      <button class="ghost new" aria-label="New order" on.click={start_order(event.click_count)}>
         <Icon name={icons.plus}/><span class="wide-only">"New order"</span>
       </button>
     </div>
