@@ -1,4 +1,4 @@
-import test_tabs { BrowserTab, css, open_tab }
+import test_tabs { BrowserTab, css, open_tab, role }
 import ./views/reading { cover, enter }
 
 with test_tabs
@@ -140,4 +140,23 @@ test "while the browser's storage is full, edits still add up, and are saved onc
   tab.reload()
   expect (tab.value("Heat limit for Gold lines"), tab.value("Pattern")) == ("760", "Engine")
   expect tab.value("Notes for the shop").starts_with("Match the blue")
+}
+
+test "a tab that can no longer save goes on saying so, on the papers' sheets too" {
+  (tab, other) = (open_tab("/"), open_tab("/"))
+  tab.set_storage_full(true)
+  tab.type("Pattern", "Engine")
+  tab.set_storage_full(false)
+  enter(other, "Heat limit for Gold lines", "760")
+  if tab.is_visible("Dismiss") { tab.click("Dismiss") }
+  tab.type("Name", "Ada")
+  tab.click("Route card")
+  expect tab.texts(role(:alert)).any(text => text.starts_with("Your changes aren't being saved"))
+}
+
+test "a heat that's typed but not entered isn't lost to a reload without a question" {
+  tab = open_tab("/")
+  tab.type("Heat limit for Gold lines", "760")
+  tab.reload()
+  expect tab.browser_messages() == ["Leave site?"]
 }
