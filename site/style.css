@@ -57,6 +57,7 @@ main > .alert { margin-bottom: 1rem; }
 @media print {
   html, body { background: none; }
   main { padding: 0; }
+  main > .alert { display: none; }
 }
 
 @media (prefers-reduced-motion: reduce) {

@@ -8,6 +8,7 @@ import ./desk
 import ./views/plate { Paints }
 import ./views/sheets { OpenSheet }
 import ./views/top_bar { TopBar }
+import ./views/unsaved { UnsavedWarning }
 
 // The released site works from any folder.
 const config = site.Config { base: "./" }
@@ -40,6 +41,7 @@ view Page() {
           "The saved order book couldn't be read, so these are the examples."
         </p>
       }
+      if desk.has_save_failed { <UnsavedWarning/> }
       <OpenSheet/>
     </main>
     <ConfirmDialog/>

@@ -21,6 +21,7 @@ pub live review = Review.of(@order)
 pub live orders = @store.value.orders
 pub live works = @store.value.works
 pub live is_book_unreadable = @store.is_unreadable
+pub live has_save_failed = @store.has_failed
 pub live can_undo = @history.can_undo()
 pub live can_redo = @history.can_redo()
 

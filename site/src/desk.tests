@@ -135,11 +135,17 @@ test "while the browser's storage is full, edits still add up, and are saved onc
   tab.type("Pattern", "Engine")
   tab.type("Notes for the shop", "Pack in straw.")
   tab.click("Undo")
+  expect is_warning(tab)
   tab.set_storage_full(false)
   tab.click("Gold scrolls on Teacup")
+  expect not is_warning(tab)
   tab.reload()
   expect (tab.value("Heat limit for Gold lines"), tab.value("Pattern")) == ("760", "Engine")
   expect tab.value("Notes for the shop").starts_with("Match the blue")
+}
+
+fn is_warning(tab: BrowserTab) -> Bool {
+  tab.texts(role(:alert)).any(text => text.starts_with("Your changes aren't being saved"))
 }
 
 test "a tab that can no longer save goes on saying so, on the papers' sheets too" {
@@ -151,7 +157,9 @@ test "a tab that can no longer save goes on saying so, on the papers' sheets too
   if tab.is_visible("Dismiss") { tab.click("Dismiss") }
   tab.type("Name", "Ada")
   tab.click("Route card")
-  expect tab.texts(role(:alert)).any(text => text.starts_with("Your changes aren't being saved"))
+  expect is_warning(tab) and not is_warning(other)
+  tab.set_printing(true)
+  expect not tab.screen().contains("saved")
 }
 
 test "a heat that's typed but not entered isn't lost to a reload without a question" {

@@ -5,6 +5,7 @@ import widgets/toasts
 import ../desk
 import ../rules/figures
 import ../rules/orders { LossKind }
+import ./unsaved { AskBeforeLeaving }
 
 // Which of an order's figures a field is for. Its label won't do, since that follows a name.
 pub type Entry =
@@ -22,11 +23,24 @@ pub view FigureField<T: Fields + Shown + Owned + Copy>(
   on.set: T,
   ...input,
 ) {
+  // A figure is only saved when it's entered, since it passes through others as it's typed.
+  var is_being_typed = false
+
   fn enter(typed: Str) {
+    @is_being_typed = false
     on.set(checked_figure<T>(entry, typed, "{label} was left at {figure}.") else return)
   }
 
-  <input aria-label={label} autocomplete="off" value="{figure}" on.change={enter(value)} .../>
+  <input
+    aria-label={label}
+    autocomplete="off"
+    value="{figure}"
+    on.beforeinput={@is_being_typed = true}
+    on.change={enter(value)}
+    on.blur={@is_being_typed = false}
+    ...
+  />
+  if @is_being_typed { <AskBeforeLeaving/> }
 }
 
 // Reads a figure, or else tells the clerk the `outcome`, and what the field takes.

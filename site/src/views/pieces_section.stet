@@ -10,6 +10,7 @@ import ../rules/orders { Order, Piece }
 import ./figure_field { FigureField, checked_figure }
 import ./plate { Sample }
 import ./tables { all_rows }
+import ./unsaved { AskBeforeLeaving }
 
 const usual_shapes: List<Text> = [
   "Dinner plate", "Dessert plate", "Side plate", "Soup plate", "Cereal bowl", "Teacup",
@@ -126,4 +127,5 @@ view NewPieceForm() {
     <input class="quantity" aria-label="How many" inputmode="numeric" value={edit @quantity}/>
     <button disabled={@name.is_blank()}><Icon name={icons.plus}/>"Add piece"</button>
   </form>
+  if not @name.is_blank() { <AskBeforeLeaving/> }
 }

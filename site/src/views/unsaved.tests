@@ -1,6 +1,6 @@
 import random
 import test_tabs { BrowserTab, css, open_tab }
-import ./views/reading { enter }
+import ./reading { enter }
 
 with test_tabs
 
@@ -22,6 +22,7 @@ fn contents(tab: BrowserTab) -> (List<Text>, Int) {
 }
 
 test "the browser asks before a reload just when that would lose something" {
+  set_time_limit(60s)
   (tab, other) = (open_tab("/"), open_tab("/"))
   var dice = random.new(u64(each(0..16)))
   for step in 0..4 {
