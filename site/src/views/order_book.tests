@@ -134,3 +134,16 @@ test "a double click starts only one order" {
   tab.double_click("New order")
   expect heading(tab) == "No. 1004" and tab.is_focused("Name")
 }
+
+test "a book that couldn't be read can still be had after the clerk has worked on" {
+  tab = open_tab("/")
+  tab.type("Name", "Ada")
+  damaged = (tab.stored(:local, "order book") else "").replace(`"quantity":200`, `"quantity":0`)
+  tab.store(:local, "order book", damaged)
+  tab.reload()
+  tab.type("Name", "Bea")
+  tab.reload()
+  tab.click("Order book")
+  tab.click("Save the unread book to a file")
+  expect tab.downloads().map(file => file.text()) == [damaged]
+}
