@@ -147,3 +147,30 @@ test "a book that couldn't be read can still be had after the clerk has worked o
   tab.click("Save the unread book to a file")
   expect tab.downloads().map(file => file.text()) == [damaged]
 }
+
+fn damage(text: Str, way: Int) -> Text {
+  match way {
+    0 => text.first_bytes(500)
+    1 => text.replace(`"litho"`, `"lustre"`)
+    2 => text.replace(`"beneath":[4]`, `"beneath":[8]`)
+    else => text.replace(`"number":1002`, `"number":1001`)
+  }
+}
+
+test "every book that couldn't be read is on offer, however and whenever that happened" {
+  (way, times, works_on) =
+    each((0, 0, true), (0, 1, false), (1, 1, true), (2, 2, false), (3, 3, true))
+  tab = open_tab("/")
+  var lost = List<Text>()
+  for time in 0..times {
+    tab.type("Name", "Customer {time}")
+    lost.push(damage(tab.stored(:local, "order book") else "", way))
+    tab.store(:local, "order book", lost[time])
+  }
+
+  if works_on { tab.type("Name", "Ada") }
+  tab.click("Order book")
+  if tab.count(css(".unread")) > 0 { tab.click(css(".unread button")) }
+  expect tab.downloads().map(file => file.text())
+    == if lost.is_empty() { [] } else { [lost.join("\n")] }
+}
