@@ -64,6 +64,13 @@ pub fn delete(number: Int) {
   @store.change(book => book.remove(number))
 }
 
+// The text of each saved book that couldn't be read. The slot copies one aside as it saves over it.
+pub fn unread_books() -> List<Text> {
+  var keys = Storage.keys(:local).filter(key => key.starts_with("order book.unread"))
+  if @is_book_unreadable { keys.push("order book") }
+  keys.filter_map(key => Storage.get(:local, key))
+}
+
 pub fn rename_works(name: Str) { @store.change(book => book.works = name) }
 
 fn restore(version: Order) {

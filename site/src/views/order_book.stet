@@ -81,6 +81,7 @@ pub view OrderBook(on.close) {
       }
     </data_table.Table>
     <data_table.Footer table={@table}/>
+    <UnreadBooks/>
     <p class="where">
       "The book is kept in this browser only. To keep an order safe, save it to a file."
     </p>
@@ -107,6 +108,24 @@ view Actions(number: Int, on.repeat) {
 
 fn download(order: Order) {
   Files.download(File([order_files.write(order)], "china-order-{order.number}.json"))
+}
+
+// This page can't read them, but someone may be able to get the orders back from their text.
+view UnreadBooks() {
+  var books = desk.unread_books()
+
+  if not @books.is_empty() {
+    <p class="alert warning unread">
+      "An earlier order book couldn't be read, so its orders aren't listed, and their numbers may "
+      "be used again. "
+      <button
+        class="link"
+        on.click={Files.download(File([@books.join("\n")], "china-order-book-unread.txt"))}
+      >
+        "Save the unread book to a file"
+      </button>
+    </p>
+  }
 }
 
 view FileOpener(on.read: Order) {
