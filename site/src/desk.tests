@@ -168,3 +168,16 @@ test "a heat that's typed but not entered isn't lost to a reload without a quest
   tab.reload()
   expect tab.browser_messages() == ["Leave site?"]
 }
+
+test "a tab that has fallen behind doesn't bring back an order that another tab deleted" {
+  (tab, other) = (open_tab("/"), open_tab("/", browser: "other"))
+  other.click("Order book")
+  other.click("More for order 1001")
+  other.click("Delete…")
+  other.click("Delete")
+  tab.store(:local, "order book", other.stored(:local, "order book"), is_heard: false)
+  tab.click("Must be microwave safe")
+  tab.click("Order book")
+  expect tab.texts(css(".opener strong"))
+    == ["The Dovedale Hotel", "The Master of St Chad's College"]
+}
