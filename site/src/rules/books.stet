@@ -17,8 +17,14 @@ pub type Book {
     every earlier in 0..later { @orders[earlier].number != @orders[later].number }
   }
   claim every order in @orders { order.number <= @last_number }
-  // So a number isn't used again, even after its order is deleted.
+  // A number isn't used again, even after its order is deleted.
   claim every method { @last_number >= old @last_number }
+  // `put` is private, so this covers it through the methods that call it.
+  claim every method except [put] {
+    every order in @orders {
+      order.number > old @last_number or any was in old @orders { was.number == order.number }
+    }
+  }
 
 pub Book is Json
 
