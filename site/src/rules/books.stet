@@ -43,7 +43,7 @@ pub fn Book.nearest(self, number: Int) -> Order {
 
 fn Book.find(self, number: Int) -> Order? { @orders.first_where(order => order.number == number) }
 
-// An order that isn't in the book, as the blank one isn't, is entered at its first change.
+// The blank order isn't in the book until its first change.
 fn Book.latest(self, shown: Order) -> Order {
   claim every order in @orders { order.number != shown.number or result == order }
   claim @orders.has(result) or result == shown
@@ -57,14 +57,17 @@ spec fn keeps_others(was: [Order], now: [Order], number: Int) -> Bool {
     and (every order in now { order.number == number or was.has(order) })
 }
 
-// Makes the edit to the order as it's saved, which another tab may have changed since it was
-// `shown`. Returns the order as it was before, or none if the edit made no difference.
+// Makes the edit to the order as it's saved, which another tab may have changed or deleted since it
+// was `shown`. Returns the order as it was before, or none if the edit made no difference.
 pub fn Book.change(edit self, shown: Order, asked: Edit) -> Order? {
   spec was = old @latest(shown)
-  claim is_outcome(asked, was, @latest(shown))
+  spec is_deleted =
+    shown.number <= old @last_number and not (old @orders).any(it => it.number == shown.number)
+  claim if is_deleted { identical(self, old self) } else { is_outcome(asked, was, @latest(shown)) }
   claim keeps_others(old @orders, @orders, shown.number)
   claim result == if @latest(shown) == was { none } else { some(was) }
 
+  if shown.number <= @last_number and @find(shown.number) is none { return none }
   before = @latest(shown)
   var changed = copy before
   asked.apply(edit changed)
