@@ -88,3 +88,20 @@ test "there are no papers while two pieces have one name" {
   tab.click("Route card")
   expect tab.texts(css(".out")) == ["Keep out of this firing: Plain plate."]
 }
+
+test "one piece with a double name doesn't read as two others" {
+  tab = open_tab("/")
+  tab.type("Name of Soup plate", "Teacup and Saucer")
+  tab.click("Gold lines on Teacup and Saucer")
+  tab.click("Route card")
+  coats = tab.texts(css(".coats li"))
+  expect coats[2].ends_with("Not on Teacup and Saucer.")
+  expect coats[6].ends_with("Not on “Teacup and Saucer”.")
+}
+
+test "a name that's pasted with a soft hyphen is the same as it looks" {
+  tab = open_tab("/")
+  tab.type("Name of Saucer", "Tea\u{ad}cup")
+  tab.click("Route card")
+  expect tab.is_visible("The route card can't be issued yet")
+}
