@@ -12,3 +12,13 @@ test "names that look the same on paper are the same" {
 test "names that can be told apart aren't" {
   expect repeated(["Plate", "Plates", "Plate 2", "Side plate", "Rose", "Rosé"]) == []
 }
+
+test "a character that isn't printed never tells two names apart" {
+  ranges = unicode.property_ranges("Default_Ignorable_Code_Point") else panic("Unicode has that")
+  for code in ranges {
+    unseen = Char.of(code) else panic("those are characters")
+    for name in ["{unseen}Side plate", "Si{unseen}de plate", "Side {unseen} plate"] {
+      expect repeated(["Side plate", name]) == [name]
+    }
+  }
+}

@@ -1,5 +1,6 @@
 import ./firings
 import ./fixtures { Sketch, layer, sketched }
+import ./names
 
 test "a firing is kept apart for the heat, or for a layer that it covers" {
   plan = firings.schedule([layer(1, 1000, 1050), layer(2, 800, 850), layer(3, 800, 850, over: [2])])
@@ -20,4 +21,17 @@ test "a window of under ten degrees gets a caution" {
     == "The kiln has only 9\u{a0}°C to stray in this firing."
   expect caution(Firing { layers: [], coolest: 800, hottest: 800 })
     == "The kiln has no room to stray in this firing."
+}
+
+const pool: List<Text> = [
+  "Cup", "Saucer", "Stand", "Cup and saucer", "Cup, saucer", "Saucer AND stand",
+  "Cup\u{a0}and stand", "Cup, saucer and stand",
+]
+
+test "no two choices of names read the same when they're listed" {
+  var readings = Set<Text>()
+  for choice in 0..256 {
+    chosen = pool.filter(name => (choice >> (pool.find(name) else 0)) % 2 == 1)
+    expect readings.add(names.as_read(listed(chosen)))
+  }
 }
