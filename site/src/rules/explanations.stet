@@ -4,7 +4,7 @@ import ./breakage { most_blanks }
 import ./layers { Layer }
 import ./problems { Problem, top_of }
 import ./remedies { Remedy }
-import ./wording { degrees, listed, titles }
+import ./wording { degrees, joined, titles }
 
 pub fn headline(problem: Problem) -> Text {
   match problem {
@@ -48,7 +48,7 @@ fn clash_detail(chain: [Layer]) -> Text {
 }
 
 fn stacking(chain: [Layer]) -> Text {
-  listed(List.filled_by(chain.size - 1, at => "{chain[at + 1].title()} over {chain[at].title()}"))
+  joined(List.filled_by(chain.size - 1, at => "{chain[at + 1].title()} over {chain[at].title()}"))
 }
 
 pub fn offer(remedy: Remedy) -> Text {

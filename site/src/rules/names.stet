@@ -1,8 +1,12 @@
 // The papers say by name alone which layers go on which pieces, so no two may have the same one.
 import unicode
 
-// Names that differ only in capitals or spacing would be taken for the same in the shop.
-pub fn as_read(name: Str) -> Text { unicode.name_key(unicode.words(name).join(" ")) }
+// The shop would take names for the same if they differ only in capitals, in extra spaces, or in
+// characters that aren't printed.
+pub fn as_read(name: Str) -> Text {
+  printed = unicode.split_where(name, unicode.is_default_ignorable).join("")
+  unicode.name_key(unicode.words(printed).join(" "))
+}
 
 pub spec fn all_differ(names: [Text]) -> Bool {
   every later in 0..names.size {

@@ -2,11 +2,21 @@
 // worded to suit both.
 import ./firings { Firing }
 import ./layers { Layer }
+import ./names
 
 // Joins items as in "red, white and blue".
-pub fn listed(items: [Text]) -> Text {
+pub fn joined(items: [Text]) -> Text {
   if items.size < 2 { return items.join("") }
   "{items[..items.size - 1].join(", ")} and {items[items.size - 1]}"
+}
+
+// A name such as Cup and saucer is put in quotes, or it would read as two.
+pub fn listed(all: [Text]) -> Text {
+  joined(all.map(name => if reads_as_several(name) { "“{name}”" } else { name }))
+}
+
+fn reads_as_several(name: Str) -> Bool {
+  name.has(',') or " {names.as_read(name)} ".contains(" and ")
 }
 
 pub fn titles(layers: [Layer]) -> Text { listed(layers.map(layer => layer.title())) }

@@ -1,6 +1,5 @@
 import ./firings
 import ./fixtures { Sketch, layer, sketched }
-import ./names
 
 test "a firing is kept apart for the heat, or for a layer that it covers" {
   plan = firings.schedule([layer(1, 1000, 1050), layer(2, 800, 850), layer(3, 800, 850, over: [2])])
