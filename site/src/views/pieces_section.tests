@@ -1,4 +1,4 @@
-import test_tabs { BrowserTab, css, open_tab }
+import test_tabs { BrowserTab, css, open_tab, role, wait }
 import ./reading { enter, refusals }
 
 with test_tabs
@@ -63,4 +63,13 @@ test "a layer that's on no piece is pointed out" {
   expect tab.texts(css(".problem h3")) == ["No piece has Painted roses"]
   tab.click("Remove Painted roses")
   expect tab.count(css(".problem")) == 0 and tab.count(css(".layer")) == 6
+}
+
+test "a tick says which layer it's for when the keyboard comes to it" {
+  tab = open_tab("/")
+  tab.focus("Mazarine ground on Teacup")
+  wait(1s)
+  tab.press("tab")
+  wait(1s)
+  expect tab.texts(role(:tooltip)) == ["Ivory panels"]
 }
