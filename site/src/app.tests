@@ -57,3 +57,10 @@ test "random clicking and typing never breaks the page" {
   set_time_limit(180s)
   open_tab("/").run_random_steps(120)
 }
+
+test "every tooltip is on a control that the keyboard can reach" {
+  tab = open_tab("/")
+  tab.click("Details of Rosebuds")
+  expect tab.count(css("[data-tip]")) > 0
+  expect tab.count(css("[data-tip]:not(a[href], button, input, select, textarea)")) == 0
+}
