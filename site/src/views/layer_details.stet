@@ -59,11 +59,12 @@ view MotifPicker(layer: Layer) {
   <fieldset>
     <legend>"Motif: " <b>{layer.motif.label}</b></legend>
     for motif in Motif.all {
-      <label class="choice motif" data-tip={motif.label}>
+      <label class="choice motif">
         <input
           type="radio"
           name="motif"
           aria-label={motif.label}
+          data-tip={motif.label}
           checked={motif == layer.motif}
           on.change={desk.change(:layer(layer.id, :motif(motif)))}
         />
@@ -77,11 +78,12 @@ view ColourPicker(layer: Layer) {
   <fieldset>
     <legend>"Colour: " <b>{layer.colour.label}</b></legend>
     for colour in layer.material.colours() {
-      <label class="choice colour" data-tip={colour.label} style.background-color={colour.hex}>
+      <label class="choice colour" style.background-color={colour.hex}>
         <input
           type="radio"
           name="colour"
           aria-label={colour.label}
+          data-tip={colour.label}
           checked={colour == layer.colour}
           on.change={desk.change(:layer(layer.id, :colour(colour)))}
         />

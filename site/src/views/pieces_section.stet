@@ -75,10 +75,11 @@ view QuantityField(piece: Piece) {
 view LayerTicks(piece: Piece, layers: [Layer]) {
   <div class="ticks">
     for layer in layers {
-      <label class="tick" data-tip={layer.title()}>
+      <label class="tick">
         <input
           type="checkbox"
           aria-label="{layer.title()} on {piece.title()}"
+          data-tip={layer.title()}
           checked={piece.carries(layer)}
           on.change={desk.change(:carrying(piece.id, layer.id, checked))}
         />

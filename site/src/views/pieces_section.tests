@@ -65,11 +65,14 @@ test "a layer that's on no piece is pointed out" {
   expect tab.count(css(".problem")) == 0 and tab.count(css(".layer")) == 6
 }
 
-test "a tick says which layer it's for when the keyboard comes to it" {
+test "a tick says which layer it's for when the keyboard or the mouse comes to it" {
   tab = open_tab("/")
   tab.focus("Mazarine ground on Teacup")
   wait(1s)
   tab.press("tab")
   wait(1s)
   expect tab.texts(role(:tooltip)) == ["Ivory panels"]
+  tab.hover("Gold lines on Saucer")
+  wait(1s)
+  expect tab.texts(role(:tooltip)) == ["Gold lines"]
 }
