@@ -1,4 +1,4 @@
-import test_tabs { css, open_tab }
+import test_tabs { css, open_tab, wait }
 import ./reading { rows_of }
 
 with test_tabs
@@ -79,4 +79,11 @@ test "a wish that's unticked no longer holds the confirmation back" {
   tab.click("Must be dishwasher safe")
   tab.click("Confirmation")
   expect tab.is_visible("Confirmation of order No. 1003")
+}
+
+test "a paper that's been left open overnight is dated the day that it's printed" {
+  tab = open_tab("/")
+  tab.click("Confirmation")
+  wait(24h)
+  expect tab.texts(css(".facts dd")).last() == "March 2, 2027"
 }
