@@ -34,6 +34,14 @@ view Toolbar(name: Str) {
 pub view Facts(order: Order) {
   var today = locale.local_date(Clock.now())
 
+  // A paper may be left on the screen overnight, and printed in the morning.
+  task keep_date {
+    loop {
+      await sleep(1m)
+      @today = locale.local_date(Clock.now())
+    }
+  }
+
   <dl class="facts">
     <div><dt>"Customer"</dt><dd>{order.customer.trim()}</dd></div>
     if not order.pattern.is_blank() {
