@@ -105,3 +105,15 @@ test "a name that's pasted with a soft hyphen is the same as it looks" {
   tab.click("Route card")
   expect tab.is_visible("The route card can't be issued yet")
 }
+
+test "a large order's counts stay within the printed page" {
+  tab = open_tab("/")
+  cover(tab, "Gold lines", "Gold scrolls")
+  enter(tab, "Quantity of Dinner plate", "12000")
+  tab.click("Route card")
+
+  // That's A4, less the margins.
+  tab.resize(688, 1000)
+  tab.set_printing(true)
+  expect tab.bounding_box(css(".counts table")).width <= 688.0
+}
