@@ -1,4 +1,5 @@
-import test_tabs { css, open_blank_tab, wait }
+import test_tabs { css, open_blank_tab, open_tab, wait }
+import ./reading { cover, enter }
 
 with test_tabs
 
@@ -14,4 +15,18 @@ test "both papers have the works' own date, however long they've been open" {
     day = 1 + (9 + 7 * round + hours_ahead) / 24
     expect tab.texts(css(".facts dd")).last() == "March {day}, 2027"
   }
+}
+
+test "both papers fit across A4, with the widest figures and names" {
+  set_time_limit(60s)
+  tab = open_tab("/")
+  cover(tab, "Gold lines", "Gold scrolls")
+  enter(tab, "Each enamel firing", "30")
+  enter(tab, "Quantity of Dinner plate", "300000")
+  tab.type("Name of Dinner plate", "Covered_vegetable_dish_with_handles_and_stand_large")
+  tab.click(each("Confirmation", "Route card"))
+  tab.resize(688, 1000)
+  tab.set_printing(true)
+  expect tab.bounding_boxes(css(".paper :is(table, p, li, dd)"))
+    .all(box => box.x + box.width <= 688.0)
 }
