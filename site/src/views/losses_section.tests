@@ -57,3 +57,9 @@ test "a long route goes on in a second table" {
   // Working backward, the counts are 48, 49, 50, 52, 54, 56, 59 and 61.
   expect rows_of(tab, ".counts + .counts")[0] == "Dinner plate | 61 | 48 (−1)"
 }
+
+test "a loss that's refused for its decimal places is told so" {
+  tab = open_tab("/")
+  enter(tab, "Sorting", each("0.25", "2.50"))
+  expect refusals(tab)[0].ends_with("with at most one decimal place.")
+}
