@@ -30,7 +30,9 @@ test "a loss has to be under 100%, and not negative" {
   enter(tab, "Sorting", each("100", "-1", "a few", ""))
   tab.click("Blank")
   expect tab.value("Sorting") == "2.0" and tab.is_disabled("Undo")
-  expect refusals(tab) == ["Sorting was left at 2.0. Enter a percentage from 0 to 99.9."]
+  expect refusals(tab) == [
+    "Sorting was left at 2.0. Enter a percentage from 0 to 99.9, with at most one decimal place.",
+  ]
 }
 
 test "ruinous losses are reported, and no total is given without them" {
