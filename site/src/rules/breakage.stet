@@ -1,7 +1,9 @@
 // Works backward from an order, through each expected loss, to the number of blanks to draw.
 
 pub type Percent = Decimal(1)
-pub type Loss = Percent where 0 <= it < 100, "Enter a percentage from 0 to 99.9, with at most one decimal place."
+
+pub type Loss = Percent
+  where 0 <= it < 100, "Enter a percentage from 0 to 99.9, with at most one decimal place."
 
 // Losses that would take more blanks than this for one shape are reported as a mistake.
 pub const most_blanks = 1_000_000

@@ -4,6 +4,7 @@ h2 { margin: 0; font-size: 1.5rem; }
 
 .finding { display: flex; flex-wrap: wrap; justify-content: space-between; gap: .5rem; }
 .finding .alert { width: 100%; margin: 0; }
+.unread { flex-wrap: wrap; }
 .where { color: var(--muted-foreground); font-size: .8125rem; }
 
 .opener {

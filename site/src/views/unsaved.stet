@@ -10,7 +10,8 @@ pub view AskBeforeLeaving() {
 pub view UnsavedWarning() {
   <p class="alert danger" role="alert">
     "Your changes aren't being saved, and this tab may be missing changes made in another. "
-    "In the order book, save each order that you've changed to a file, and then reload."
+    "In the order book, save each order that you've changed to a file, and then reload. "
+    "If the browser's storage is full, delete some old orders."
   </p>
   <AskBeforeLeaving/>
 }
