@@ -5,6 +5,7 @@ import widgets/shortcuts { Command }
 import widgets/toasts { ToastList }
 import widgets/tooltips { Tooltips }
 import ./desk
+import ./rules/books
 import ./views/plate { Paints }
 import ./views/sheets { OpenSheet }
 import ./views/top_bar { TopBar }
@@ -14,7 +15,7 @@ import ./views/unsaved { UnsavedWarning }
 const config = site.Config { base: "./" }
 
 // Undo doesn't bring a deleted order back, so nothing deletes one without asking.
-claim before desk.delete(_) { dialog.confirm returned true }
+claim before books.Book.remove(_, _) { dialog.confirm returned true }
 
 type Shortcut = undo | redo
 

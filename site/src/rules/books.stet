@@ -25,6 +25,12 @@ pub type Book {
       order.number > old @last_number or any was in old @orders { was.number == order.number }
     }
   }
+  // Only `remove` takes an order away, and app.stet claims that the clerk is asked before that.
+  claim every method except [remove] {
+    every was in old @orders {
+      any order in @orders { order.number == was.number }
+    }
+  }
 
 pub Book is Json
 
