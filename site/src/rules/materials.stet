@@ -24,6 +24,11 @@ pub table Material | label: Str | family: Family | low: Celsius | high: Celsius
   mica_gold         | "Mica gold"         | :gilding  | 770  | 840  | true  | false | :gold     | :cypher
 }
 
+// The promise about microwaves rests on that column. Mica is the only gilding that isn't a metal.
+claim every material: Material {
+  material.has_metal == (material.family == :gilding and material != :mica_gold)
+}
+
 pub fn Material.colours(self) -> List<Colour> {
   if @family == :gilding { return [@usual_colour] }
   Colour.all.filter(colour => colour is not (:gold | :platinum))
