@@ -87,6 +87,8 @@ pub fn Order.new(
 pub fn Order.copy_as(self, number: Int) -> Order {
   claim result.number == number and result.layers == @layers and result.pieces == @pieces
   claim result.wishes == @wishes and result.losses == @losses
+  claim result.customer == @customer and result.pattern == @pattern
+  claim result.due == @due and result.notes == @notes
 
   Order { ..self, number, is_example: false }
 }

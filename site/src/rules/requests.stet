@@ -13,6 +13,7 @@ pub spec fn is_outcome(asked: Edit, was: Order, now: Order) -> Bool {
     and keeps_pieces(asked, was, now)
     and keeps_wishes(asked, was, now)
     and keeps_losses(asked, was.losses, now.losses)
+    and keeps_details(asked, was, now)
 }
 
 // A layer or a piece goes only if it's the one that's removed, and comes only if one is added.
@@ -61,7 +62,8 @@ spec fn keeps_layers(asked: Edit, was: Order, now: Order) -> Bool {
     every layer in now.layers {
       if layer.id == old_layer.id {
         match asked_of(old_layer, asked) {
-          some(change) => keeps_figures(change, old_layer, layer)
+          some(change) =>
+            keeps_figures(change, old_layer, layer) and keeps_looks(change, old_layer, layer)
           none => layer == Layer { ..old_layer, beneath: layer.beneath }
         }
       }
@@ -99,6 +101,20 @@ spec fn keeps_figures(change: LayerEdit, was: Layer, now: Layer) -> Bool {
     and now.high == high
     and now.is_dishwasher_safe == is_dishwasher_safe
     and now.takes_cover_unfired == takes_cover
+}
+
+// A layer looks as it did until its looks are changed, though another material may bring its
+// colour.
+spec fn keeps_looks(change: LayerEdit, was: Layer, now: Layer) -> Bool {
+  now.name == (if change is :name(name) { name } else { was.name })
+    and now.motif == (if change is :motif(motif) { motif } else { was.motif })
+    and now.lettering == (if change is :lettering(letters) { letters } else { was.lettering })
+    and match change {
+      :colour(colour) => now.colour == colour
+      :material(chosen) if chosen != was.material =>
+        now.colour == was.colour or now.colour == chosen.usual_colour
+      else => now.colour == was.colour
+    }
 }
 
 // One layer comes to cover another, or stops, only if the edit names them both or removes a layer.
@@ -176,4 +192,12 @@ spec fn keeps_losses(asked: Edit, was: Losses, now: Losses) -> Bool {
     :loss(:inspection, inspection) => Losses { ..was, inspection }
     else => was
   }
+}
+
+// The customer's details and the notes stand until they're retyped.
+spec fn keeps_details(asked: Edit, was: Order, now: Order) -> Bool {
+  now.customer == (if asked is :customer(name) { name } else { was.customer })
+    and now.pattern == (if asked is :pattern(name) { name } else { was.pattern })
+    and now.due == (if asked is :due(date) { date } else { was.due })
+    and now.notes == (if asked is :notes(notes) { notes } else { was.notes })
 }
