@@ -13,6 +13,32 @@ only been tried in Chromium.
     stet prove          # proves the claims
     stet release        # writes the site to site/dist
 
+## Open questions for the owner
+
+The brief doesn't settle these. Each says what the page does now, and what it could do instead.
+
+1. **Should the book move to sturdier storage?** A browser that's killed can lose about a minute of
+   changes, and then use those orders' numbers again. If two tabs save within a few milliseconds,
+   one change is lost. Keeping each order as a record of its own would survive a crash, and narrow
+   the clash to one order. But every saved book would have to be moved, and an older version of the
+   page wouldn't see it.
+2. **Should "Keep A clear of B" be printed?** That remedy only takes the covering away. Neither
+   paper tells the shop or the customer that the two mustn't overlap, and the picture may still show
+   them overlapping. It could be kept as an instruction. For now it has to go in the notes.
+3. **Should another material untick "Can be covered before it's fired"?** It resets the range and
+   the dishwasher rating, but not that. So a print that's changed to gold is still painted over
+   unfired.
+4. **Has the blank a heat limit of its own?** None is checked, and the kiln is set to the middle of
+   its window, so a range of 1020 to 1400 °C is fired at 1210. The order could state a limit.
+5. **Should a covering count when no piece has both layers?** It does, so such an order can be
+   refused, with a reason that says that both would be on the ware. Planning each shape apart would
+   allow it, but the service would no longer be fired together.
+6. **Should an order keep its number on another computer?** Each browser counts from 1004, and does
+   so again if its book can't be read. So two orders can have one number, and an order that's opened
+   from a file no longer has the number on its signed confirmation.
+7. **Should a repeat keep the old "Wanted by" date?** It does, even if that's past. It could be
+   blank.
+
 ## Using it
 
 It opens on an example, with links to two more that have something wrong with them.
@@ -25,9 +51,15 @@ It opens on an example, with links to two more that have something wrong with th
    offers changes that would mend it.
 5. Print the **Confirmation** and the **Route card**. Neither is issued while there's a problem.
 
-Orders are saved in the browser as you go. The **Order book** opens, repeats and deletes them, and
-saves one to a file or opens one from a file. Undo covers the open order, until you open another,
-reload, or change the book in another tab.
+Orders are saved in the browser as you go. A figure is saved when you press Enter or leave its
+field, and a piece when you press **Add piece**, so one that's only named is dropped if you leave
+the form. The browser asks before a reload would lose either. If saving fails, a warning stays until
+it works again, and the papers can still be printed.
+
+The **Order book** opens, repeats and deletes orders, and saves one to a file or opens one from a
+file. If the saved book can't be read, the page starts again from the examples, and the order book
+offers the old one's text as a file. Undo covers the open order, until you open another, reload, or
+change the book in another tab.
 
 The materials' ranges and care are illustrative figures for bone china. Correct the range and the
 dishwasher rating from your supplier's sheet, since the plan is only as good as those.
@@ -68,26 +100,28 @@ The papers:
   customer, a layer, a piece, a piece's name or a cypher's letters. Which names count as the same is
   only tested, as is naming the right problem when it isn't about the firings.
 - **The papers are given the same firings and counts as the form.**
-- **A piece counts as microwave safe only if none of its materials is listed as having metal,** and
-  as dishwasher safe only if each of its layers is marked so. The advice on care calls the whole
-  service safe just when every layer is.
+- **A piece counts as microwave safe only if none of its materials has metal,** which all gilding
+  but mica gold does, and as dishwasher safe only if each of its layers is marked so. The advice on
+  care calls the whole service safe just when every layer is.
 
 Changing an order:
 
 - **No two layers or two pieces have one id, and nothing names a layer that isn't there,** whatever
   edits, remedies and Undo have been through.
 - **A covering, a heat, a dishwasher rating, an unticked layer, a quantity, a wish or a loss changes
-  only by an edit or a remedy that names it,** and then as that asks. There are two exceptions.
-  Another material brings its own range and rating, and when a layer is removed, whatever covered it
-  comes to cover what it covered.
-- **An edit is made to the order as it's saved,** and leaves the other orders alone. Undo and Redo
-  are refused if the saved order isn't the one on the screen. Which version they put back is only
-  tested.
-- **Order numbers are distinct and aren't reused.** Nothing deletes an order until the clerk has
-  said yes to a question.
+  only by an edit or a remedy that names it,** and then as that asks. So do the customer's details,
+  the notes, and a layer's name and looks. There are two exceptions. Another material brings its own
+  range and rating, and may bring its colour, and when a layer is removed, whatever covered it comes
+  to cover what it covered.
+- **An edit is made to the order as it's saved,** or dropped if that's been deleted, and leaves the
+  other orders alone. Undo and Redo are refused if the saved order isn't the one on the screen.
+  Which version they put back is only tested.
+- **Within one book, order numbers are distinct and aren't reused.** A book loses no order until the
+  clerk has said yes to a question. That it's the one that was asked about, and that nothing puts
+  another book in its place, are only tested.
 - **A file gives back the order that was saved in it,** and that's entered under a new number with
-  the same layers, pieces, wishes and losses. That leaves out an order whose ids were put beyond 0
-  to 4,294,967,295 by editing the browser's storage.
+  the same details, notes, layers, pieces, wishes and losses. That leaves out an order whose ids
+  were put beyond 0 to 4,294,967,295 by editing the browser's storage.
 
 The proofs stop at the views and at the browser's storage. They don't cover a call that panics, and
 the one about deleting relies on Stet's experimental model of a page.
@@ -95,9 +129,11 @@ the one about deleting relies on Stet's experimental model of a page.
 ### Checked as it runs
 
 - A file or a saved book is tested against the rules on ids, order numbers and the ranges of its
-  figures as it's read, and is refused whole if it breaks one.
+  figures as it's read, and is refused whole if it breaks one. A field that's been cut out by hand
+  gets its default, if it has one, so a layer with no material becomes an enamel.
 - A heat, a quantity or a loss is tested against its range as it's entered. If it's refused, the old
-  one stays, and a message says so until it's mended or dismissed.
+  one stays, and a message for that figure says so until it's mended or dismissed, or the page is
+  reloaded.
 
 ### Only tested
 
@@ -105,12 +141,10 @@ the one about deleting relies on Stet's experimental model of a page.
   results above, and that only an order that has been passed gets papers. Page tests read back the
   firings, the charts, the counts and both papers. site/src/clerk.tests also plays random sessions,
   and judges the printed route card by the brief alone.
-- Which remedies are suggested, and that they help.
-- Editing the customer's details, the notes, and a layer's name and looks.
-- Undo's steps, saving, a tab that has missed another's changes, and the phone and print layouts.
-
-If two tabs save within a few milliseconds of each other, one change can still be lost, since a
-browser has no lock on its storage.
+- Which remedies are suggested, that they help, and that a press takes only the one that it's on.
+- That a list of names on the papers can be read in only one way.
+- Undo's steps, saving, the warnings about what isn't saved, a tab that has missed another's
+  changes, the date of issue, and the phone and print layouts.
 
 ## What was decided where the brief is silent
 
@@ -124,18 +158,19 @@ browser has no lock on its storage.
   even a single tureen gets a spare for each stage that has a loss.
 - A wish holds the papers back until it's met or given up.
 - Two layers or two pieces with one name hold the papers back too, since the route card goes by
-  names alone. Capitals and spacing don't make a name different.
+  names alone. Capitals, extra spaces and characters that aren't printed don't make a name
+  different. In a list, a name that has a comma or an "and" is put in quotes.
 - When a layer is removed, whatever covered it comes to cover what it covered.
 - A new order starts with the losses of the one that was open. Order numbers aren't reused, so an
   order that's opened from a file gets a new one.
-- Heats run from 400 to 1400 °C, and one shape can take up to a million blanks. In a figure, a
-  comma may set off thousands or be a decimal mark.
+- Heats run from 400 to 1400 °C, a loss has one decimal place, and one shape can take up to a
+  million blanks. In a figure, a comma may set off thousands or be a decimal mark.
 
 ## The code
 
 site/src/rules has the rules, with no vars or views. site/src/desk.stet has the state, and
-site/src/views has the views, with their styles and their page tests. A control changes an order
-by passing an `Edit` to `desk.change`. So a new control needs a case in edits.stet, and if it changes
+site/src/views has the views, with their styles and their page tests. A control changes an order by
+passing an `Edit` to `desk.change`. So a new control needs a case in edits.stet, and if it changes
 anything that's proved to stay, a line in requests.stet.
 
 It uses Stet's look, data_table, undo, dialog, tabs, menus, tooltips, shortcuts, combobox, toasts,
@@ -147,4 +182,5 @@ uploads and icons. These parts might have fitted, and were left out:
 - **range_slider,** since heats are copied exactly from a supplier's sheet.
 - **data_table for the list of layers,** since each is a small form that unfolds.
 - **panes** and **zoomable,** since the plan and the plate are seen whole at one size.
-- **Stet's own reading of a number field,** since outside a form it doesn't say what the field takes.
+- **Stet's own reading of a number field,** since outside a form it doesn't say what the field
+  takes.

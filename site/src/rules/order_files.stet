@@ -4,8 +4,8 @@ import ./orders { Order }
 
 pub fn write(order: Order) -> Text { json.encode(order) }
 
-// Returns none for anything that this page couldn't have written. Decoding tests Order's claim, so
-// that covers a file that's been edited to repeat an id, or to have a stray one.
+// Returns none if it isn't an order. Decoding tests Order's claim, so that covers a file that's
+// been edited to repeat an id, or to have a stray one. A field that's left out gets its default.
 pub fn read(text: Str) -> Order? {
   order = json.decode_strict<Order>(text) catch _ { return none }
   if order.has_usable_ids() { order } else { none }
