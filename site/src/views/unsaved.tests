@@ -42,3 +42,13 @@ test "the browser asks before a reload just when that would lose something" {
   tab.reload()
   expect tab.browser_messages().has("Leave site?") == (contents(tab) != before)
 }
+
+test "an order that couldn't be saved can be taken away in a file, as the warning says" {
+  tab = open_tab("/")
+  tab.set_storage_full(true)
+  tab.type("Name", "Ada")
+  tab.click("Order book")
+  tab.click("More for order 1001")
+  tab.click("Save to a file")
+  expect tab.downloads()[0].text().contains("Ada") and tab.browser_messages().is_empty()
+}
