@@ -1,5 +1,10 @@
 // Layers that are kept clear of each other, from the remedy's button to both papers.
-import test_tabs { BrowserTab, css, open_tab }
+import json
+import random
+import test_tabs { BrowserTab, css, open_blank_tab, open_tab, wait }
+import ./rules/books { Book }
+import ./rules/fixtures { layer, order_of }
+import ./views/reading { cover }
 
 with test_tabs
 
@@ -38,4 +43,146 @@ test "both papers say that two layers are to be kept clear" {
   expect tab.texts(css(".step h3"))[1..3] == ["Firing 1 at 1025 °C", "Firing 2 at 780 °C"]
   expect tab.texts(css(".step:first-child .work p")) == ["Dinner plate × 135, Side plate × 135"]
   expect on_the_confirmation(tab) == [promise("Gold garland and Blue trellis")]
+}
+
+// What the clerk has said about five layers, L0 to L4, and two pieces. It's worked out from the
+// words on the controls, and never from the saved order.
+data Meant {
+  layers: List<Int> = [0, 1, 2, 3, 4],
+  // Each has the upper layer first.
+  coverings: List<(Int, Int)> = [(1, 0), (2, 1), (3, 2), (4, 2)],
+  // Each pair is here both ways round.
+  apart: List<(Int, Int)> = [],
+  unticked: List<(Text, Int)> = [],
+}
+
+const pieces: List<Text> = ["Plate", "Cup"]
+
+fn Meant.forget_pair(edit self, a: Int, b: Int) {
+  @apart.retain(it => it != (a, b) and it != (b, a))
+}
+
+fn Meant.cover(edit self, upper: Int, lower: Int) {
+  @forget_pair(upper, lower)
+  if not @coverings.has((upper, lower)) { @coverings.push((upper, lower)) }
+}
+
+fn Meant.remove(edit self, gone: Int) {
+  @layers.retain(it => it != gone)
+  for upper in @layers {
+    for lower in @layers {
+      is_through_it = @coverings.has((upper, gone)) and @coverings.has((gone, lower))
+      if is_through_it and upper != lower and not @apart.has((upper, lower)) {
+        @coverings.push((upper, lower))
+      }
+    }
+  }
+
+  @coverings.retain(it => it.0 != gone and it.1 != gone)
+  @apart.retain(it => it.0 != gone and it.1 != gone)
+}
+
+fn Meant.is_printed(self, a: Int, b: Int) -> Bool {
+  @apart.has((a, b))
+    and pieces.any(piece => not @unticked.has((piece, a)) and not @unticked.has((piece, b)))
+}
+
+// Each layer needs more heat than the one two below it can stand.
+fn open_stack(meant: Meant) -> BrowserTab {
+  var order = order_of(meant.layers.map(id => {
+    over = meant.coverings.filter(it => it.0 == id).map(it => it.1)
+    layer(id, 700 + 40 * id, 750 + 40 * id, over: over)
+  }))
+
+  order.add_piece("Cup", 6)
+  var book = Book.of_examples()
+  tab = open_blank_tab()
+  tab.store(:tab, "open order", "{book.add(order)}")
+  tab.store(:local, "order book", json.encode(book))
+  tab.visit("/")
+  tab
+}
+
+fn layers_named(text: Str) -> List<Int> {
+  text.split_text("L").list()[1..].filter_map(rest => rest.first_bytes(1).to_int())
+}
+
+fn work_a_control(tab: BrowserTab, edit meant: Meant, edit dice: random.Rng) {
+  row = dice.below(meant.layers.size)
+  (a, b) = (meant.layers[row], meant.layers[dice.below(meant.layers.size)])
+  match dice.below(8) {
+    0 if meant.layers.size > 3 => {
+      tab.click("Details of L{a}")
+      tab.click("Remove this layer")
+      meant.remove(a)
+    }
+    1 | 2 => {
+      // A layer that was on no piece would hold the papers back.
+      piece = meant.unticked.first_where(it => it.1 == a)?.0 else pieces[dice.below(2)]
+      tab.click("L{a} on {piece}")
+      if meant.unticked.has((piece, a)) {
+        meant.unticked.retain(it => it.1 != a)
+      } else {
+        meant.unticked.push((piece, a))
+      }
+    }
+    _ if meant.coverings.has((a, b)) => {
+      tab.click(css(".layer:nth-child({row + 1}) [aria-label='Remove: L{b}']"))
+      meant.coverings.retain(it => it != (a, b))
+    }
+    _ if a != b => {
+      cover(tab, "L{a}", "L{b}")
+      meant.cover(a, b)
+    }
+    else => {}
+  }
+
+  wait(1s)
+}
+
+// Takes remedies about coverings until the order can be made.
+fn mend(tab: BrowserTab, edit meant: Meant, edit dice: random.Rng) {
+  while tab.count(css(".problem")) > 0 {
+    buttons = ".problem:first-child button"
+    offers = tab.texts(css(buttons)).filter(offer => not offer.starts_with("Use "))
+    offer = offers[dice.below(offers.size)]
+    tab.click(css(buttons, text: offer))
+    [a, b] = layers_named(offer) else panic("{offer} should name two layers")
+    if offer.starts_with("Keep ") {
+      meant.coverings.retain(it => it != (a, b))
+      meant.apart.extend([(a, b), (b, a)])
+    } else {
+      meant.coverings.retain(it => it != (b, a))
+      meant.cover(a, b)
+    }
+
+    wait(1s)
+  }
+}
+
+fn named_after(words: Str, line: Str) -> List<Int> {
+  layers_named((line.cut_text(words).1 else "").cut('.').0)
+}
+
+test "whatever the clerk has said about two layers, both papers say that and no more" {
+  set_time_limit(120s)
+  var dice = random.new(u64(each(0..12))), meant = Meant {}
+  tab = open_stack(meant)
+  for _ in 0..4 {
+    for _ in 0..3 { work_a_control(tab, edit meant, edit dice) }
+    mend(tab, edit meant, edit dice)
+
+    card = on_the_card(tab)
+    var promises = List<Text>()
+    for a in meant.layers {
+      line = card.first_where(it => it.starts_with("L{a}.")) else panic("every layer is listed")
+      apart = meant.layers.filter(b => meant.is_printed(a, b))
+      expect named_after("Keep clear of", line) == apart
+      expect named_after("Over", line) == meant.layers.filter(b => meant.coverings.has((a, b)))
+      promises.append(apart.filter(b => a < b).map(b => promise("L{a} and L{b}")))
+    }
+
+    expect on_the_confirmation(tab).sorted() == promises
+    tab.click("Order form")
+  }
 }
