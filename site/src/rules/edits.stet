@@ -5,6 +5,7 @@ import ./breakage { Loss, Quantity }
 import ./layers { LayerEdit, Wish }
 import ./materials { Material }
 import ./orders { LossKind, Order, PieceEdit }
+import ./pairs { Pair }
 import ./remedies { Remedy }
 import ./requests { is_outcome }
 
@@ -18,6 +19,7 @@ pub type Edit =
   | add_layer(Material)
   | layer(id: Int, change: LayerEdit)
   | covering(upper: Int, lower: Int, does_cover: Bool)
+  | drop_pair(Pair)
   | remove_layer(Int)
   | add_piece(Text, Quantity)
   | piece(id: Int, change: PieceEdit)
@@ -57,6 +59,7 @@ pub fn Edit.apply(self, edit order: Order) {
     :add_layer(material) => _ = order.add_layer(material)
     :layer(id, change) => order.change_layer(id, change)
     :covering(upper, lower, does_cover) => order.set_covering(upper, lower, does_cover)
+    :drop_pair(pair) => order.drop_pair(pair)
     :remove_layer(id) => order.remove_layer(id)
     :add_piece(name, quantity) => order.add_piece(name, quantity)
     :piece(id, change) => order.change_piece(id, change)

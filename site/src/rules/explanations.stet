@@ -54,7 +54,7 @@ fn stacking(chain: [Layer]) -> Text {
 pub fn offer(remedy: Remedy) -> Text {
   match remedy {
     :turn_over(upper, lower) => "Put {lower.title()} over {upper.title()} instead"
-    :uncover(upper, lower) => "Keep {upper.title()} clear of {lower.title()}"
+    :keep_clear(upper, lower) => "Keep {upper.title()} clear of {lower.title()}"
     :substitute(layers, material) => "Use {material.label.lower_ascii()} for {titles(layers)}"
     :swap_ends(_) => "Swap the two heats"
     :waive(wish) => "The customer will do without a {wish.name}"

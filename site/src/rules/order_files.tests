@@ -35,3 +35,24 @@ test "a file that's been edited into nonsense is refused" {
     expect text.contains(sound) and read(text.replace(sound, broken)) is none
   }
 }
+
+test "a file's pairs are read, unless they've been edited into nonsense" {
+  text = write(examples.trentham())
+  with_pairs = text.replace(`"kept_clear":[]`, `"kept_clear":[PAIRS]`)
+  expect read(with_pairs.replace("PAIRS", `{"first":1,"second":3}`))?.kept_clear.size == 1
+  for broken in [
+    `{"first":1,"second":2}`,
+    `{"first":2,"second":1}`,
+    `{"first":1,"second":1}`,
+    `{"first":1,"second":8}`,
+    `{"first":1,"second":3},{"first":1,"second":3}`,
+    `{"first":1,"second":3},{"first":3,"second":1}`,
+  ] {
+    expect read(with_pairs.replace("PAIRS", broken)) is none
+  }
+}
+
+test "a file from before there were pairs opens with none" {
+  older = write(examples.trentham()).replace(`"kept_clear":[],`, "")
+  expect not older.contains("kept_clear") and read(older) == examples.trentham()
+}

@@ -6,6 +6,7 @@ import time
 import ./breakage { Loss, Quantity }
 import ./layers { Layer, LayerEdit, Wish }
 import ./materials { Material }
+import ./pairs { Pair }
 import ./requests { is_outcome }
 
 // One shape in the service. It carries every layer of the pattern but those that it goes `without`.
@@ -48,10 +49,12 @@ pub type Order {
   pub wishes: List<Wish> = [],
   pub readonly layers: List<Layer> = [],
   pub readonly pieces: List<Piece> = [],
+  pub readonly kept_clear: List<Pair> = [],
   pub losses: Losses = Losses {},
   pub is_example: Bool = false,
 }
   claim hangs_together(@layers, @pieces)
+  claim pairs.fit(@kept_clear, @layers)
 
 pub Order is Json
 
@@ -87,6 +90,7 @@ pub fn Order.new(
 pub fn Order.copy_as(self, number: Int) -> Order {
   claim result.number == number and result.layers == @layers and result.pieces == @pieces
   claim result.wishes == @wishes and result.losses == @losses
+  claim result.kept_clear == @kept_clear
   claim result.customer == @customer and result.pattern == @pattern
   claim result.due == @due and result.notes == @notes
 
@@ -152,7 +156,8 @@ pub fn Order.substitute(edit self, named: [Layer], material: Material) {
   }
 }
 
-// Whatever covered the layer comes to cover what it covered, so the rest keep their order.
+// Whatever covered the layer comes to cover what it covered, so the rest keep their order, unless
+// the two are kept clear.
 pub fn Order.remove_layer(edit self, id: Int) {
   claim is_outcome(:remove_layer(id), old self, self)
 
@@ -165,7 +170,7 @@ pub fn Order.remove_layer(edit self, id: Int) {
     layer == (old @layers)[if i < at { i } else { i + 1 }]
   }
 
-  @layers = @layers.map(layer => bridged(layer, removed))
+  @layers = @layers.map(layer => bridged(layer, removed, @kept_clear))
   prove every i, layer in old @layers {
     if i != at {
       @layers[if i < at { i } else { i - 1 }].id == layer.id
@@ -184,22 +189,27 @@ pub fn Order.remove_layer(edit self, id: Int) {
   prove every piece in @pieces {
     every lower in piece.without { lower != id and has_id(old @layers, lower) }
   }
+
+  @kept_clear.retain(pair => not pair.has(id))
 }
 
-fn bridged(layer: Layer, removed: Layer) -> Layer {
+fn bridged(layer: Layer, removed: Layer, kept_clear: [Pair]) -> Layer {
   claim result == Layer { ..layer, beneath: result.beneath }
   claim every id: Int {
-    result.beneath.has(id) == covers_once_removed(layer, id, removed)
+    result.beneath.has(id) == covers_once_removed(layer, id, removed, kept_clear)
   }
 
   if not layer.covers(removed) { return layer }
-  inherited = removed.beneath.filter(id => id != layer.id and not layer.beneath.has(id))
+  inherited = removed.beneath.filter(
+    id => id != layer.id and not layer.beneath.has(id) and not kept_clear.has(Pair(layer.id, id))
+  )
   Layer { ..layer, beneath: (layer.beneath + inherited).filter(id => id != removed.id) }
 }
 
-spec fn covers_once_removed(upper: Layer, lower: Int, removed: Layer) -> Bool {
+spec fn covers_once_removed(upper: Layer, lower: Int, removed: Layer, kept_clear: [Pair]) -> Bool {
   is_through_it = upper.beneath.has(removed.id) and removed.beneath.has(lower) and lower != upper.id
-  lower != removed.id and (upper.beneath.has(lower) or is_through_it)
+  is_inherited = is_through_it and not kept_clear.has(Pair(upper.id, lower))
+  lower != removed.id and (upper.beneath.has(lower) or is_inherited)
 }
 
 pub fn Order.set_covering(edit self, upper: Int, lower: Int, does_cover: Bool) {
@@ -207,8 +217,22 @@ pub fn Order.set_covering(edit self, upper: Int, lower: Int, does_cover: Bool) {
 
   if not has_id(@layers, lower) { return }
   at = @layers.find_where(layer => layer.id == upper) else return
+  if does_cover { @drop_pair(Pair(upper, lower)) }
   set_membership(edit @layers[at].beneath, lower, does_cover)
 }
+
+// The covering goes whichever way up it is, since another tab may have turned it over.
+pub fn Order.keep_clear(edit self, upper: Layer, lower: Layer) {
+  claim is_outcome(:remedy(:keep_clear(upper, lower)), old self, self)
+
+  @set_covering(upper.id, lower.id, false)
+  @set_covering(lower.id, upper.id, false)
+  pair = Pair(upper.id, lower.id)
+  are_two = upper.id != lower.id and has_id(@layers, upper.id) and has_id(@layers, lower.id)
+  if are_two and not @kept_clear.has(pair) { @kept_clear.push(pair) }
+}
+
+pub fn Order.drop_pair(edit self, pair: Pair) { @kept_clear.retain(other => other != pair) }
 
 pub fn Order.add_piece(edit self, name: Str, quantity: Quantity) {
   claim is_outcome(:add_piece(name, quantity), old self, self)

@@ -52,3 +52,28 @@ test "an edit that names a layer that has gone changes nothing" {
   order.set_carried(1, 4, false)
   expect order == stack_of_three()
 }
+
+test "keeping two layers clear takes the covering away, even if it's been turned over since" {
+  var order = stack_of_three()
+  (upper, lower) = each((1, 0), (0, 1))
+  for _ in 0..2 {
+    order.keep_clear(stack_of_three().layers[upper], stack_of_three().layers[lower])
+  }
+
+  expect order.layers.map(it => it.beneath) == [[], [], [2]] and order.kept_clear == [Pair(1, 2)]
+}
+
+test "a layer isn't kept clear of itself, or of one that has gone" {
+  looped = layer(1, 800, 900, over: [1])
+  var order = Order(1, layers: [looped])
+  order.keep_clear(looped, looped)
+  order.keep_clear(looped, layer(2, 800, 900))
+  expect order == Order(1, layers: [layer(1, 800, 900)])
+}
+
+test "a new layer isn't kept clear of anything, though a removed one with its id was" {
+  var order = stack_of_three()
+  order.keep_clear(copy order.layers[2], copy order.layers[1])
+  order.remove_layer(3)
+  expect order.add_layer(:enamel) == 3 and order.kept_clear == []
+}

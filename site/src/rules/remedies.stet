@@ -7,7 +7,7 @@ import ./requests { is_outcome }
 
 pub type Remedy =
   | turn_over(upper: Layer, lower: Layer)
-  | uncover(upper: Layer, lower: Layer)
+  | keep_clear(upper: Layer, lower: Layer)
   | substitute(List<Layer>, Material)
   | swap_ends(Layer)
   | waive(Wish)
@@ -17,7 +17,7 @@ pub type Remedy =
 pub fn Remedy.subject(self) -> Text {
   match self {
     :turn_over(upper, lower) => "turn over {upper.id} {lower.id}"
-    :uncover(upper, lower) => "uncover {upper.id} {lower.id}"
+    :keep_clear(upper, lower) => "keep clear {upper.id} {lower.id}"
     :substitute(layers, material) => "{material.name} {layers.map(it => "{it.id}").join(" ")}"
     :swap_ends(layer) => "swap ends {layer.id}"
     :waive(wish) => "waive {wish.name}"
@@ -33,7 +33,7 @@ pub fn Remedy.apply(self, edit order: Order) {
       order.set_covering(upper.id, lower.id, false)
       order.set_covering(lower.id, upper.id, true)
     }
-    :uncover(upper, lower) => order.set_covering(upper.id, lower.id, false)
+    :keep_clear(upper, lower) => order.keep_clear(upper, lower)
     :substitute(layers, material) => order.substitute(layers, material)
     :swap_ends(layer) => order.change_layer(layer.id, :swap_ends)
     :waive(wish) => order.set_wish(wish, false)
@@ -61,7 +61,7 @@ pub fn suggest(problem: Problem, order: Order) -> List<Remedy> {
 }
 
 fn uncoverings(chain: [Layer]) -> List<Remedy> {
-  List.filled_by(chain.size - 1, at => Remedy.uncover(chain[at + 1], chain[at]))
+  List.filled_by(chain.size - 1, at => Remedy.keep_clear(chain[at + 1], chain[at]))
 }
 
 // Offers the first material of the same family that would do, if there is one.

@@ -7,13 +7,13 @@ test "cobalt over gold can be turned over, made in a cooler colour, or moved off
   gold = Layer(1, :burnish_gold)
   cobalt = Layer { ..Layer(2, :in_glaze_colour), beneath: [1] }
   expect first_remedies(order_of([gold, cobalt]))
-    == [:turn_over(cobalt, gold), :substitute([cobalt], :enamel), :uncover(cobalt, gold)]
+    == [:turn_over(cobalt, gold), :substitute([cobalt], :enamel), :keep_clear(cobalt, gold)]
 }
 
 test "layers aren't turned over if that would make a circle" {
   stack = [layer(1, 400, 500), layer(2, 450, 1400, over: [1]), layer(3, 1300, 1400, over: [2])]
   expect first_remedies(order_of(stack))
-    == [:uncover(stack[1], stack[0]), :uncover(stack[2], stack[1])]
+    == [:keep_clear(stack[1], stack[0]), :keep_clear(stack[2], stack[1])]
 }
 
 test "a substitute has to meet every wish" {

@@ -3,6 +3,7 @@
 import ./edits { Edit }
 import ./layers { Layer, LayerEdit, Wish }
 import ./orders { Losses, Order, Piece }
+import ./pairs { Pair }
 
 pub spec fn is_outcome(asked: Edit, was: Order, now: Order) -> Bool {
   now.number == was.number
@@ -10,6 +11,7 @@ pub spec fn is_outcome(asked: Edit, was: Order, now: Order) -> Bool {
     and adds_as_asked(asked, was, now)
     and keeps_layers(asked, was, now)
     and keeps_coverings(asked, was, now)
+    and keeps_pairs(asked, was, now)
     and keeps_pieces(asked, was, now)
     and keeps_wishes(asked, was, now)
     and keeps_losses(asked, was.losses, now.losses)
@@ -135,14 +137,44 @@ spec fn should_cover(asked: Edit, was: Order, upper: Layer, lower: Int) -> Bool 
   match asked {
     :covering(top, bottom, does_cover) if (top, bottom) == pair => does_cover
     :remedy(:turn_over(top, bottom)) if (bottom.id, top.id) == pair => true
-    :remedy(:turn_over(top, bottom) | :uncover(top, bottom)) if (top.id, bottom.id) == pair => false
+    :remedy(:turn_over(top, bottom)) if (top.id, bottom.id) == pair => false
+    :remedy(:keep_clear(top, bottom)) if are_the_two(top.id, bottom.id, upper.id, lower) => false
 
-    // Whatever covered a removed layer comes to cover what that covered.
+    // Whatever covered a removed layer comes to cover what that covered, unless they're kept clear.
     else => upper.beneath.has(lower) or any between in was.layers {
       removed_layer(asked) == between.id
         and upper.beneath.has(between.id)
         and between.beneath.has(lower)
         and lower != upper.id
+        and not are_kept_clear(was, upper.id, lower)
+    }
+  }
+}
+
+pub spec fn are_kept_clear(order: Order, one: Int, other: Int) -> Bool {
+  order.kept_clear.has(Pair { first: one, second: other })
+    or order.kept_clear.has(Pair { first: other, second: one })
+}
+
+spec fn are_the_two(a: Int, b: Int, one: Int, other: Int) -> Bool {
+  (a == one and b == other) or (a == other and b == one)
+}
+
+// Only the remedy makes a pair. It lasts as long as both of its layers do, unless it's dropped or
+// one of them is said to cover the other.
+spec fn keeps_pairs(asked: Edit, was: Order, now: Order) -> Bool {
+  every one in now.layers {
+    every other in now.layers {
+      if one.id < other.id {
+        pair = Pair { first: one.id, second: other.id }
+        now.kept_clear.has(pair) == match asked {
+          :remedy(:keep_clear(a, b)) if are_the_two(a.id, b.id, one.id, other.id) => true
+          :remedy(:turn_over(a, b)) if are_the_two(a.id, b.id, one.id, other.id) => false
+          :covering(a, b, true) if are_the_two(a, b, one.id, other.id) => false
+          :drop_pair(dropped) if dropped == pair => false
+          else => was.kept_clear.has(pair)
+        }
+      }
     }
   }
 }
