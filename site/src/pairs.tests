@@ -4,7 +4,7 @@ import random
 import test_tabs { BrowserTab, css, open_blank_tab, open_tab, wait }
 import ./rules/books { Book }
 import ./rules/fixtures { layer, order_of }
-import ./views/reading { cover }
+import ./views/reading { choose_for, copy_by_file, cover }
 
 with test_tabs
 
@@ -43,6 +43,61 @@ test "both papers say that two layers are to be kept clear" {
   expect tab.texts(css(".step h3"))[1..3] == ["Firing 1 at 1025 °C", "Firing 2 at 780 °C"]
   expect tab.texts(css(".step:first-child .work p")) == ["Dinner plate × 135, Side plate × 135"]
   expect on_the_confirmation(tab) == [promise("Gold garland and Blue trellis")]
+}
+
+test "a pair follows a new name through a reload, a repeat and a file" {
+  tab = keep_blue_clear()
+  tab.click("Details of Gold garland")
+  tab.type("Layer's name", "Laurel")
+  tab.reload()
+  for number in [1002, 1004, 1005] {
+    if number == 1004 { choose_for(tab, 1002, "Repeat as a new order") }
+    if number == 1005 { copy_by_file(tab, 1002) }
+    expect on_the_card(tab)[..2] == [
+      "Blue trellis. In-glaze transfer, willow blue. Keep clear of Laurel.",
+      "Laurel. Bright gold. Keep clear of Blue trellis.",
+    ]
+    expect on_the_confirmation(tab) == [promise("Laurel and Blue trellis")]
+    expect tab.is_visible("Confirmation of order No. {number}")
+  }
+}
+
+test "several layers to keep clear of are listed, with a name that would read as two in quotes" {
+  tab = keep_blue_clear()
+  cover(tab, "Blue trellis", "Claret cypher")
+  tab.click("Keep Blue trellis clear of Claret cypher")
+  tab.click("Details of Gold garland")
+  tab.type("Layer's name", "Oak and ivy")
+  expect on_the_card(tab)[0].ends_with(" Keep clear of “Oak and ivy” and Claret cypher.")
+  expect on_the_confirmation(tab)
+    == [promise("“Oak and ivy” and Blue trellis"), promise("Blue trellis and Claret cypher")]
+}
+
+test "two layers that cover each other can be put either way up, and make no pair" {
+  tab = open_tab("/")
+  at_first = on_the_card(tab)
+  tab.click("Order form")
+  cover(tab, "Printed leaves", "Painted roses")
+  expect tab.texts(css(".remedies button")) == [
+    "Put Painted roses over Printed leaves instead",
+    "Put Printed leaves over Painted roses instead",
+  ]
+  tab.click("Put Painted roses over Printed leaves instead")
+  expect on_the_card(tab) == at_first
+  expect tab.texts(css(".step h3"))[1..4]
+    == ["Firing 1 at 1040 °C", "Firing 2 at 830 °C", "Firing 3 at 765 °C"]
+  expect on_the_confirmation(tab) == []
+}
+
+test "a book from before there were pairs opens with none" {
+  tab = keep_blue_clear()
+  older = (tab.stored(:local, "order book") else "")
+    .replace(`"kept_clear":[{"first":1,"second":2}],`, "")
+    .replace(`"kept_clear":[],`, "")
+  expect not older.contains("kept_clear")
+  tab.store(:local, "order book", older)
+  tab.reload()
+  expect on_the_card(tab)[0] == "Blue trellis. In-glaze transfer, willow blue."
 }
 
 // What the clerk has said about five layers, L0 to L4, and two pieces. It's worked out from the
@@ -149,6 +204,7 @@ fn mend(tab: BrowserTab, edit meant: Meant, edit dice: random.Rng) {
     tab.click(css(buttons, text: offer))
     [a, b] = layers_named(offer) else panic("{offer} should name two layers")
     if offer.starts_with("Keep ") {
+      expect not meant.coverings.has((b, a))
       meant.coverings.retain(it => it != (a, b))
       meant.apart.extend([(a, b), (b, a)])
     } else {

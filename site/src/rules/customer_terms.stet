@@ -1,6 +1,7 @@
 // What the confirmation tells the customer.
 import ./layers { Layer, Wish }
 import ./orders { Order, Piece }
+import ./pairs { Pair }
 import ./wording { titles }
 
 // Names the layers that a piece has, or those that it lacks, whichever are fewer.
@@ -10,6 +11,11 @@ pub fn decoration_of(piece: Piece, layers: [Layer]) -> Text {
   if omitted.is_empty() { return "The full pattern" }
   if carried.is_empty() { return "Left plain" }
   if omitted.size <= carried.size { "Without {titles(omitted)}" } else { "Only {titles(carried)}" }
+}
+
+// The picture draws each motif in its usual place, whatever it's to be kept clear of.
+pub fn pair_promise(pair: Pair, order: Order) -> Text {
+  "{titles(pair.layers_in(order))} will be kept apart, though the picture may show them overlapping."
 }
 
 pub fn care_advice(order: Order, wish: Wish) -> Text {

@@ -1,6 +1,7 @@
 // Two layers that mustn't overlap. The firings and the counts are worked out without these.
 import ./layers { Layer }
-import ./orders { has_id }
+import ./orders { Order, has_id }
+import ./requests { are_kept_clear }
 
 // The lower id is first, so that there's only one way to write a pair.
 pub data Pair { first: Int, second: Int }
@@ -22,4 +23,37 @@ pub fn fit(pairs: [Pair], layers: [Layer]) -> Bool {
         and has_id(layers, pair.second)
     ))
     and (layers.all(layer => layer.beneath.all(id => not pairs.has(Pair(layer.id, id)))))
+}
+
+// The papers mention a pair just while some piece has both of its layers.
+spec fn is_owed(order: Order, one: Layer, other: Layer) -> Bool {
+  are_kept_clear(order, one.id, other.id)
+    and any piece in order.pieces { piece.carries(one) and piece.carries(other) }
+}
+
+pub fn Pair.is_on_some_piece(self, order: Order) -> Bool {
+  order.pieces.any(piece => not piece.without.has(@first) and not piece.without.has(@second))
+}
+
+pub fn Pair.layers_in(self, order: Order) -> List<Layer> {
+  claim every layer in order.layers { result.has(layer) == (layer.id == @first or layer.id == @second) }
+
+  order.layers.filter(layer => @has(layer.id))
+}
+
+// The pairs that the confirmation has a sentence for.
+pub fn to_promise(order: Order) -> List<Pair> {
+  claim every one in order.layers {
+    every other in order.layers { result.has(Pair(one.id, other.id)) == is_owed(order, one, other) }
+  }
+
+  order.kept_clear.filter(pair => pair.is_on_some_piece(order))
+}
+
+// The layers that the route card says to keep this one clear of.
+pub fn to_avoid(layer: Layer, order: Order) -> List<Layer> {
+  claim every other in order.layers { result.has(other) == is_owed(order, layer, other) }
+
+  own = to_promise(order).filter(pair => pair.has(layer.id))
+  order.layers.filter(other => own.has(Pair(layer.id, other.id)))
 }

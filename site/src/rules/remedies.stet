@@ -45,7 +45,8 @@ pub fn Remedy.apply(self, edit order: Order) {
 pub fn suggest(problem: Problem, order: Order) -> List<Remedy> {
   match problem {
     :upside_down(layer) => [:swap_ends(layer)]
-    :circle(chain) => uncoverings(chain + [chain[0]])
+    // Both links of a circle of two would offer the same.
+    :circle(chain) => uncoverings(if chain.size == 2 { chain } else { chain + [chain[0]] })
     :too_hot(chain) => {
       (ruined, hottest) = (chain[0], top_of(chain))
       turn_over = Remedy.turn_over(hottest, ruined)
@@ -61,7 +62,16 @@ pub fn suggest(problem: Problem, order: Order) -> List<Remedy> {
 }
 
 fn uncoverings(chain: [Layer]) -> List<Remedy> {
-  List.filled_by(chain.size - 1, at => Remedy.keep_clear(chain[at + 1], chain[at]))
+  List.filled_by(chain.size - 1, at => uncovering(chain[at + 1], chain[at])).flat_map(it => it)
+}
+
+// Two layers that cover each other are meant to overlap, so the clerk is asked which is on top.
+fn uncovering(upper: Layer, lower: Layer) -> List<Remedy> {
+  if upper.id != lower.id and lower.covers(upper) {
+    [:turn_over(lower, upper), :turn_over(upper, lower)]
+  } else {
+    [:keep_clear(upper, lower)]
+  }
 }
 
 // Offers the first material of the same family that would do, if there is one.

@@ -16,6 +16,13 @@ test "layers aren't turned over if that would make a circle" {
     == [:keep_clear(stack[1], stack[0]), :keep_clear(stack[2], stack[1])]
 }
 
+test "two layers that cover each other aren't kept clear, even as a link of a longer circle" {
+  (a, b, c) =
+    (layer(1, 700, 800, over: [3]), layer(2, 700, 800, over: [1, 3]), layer(3, 700, 800, over: [2]))
+  expect first_remedies(order_of([a, b, c]))
+    == [:keep_clear(b, a), :turn_over(b, c), :turn_over(c, b), :keep_clear(a, c)]
+}
+
 test "a substitute has to meet every wish" {
   gold = Layer(1, :burnish_gold)
   var order = order_of([gold], wishes: [:dishwasher])

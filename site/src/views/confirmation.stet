@@ -1,9 +1,10 @@
 // The letter that goes to the customer.
 import ../desk
-import ../rules/customer_terms { care_advice, decoration_of }
+import ../rules/customer_terms { care_advice, decoration_of, pair_promise }
 import ../rules/jobs { Job }
 import ../rules/layers { Wish }
 import ../rules/orders { Order }
+import ../rules/pairs
 import ../rules/review { layers_of }
 import ./paper { Facts }
 import ./plate { Plate, Sample }
@@ -51,6 +52,7 @@ view Pattern(job: Job) {
           </li>
         }
       </ul>
+      for pair in pairs.to_promise(job.order) key pair { <p>{pair_promise(pair, job.order)}</p> }
     </div>
   </section>
 }

@@ -26,6 +26,21 @@ pub fn cover(tab: BrowserTab, upper: Str, lower: Str) {
   tab.press("escape")
 }
 
+// Chooses from an order's menu in the order book.
+pub fn choose_for(tab: BrowserTab, number: Int, item: Str) {
+  if not tab.is_visible("More for order {number}") { tab.click("Order book") }
+  tab.click("More for order {number}")
+  tab.click(item)
+}
+
+// Saves an order to a file, and then opens that file.
+pub fn copy_by_file(tab: BrowserTab, number: Int) {
+  choose_for(tab, number, "Save to a file")
+  saved = tab.downloads().last() else panic("the order was saved")
+  tab.add_file(saved.name, "application/json", saved.body)
+  tab.type(css("input[type=file]"), saved.name)
+}
+
 // Each row of a table, with a bar between its cells.
 pub fn rows_of(tab: BrowserTab, table: Str) -> List<Text> {
   width = tab.count(css("{table} thead th"))

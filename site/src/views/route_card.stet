@@ -4,6 +4,7 @@ import ../rules/firings { Firing }
 import ../rules/jobs { Job, Stage, stages_of }
 import ../rules/layers { Layer }
 import ../rules/orders { Order }
+import ../rules/pairs
 import ../rules/review { layers_of }
 import ../rules/wording { degrees, listed, titles }
 import ./count_table { CountTable }
@@ -85,11 +86,13 @@ view FiringWork(job: Job, at: Size, firing: Firing) {
 fn instruction(layer: Layer, firing: Firing, order: Order) -> Text {
   fired = order.layers.filter(other => layer.covers(other) and not firing.layers.has(other))
   unfired = firing.layers.filter(other => layer.covers(other))
+  avoided = pairs.to_avoid(layer, order)
   left_off = order.pieces.filter(piece => not piece.carries(layer))
 
   var text = "{layer.specification()}."
   if not fired.is_empty() { text.add(" Over {titles(fired)}.") }
   if not unfired.is_empty() { text.add(" Over {titles(unfired)}, still unfired.") }
+  if not avoided.is_empty() { text.add(" Keep clear of {titles(avoided)}.") }
   if not left_off.is_empty() {
     text.add(" Not on {listed(left_off.map(piece => piece.title()))}.")
   }
