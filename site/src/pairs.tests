@@ -16,6 +16,12 @@ fn keep_blue_clear() -> BrowserTab {
   tab
 }
 
+fn remove(tab: BrowserTab, title: Str) {
+  tab.click("Order form")
+  tab.click("Details of {title}")
+  tab.click("Remove this layer")
+}
+
 fn on_the_card(tab: BrowserTab) -> List<Text> {
   tab.click("Route card")
   expect tab.is_visible("Print the route card")
@@ -26,6 +32,16 @@ fn on_the_confirmation(tab: BrowserTab) -> List<Text> {
   tab.click("Confirmation")
   expect tab.is_visible("Print the confirmation")
   tab.texts(css(".paper p")).filter(text => text.contains("kept apart"))
+}
+
+fn on_the_form(tab: BrowserTab) -> List<Text> {
+  tab.click("Order form")
+  tab.texts(css(".pairs p"))
+}
+
+// How many times the card mentions a pair, and how many times the confirmation does.
+fn mentions(tab: BrowserTab) -> (Int, Int) {
+  (on_the_card(tab).count(line => line.contains("Keep clear")), on_the_confirmation(tab).size)
 }
 
 fn promise(names: Str) -> Text {
@@ -73,6 +89,58 @@ test "several layers to keep clear of are listed, with a name that would read as
     == [promise("“Oak and ivy” and Blue trellis"), promise("Blue trellis and Claret cypher")]
 }
 
+test "a pair stays on the form, but is printed only while some piece has both layers" {
+  tab = keep_blue_clear()
+  tab.click("Gold garland on Dinner plate")
+  tab.click("Blue trellis on Side plate")
+  expect mentions(tab) == (0, 0)
+  expect on_the_form(tab) == [
+    "Gold garland and Blue trellis are kept clear of each other. No piece has both, so the papers don't mention it.",
+  ]
+  tab.click("Gold garland on Dinner plate")
+  expect mentions(tab) == (2, 1)
+  expect on_the_form(tab) == ["Gold garland and Blue trellis are kept clear of each other."]
+}
+
+test "a covering ends a pair, Undo brings it back, and dropping it brings no covering back" {
+  tab = keep_blue_clear()
+  cover(tab, "Gold garland", "Blue trellis")
+  expect on_the_form(tab) == [] and mentions(tab) == (0, 0)
+  expect on_the_card(tab)[1] == "Gold garland. Bright gold. Over Blue trellis."
+  tab.click("Undo")
+  expect on_the_card(tab)[1] == "Gold garland. Bright gold. Keep clear of Blue trellis."
+  expect on_the_form(tab).size == 1
+  tab.click("Drop the pair Gold garland and Blue trellis")
+  expect on_the_form(tab) == [] and mentions(tab) == (0, 0)
+  expect on_the_card(tab)[..2]
+    == ["Blue trellis. In-glaze transfer, willow blue.", "Gold garland. Bright gold."]
+}
+
+test "a pair outlasts a layer between the two, and goes with either of its own" {
+  tab = open_tab("/")
+  cover(tab, "Mazarine ground", "Rosebuds")
+  tab.click("Keep Mazarine ground clear of Rosebuds")
+  card = on_the_card(tab)
+  expect card.has("Ivory panels. Groundlay, ivory. Over Mazarine ground. Not on Saucer.")
+  expect card.has(
+    "Rosebuds. Soft enamel, rose. Over Ivory panels. Keep clear of Mazarine ground. Not on Saucer."
+  )
+  remove(tab, "Ivory panels")
+  expect on_the_card(tab)
+    .has("Rosebuds. Soft enamel, rose. Keep clear of Mazarine ground. Not on Saucer.")
+  expect on_the_confirmation(tab) == [promise("Mazarine ground and Rosebuds")]
+  remove(tab, each("Rosebuds", "Mazarine ground"))
+  expect on_the_form(tab) == [] and mentions(tab) == (0, 0)
+}
+
+test "a double click drops only one pair" {
+  tab = keep_blue_clear()
+  cover(tab, "Blue trellis", "Claret cypher")
+  tab.click("Keep Blue trellis clear of Claret cypher")
+  tab.double_click("Drop the pair Gold garland and Blue trellis")
+  expect on_the_form(tab) == ["Blue trellis and Claret cypher are kept clear of each other."]
+}
+
 test "two layers that cover each other can be put either way up, and make no pair" {
   tab = open_tab("/")
   at_first = on_the_card(tab)
@@ -86,7 +154,7 @@ test "two layers that cover each other can be put either way up, and make no pai
   expect on_the_card(tab) == at_first
   expect tab.texts(css(".step h3"))[1..4]
     == ["Firing 1 at 1040 °C", "Firing 2 at 830 °C", "Firing 3 at 765 °C"]
-  expect on_the_confirmation(tab) == []
+  expect on_the_confirmation(tab) == [] and on_the_form(tab) == []
 }
 
 test "a book from before there were pairs opens with none" {
@@ -165,10 +233,9 @@ fn layers_named(text: Str) -> List<Int> {
 fn work_a_control(tab: BrowserTab, edit meant: Meant, edit dice: random.Rng) {
   row = dice.below(meant.layers.size)
   (a, b) = (meant.layers[row], meant.layers[dice.below(meant.layers.size)])
-  match dice.below(8) {
+  match dice.below(9) {
     0 if meant.layers.size > 3 => {
-      tab.click("Details of L{a}")
-      tab.click("Remove this layer")
+      remove(tab, "L{a}")
       meant.remove(a)
     }
     1 | 2 => {
@@ -180,6 +247,10 @@ fn work_a_control(tab: BrowserTab, edit meant: Meant, edit dice: random.Rng) {
       } else {
         meant.unticked.push((piece, a))
       }
+    }
+    3 if meant.apart.first() is some((one, other)) => {
+      tab.click("Drop the pair L{min(one, other)} and L{max(one, other)}")
+      meant.forget_pair(one, other)
     }
     _ if meant.coverings.has((a, b)) => {
       tab.click(css(".layer:nth-child({row + 1}) [aria-label='Remove: L{b}']"))
@@ -239,6 +310,7 @@ test "whatever the clerk has said about two layers, both papers say that and no 
     }
 
     expect on_the_confirmation(tab).sorted() == promises
-    tab.click("Order form")
+    expect on_the_form(tab).map(line => Text(line.cut_text(" are ").0)).sorted()
+      == meant.apart.filter(it => it.0 < it.1).map(it => "L{it.0} and L{it.1}").sorted()
   }
 }

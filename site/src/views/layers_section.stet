@@ -10,6 +10,7 @@ import ../rules/orders { Order }
 import ../rules/wording { degree_range }
 import ./figure_field { FigureField }
 import ./layer_details { LayerDetails }
+import ./pair_list { PairList }
 import ./plate { Sample }
 
 pub view LayersSection(order: Order) {
@@ -50,6 +51,7 @@ pub view LayersSection(order: Order) {
         />
       }
     </ul>
+    <PairList order={order}/>
   </section>
 }
 
