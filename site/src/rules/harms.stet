@@ -1,6 +1,7 @@
 // What must never happen to a job, in the terms of those who would suffer it. These go by the
 // figures that are printed on the papers, and use none of the definitions in soundness.stet.
 import ./jobs { Job }
+import ./orders { Order }
 import ./pairs
 import ./routes
 
@@ -72,14 +73,14 @@ pub proof fn no_name_is_ambiguous(job: Job) {
 
 // The shop is never told both to put a layer over another and to keep the two clear. What it's told
 // about one layer of a pair, it's told about the other, and the customer is promised it.
-pub proof fn no_pair_is_contradicted(job: Job) {
-  claim every one in job.order.layers {
-    every other in job.order.layers {
-      if pairs.to_avoid(one, job.order).has(other) {
+pub proof fn no_pair_is_contradicted(order: Order) {
+  claim every one in order.layers {
+    every other in order.layers {
+      if pairs.to_avoid(one, order).has(other) {
         not one.beneath.has(other.id)
           and not other.beneath.has(one.id)
-          and pairs.to_avoid(other, job.order).has(one)
-          and pairs.to_promise(job.order).any(pair => pair.has(one.id) and pair.has(other.id))
+          and pairs.to_avoid(other, order).has(one)
+          and pairs.to_promise(order).any(pair => pair.has(one.id) and pair.has(other.id))
       }
     }
   }

@@ -54,7 +54,8 @@ pub type Order {
   pub is_example: Bool = false,
 }
   claim hangs_together(@layers, @pieces)
-  claim pairs.fit(@kept_clear, @layers)
+  claim pairs.all_differ(@kept_clear)
+  claim every pair in @kept_clear { pair.fits(@layers) }
 
 pub Order is Json
 
@@ -162,6 +163,16 @@ pub fn Order.remove_layer(edit self, id: Int) {
   claim is_outcome(:remove_layer(id), old self, self)
 
   at = @layers.find_where(layer => layer.id == id) else return
+  @kept_clear.retain(pair => not pair.has(id))
+  prove pairs.all_differ(@kept_clear)
+  prove every one: Int {
+    every other: Int {
+      if one != id and other != id {
+        @kept_clear.has(Pair(one, other)) == requests.are_kept_clear(old self, one, other)
+      }
+    }
+  }
+
   removed = @layers.remove(at)
 
   // The steps show that every other id is still there, and that nothing names this one any more.
@@ -190,7 +201,7 @@ pub fn Order.remove_layer(edit self, id: Int) {
     every lower in piece.without { lower != id and has_id(old @layers, lower) }
   }
 
-  @kept_clear.retain(pair => not pair.has(id))
+  prove every pair in @kept_clear { pair.fits(@layers) }
 }
 
 fn bridged(layer: Layer, removed: Layer, kept_clear: [Pair]) -> Layer {
@@ -229,6 +240,7 @@ pub fn Order.keep_clear(edit self, upper: Layer, lower: Layer) {
   @set_covering(lower.id, upper.id, false)
   pair = Pair(upper.id, lower.id)
   are_two = upper.id != lower.id and has_id(@layers, upper.id) and has_id(@layers, lower.id)
+  prove if are_two { pair.fits(@layers) }
   if are_two and not @kept_clear.has(pair) { @kept_clear.push(pair) }
 }
 

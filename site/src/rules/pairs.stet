@@ -12,17 +12,19 @@ pub fn Pair.new(one: Int, other: Int) -> Pair {
 
 pub fn Pair.has(self, id: Int) -> Bool { @first == id or @second == id }
 
-// Each pair is listed once, and is of two different layers, neither of which covers the other.
-pub fn fit(pairs: [Pair], layers: [Layer]) -> Bool {
-  (every later in 0..pairs.size {
+pub fn all_differ(pairs: [Pair]) -> Bool {
+  every later in 0..pairs.size {
     every earlier in 0..later { pairs[earlier] != pairs[later] }
-  })
-    and (pairs.all(
-      pair => pair.first < pair.second
-        and has_id(layers, pair.first)
-        and has_id(layers, pair.second)
-    ))
-    and (layers.all(layer => layer.beneath.all(id => not pairs.has(Pair(layer.id, id)))))
+  }
+}
+
+// Whether it's two of these layers, neither of which directly covers the other.
+pub fn Pair.fits(self, layers: [Layer]) -> Bool {
+  @first < @second
+    and has_id(layers, @first)
+    and has_id(layers, @second)
+    and layers.all(layer => layer.id != @first or not layer.beneath.has(@second))
+    and layers.all(layer => layer.id != @second or not layer.beneath.has(@first))
 }
 
 // The papers mention a pair just while some piece has both of its layers.
@@ -36,7 +38,9 @@ pub fn Pair.is_on_some_piece(self, order: Order) -> Bool {
 }
 
 pub fn Pair.layers_in(self, order: Order) -> List<Layer> {
-  claim every layer in order.layers { result.has(layer) == (layer.id == @first or layer.id == @second) }
+  claim every layer in order.layers {
+    result.has(layer) == (layer.id == @first or layer.id == @second)
+  }
 
   order.layers.filter(layer => @has(layer.id))
 }
@@ -44,7 +48,9 @@ pub fn Pair.layers_in(self, order: Order) -> List<Layer> {
 // The pairs that the confirmation has a sentence for.
 pub fn to_promise(order: Order) -> List<Pair> {
   claim every one in order.layers {
-    every other in order.layers { result.has(Pair(one.id, other.id)) == is_owed(order, one, other) }
+    every other in order.layers {
+      result.has(Pair(one.id, other.id)) == is_owed(order, one, other)
+    }
   }
 
   order.kept_clear.filter(pair => pair.is_on_some_piece(order))
@@ -53,6 +59,10 @@ pub fn to_promise(order: Order) -> List<Pair> {
 // The layers that the route card says to keep this one clear of.
 pub fn to_avoid(layer: Layer, order: Order) -> List<Layer> {
   claim every other in order.layers { result.has(other) == is_owed(order, layer, other) }
+
+  prove every other in order.layers {
+    order.kept_clear.has(Pair(layer.id, other.id)) == are_kept_clear(order, layer.id, other.id)
+  }
 
   own = to_promise(order).filter(pair => pair.has(layer.id))
   order.layers.filter(other => own.has(Pair(layer.id, other.id)))
