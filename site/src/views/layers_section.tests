@@ -124,3 +124,24 @@ test "a heat's refusal outlasts another field's being refused and mended" {
     "Heat limit for Gold lines was left at 790. Enter a whole number of degrees, from 400 to 1400.",
   ]
 }
+
+test "a print that's changed to gold is fired before it's painted over" {
+  tab = open_tab("/")
+  at_first = firings_shown(tab)
+  tab.click("Details of Printed leaves")
+  tab.type("Material", "Bright gold")
+  expect not tab.is_checked("Can be covered before it's fired")
+  tab.click("Route card")
+  expect tab.texts(css(".step h3"))[1..5]
+    == ["Firing 1 at 1040 °C", "Firing 2 at 850 °C", "Firing 3 at 780 °C", "Firing 4 at 780 °C"]
+  expect tab.texts(css(".step:nth-child(5) .coats li"))
+    == ["Painted roses. Enamel, rose. Over Printed leaves. Not on Teacup and Saucer."]
+  expect tab.texts(css(".step:first-child .work p"))
+    == ["Dinner plate × 59, Soup plate × 31, Teacup × 30, Saucer × 29"]
+
+  tab.click("Undo")
+  tab.click("Order form")
+  tab.click("Details of Printed leaves")
+  expect tab.value("Material") == "copperplate" and firings_shown(tab) == at_first
+  expect tab.is_checked("Can be covered before it's fired")
+}
