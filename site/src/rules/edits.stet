@@ -49,6 +49,15 @@ pub fn Edit.apply(self, edit order: Order) {
     }
   }
 
+  // A layer may be covered unfired only if the clerk allowed that for the material that it has now.
+  claim every now in order.layers {
+    if now.takes_cover_unfired and self != :layer(now.id, :takes_cover_unfired(true)) {
+      any was in old order.layers {
+        was.id == now.id and was.material == now.material and was.takes_cover_unfired
+      }
+    }
+  }
+
   match self {
     :customer(name) => order.customer = name
     :pattern(name) => order.pattern = name
