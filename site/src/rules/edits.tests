@@ -37,3 +37,12 @@ test "keystrokes join only within one field" {
   expect Edit.layer(1, :name("A")).typed_field() == Edit.layer(1, :name("Ab")).typed_field()
   expect Edit.layer(1, :high(800)).typed_field() is none
 }
+
+test "a layer can be covered unfired until it's given another material, and then if it's ticked" {
+  printed = after([]).layers[3]
+  for material in [Material.copperplate, :litho] {
+    change = each(Edit.layer(4, :material(material)), :remedy(:substitute([printed], material)))
+    expect after([change]).layers[3].takes_cover_unfired == (material == :copperplate)
+    expect after([change, :layer(4, :takes_cover_unfired(true))]).layers[3].takes_cover_unfired
+  }
+}

@@ -36,13 +36,15 @@ pub fn Layer.specification(self) -> Text {
   text
 }
 
-// A new material brings its own range, and the colour has to be one that it comes in. Choosing
-// the same one again leaves what the clerk copied from the supplier's sheet.
+// A new material brings its own range, and the colour has to be one that it comes in. It's fired
+// before it's covered, until the clerk says otherwise. Choosing the same one again leaves what the
+// clerk copied from the supplier's sheet.
 pub fn Layer.set_material(edit self, material: Material) {
   if material == @material { return }
   @material = material
   @low = material.low
   @high = material.high
+  @takes_cover_unfired = false
   @is_dishwasher_safe = material.is_dishwasher_safe
   if not material.colours().has(@colour) { @colour = material.usual_colour }
 }

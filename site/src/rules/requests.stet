@@ -97,7 +97,11 @@ spec fn keeps_figures(change: LayerEdit, was: Layer, now: Layer) -> Bool {
     else => (was.low, was.high, was.is_dishwasher_safe)
   }
 
-  takes_cover = if change is :takes_cover_unfired(does) { does } else { was.takes_cover_unfired }
+  takes_cover = match change {
+    :takes_cover_unfired(does) => does
+    else => was.takes_cover_unfired and material == was.material
+  }
+
   now.material == material
     and now.low == low
     and now.high == high

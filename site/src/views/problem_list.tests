@@ -110,3 +110,16 @@ test "a press that enters a heat doesn't take a remedy that the clerk hasn't see
   expect tab.texts(css(".summary small"))[1] == "In-glaze transfer"
   expect tab.is_visible("Use litho transfer for Blue trellis")
 }
+
+test "a layer that a remedy gives another material is fired before it's covered" {
+  tab = open_tab("/")
+  cover(tab, "Gold lines", "Gold scrolls")
+  tab.click("Details of Gold scrolls")
+  tab.click("Can be covered before it's fired")
+  tab.click("Must be microwave safe")
+  tab.click("Use mica gold for Gold scrolls and Gold lines")
+  expect not tab.is_checked("Can be covered before it's fired")
+  tab.click("Route card")
+  expect tab.texts(css(".coats li"))
+    .has("Gold lines. Mica gold. Over Mazarine ground and Gold scrolls.")
+}
