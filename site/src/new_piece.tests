@@ -1,6 +1,8 @@
 // A piece that has been typed on the form, but not yet added.
 import test_tabs { BrowserTab, css, open_tab, role }
-import ./views/reading { rows_of }
+import ./rules/examples
+import ./rules/order_files
+import ./views/reading { choose_for, rows_of }
 
 with test_tabs
 
@@ -40,4 +42,106 @@ test "a piece that's typed but not added is kept, and is warned of above both pa
     tab.click(sheet)
     expect not tab.screen().contains("Sugar box")
   }
+}
+
+// All that can befall the open order, in this tab or in another.
+table Event        | leaves_it_open: Bool {
+  edit_and_undo    | true
+  open_it_again    | true
+  delete_another   | true
+  edit_elsewhere   | true
+  go_and_return    | false
+  start_another    | false
+  repeat_it        | false
+  open_a_file      | false
+  delete_it        | false
+  delete_elsewhere | false
+}
+
+fn delete(tab: BrowserTab, number: Int) {
+  choose_for(tab, number, "Delete…")
+  tab.click("Delete")
+  tab.click("Close")
+}
+
+fn open_from_the_book(tab: BrowserTab, number: Int) {
+  tab.click("Order book")
+  tab.click(css("[aria-label^='Open order {number},']"))
+}
+
+fn open_a_file(tab: BrowserTab) {
+  tab.add_file("order.json", "application/json", order_files.write(examples.trentham()).bytes)
+  tab.click("Order book")
+  tab.type(css("input[type=file]"), "order.json")
+}
+
+fn befall(tab: BrowserTab, event: Event) {
+  match event {
+    :edit_and_undo => {
+      tab.click("Order form")
+      tab.click("Must be microwave safe")
+      tab.click("Undo")
+    }
+    :open_it_again => open_from_the_book(tab, 1001)
+    :delete_another => delete(tab, 1002)
+    :edit_elsewhere => open_tab("/").type("Name", "Ada")
+    :go_and_return => {
+      open_from_the_book(tab, 1002)
+      open_from_the_book(tab, 1001)
+    }
+    :start_another => tab.click("New order")
+    :repeat_it => choose_for(tab, 1001, "Repeat as a new order")
+    :open_a_file => open_a_file(tab)
+    :delete_it => delete(tab, 1001)
+    :delete_elsewhere => delete(open_tab("/"), 1001)
+  }
+}
+
+fn type_teapot(tab: BrowserTab) {
+  tab.type("New piece", "Teapot")
+  tab.type("How many", "2")
+}
+
+// The form, both papers and the browser's question before a reload have to agree.
+fn expect_teapot(tab: BrowserTab, is_kept: Bool, last_sheet: Str) {
+  expect typed(tab) == if is_kept { ("Teapot", "2") } else { ("", "12") }
+  for sheet in ["Confirmation", "Route card"] {
+    tab.click(sheet)
+    expect tab.texts(role(:alert)) == if is_kept { [warning("Teapot")] } else { [] }
+  }
+
+  tab.click(last_sheet)
+  tab.reload()
+  expect tab.browser_messages().has("Leave site?") == is_kept
+}
+
+test "whatever happens, the typing is kept and warned of just while its order stays open" {
+  set_time_limit(120s)
+  (event, sheet) = (each(Event.all), each("Order form", "Route card"))
+  tab = open_tab("/")
+  type_teapot(tab)
+  tab.click(sheet)
+  befall(tab, event)
+  expect_teapot(tab, event.leaves_it_open, sheet)
+}
+
+// The blank order isn't in the book until it's changed, so the next order takes its number.
+test "the typing stays with an emptied book's blank order, and not with that order's number" {
+  set_time_limit(120s)
+  (tab, other) = (open_tab("/"), open_tab("/"))
+  for number in 1001..=1003 { delete(tab, number) }
+  type_teapot(tab)
+  way = each(0..4)
+  match way {
+    0 => tab.click("New order")
+    1 => open_a_file(tab)
+    2 => open_a_file(other)
+    else => {
+      tab.type("Name", "Ada")
+      other.type("Pattern", "Engine")
+    }
+  }
+
+  expect tab.texts(css(".serial")) == ["No. 1004"]
+  expect_teapot(tab, way >= 3, "Confirmation")
 }
