@@ -9,7 +9,7 @@ import ./rules/books
 import ./views/plate { Paints }
 import ./views/sheets { OpenSheet }
 import ./views/top_bar { TopBar }
-import ./views/unsaved { UnsavedWarning }
+import ./views/unsaved { AskBeforeLeaving, UnsavedWarning }
 
 // The released site works from any folder.
 const config = site.Config { base: "./" }
@@ -43,6 +43,7 @@ view Page() {
         </p>
       }
       if desk.has_save_failed { <UnsavedWarning/> }
+      if not desk.new_piece.name.is_blank() { <AskBeforeLeaving/> }
       <OpenSheet/>
     </main>
     <ConfirmDialog/>

@@ -1,4 +1,4 @@
-// The page's state: the order book, the order that's open, and its undo history.
+// The page's state: the order book, the order that's open, its undo history and its next piece.
 import storage
 import extra/undo
 import ./rules/books { Book }
@@ -16,6 +16,15 @@ var history = undo.History<Order>.new(max_steps: 200)
 // The field that made the last change, if that was a keystroke.
 var typing_in: Text? = none
 
+// What has been typed for a piece that hasn't been added yet.
+pub data NewPiece { name: Text = "", quantity: Text = "12" }
+
+// An emptied book's blank order isn't in it, and its number goes to whichever order is entered
+// next.
+data OrderIdentity { number: Int, is_in_book: Bool }
+
+var typed_piece: (OrderIdentity, NewPiece)? = none
+
 pub live order = @store.value.nearest(@opened.value)
 pub live review = Review.of(@order)
 pub live orders = @store.value.orders
@@ -25,10 +34,27 @@ pub live has_save_failed = @store.has_failed
 pub live can_undo = @history.can_undo()
 pub live can_redo = @history.can_redo()
 
+live identity = OrderIdentity {
+  number: @order.number,
+  is_in_book: @orders.any(it => it.number == @order.number),
+}
+
+// The open order can change without `open`, as when another tab deletes it.
+pub live new_piece = match @typed_piece {
+  some((owner, piece)) if owner == @identity => piece
+  else => NewPiece {}
+}
+
+pub fn type_piece(piece: NewPiece) { @typed_piece = (@identity, piece) }
+
 // Changes the open order as one step. Keystrokes in the same field join into one step.
 pub fn change(asked: Edit) {
   shown = copy @order
+  piece = copy @new_piece
   before = @store.change(book => book.change(shown, asked)) else return
+
+  // The blank order is still the same one, once its first change has entered it in the book.
+  type_piece(piece)
   field = asked.typed_field()
   if field is none or field != @typing_in { @history.record(before) }
   @typing_in = field
@@ -49,7 +75,11 @@ pub fn redo() {
 pub fn find(number: Int) -> Order { @store.value.nearest(number) }
 
 pub fn open(number: Int) {
-  if number != @order.number { forget_history() }
+  if number != @order.number {
+    forget_history()
+    @typed_piece = none
+  }
+
   @opened.set(number)
 }
 

@@ -2,7 +2,7 @@
 import test_tabs { BrowserTab, css, open_tab, role }
 import ./rules/examples
 import ./rules/order_files
-import ./views/reading { choose_for, rows_of }
+import ./views/reading { choose_for, enter, rows_of }
 
 with test_tabs
 
@@ -42,6 +42,26 @@ test "a piece that's typed but not added is kept, and is warned of above both pa
     tab.click(sheet)
     expect not tab.screen().contains("Sugar box")
   }
+}
+
+test "the warning is above the paper, but isn't printed" {
+  tab = open_tab("/")
+  type_teapot(tab)
+  tab.click(each("Confirmation", "Route card"))
+  expect tab.bounding_box(role(:alert)).y < tab.bounding_box(css(".paper")).y
+  tab.set_printing(true)
+  expect tab.screen().contains("Teacup") and not tab.screen().contains("Teapot")
+}
+
+test "the warning stays while the quantity is refused, and goes when the name is cleared" {
+  tab = open_tab("/")
+  tab.type("New piece", " Egg cup ")
+  enter(tab, "How many", "six")
+  tab.click("OK")
+  expect papers(tab) == [([warning("Egg cup")], 4), ([warning("Egg cup")], 4)]
+  expect typed(tab) == (" Egg cup ", "six")
+  tab.type("New piece", each("", " "))
+  expect papers(tab) == [([], 4), ([], 4)]
 }
 
 // All that can befall the open order, in this tab or in another.

@@ -1,5 +1,6 @@
-.toolbar, .paper, .held { max-width: 52rem; margin-inline: auto; }
+.not-added, .toolbar, .paper, .held { max-width: 52rem; margin-inline: auto; }
 .held { max-width: 40rem; margin-top: 1rem; }
+.not-added { margin-block: 0 1rem; overflow-wrap: anywhere; }
 
 .toolbar {
   display: flex;
@@ -41,7 +42,7 @@ dd { margin: 0; font-family: var(--font-heading); font-size: 1.0625rem; }
 }
 
 @media print {
-  .toolbar { display: none; }
+  .not-added, .toolbar { display: none; }
 
   .paper {
     max-width: none;

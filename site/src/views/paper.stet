@@ -8,6 +8,12 @@ import ./problem_list { ProblemList }
 
 // Draws the paper if the order is a job, and otherwise says what's holding it up.
 pub view Paper(name: Str, content: view(Job)) {
+  if not desk.new_piece.name.is_blank() {
+    <p class="alert warning not-added" role="alert">
+      "Not added: {desk.new_piece.name.trim()}. "
+      "To put it on the papers, press Add piece on the order form."
+    </p>
+  }
   if desk.review.job is some(job) {
     <Toolbar name={name}/>
     <article class="paper light">content(job)</article>

@@ -3,14 +3,13 @@ import icons { Icon }
 import text_search
 import extra/data_table
 import widgets/combobox { Combobox }
-import ../desk
+import ../desk { NewPiece }
 import ../rules/breakage { Quantity }
 import ../rules/layers { Layer }
 import ../rules/orders { Order, Piece }
 import ./figure_field { FigureField, checked_figure }
 import ./plate { Sample }
 import ./tables { all_rows }
-import ./unsaved { AskBeforeLeaving }
 
 const usual_shapes: List<Text> = [
   "Dinner plate", "Dessert plate", "Side plate", "Soup plate", "Cereal bowl", "Teacup",
@@ -100,13 +99,17 @@ view RemoveButton(piece: Piece) {
 }
 
 view NewPieceForm() {
-  var name = ""
-  var quantity = "12"
+  live name = desk.new_piece.name
+  live quantity = desk.new_piece.quantity
+
+  fn set_name(typed: Str) {
+    desk.type_piece(NewPiece { name: typed, quantity: @quantity })
+  }
 
   fn add() {
     count = checked_figure<Quantity>(:new_piece, @quantity, "The piece wasn't added.") else return
     desk.change(:add_piece(@name.trim(), count))
-    @name = ""
+    set_name("")
     Window.focus("new-piece")
   }
 
@@ -119,14 +122,19 @@ view NewPieceForm() {
         no_options=""
         text={@name}
         options={usual_shapes.filter(shape => text_search.contains(shape, @name))}
-        on.input={@name = value}
-        on.pick={@name = value}
+        on.input={set_name(value)}
+        on.pick={set_name(value)}
       >
         view row(shape) { {shape} }
       </Combobox>
     </div>
-    <input class="quantity" aria-label="How many" inputmode="numeric" value={edit @quantity}/>
+    <input
+      class="quantity"
+      aria-label="How many"
+      inputmode="numeric"
+      value={@quantity}
+      on.input={desk.type_piece(NewPiece { name: @name, quantity: value })}
+    />
     <button disabled={@name.is_blank()}><Icon name={icons.plus}/>"Add piece"</button>
   </form>
-  if not @name.is_blank() { <AskBeforeLeaving/> }
 }
