@@ -1,5 +1,5 @@
 import test_tabs { BrowserTab, css, open_tab }
-import ./reading { cover, enter, firings_shown, rows_of }
+import ./reading { choose_for, copy_by_file, cover, enter, firings_shown, rows_of }
 
 with test_tabs
 
@@ -66,6 +66,33 @@ test "a repeat is a separate order" {
   tab.click("Order book")
   expect tab.is_visible("Open order 1001, Mrs Imogen Ashworth")
     and tab.is_visible("Open order 1004, Ada")
+}
+
+// The open order's "Wanted by", on the form and then on each paper that has one.
+fn dates_shown(tab: BrowserTab) -> List<Text> {
+  var dates = List<Text>()
+  tab.click("Order form")
+  dates.push(tab.value("Wanted by"))
+  for paper in ["Confirmation", "Route card"] {
+    tab.click(paper)
+    expect tab.is_visible("Issued")
+    dates.append(tab.texts(css(".facts div")).filter(fact => fact.starts_with("Wanted by")))
+  }
+
+  dates
+}
+
+test "a repeat has no date, while the first order and a copy from a file keep theirs" {
+  dated: List<Text> = ["2026-12-01", "Wanted by December 1, 2026", "Wanted by December 1, 2026"]
+  tab = open_tab("/")
+  tab.type("Wanted by", "2026-12-01")
+  choose_for(tab, 1001, "Repeat as a new order")
+  expect heading(tab) == "No. 1004" and dates_shown(tab) == [""]
+  tab.click("Order book")
+  tab.click("Open order 1001, Mrs Imogen Ashworth")
+  expect dates_shown(tab) == dated
+  copy_by_file(tab, 1001)
+  expect heading(tab) == "No. 1005" and dates_shown(tab) == dated
 }
 
 test "deleting asks first, and Undo doesn't bring back the deleted order" {
