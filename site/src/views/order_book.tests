@@ -1,4 +1,6 @@
+import json
 import test_tabs { BrowserTab, css, open_tab }
+import ../rules/books { Book }
 import ./reading { choose_for, copy_by_file, cover, enter, firings_shown, rows_of }
 
 with test_tabs
@@ -93,6 +95,37 @@ test "a repeat has no date, while the first order and a copy from a file keep th
   expect dates_shown(tab) == dated
   copy_by_file(tab, 1001)
   expect heading(tab) == "No. 1005" and dates_shown(tab) == dated
+}
+
+fn saved_orders(tab: BrowserTab) -> List<Order> {
+  book = json.try_decode<Book>(tab.stored(:local, "order book") else "")
+  (book else panic("the saved book can't be read")).orders
+}
+
+test "however an order is started, only a file gives it a date, and nothing else is lost" {
+  set_time_limit(60s)
+  tab = open_tab("/")
+  tab.type("Wanted by", each("2020-02-29", "2027-03-01", "9999-12-31"))
+  tab.click("Must be microwave safe")
+  before = saved_orders(tab)
+  var expected = before[0].copy_as(1004)
+  way = each("new", "repeat", "repeat from another order", "file")
+  if way == "repeat from another order" { tab.click("See one that the kiln would ruin") }
+  match way {
+    "new" => {
+      tab.click("New order")
+      expected = Order(1004)
+    }
+    "file" => copy_by_file(tab, 1001)
+    else => {
+      choose_for(tab, 1001, "Repeat as a new order")
+      expected.due = none
+    }
+  }
+
+  expect before[0].due is not none
+  expect saved_orders(tab)[3].due == expected.due
+  expect saved_orders(tab) == before + [expected]
 }
 
 test "deleting asks first, and Undo doesn't bring back the deleted order" {
