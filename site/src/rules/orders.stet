@@ -98,6 +98,9 @@ pub fn Order.copy_as(self, number: Int) -> Order {
   Order { ..self, number, is_example: false }
 }
 
+// The customer hasn't yet said when a repeat is wanted.
+pub fn Order.to_repeat(self) -> Order { Order { ..self, due: none } }
+
 pub fn Order.layer_titles(self) -> List<Text> { @layers.map(layer => layer.title()) }
 
 pub fn Order.piece_titles(self) -> List<Text> { @pieces.map(piece => piece.title()) }

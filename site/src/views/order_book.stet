@@ -74,7 +74,7 @@ pub view OrderBook(on.close) {
           "state" => <span class="badge {entry.state.tone}">{entry.state.label}</span>
           "actions" => <Actions
             number={entry.number}
-            on.repeat={open(desk.add(desk.find(entry.number)))}
+            on.repeat={open(desk.add(desk.find(entry.number).to_repeat()))}
           />
           else => "{@table.cell_text(entry, field)}"
         }
