@@ -18,7 +18,7 @@ pub view PairList(order: Order) {
           }
         </p>
         <button
-          class="ghost small"
+          class="small"
           aria-label="Drop the pair {names}"
           on.click={desk.change(:drop_pair(pair))}
         >
