@@ -19,8 +19,8 @@ var typing_in: Text? = none
 // What has been typed for a piece that hasn't been added yet.
 pub data NewPiece { name: Text = "", quantity: Text = "12" }
 
-// An emptied book's blank order isn't in it, and its number goes to whichever order is entered
-// next.
+// A number alone won't do, since an emptied book's blank order gives its own up to the next order
+// that's entered.
 data OrderIdentity { number: Int, is_in_book: Bool }
 
 var typed_piece: (OrderIdentity, NewPiece)? = none

@@ -167,6 +167,8 @@ pub fn Order.remove_layer(edit self, id: Int) {
 
   at = @layers.find_where(layer => layer.id == id) else return
   @kept_clear.retain(pair => not pair.has(id))
+
+  // The steps show that the other layers' pairs are as they were.
   prove pairs.all_differ(@kept_clear)
   prove every one: Int {
     every other: Int {
