@@ -13,32 +13,6 @@ only been tried in Chromium.
     stet prove          # proves the claims
     stet release        # writes the site to site/dist
 
-## Open questions for the owner
-
-The brief doesn't settle these. Each says what the page does now, and what it could do instead.
-
-1. **Should the book move to sturdier storage?** A browser that's killed can lose about a minute of
-   changes, and then use those orders' numbers again. If two tabs save within a few milliseconds,
-   one change is lost. Keeping each order as a record of its own would survive a crash, and narrow
-   the clash to one order. But every saved book would have to be moved, and an older version of the
-   page wouldn't see it.
-2. **Should "Keep A clear of B" be printed?** That remedy only takes the covering away. Neither
-   paper tells the shop or the customer that the two mustn't overlap, and the picture may still show
-   them overlapping. It could be kept as an instruction. For now it has to go in the notes.
-3. **Should another material untick "Can be covered before it's fired"?** It resets the range and
-   the dishwasher rating, but not that. So a print that's changed to gold is still painted over
-   unfired.
-4. **Has the blank a heat limit of its own?** None is checked, and the kiln is set to the middle of
-   its window, so a range of 1020 to 1400 °C is fired at 1210. The order could state a limit.
-5. **Should a covering count when no piece has both layers?** It does, so such an order can be
-   refused, with a reason that says that both would be on the ware. Planning each shape apart would
-   allow it, but the service would no longer be fired together.
-6. **Should an order keep its number on another computer?** Each browser counts from 1004, and does
-   so again if its book can't be read. So two orders can have one number, and an order that's opened
-   from a file no longer has the number on its signed confirmation.
-7. **Should a repeat keep the old "Wanted by" date?** It does, even if that's past. It could be
-   blank.
-
 ## Using it
 
 It opens on an example, with links to two more that have something wrong with them.
@@ -48,18 +22,21 @@ It opens on an example, with links to two more that have something wrong with th
    layer to change its material, colour or motif.
 3. Add the pieces, untick any layer that a piece goes without, and set the expected losses.
 4. Watch the plate and the firing plan. If the order can't be made, the form says why, and usually
-   offers changes that would mend it.
+   offers changes that would mend it. **Keep A clear of B** takes that covering away, and lists the
+   two under the layers as a pair that mustn't overlap.
 5. Print the **Confirmation** and the **Route card**. Neither is issued while there's a problem.
 
 Orders are saved in the browser as you go. A figure is saved when you press Enter or leave its
-field, and a piece when you press **Add piece**, so one that's only named is dropped if you leave
-the form. The browser asks before a reload would lose either. If saving fails, a warning stays until
-it works again, and the papers can still be printed.
+field, and a piece when you press **Add piece**. The browser asks before a reload would lose either.
+A piece that's only typed stays in the form until another order is opened. While it has a name, a
+warning above each paper says that it isn't added. That isn't printed, and doesn't hold the papers
+back. If saving fails, a warning stays until it works again, and the papers can still be printed.
 
 The **Order book** opens, repeats and deletes orders, and saves one to a file or opens one from a
-file. If the saved book can't be read, the page starts again from the examples, and the order book
-offers the old one's text as a file. Undo covers the open order, until you open another, reload, or
-change the book in another tab.
+file. A repeat starts with no "Wanted by", and an order from a file keeps its date. If the saved
+book can't be read, the page starts again from the examples, and the order book offers the old one's
+text as a file. Undo covers the open order, until you open another, reload, or change the book in
+another tab.
 
 The materials' ranges and care are illustrative figures for bone china. Correct the range and the
 dishwasher rating from your supplier's sheet, since the plan is only as good as those.
@@ -104,6 +81,15 @@ The papers:
   but mica gold does, and as dishwasher safe only if each of its layers is marked so. The advice on
   care calls the whole service safe just when every layer is.
 
+Layers that are kept clear:
+
+- **Two layers are never both a pair and listed as one directly covering the other.**
+- **Only the "Keep clear" remedy makes a pair.** It lasts until it's dropped, either layer is
+  removed, or one is said to cover the other, by hand or by a remedy. Dropping it brings no covering
+  back.
+- **Both papers are given a pair just while some piece has both layers,** and the route card is
+  given it for each of the two. Putting that into words is only tested.
+
 Changing an order:
 
 - **No two layers or two pieces have one id, and nothing names a layer that isn't there,** whatever
@@ -111,8 +97,10 @@ Changing an order:
 - **A covering, a heat, a dishwasher rating, an unticked layer, a quantity, a wish or a loss changes
   only by an edit or a remedy that names it,** and then as that asks. So do the customer's details,
   the notes, and a layer's name and looks. There are two exceptions. Another material brings its own
-  range and rating, and may bring its colour, and when a layer is removed, whatever covered it comes
-  to cover what it covered.
+  range and rating, and may bring its colour. And when a layer is removed, whatever covered it comes
+  to cover what it covered, unless those two are a pair.
+- **Once a layer is given another material, by hand or by a remedy, it can't be covered before it's
+  fired** until that's ticked again. Choosing the same material changes nothing.
 - **An edit is made to the order as it's saved,** or dropped if that's been deleted, and leaves the
   other orders alone. Undo and Redo are refused if the saved order isn't the one on the screen.
   Which version they put back is only tested.
@@ -120,17 +108,18 @@ Changing an order:
   clerk has said yes to a question. That it's the one that was asked about, and that nothing puts
   another book in its place, are only tested.
 - **A file gives back the order that was saved in it,** and that's entered under a new number with
-  the same details, notes, layers, pieces, wishes and losses. That leaves out an order whose ids
-  were put beyond 0 to 4,294,967,295 by editing the browser's storage.
+  the same details, notes, layers, pairs, pieces, wishes and losses. That leaves out an order whose
+  ids were put beyond 0 to 4,294,967,295 by editing the browser's storage.
 
 The proofs stop at the views and at the browser's storage. They don't cover a call that panics, and
 the one about deleting relies on Stet's experimental model of a page.
 
 ### Checked as it runs
 
-- A file or a saved book is tested against the rules on ids, order numbers and the ranges of its
-  figures as it's read, and is refused whole if it breaks one. A field that's been cut out by hand
-  gets its default, if it has one, so a layer with no material becomes an enamel.
+- A file or a saved book is tested against the rules on ids, pairs, order numbers and the ranges of
+  its figures as it's read, and is refused whole if it breaks one. A field that's been cut out by
+  hand gets its default, if it has one, so a layer with no material becomes an enamel. A book or a
+  file from before there were pairs opens with none.
 - A heat, a quantity or a loss is tested against its range as it's entered. If it's refused, the old
   one stays, and a message for that figure says so until it's mended or dismissed, or the page is
   reloaded.
@@ -140,27 +129,52 @@ the one about deleting relies on Stet's experimental model of a page.
 - That each control asks for the edit that its label says, that the form and the papers show the
   results above, and that only an order that has been passed gets papers. Page tests read back the
   firings, the charts, the counts and both papers. site/src/clerk.tests also plays random sessions,
-  and judges the printed route card by the brief alone.
+  and judges the printed route card by the brief alone. site/src/pairs.tests plays others, and
+  checks what both papers say about pairs.
 - Which remedies are suggested, that they help, and that a press takes only the one that it's on.
 - That a list of names on the papers can be read in only one way.
+- That a piece which is only typed is kept, is warned of, and never passes to another order.
+- That a repeat has no date, and keeps all the rest.
 - Undo's steps, saving, the warnings about what isn't saved, a tab that has missed another's
   changes, the date of issue, and the phone and print layouts.
 
 ## What was decided where the brief is silent
 
+These four have limits that the owner has accepted:
+
+- **The book is kept whole in the browser's storage.** A browser that's killed can lose about a
+  minute of changes, and then use those orders' numbers again. If two tabs save within a few
+  milliseconds, one change is lost.
+- **The blank's own heat limit isn't checked.** The kiln is set to the middle of its window, so a
+  range of 1020 to 1400 °C is fired at 1210.
+- **A covering counts even when no piece has both layers,** since a service is fired together. So an
+  order can be refused, with a reason that says that both would be on the ware, although each shape
+  could have been made apart.
+- **Order numbers belong to one book.** Each browser counts from 1004, and does so again if its book
+  can't be read. So orders in two books can have one number, and an order that's opened from a file
+  no longer has the number on its signed confirmation.
+
+The rest:
+
 - The top of a layer's range is its limit, both when it's fired and when it's fired again.
 - A service is fired together, so that its colours match. There's one plan for the whole pattern,
-  and a covering counts even on a piece that goes without one of the two layers. A piece stays out
-  of any firing that has none of its layers.
+  and a piece stays out of any firing that has none of its layers.
 - No firing is hotter than the one before it, and the kiln is set to the middle of its window. A
-  window of under 10 °C gets a caution. The blank's own limit isn't checked.
+  window of under 10 °C gets a caution.
 - Each loss is a share of the pieces that go into that stage, and is rounded up at every stage. So
   even a single tureen gets a spare for each stage that has a loss.
 - A wish holds the papers back until it's met or given up.
 - Two layers or two pieces with one name hold the papers back too, since the route card goes by
   names alone. Capitals, extra spaces and characters that aren't printed don't make a name
   different. In a list, a name that has a comma or an "and" is put in quotes.
-- When a layer is removed, whatever covered it comes to cover what it covered.
+- When a layer is removed, whatever covered it comes to cover what it covered, unless those two are
+  a pair.
+- A pair changes no firing or count, and the picture may still show its layers overlapping. One may
+  lie over the other by way of a third. Taking a covering off by hand makes no pair.
+- Two layers that cover each other are offered either way up, and not kept clear, even where they're
+  one link of a longer circle.
+- A piece that's only typed isn't saved, and doesn't come back with its order. In an emptied book,
+  it's also dropped if another tab enters an order under the blank one's number.
 - A new order starts with the losses of the one that was open. Order numbers aren't reused, so an
   order that's opened from a file gets a new one.
 - Heats run from 400 to 1400 °C, a loss has one decimal place, and one shape can take up to a
@@ -180,7 +194,8 @@ uploads and icons. These parts might have fitted, and were left out:
   suggest that it does.
 - **tree_view,** since a layer can cover several others, so they don't form a tree.
 - **range_slider,** since heats are copied exactly from a supplier's sheet.
-- **data_table for the list of layers,** since each is a small form that unfolds.
+- **data_table for the list of layers,** since each is a small form that unfolds, or for the pairs,
+  which are sentences.
 - **panes** and **zoomable,** since the plan and the plate are seen whole at one size.
 - **Stet's own reading of a number field,** since outside a form it doesn't say what the field
   takes.
