@@ -41,6 +41,29 @@ another tab.
 The materials' ranges and care are illustrative figures for bone china. Correct the range and the
 dishwasher rating from your supplier's sheet, since the plan is only as good as those.
 
+## In the shop
+
+The **Shop** sheet follows an order from its blanks to its packing.
+
+- **Send to the shop** starts run 1, with the route card's blanks. While an order has a run, only
+  its customer, pattern name, date, notes and quantities can change. An order with a problem can't
+  start any run.
+- **Counts** are the good pieces out of each stage, entered in the order of the piece's route. Each
+  is a whole number from 0 up to the count before it, or the blanks. A 0 ends that piece's run. A
+  count can be corrected, though not to below the next, and only the last can be cleared.
+- **What's expected** of a piece is its last count in each run, or its blanks, less the stated loss
+  of each stage still to come. It's short or spare by that, against the quantity as it now stands.
+  What's counted out of inspection is packed.
+- **Start a make-up run** starts the next run, with the fewest blanks that cover each short piece.
+- **Each run has its own route card,** which no later quantity changes. A make-up run keeps the
+  order's firings, with their numbers, settings and windows. Its card leaves out the other pieces,
+  and any firing, layer or pair that none of its own has. The confirmation never mentions runs.
+- **Only the latest run can be cancelled,** while it has no counts, and its number is then free.
+- **The order book** calls an order with a run and no problem "Complete" once every quantity is
+  packed, "Short" while any piece is short, and otherwise "In the shop". Runs and counts follow
+  Undo, reloading and files. A repeat has none, and nor has an older book or file. One with
+  impossible runs or counts is refused whole.
+
 ## The rules that it keeps
 
 ### Proved
@@ -178,7 +201,8 @@ The rest:
 - A new order starts with the losses of the one that was open. Order numbers aren't reused, so an
   order that's opened from a file gets a new one.
 - Heats run from 400 to 1400 °C, a loss has one decimal place, and one shape can take up to a
-  million blanks. In a figure, a comma may set off thousands or be a decimal mark.
+  million blanks. In a figure, a comma may set off thousands or be a decimal mark. A loss may end in
+  a per cent sign.
 
 ## The code
 
