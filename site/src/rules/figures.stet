@@ -18,6 +18,12 @@ pub fn read<T: Fields + Owned + Copy>(typed: Str) -> T? {
   fields.read<Entry<T>>(entered(if is_grouped { digits } else { typed.replace(",", ".") }))?.figure
 }
 
+// The clerk may type the unit that's shown beside a field, as in 6%.
+pub fn without_unit(typed: Str, unit: Str) -> Text {
+  figure = typed.trim().strip_suffix(unit) else return typed
+  figure.trim()
+}
+
 // Gives the sentence in the type's `where`. No figure may be negative, so -1 draws that out.
 pub fn rule<T: Fields + Owned + Copy>() -> Text {
   "{fields.inspect<Entry<T>>(entered("-1"))[1].problem else panic("no figure is negative")}"

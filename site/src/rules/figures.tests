@@ -38,6 +38,19 @@ test loss {
   "1,000" => none
 }
 
+fn percentage(typed: Str) -> Loss? { loss(without_unit(typed, "%")) }
+
+test percentage {
+  "6"       => 6
+  "6%"      => 6
+  " 2,5 % " => 2.5
+  "100%"    => none
+  "6%%"     => none
+  "%6"      => none
+  "1%5"     => none
+  "%"       => none
+}
+
 test "a figure reads back as its field shows it" (degrees: Celsius, count: Quantity, rate: Loss) {
   expect heat("{degrees}") == degrees and quantity("{count}") == count and loss("{rate}") == rate
 }

@@ -20,6 +20,7 @@ pub view FigureField<T: Fields + Shown + Owned + Copy>(
   entry: Entry,
   label: Str,
   figure: T,
+  unit: Str = "",
   on.set: T,
   ...input,
 ) {
@@ -28,7 +29,8 @@ pub view FigureField<T: Fields + Shown + Owned + Copy>(
 
   fn enter(typed: Str) {
     @is_being_typed = false
-    on.set(checked_figure<T>(entry, typed, "{label} was left at {figure}.") else return)
+    digits = figures.without_unit(typed, unit)
+    on.set(checked_figure<T>(entry, digits, "{label} was left at {figure}.") else return)
   }
 
   <input

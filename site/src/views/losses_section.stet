@@ -54,6 +54,7 @@ view Rate(label: Str, hint: Str, loss: Loss, kind: LossKind) {
         label={label}
         inputmode="decimal"
         figure={loss}
+        unit="%"
         on.set={desk.change(:loss(kind, value))}
       />
       <span>"%"</span>

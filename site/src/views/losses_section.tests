@@ -65,3 +65,12 @@ test "a loss that's refused for its decimal places is told so" {
   enter(tab, "Sorting", each("0.25", "2.50"))
   expect refusals(tab)[0].ends_with("with at most one decimal place.")
 }
+
+test "a loss may be typed with its per cent sign, and no other figure may" {
+  tab = open_tab("/")
+  rate = each("Sorting", "Each hard firing", "Each enamel firing", "Final inspection")
+  enter(tab, rate, "6%")
+  expect tab.value(rate) == "6.0" and refusals(tab).is_empty()
+  enter(tab, "Quantity of Teacup", "6%")
+  expect tab.value("Quantity of Teacup") == "24" and refusals(tab).size == 1
+}
