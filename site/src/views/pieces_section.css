@@ -3,15 +3,22 @@
 
 .ticks { display: flex; flex-wrap: wrap; gap: .35rem; padding-block: .25rem; }
 
-/* The checkbox covers its picture, unseen, so it still takes the clicks and the keys. */
+/* The checkbox covers its picture and name, unseen, so it still takes the clicks and the keys. */
 .tick {
   position: relative;
-  display: block;
-  width: 2rem;
-  height: 2rem;
-  border-radius: 50%;
+  display: flex;
+  align-items: center;
+  gap: .3rem;
+  padding: .15rem .55rem .15rem .15rem;
+  border-radius: 1rem;
   box-shadow: 0 0 0 1.5px var(--primary-text);
+  font-size: .75rem;
+  font-weight: 400;
+  line-height: 1.2;
+  overflow-wrap: anywhere;
 }
+
+.picture { flex: none; width: 1.6rem; height: 1.6rem; }
 
 .tick input {
   position: absolute;
@@ -28,7 +35,8 @@
 
 .tick:not(:has(:checked)) {
   box-shadow: 0 0 0 1px var(--border);
-  background: linear-gradient(135deg, transparent 48%, var(--muted-foreground) 48% 52%, transparent 52%);
+  color: var(--muted-foreground);
+  text-decoration: line-through;
 }
 
 .tick:not(:has(:checked)) :global(svg) { opacity: .25; }

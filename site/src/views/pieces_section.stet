@@ -82,7 +82,8 @@ view LayerTicks(piece: Piece, layers: [Layer]) {
           checked={piece.carries(layer)}
           on.change={desk.change(:carrying(piece.id, layer.id, checked))}
         />
-        <Sample layer={layer}/>
+        <Sample class="picture" layer={layer}/>
+        <span>{layer.title()}</span>
       </label>
     }
   </div>

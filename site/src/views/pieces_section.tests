@@ -76,3 +76,14 @@ test "a tick says which layer it's for when the keyboard or the mouse comes to i
   wait(1s)
   expect tab.texts(role(:tooltip)) == ["Gold lines"]
 }
+
+test "each tick shows its layer's name, ticked or not, and follows a new name" {
+  tab = open_tab("/")
+  tab.click("Details of Rosebuds")
+  tab.type("Layer's name", "Violets")
+  saucer = ".pieces tbody tr:nth-child(4)"
+  expect tab.texts(css("{saucer} .tick:has(:checked)"))
+    == ["Mazarine ground", "Gold scrolls", "Gold lines"]
+  expect tab.texts(css("{saucer} .tick:not(:has(:checked))"))
+    == ["Ivory panels", "Violets", "Printed leaves", "Painted roses"]
+}
