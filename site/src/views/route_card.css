@@ -24,14 +24,14 @@ h3 { font-size: 1.125rem; }
   display: grid;
   grid-template-columns: 4.25rem minmax(0, 1fr) 8.5rem;
   align-items: start;
-  gap: 1rem;
+  gap: .45rem 1rem;
   margin: 0;
   padding-block: .7rem;
   border-bottom: 1px solid var(--input);
   break-inside: avoid;
 }
 
-.so-far { width: 100%; }
+.so-far { grid-row: span 2; width: 100%; }
 .work { display: grid; gap: .25rem; }
 .coats { padding-left: 1.25rem; list-style: decimal; }
 .coats li { margin: 0; }
@@ -50,10 +50,22 @@ h3 { font-size: 1.125rem; }
   font-size: .625rem;
 }
 
+.boxes {
+  display: grid;
+  grid-column: 2 / -1;
+  grid-template-columns: repeat(auto-fill, minmax(6.5rem, 1fr));
+  gap: .35rem;
+  padding: 0;
+  list-style: none;
+}
+
+/* The room to write is under the name, however many lines that takes. */
+.boxes .blank { height: auto; margin: 0; padding-bottom: 1.3rem; }
+
 .tally { break-inside: avoid; }
 
 @media screen and (width < 36rem) {
   .step { grid-template-columns: 3rem minmax(0, 1fr); gap: .5rem .75rem; }
   .sign-off { grid-column: 2; }
-  .blank { display: none; }
+  .sign-off .blank { display: none; }
 }

@@ -60,6 +60,7 @@ view Step(job: Job, stage: Stage) {
       }
     </div>
     <SignOff job={job} stage={stage}/>
+    <CountBoxes job={job} stage={stage}/>
   </li>
 }
 
@@ -108,6 +109,15 @@ view SignOff(job: Job, stage: Stage) {
   <div class="sign-off">
     <p class="flow-count">"{going_in.with_commas()} in, {coming_out.with_commas()} out"</p>
     <p class="allowance">"Allows {stage.loss(job.plan, job.order.losses)}% loss"</p>
-    <p class="blank">"Count, initials"</p>
+    <p class="blank">"Initials"</p>
   </div>
+}
+
+// Room for the shop to write how many of each piece came out of the stage.
+view CountBoxes(job: Job, stage: Stage) {
+  <ul class="boxes" aria-label="Good pieces out">
+    for batch in job.batches key batch.piece.id {
+      if batch.passage(stage) is not none { <li class="blank">{batch.piece.title()}</li> }
+    }
+  </ul>
 }

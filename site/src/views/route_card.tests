@@ -117,3 +117,15 @@ test "a large order's counts stay within the printed page" {
   tab.set_printing(true)
   expect tab.bounding_box(css(".counts table")).width <= 688.0
 }
+
+test "each stage has a box to write in for each piece that goes through it" {
+  all: List<Text> = ["Dinner plate", "Soup plate", "Teacup", "Saucer"]
+  tab = open_tab("/")
+  tab.click("Route card")
+  tab.resize(688, 1000)
+  tab.set_printing(true)
+  expect [1, 2, 3, 4, 5].map(step => tab.texts(css(".step:nth-child({step}) .boxes li")))
+    == [all, all, all[..3], all, all]
+  room = tab.bounding_box(css(".step:first-child .boxes li:first-child"))
+  expect room.width >= 90.0 and room.height >= 30.0
+}
