@@ -10,12 +10,28 @@ pub const most_blanks = 1_000_000
 
 pub type Quantity = Int where 1 <= it <= most_blanks, "Enter a whole number, from 1 to a million."
 
+pub type Count = Int where 0 <= it <= most_blanks
+
 // Part of a plate can't break, so what's left after a loss is rounded down.
 pub spec fn survivors(count: Int, loss: Loss) -> Int { count * (1000 - loss.units) / 1000 }
 
 pub spec fn left_after(count: Int, losses: [Loss]) -> Int {
   first = losses.first() else return count
   left_after(survivors(count, first), losses[1..])
+}
+
+// Works forward, with each loss rounded up.
+pub fn remaining(count: Count, losses: [Loss]) -> Count {
+  claim result == left_after(count, losses)
+
+  var left = count
+  for at, loss in losses {
+    invariant left_after(left, losses[at..]) == left_after(count, losses)
+
+    left = left * (1000 - loss.units) / 1000
+  }
+
+  left
 }
 
 // The fewest pieces that still leave `wanted` after this loss.
