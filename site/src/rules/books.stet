@@ -3,7 +3,7 @@ import json { Json }
 import ./edits { Edit }
 import ./examples
 import ./orders { Order }
-import ./requests { is_outcome }
+import ./requests { is_answer }
 
 pub type Book {
   pub readonly orders: List<Order>,
@@ -69,7 +69,7 @@ pub fn Book.change(edit self, shown: Order, asked: Edit) -> Order? {
   spec was = old @latest(shown)
   spec is_deleted =
     shown.number <= old @last_number and not (old @orders).any(it => it.number == shown.number)
-  claim if is_deleted { identical(self, old self) } else { is_outcome(asked, was, @latest(shown)) }
+  claim if is_deleted { identical(self, old self) } else { is_answer(asked, was, @latest(shown)) }
   claim keeps_others(old @orders, @orders, shown.number)
   claim result == if @latest(shown) == was { none } else { some(was) }
 

@@ -7,7 +7,8 @@ import ./materials { Material }
 import ./orders { LossKind, Order, PieceEdit }
 import ./pairs { Pair }
 import ./remedies { Remedy }
-import ./requests { is_outcome }
+import ./requests { is_answer }
+import ./runs { RunEdit }
 
 pub type Edit =
   | customer(Text)
@@ -26,9 +27,10 @@ pub type Edit =
   | carrying(piece: Int, layer: Int, is_carried: Bool)
   | remove_piece(Int)
   | remedy(Remedy)
+  | run(number: Int, change: RunEdit)
 
 pub fn Edit.apply(self, edit order: Order) {
-  claim is_outcome(self, old order, order)
+  claim is_answer(self, old order, order)
   claim if old order.has_usable_ids() { order.has_usable_ids() }
 
   // Work on the rest of the order never brings back a limit that the clerk has corrected.
@@ -58,6 +60,7 @@ pub fn Edit.apply(self, edit order: Order) {
     }
   }
 
+  if order.is_sent() and not @is_allowed_once_sent() { return }
   match self {
     :customer(name) => order.customer = name
     :pattern(name) => order.pattern = name
@@ -75,7 +78,13 @@ pub fn Edit.apply(self, edit order: Order) {
     :carrying(piece, layer, is_carried) => order.set_carried(piece, layer, is_carried)
     :remove_piece(id) => order.remove_piece(id)
     :remedy(remedy) => remedy.apply(edit order)
+    :run(number, change) => order.runs = change.applied(number, order)
   }
+}
+
+// The rest of an order is fixed while it has a run, so that a make-up run matches the first.
+fn Edit.is_allowed_once_sent(self) -> Bool {
+  self is :customer(_) | :pattern(_) | :due(_) | :notes(_) | :piece(_, :quantity(_)) | :run(_, _)
 }
 
 // Names the field, if this edit is made a keystroke at a time.

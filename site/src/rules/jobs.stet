@@ -38,7 +38,7 @@ pub fn Stage.loss(self, plan: [Firing], losses: Losses) -> Loss {
 }
 
 // A piece stays out of a firing that has none of its layers.
-fn stages_for(piece: Piece, plan: [Firing]) -> List<Stage> {
+pub fn stages_for(piece: Piece, plan: [Firing]) -> List<Stage> {
   claim result == route(piece, plan)
 
   var stages: List<Stage> = [:sorting]

@@ -1,4 +1,5 @@
 // One piece's share of a run, and the counts that the shop has made of it.
+import json { Json }
 import ./breakage { Count, Loss, Quantity, left_after }
 
 // The blanks were drawn to deliver `quantity`. `counts` has the good ones out of each stage of the
@@ -15,6 +16,8 @@ pub type Lot {
   }
   // A 0 ends the piece's run.
   claim every at, count in @counts { count > 0 or at == @counts.size - 1 }
+
+pub Lot is Json
 
 pub fn Lot.new(piece: Int, quantity: Quantity, blanks: Quantity) -> Lot {
   Lot { piece, quantity, blanks, counts: [] }

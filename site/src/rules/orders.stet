@@ -8,6 +8,7 @@ import ./layers { Layer, LayerEdit, Wish }
 import ./materials { Material }
 import ./pairs { Pair }
 import ./requests { is_outcome }
+import ./runs { Run }
 
 // One shape in the service. It carries every layer of the pattern but those that it goes `without`.
 pub data Piece { key id: Int, name: Text, quantity: Quantity, without: List<Int> = [] }
@@ -52,6 +53,7 @@ pub type Order {
   pub readonly kept_clear: List<Pair> = [],
   pub losses: Losses = Losses {},
   pub is_example: Bool = false,
+  pub runs: List<Run> = [],
 }
   claim hangs_together(@layers, @pieces)
   claim pairs.all_differ(@kept_clear)
@@ -93,13 +95,15 @@ pub fn Order.copy_as(self, number: Int) -> Order {
   claim result.wishes == @wishes and result.losses == @losses
   claim result.kept_clear == @kept_clear
   claim result.customer == @customer and result.pattern == @pattern
-  claim result.due == @due and result.notes == @notes
+  claim result.due == @due and result.notes == @notes and result.runs == @runs
 
   Order { ..self, number, is_example: false }
 }
 
-// The customer hasn't yet said when a repeat is wanted.
-pub fn Order.to_repeat(self) -> Order { Order { ..self, due: none } }
+// The customer hasn't yet said when a repeat is wanted, and none of it has been made.
+pub fn Order.to_repeat(self) -> Order { Order { ..self, due: none, runs: [] } }
+
+pub fn Order.is_sent(self) -> Bool { not @runs.is_empty() }
 
 pub fn Order.layer_titles(self) -> List<Text> { @layers.map(layer => layer.title()) }
 

@@ -4,6 +4,18 @@ import ./edits { Edit }
 import ./layers { Layer, LayerEdit, Wish }
 import ./orders { Losses, Order, Piece }
 import ./pairs { Pair }
+import ./shop_requests { is_cancelled, is_counted, is_started }
+
+// While an order has a run, only its customer, pattern name, date, notes, quantities and runs can
+// change.
+pub spec fn is_answer(asked: Edit, was: Order, now: Order) -> Bool {
+  is_open = match asked {
+    :customer(_) | :pattern(_) | :due(_) | :notes(_) | :piece(_, :quantity(_)) | :run(_, _) => true
+    else => was.runs.size == 0
+  }
+
+  if is_open { is_outcome(asked, was, now) } else { now == was }
+}
 
 pub spec fn is_outcome(asked: Edit, was: Order, now: Order) -> Bool {
   now.number == was.number
@@ -16,6 +28,7 @@ pub spec fn is_outcome(asked: Edit, was: Order, now: Order) -> Bool {
     and keeps_wishes(asked, was, now)
     and keeps_losses(asked, was.losses, now.losses)
     and keeps_details(asked, was, now)
+    and keeps_runs(asked, was, now)
 }
 
 // A layer or a piece goes only if it's the one that's removed, and comes only if one is added.
@@ -236,4 +249,14 @@ spec fn keeps_details(asked: Edit, was: Order, now: Order) -> Bool {
     and now.pattern == (if asked is :pattern(name) { name } else { was.pattern })
     and now.due == (if asked is :due(date) { date } else { was.due })
     and now.notes == (if asked is :notes(notes) { notes } else { was.notes })
+}
+
+spec fn keeps_runs(asked: Edit, was: Order, now: Order) -> Bool {
+  match asked {
+    :run(number, :start) => is_started(was, now.runs, number)
+    :run(number, :cancel) => is_cancelled(was, now.runs, number)
+    :run(number, :count(piece, stage, good)) =>
+      is_counted(was, now.runs, number, piece, stage, good)
+    else => now.runs == was.runs
+  }
 }

@@ -1,0 +1,75 @@
+// The runs that an order is made in. The first has every piece, and each later one makes up those
+// that were short. A run has no plan of its own, since its order's is fixed while it has any run.
+import ./breakage { Quantity }
+import ./firings { Firing }
+import ./jobs { Stage }
+import ./lots { Lot }
+import ./orders { Order, Piece }
+import ./problems
+import ./shop_requests { is_cancelled, is_counted, is_started, makes_up }
+import ./standings
+
+pub data Run { lots: List<Lot> }
+
+pub fn Run.lot_of(self, piece: Int) -> Lot? { @lots.first_where(lot => lot.piece == piece) }
+
+// A count of none clears the one that's there.
+pub type RunEdit = start | cancel | count(piece: Int, stage: Stage, good: Int?)
+
+// Gives the order's runs after this edit. They're numbered from 1. Even a start names its run, so
+// that a tab which has fallen behind never starts or cancels another than the one on its button.
+pub fn RunEdit.applied(self, number: Int, order: Order) -> List<Run> {
+  match self {
+    :start => started(order, number)
+    :cancel => cancelled(order, number)
+    :count(piece, stage, good) => counted(order, number, piece, stage, good)
+  }
+}
+
+// Before the first run, every piece is short of its whole quantity.
+fn started(order: Order, number: Int) -> List<Run> {
+  claim is_started(order, result, number)
+
+  if number != order.runs.size + 1 or not problems.find(order).is_empty() { return order.runs }
+  plan = firings.schedule(order.layers) else panic("an order with no problems has a plan")
+  lots = order.pieces.filter_map(piece => lot_for(piece, order, plan))
+  if lots.is_empty() { order.runs } else { order.runs + [Run { lots }] }
+}
+
+// Returns none if the piece isn't short.
+fn lot_for(piece: Piece, order: Order, plan: [Firing]) -> Lot? {
+  claim makes_up(result, piece, order, plan)
+
+  short = try Quantity.of(standings.of(piece, order, plan).short())
+  batch = jobs.batch_for(Piece { ..piece, quantity: short }, plan, order.losses)
+    else panic("the whole quantity can be counted, so a part of it can")
+  Lot(piece.id, short, batch.blanks())
+}
+
+pub fn can_cancel(order: Order, number: Int) -> Bool {
+  latest = order.runs.last() else return false
+  number == order.runs.size and latest.lots.all(lot => lot.counts.is_empty())
+}
+
+fn cancelled(order: Order, number: Int) -> List<Run> {
+  claim is_cancelled(order, result, number)
+
+  if can_cancel(order, number) { order.runs[..number - 1] } else { order.runs }
+}
+
+fn counted(order: Order, number: Int, piece_id: Int, stage: Stage, good: Int?) -> List<Run> {
+  claim is_counted(order, result, number, piece_id, stage, good)
+
+  var runs = copy order.runs
+  if number < 1 or number > runs.size { return runs }
+  which = runs[number - 1].lots.find_where(lot => lot.piece == piece_id) else return runs
+  at = place_on_route(order, piece_id, stage) else return runs
+  runs[number - 1].lots[which].enter(at, good)
+  runs
+}
+
+// Returns none for a firing that the piece stays out of.
+fn place_on_route(order: Order, piece_id: Int, stage: Stage) -> Size? {
+  piece = try order.pieces.first_where(it => it.id == piece_id)
+  jobs.stages_for(piece, try firings.schedule(order.layers)).find(stage)
+}
