@@ -3,6 +3,7 @@ import json { Json }
 import ./edits { Edit }
 import ./examples
 import ./orders { Order }
+import ./possible_runs { has_possible_runs }
 import ./requests { is_answer }
 
 pub type Book {
@@ -17,6 +18,7 @@ pub type Book {
     every earlier in 0..later { @orders[earlier].number != @orders[later].number }
   }
   claim every order in @orders { order.number <= @last_number }
+  claim every order in @orders { has_possible_runs(order) }
   // A number isn't used again, even after its order is deleted.
   claim every method { @last_number >= old @last_number }
   // `put` is private, so this covers it through the methods that call it.
@@ -66,6 +68,7 @@ spec fn keeps_others(was: [Order], now: [Order], number: Int) -> Bool {
 // Makes the edit to the order as it's saved, which another tab may have changed or deleted since it
 // was `shown`. Returns the order as it was before, or none if the edit made no difference.
 pub fn Book.change(edit self, shown: Order, asked: Edit) -> Order? {
+  require @find(shown.number) is not none or has_possible_runs(shown)
   spec was = old @latest(shown)
   spec is_deleted =
     shown.number <= old @last_number and not (old @orders).any(it => it.number == shown.number)
@@ -85,6 +88,7 @@ pub fn Book.change(edit self, shown: Order, asked: Edit) -> Order? {
 // Puts back another version of the order that's `shown`, for Undo or Redo. Returns false if another
 // tab has changed or deleted the order, since that work would be lost.
 pub fn Book.restore(edit self, shown: Order, version: Order) -> Bool {
+  require has_possible_runs(version)
   claim result == ((old @orders).has(shown) and version.number == shown.number)
   claim if result {
     @orders.has(version) and keeps_others(old @orders, @orders, shown.number)
@@ -99,6 +103,7 @@ pub fn Book.restore(edit self, shown: Order, version: Order) -> Bool {
 
 // Enters a copy of the order under a number that has never been used, and returns that number.
 pub fn Book.add(edit self, order: Order) -> Int {
+  require has_possible_runs(order)
   claim result > old @last_number and result == @last_number
   claim @orders == old @orders + [order.copy_as(result)]
 
@@ -114,6 +119,8 @@ pub fn Book.remove(edit self, number: Int) {
 
 // Replaces the order that has the same number, or else adds this one.
 fn Book.put(edit self, take order: Order) {
+  require has_possible_runs(order)
+
   @last_number = max(@last_number, order.number)
   match @orders.find_where(other => other.number == order.number) {
     some(at) => @orders[at] = order

@@ -6,6 +6,7 @@ import ./layers { LayerEdit, Wish }
 import ./materials { Material }
 import ./orders { LossKind, Order, PieceEdit }
 import ./pairs { Pair }
+import ./possible_runs { has_possible_runs }
 import ./remedies { Remedy }
 import ./requests { is_answer }
 import ./runs { RunEdit }
@@ -32,6 +33,7 @@ pub type Edit =
 pub fn Edit.apply(self, edit order: Order) {
   claim is_answer(self, old order, order)
   claim if old order.has_usable_ids() { order.has_usable_ids() }
+  claim if has_possible_runs(old order) { has_possible_runs(order) }
 
   // Work on the rest of the order never brings back a limit that the clerk has corrected.
   claim if self is not (:layer(_, _) | :remedy(:substitute(_, _) | :swap_ends(_))) {
