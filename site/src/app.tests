@@ -7,7 +7,7 @@ test "every sheet fits a phone" {
   tab = open_tab("/")
   tab.resize(360, 740)
   tab.click("Details of Rosebuds")
-  for sheet in ["Order form", "Confirmation", "Route card"] {
+  for sheet in ["Order form", "Confirmation", "Route card", "Shop"] {
     tab.click(sheet)
     expect not tab.overflows_horizontally(css("html"))
   }

@@ -1,5 +1,5 @@
 // Steps and readings that several page tests share.
-import test_tabs { BrowserTab, css }
+import test_tabs { BrowserTab, css, open_tab }
 
 // Each firing's heading, and then its layers in the order that they go on.
 pub fn firings_shown(tab: BrowserTab) -> List<Text> {
@@ -45,4 +45,31 @@ pub fn copy_by_file(tab: BrowserTab, number: Int) {
 pub fn rows_of(tab: BrowserTab, table: Str) -> List<Text> {
   width = tab.count(css("{table} thead th"))
   tab.texts(css("{table} tbody :is(th, td)")).chunks(width).map(cells => cells.join(" | "))
+}
+
+// Opens the page, and sends 1001 to the shop.
+pub fn sent_tab() -> BrowserTab {
+  tab = open_tab("/")
+  tab.click("Shop")
+  tab.click("Send to the shop")
+  tab
+}
+
+// Each piece's row: ordered, expected, packed, short and spare.
+pub fn standings(tab: BrowserTab) -> List<Text> {
+  tab.click("Shop")
+  rows_of(tab, ".standings")
+}
+
+pub fn blanks_in(tab: BrowserTab, run: Int) -> List<Text> {
+  tab.click("Shop")
+  rows_of(tab, "section[aria-label='Run {run}']")
+    .map(row => row.split_text(" | ").list()[..2].join(" × "))
+}
+
+pub fn state_in_book(tab: BrowserTab, number: Int) -> Text {
+  tab.click("Order book")
+  state = tab.texts(css(".orders tr:has([aria-label='More for order {number}']) .badge")).join("")
+  tab.click("Close")
+  state
 }

@@ -1,15 +1,17 @@
-// The tabs that go between the form and its papers.
+// The tabs that go between the form, its papers and the shop.
 import widgets/tabs { Panel, Tabs }
 import ../desk
 import ./confirmation { Confirmation }
 import ./order_form { OrderForm }
 import ./paper { Paper }
 import ./route_card { RouteCard }
+import ./shop { Shop }
 
 pub table Sheet | label: Str {
   order_form    | "Order form"
   confirmation  | "Confirmation"
   route_card    | "Route card"
+  shop          | "Shop"
 }
 
 var shown = Sheet.order_form
@@ -35,6 +37,7 @@ pub view OpenSheet() {
       :route_card => <Paper name="route card">
         view content(job) { <RouteCard job={job}/> }
       </Paper>
+      :shop => <Shop key={desk.order.number} order={desk.order} review={desk.review}/>
     }
   </Panel>
 }
