@@ -27,6 +27,7 @@ var typed_piece: (OrderIdentity, NewPiece)? = none
 
 pub live order = @store.value.nearest(@opened.value)
 pub live review = Review.of(@order)
+pub live is_sent = @order.is_sent()
 pub live orders = @store.value.orders
 pub live works = @store.value.works
 pub live is_book_unreadable = @store.is_unreadable

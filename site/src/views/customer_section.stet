@@ -30,6 +30,7 @@ pub view CustomerSection(order: Order) {
         <label>
           <input
             type="checkbox"
+            disabled={desk.is_sent}
             checked={order.wishes.has(wish)}
             on.change={desk.change(:wish(wish, checked))}
           />

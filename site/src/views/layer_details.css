@@ -1,5 +1,6 @@
 .panel {
   display: grid;
+  min-width: 0;
   gap: .85rem;
   margin-block: .2rem .3rem;
   padding: .9rem 1rem;

@@ -5,8 +5,8 @@ import ../rules/layers { Layer }
 import ../rules/materials { Family, Material, Motif }
 import ./plate { Plate }
 
-pub view LayerDetails(layer: Layer, ...div) {
-  <div class="panel" ...>
+pub view LayerDetails(layer: Layer, ...fieldset) {
+  <fieldset class="panel" disabled={desk.is_sent} ...>
     <div class="naming"><NamingFields layer={layer}/></div>
     <MotifPicker layer={layer}/>
     if layer.material.colours().size > 1 { <ColourPicker layer={layer}/> }
@@ -16,7 +16,7 @@ pub view LayerDetails(layer: Layer, ...div) {
         <Icon name={icons.trash_2}/>"Remove this layer"
       </button>
     </div>
-  </div>
+  </fieldset>
 }
 
 view NamingFields(layer: Layer) {

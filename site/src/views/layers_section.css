@@ -49,7 +49,9 @@
   text-align: center;
 }
 
+.covers { display: block; min-width: 0; margin: 0; padding: 0; border: 0; }
 .covers :global(.multi-select input) { width: 2rem; min-width: 2rem; flex: 1; }
+.covers:disabled :global(.chip-remove) { visibility: hidden; }
 .details { grid-column: 1 / -1; }
 
 .family {

@@ -56,7 +56,7 @@ pub view LayersSection(order: Order) {
 }
 
 view AddMenu(on.pick: Material) {
-  <Menu id="add-layer" popup_class="materials">
+  <Menu id="add-layer" popup_class="materials" disabled={desk.is_sent}>
     view label() { <Icon name={icons.plus}/>"Add a layer" }
     for family in Family.all {
       <div role="group" aria-label={family.label}>
@@ -96,6 +96,7 @@ view RangeFields(layer: Layer) {
   <div class="heats">
     <FigureField
       inputmode="numeric"
+      disabled={desk.is_sent}
       entry={:low(layer.id)}
       label="Lowest heat for {layer.title()}"
       aria-invalid={layer.low > layer.high}
@@ -105,6 +106,7 @@ view RangeFields(layer: Layer) {
     "–"
     <FigureField
       inputmode="numeric"
+      disabled={desk.is_sent}
       entry={:high(layer.id)}
       label="Heat limit for {layer.title()}"
       aria-invalid={layer.low > layer.high}
@@ -128,7 +130,7 @@ view CoversField(layer: Layer, layers: [Layer]) {
     }
   }
 
-  <div class="covers">
+  <fieldset class="covers" disabled={desk.is_sent}>
     <MultiSelect
       aria-label="{layer.title()} covers"
       placeholder={if layer.beneath.is_empty() { "On the bare glaze" } else { "" }}
@@ -138,7 +140,7 @@ view CoversField(layer: Layer, layers: [Layer]) {
       on.search={@search = value}
       on.change={cover(value)}
     />
-  </div>
+  </fieldset>
 }
 
 fn as_option(layer: Layer) -> Option { Option { value: "{layer.id}", label: layer.title() } }

@@ -39,6 +39,11 @@ pub view LossesSection(losses: Losses, review: Review) {
     </div>
     if review.plan is some(plan) and not review.batches.is_empty() {
       <CountTable plan={plan} batches={review.batches}/>
+      if desk.is_sent {
+        <p class="muted">
+          "That's what these quantities would take from the start. The Shop sheet has each run's own blanks."
+        </p>
+      }
     } else {
       <p class="muted">"The blanks are counted once there are pieces, and a way to make them."</p>
     }
@@ -53,6 +58,7 @@ view Rate(label: Str, hint: Str, loss: Loss, kind: LossKind) {
         entry={:loss(kind)}
         label={label}
         inputmode="decimal"
+        disabled={desk.is_sent}
         figure={loss}
         unit="%"
         on.set={desk.change(:loss(kind, value))}

@@ -2,6 +2,18 @@
 .parts { display: grid; gap: 1rem; min-width: 0; }
 
 .warning-bar { display: none; }
+.fixed { margin: 0 0 1rem; }
+
+/* What's fixed still has to be read. */
+.sent :global(:is(input:not([type=checkbox], [type=radio]), select):disabled),
+.sent :global(:is(.input, .multi-select):has(:disabled)) {
+  border-color: transparent;
+  background: var(--muted);
+  color: var(--foreground);
+  opacity: 1;
+}
+
+.sent :global(input:disabled) { cursor: not-allowed; }
 
 /* The plan is above the form, and may be out of sight when a change breaks it. */
 @media screen and (width < 68rem) {

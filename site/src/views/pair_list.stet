@@ -20,6 +20,7 @@ pub view PairList(order: Order) {
         <button
           class="small"
           aria-label="Drop the pair {names}"
+          disabled={desk.is_sent}
           on.click={desk.change(:drop_pair(pair))}
         >
           "Drop the pair"

@@ -8,12 +8,7 @@ import ./problem_list { ProblemList }
 
 // Draws the paper if the order is a job, and otherwise says what's holding it up.
 pub view Paper(name: Str, content: view(Job)) {
-  if not desk.new_piece.name.is_blank() {
-    <p class="alert warning not-added" role="alert">
-      "Not added: {desk.new_piece.name.trim()}. "
-      "To put it on the papers, press Add piece on the order form."
-    </p>
-  }
+  <NotAdded/>
   if desk.review.job is some(job) {
     <Toolbar name={name}/>
     <article class="paper light">content(job)</article>
@@ -23,6 +18,20 @@ pub view Paper(name: Str, content: view(Job)) {
       <ProblemList problems={desk.review.problems} order={desk.order}/>
     </section>
   }
+}
+
+// Warns of a piece that has been typed on the form, but isn't in the order.
+pub view NotAdded() {
+  if desk.new_piece.name.is_blank() { return }
+
+  <p class="alert warning not-added" role="alert">
+    "Not added: {desk.new_piece.name.trim()}. "
+    if desk.is_sent {
+      "No piece can be added while the order is in the shop."
+    } else {
+      "To put it on the papers, press Add piece on the order form."
+    }
+  </p>
 }
 
 view Toolbar(name: Str) {

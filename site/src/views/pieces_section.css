@@ -12,6 +12,7 @@
   padding: .15rem .55rem .15rem .15rem;
   border-radius: 1rem;
   box-shadow: 0 0 0 1.5px var(--primary-text);
+  color: var(--foreground);
   font-size: .75rem;
   font-weight: 400;
   line-height: 1.2;
@@ -54,4 +55,5 @@
   .shape { grid-column: 1 / -1; }
 }
 
+.shape { display: block; min-width: 0; margin: 0; padding: 0; border: 0; }
 .shape :global(input) { width: 100%; }

@@ -55,6 +55,7 @@ view NameField(piece: Piece) {
     class="name"
     aria-label="Name of {piece.title()}"
     autocomplete="off"
+    disabled={desk.is_sent}
     value={piece.name}
     on.input={desk.change(:piece(piece.id, :name(value)))}
   />
@@ -79,6 +80,7 @@ view LayerTicks(piece: Piece, layers: [Layer]) {
           type="checkbox"
           aria-label="{layer.title()} on {piece.title()}"
           data-tip={layer.title()}
+          disabled={desk.is_sent}
           checked={piece.carries(layer)}
           on.change={desk.change(:carrying(piece.id, layer.id, checked))}
         />
@@ -93,6 +95,7 @@ view RemoveButton(piece: Piece) {
   <button
     class="ghost icon"
     aria-label="Remove {piece.title()}"
+    disabled={desk.is_sent}
     on.click={desk.change(:remove_piece(piece.id))}
   >
     <Icon name={icons.trash_2}/>
@@ -110,12 +113,16 @@ view NewPieceForm() {
   fn add() {
     count = checked_figure<Quantity>(:new_piece, @quantity, "The piece wasn't added.") else return
     desk.change(:add_piece(@name.trim(), count))
+
+    // Another tab has sent the order, so the piece wasn't added.
+    if desk.is_sent { return }
     set_name("")
     Window.focus("new-piece")
   }
 
   <form class="new-piece" on.submit={add()}>
-    <div class="shape">
+    // A name that was typed before the order was sent can still be cleared.
+    <fieldset class="shape" disabled={desk.is_sent and @name.is_empty()}>
       <Combobox
         id="new-piece"
         aria-label="New piece"
@@ -128,14 +135,17 @@ view NewPieceForm() {
       >
         view row(shape) { {shape} }
       </Combobox>
-    </div>
+    </fieldset>
     <input
       class="quantity"
       aria-label="How many"
       inputmode="numeric"
+      disabled={desk.is_sent}
       value={@quantity}
       on.input={desk.type_piece(NewPiece { name: @name, quantity: value })}
     />
-    <button disabled={@name.is_blank()}><Icon name={icons.plus}/>"Add piece"</button>
+    <button disabled={desk.is_sent or @name.is_blank()}>
+      <Icon name={icons.plus}/>"Add piece"
+    </button>
   </form>
 }

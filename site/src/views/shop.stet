@@ -3,11 +3,13 @@ import ../desk
 import ../rules/orders { Order }
 import ../rules/review { Review }
 import ../rules/standings { Standing }
+import ./paper { NotAdded }
 import ./problem_list { ProblemList }
 import ./run_section { RunSection }
 import ./tables { Cell, Heading, TextTable }
 
 pub view Shop(order: Order, review: Review) {
+  <NotAdded/>
   <div class="shop" tabindex="-1">
     if order.is_sent() {
       <Progress order={order} review={review}/>
