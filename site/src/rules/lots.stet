@@ -23,6 +23,8 @@ pub fn Lot.new(piece: Int, quantity: Quantity, blanks: Quantity) -> Lot {
   Lot { piece, quantity, blanks, counts: [] }
 }
 
+pub fn Lot.is_ended(self) -> Bool { @counts.last() == 0 }
+
 // The least and the most that can be entered at this place on the route. It's none if the stage
 // before has no count yet, or nothing came out of that.
 pub fn Lot.range_at(self, at: Size) -> (Count, Count)? {

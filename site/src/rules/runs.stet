@@ -68,6 +68,11 @@ fn counted(order: Order, number: Int, piece_id: Int, stage: Stage, good: Int?) -
   runs
 }
 
+// The lot that a count would go to, and its place among that lot's counts.
+pub fn find_count(order: Order, number: Int, piece_id: Int, stage: Stage) -> (Lot, Size)? {
+  (try order.runs.get(number - 1)?.lot_of(piece_id), try place_on_route(order, piece_id, stage))
+}
+
 // Returns none for a firing that the piece stays out of.
 fn place_on_route(order: Order, piece_id: Int, stage: Stage) -> Size? {
   piece = try order.pieces.first_where(it => it.id == piece_id)

@@ -1,9 +1,10 @@
-// A field for a heat, a quantity or a loss. Stet's own fields refuse a bad one with only "This
+// A field for a heat, a quantity, a loss or a count. Stet's own fields refuse a bad one with only "This
 // isn't valid.", and leave out the sentence that its type has for it.
 import fields { Fields }
 import widgets/toasts
 import ../desk
 import ../rules/figures
+import ../rules/jobs { Stage }
 import ../rules/orders { LossKind }
 import ./unsaved { AskBeforeLeaving }
 
@@ -14,6 +15,7 @@ pub type Entry =
   | quantity(piece: Int)
   | new_piece
   | loss(LossKind)
+  | count(run: Int, piece: Int, stage: Stage)
 
 // The old figure comes back if the new one is refused, so the clerk is told which it is.
 pub view FigureField<T: Fields + Shown + Owned + Copy>(
@@ -24,21 +26,26 @@ pub view FigureField<T: Fields + Shown + Owned + Copy>(
   on.set: T,
   ...input,
 ) {
-  // A figure is only saved when it's entered, since it passes through others as it's typed.
-  var is_being_typed = false
-
   fn enter(typed: Str) {
-    @is_being_typed = false
     digits = figures.without_unit(typed, unit)
     on.set(checked_figure<T>(entry, digits, "{label} was left at {figure}.") else return)
   }
 
+  <EnteredField aria-label={label} shown="{figure}" on.enter={enter(value)} .../>
+}
+
+// A figure is only saved when it's entered, since it passes through others as it's typed.
+pub view EnteredField(shown: Text, on.enter: Text, ...input) {
+  var is_being_typed = false
+
   <input
-    aria-label={label}
     autocomplete="off"
-    value="{figure}"
+    value={shown}
     on.beforeinput={@is_being_typed = true}
-    on.change={enter(value)}
+    on.change={
+      @is_being_typed = false
+      on.enter(value)
+    }
     on.blur={@is_being_typed = false}
     ...
   />
@@ -48,14 +55,14 @@ pub view FigureField<T: Fields + Shown + Owned + Copy>(
 // Reads a figure, or else tells the clerk the `outcome`, and what the field takes.
 pub fn checked_figure<T: Fields + Owned + Copy>(entry: Entry, typed: Str, outcome: Str) -> T? {
   figure = figures.read<T>(typed)
-  place = (desk.order.number, entry)
-  if figure is none {
-    complain(place, "{outcome} {figures.rule<T>()}")
-  } else {
-    complain.stop_for(place)
-  }
-
+  report(entry, if figure is none { "{outcome} {figures.rule<T>()}" } else { none })
   figure
+}
+
+// Says why a figure was refused, or with none, takes that back.
+pub fn report(entry: Entry, refusal: Text?) {
+  place = (desk.order.number, entry)
+  if refusal is some(sentence) { complain(place, sentence) } else { complain.stop_for(place) }
 }
 
 // It stays until it's dismissed or mended, even if the clerk goes straight on to the papers.

@@ -73,3 +73,9 @@ pub fn state_in_book(tab: BrowserTab, number: Int) -> Text {
   tab.click("Close")
   state
 }
+
+// Enters counts at these stages, such as "sorting" or "firing 1".
+pub fn count(tab: BrowserTab, run: Int, piece: Str, counts: [(Str, Int)]) {
+  tab.click("Shop")
+  for (stage, good) in counts { enter(tab, "{piece} out of {stage} in run {run}", "{good}") }
+}

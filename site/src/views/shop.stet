@@ -16,7 +16,11 @@ pub view Shop(order: Order, review: Review) {
     } else {
       <Sending order={order} review={review}/>
     }
-    for at, run in order.runs key at { <RunSection number={at + 1} run={run} order={order}/> }
+    if review.plan is some(plan) {
+      for at, run in order.runs key at {
+        <RunSection number={at + 1} run={run} order={order} plan={plan}/>
+      }
+    }
   </div>
 }
 
