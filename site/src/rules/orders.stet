@@ -105,6 +105,20 @@ pub fn Order.to_repeat(self) -> Order { Order { ..self, due: none, runs: [] } }
 
 pub fn Order.is_sent(self) -> Bool { not @runs.is_empty() }
 
+// The order as one run makes it. It keeps every layer, so it has the same firings.
+pub fn Order.as_made_in(self, run: Run) -> Order {
+  claim result == Order { ..self, pieces: result.pieces, runs: [] }
+  claim every own in result.pieces {
+    any piece in @pieces { run.share_of(piece) == own }
+  }
+
+  claim every piece in @pieces {
+    if run.share_of(piece) is some(own) { result.pieces.has(own) }
+  }
+
+  Order { ..self, pieces: @pieces.filter_map(piece => run.share_of(piece)), runs: [] }
+}
+
 pub fn Order.layer_titles(self) -> List<Text> { @layers.map(layer => layer.title()) }
 
 pub fn Order.piece_titles(self) -> List<Text> { @pieces.map(piece => piece.title()) }

@@ -13,6 +13,12 @@ pub data Run { lots: List<Lot> }
 
 pub fn Run.lot_of(self, piece: Int) -> Lot? { @lots.first_where(lot => lot.piece == piece) }
 
+// The piece, with the quantity that this run was started to deliver.
+pub fn Run.share_of(self, piece: Piece) -> Piece? {
+  lot = try @lot_of(piece.id)
+  Piece { ..piece, quantity: lot.quantity }
+}
+
 // A count of none clears the one that's there.
 pub type RunEdit = start | cancel | count(piece: Int, stage: Stage, good: Int?)
 

@@ -2,6 +2,7 @@
 import ../desk
 import ../rules/breakage { Loss }
 import ../rules/firings { hard_firing_heat }
+import ../rules/jobs { stages_of }
 import ../rules/orders { LossKind, Losses }
 import ../rules/review { Review }
 import ../rules/wording { degrees }
@@ -38,7 +39,7 @@ pub view LossesSection(losses: Losses, review: Review) {
       />
     </div>
     if review.plan is some(plan) and not review.batches.is_empty() {
-      <CountTable plan={plan} batches={review.batches}/>
+      <CountTable stages={stages_of(plan)} batches={review.batches}/>
       if desk.is_sent {
         <p class="muted">
           "That's what these quantities would take from the start. The Shop sheet has each run's own blanks."

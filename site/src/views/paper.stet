@@ -6,10 +6,10 @@ import ../rules/jobs { Job }
 import ../rules/orders { Order }
 import ./problem_list { ProblemList }
 
-// Draws the paper if the order is a job, and otherwise says what's holding it up.
-pub view Paper(name: Str, content: view(Job)) {
+// Draws the paper if there's a job for it, and otherwise says what's holding it up.
+pub view Paper(name: Str, issued: Job?, content: view(Job)) {
   <NotAdded/>
-  if desk.review.job is some(job) {
+  if issued is some(job) {
     <Toolbar name={name}/>
     <article class="paper light">content(job)</article>
   } else {

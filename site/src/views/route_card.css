@@ -1,3 +1,9 @@
+.runs { max-width: 52rem; margin-inline: auto; }
+
+@media print {
+  .runs { display: none; }
+}
+
 header {
   display: flex;
   flex-wrap: wrap;

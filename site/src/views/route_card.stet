@@ -1,29 +1,62 @@
 // The card that travels through the decorating shop with the ware.
+import widgets/tabs { Panel, Tabs }
 import ../desk
+import ../rules/cards { in_use }
 import ../rules/firings { Firing }
-import ../rules/jobs { Job, Stage, stages_of }
+import ../rules/jobs { Job, Stage }
 import ../rules/layers { Layer }
 import ../rules/orders { Order }
 import ../rules/pairs
 import ../rules/review { layers_of }
 import ../rules/wording { degrees, listed, titles }
 import ./count_table { CountTable }
-import ./paper { Facts }
+import ./paper { Facts, Paper }
 import ./plate { Plate }
 
-pub view RouteCard(job: Job) {
+// Each run has its own card. Until there's one, the card is the one that run 1 would have.
+pub view RouteCards(order: Order) {
+  var chosen: Int? = none
+  live number = min(@chosen else order.runs.size, order.runs.size)
+
+  if order.runs.get(@number - 1) is some(run) {
+    <div class="runs">
+      <Tabs
+        id="runs"
+        aria-label="Runs"
+        items={List.filled_by(order.runs.size, at => at + 1)}
+        selected={@number}
+        on.select={@chosen = value}
+      >
+        view label(each_number) { "Run {each_number}" }
+      </Tabs>
+    </div>
+    <Panel id="runs">
+      <Paper name="route card" issued={cards.job_for(run, order)}>
+        view content(job) { <RouteCard job={job} run={@number}/> }
+      </Paper>
+    </Panel>
+  } else {
+    <Paper name="route card" issued={desk.review.job}>
+      view content(job) { <RouteCard job={job} run={none}/> }
+    </Paper>
+  }
+}
+
+view RouteCard(job: Job, run: Int?) {
+  stages = cards.stages(job)
+
   <header>
-    <h2>"Route card No. {job.order.number}"</h2>
+    <h2>"Route card No. {job.order.number}{run.map(number => ", run {number}") else ""}"</h2>
     <p>{desk.works}</p>
   </header>
   <Facts order={job.order}/>
   if not job.order.notes.is_blank() { <p class="notes">{job.order.notes.trim()}</p> }
   <ol class="route">
-    for stage in stages_of(job.plan) key stage { <Step job={job} stage={stage}/> }
+    for stage in stages key stage { <Step job={job} stage={stage}/> }
   </ol>
   <section class="tally">
     <h3>"The fewest that must come through each stage"</h3>
-    <CountTable plan={job.plan} batches={job.batches}/>
+    <CountTable stages={stages} batches={job.batches}/>
   </section>
 }
 
@@ -35,7 +68,7 @@ view Step(job: Job, stage: Stage) {
   }
 
   <li class="step">
-    <Plate class="so-far" layers={layers_of(job.plan[..fired])}/>
+    <Plate class="so-far" layers={in_use(layers_of(job.plan[..fired]), job)}/>
     <div class="work">
       match stage {
         :sorting => {
@@ -69,8 +102,8 @@ view FiringWork(job: Job, at: Size, firing: Firing) {
 
   <h3>"Firing {at + 1} at {degrees(firing.heat())}"</h3>
   <ol class="coats">
-    for layer in firing.layers {
-      <li><strong>{layer.title()}</strong> ". {instruction(layer, firing, job.order)}"</li>
+    for layer in in_use(firing.layers, job) {
+      <li><strong>{layer.title()}</strong> ". {instruction(layer, firing, job)}"</li>
     }
   </ol>
   <p class="window">
@@ -84,11 +117,12 @@ view FiringWork(job: Job, at: Size, firing: Firing) {
   }
 }
 
-fn instruction(layer: Layer, firing: Firing, order: Order) -> Text {
-  fired = order.layers.filter(other => layer.covers(other) and not firing.layers.has(other))
-  unfired = firing.layers.filter(other => layer.covers(other))
-  avoided = pairs.to_avoid(layer, order)
-  left_off = order.pieces.filter(piece => not piece.carries(layer))
+fn instruction(layer: Layer, firing: Firing, job: Job) -> Text {
+  beneath = in_use(job.order.layers.filter(other => layer.covers(other)), job)
+  fired = beneath.filter(other => not firing.layers.has(other))
+  unfired = firing.layers.filter(other => beneath.has(other))
+  avoided = pairs.to_avoid(layer, job.order)
+  left_off = job.order.pieces.filter(piece => not piece.carries(layer))
 
   var text = "{layer.specification()}."
   if not fired.is_empty() { text.add(" Over {titles(fired)}.") }

@@ -4,7 +4,7 @@ import ../desk
 import ./confirmation { Confirmation }
 import ./order_form { OrderForm }
 import ./paper { Paper }
-import ./route_card { RouteCard }
+import ./route_card { RouteCards }
 import ./shop { Shop }
 
 pub table Sheet | label: Str {
@@ -31,12 +31,10 @@ pub view OpenSheet() {
   <Panel id="sheets">
     match @shown {
       :order_form => <OrderForm key={desk.order.number}/>
-      :confirmation => <Paper name="confirmation">
+      :confirmation => <Paper name="confirmation" issued={desk.review.job}>
         view content(job) { <Confirmation job={job}/> }
       </Paper>
-      :route_card => <Paper name="route card">
-        view content(job) { <RouteCard job={job}/> }
-      </Paper>
+      :route_card => <RouteCards key={desk.order.number} order={desk.order}/>
       :shop => <Shop key={desk.order.number} order={desk.order} review={desk.review}/>
     }
   </Panel>
