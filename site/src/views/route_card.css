@@ -1,4 +1,4 @@
-.runs { max-width: 52rem; margin-inline: auto; }
+.runs { max-width: 52rem; margin: 0 auto 1rem; }
 
 @media print {
   .runs { display: none; }
