@@ -1,10 +1,12 @@
 // What goes on a route card. A run's card is drawn from a job with the order's whole plan, and
 // leaves out whatever none of the run's own pieces has.
-import ./firings
-import ./jobs { Job, Stage, stages_of }
+import ./firings { Firing }
+import ./jobs { Batch, Job, Stage, stages_of }
 import ./layers { Layer }
-import ./orders { Order }
+import ./orders { Losses, Order, Piece }
+import ./routes
 import ./runs { Run }
+import ./shop_requests { is_run_of }
 
 // No quantity on the form comes into it, so not even one that's a problem holds the card back. A
 // card does name the customer.
@@ -14,8 +16,62 @@ pub fn job_for(run: Run, order: Order) -> Job? {
     job.plan == firings.schedule(order.layers) and job.order.losses == order.losses
   }
 
+  // However the quantities have changed, the card has just the run's own pieces, and tells the shop
+  // to draw the blanks that the run was started with.
+  claim if result is some(job) and is_run_of(run, order.pieces, job.plan, order.losses) {
+    (every batch in job.batches { is_as_started(batch, run) }) and every lot in run.lots {
+      any batch in job.batches { batch.piece.id == lot.piece }
+    }
+  }
+
   if order.customer.is_blank() { return none }
-  Job.of(order.as_made_in(run))
+  job = try Job.of(order.as_made_in(run))
+  spec is_own = is_run_of(run, order.pieces, job.plan, order.losses)
+  prove every at, own in job.order.pieces {
+    if is_own { is_as_started(job.batches[at], run) }
+  } by {
+    if is_own and order.pieces.first_where(it => it.id == own.id) is some(piece) {
+      prove run.share_of(piece) == own
+      prove every other in order.pieces { other.id != piece.id or other == piece }
+      prove routes.is_batch_for(job.batches[at], own, job.plan, order.losses)
+      draws_as_started(job.batches[at], piece, run, order.pieces, job.plan, order.losses)
+    }
+  }
+
+  prove every lot in run.lots {
+    if is_own {
+      any own in job.order.pieces { own.id == lot.piece }
+    }
+  }
+
+  job
+}
+
+spec fn is_as_started(batch: Batch, run: Run) -> Bool {
+  run.lot_of(batch.piece.id) is some(lot)
+    and batch.counts[0] == lot.blanks
+    and batch.piece.quantity == lot.quantity
+}
+
+// Only one number of blanks is the fewest for a quantity.
+proof fn draws_as_started(
+  batch: Batch,
+  piece: Piece,
+  run: Run,
+  pieces: [Piece],
+  plan: [Firing],
+  losses: Losses,
+) {
+  require is_run_of(run, pieces, plan, losses)
+  require every other in pieces { other.id != piece.id or other == piece }
+  require run.share_of(piece) == batch.piece
+    and routes.is_batch_for(batch, batch.piece, plan, losses)
+  claim is_as_started(batch, run)
+
+  routes.route_goes_by_layers(piece, batch.piece, plan, plan.size)
+  prove routes.losses_on_route(piece, plan, losses)
+    == routes.losses_on_route(batch.piece, plan, losses)
+  prove run.lot_of(piece.id) is some(lot) and shop_requests.is_lot_of(lot, piece, plan, losses)
 }
 
 // Those of these layers that some piece of the job has, in the same order.

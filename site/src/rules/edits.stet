@@ -4,12 +4,13 @@ import time
 import ./breakage { Loss, Quantity }
 import ./layers { LayerEdit, Wish }
 import ./materials { Material }
-import ./orders { LossKind, Order, PieceEdit }
+import ./orders { LossKind, Order, Piece, PieceEdit }
 import ./pairs { Pair }
-import ./possible_runs { has_possible_runs }
+import ./possible_runs
 import ./remedies { Remedy }
 import ./requests { is_answer }
 import ./runs { RunEdit }
+import ./shop_requests { are_possible }
 
 pub type Edit =
   | customer(Text)
@@ -33,7 +34,7 @@ pub type Edit =
 pub fn Edit.apply(self, edit order: Order) {
   claim is_answer(self, old order, order)
   claim if old order.has_usable_ids() { order.has_usable_ids() }
-  claim if has_possible_runs(old order) { has_possible_runs(order) }
+  claim if are_possible(old order.runs, old order) { are_possible(order.runs, order) }
 
   // Work on the rest of the order never brings back a limit that the clerk has corrected.
   claim if self is not (:layer(_, _) | :remedy(:substitute(_, _) | :swap_ends(_))) {
@@ -62,6 +63,28 @@ pub fn Edit.apply(self, edit order: Order) {
     }
   }
 
+  // While a run lasts, so does all that its firings and its card are worked out from.
+  claim if old order.runs.size > 0 {
+    (order.layers, order.kept_clear, order.losses)
+        == old (order.layers, order.kept_clear, order.losses)
+      and order.pieces.size == old order.pieces.size
+      and every at, was in old order.pieces {
+        order.pieces[at] == Piece { ..was, quantity: order.pieces[at].quantity }
+      }
+  }
+
+  // A run keeps its pieces and their blanks, unless it's cancelled whole.
+  claim every at, was in old order.runs {
+    if at >= order.runs.size {
+      self == :run(at + 1, :cancel)
+    } else {
+      order.runs[at].lots.size == was.lots.size and every which, lot in order.runs[at].lots {
+        (lot.piece, lot.quantity, lot.blanks)
+          == (was.lots[which].piece, was.lots[which].quantity, was.lots[which].blanks)
+      }
+    }
+  }
+
   if order.is_sent() and not @is_allowed_once_sent() { return }
   match self {
     :customer(name) => order.customer = name
@@ -81,6 +104,10 @@ pub fn Edit.apply(self, edit order: Order) {
     :remove_piece(id) => order.remove_piece(id)
     :remedy(remedy) => remedy.apply(edit order)
     :run(number, change) => order.runs = change.applied(number, order)
+  }
+
+  proof if are_possible(old order.runs, old order) and order.is_sent() {
+    possible_runs.stay_possible(order.runs, old order, order)
   }
 }
 

@@ -56,7 +56,8 @@ fn stacking(chain: [Layer]) -> Text {
 pub fn count_rule(lot: Lot, at: Size, was_cleared: Bool) -> Text {
   if was_cleared { return "Only the last count can be cleared." }
   match lot.range_at(at) {
-    some((least, most)) => "Enter a whole number, from {least.with_commas()} to {most.with_commas()}."
+    some((least, most)) =>
+      "Enter a whole number, from {least.with_commas()} to {most.with_commas()}."
     none if lot.is_ended() => "None of them are left in this run."
     none => "Enter the count before it first."
   }

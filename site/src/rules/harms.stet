@@ -1,9 +1,13 @@
 // What must never happen to a job, in the terms of those who would suffer it. These go by the
 // figures that are printed on the papers, and use none of the definitions in soundness.stet.
+import ./breakage { left_after }
+import ./firings { Firing }
 import ./jobs { Job }
 import ./orders { Order }
 import ./pairs
 import ./routes
+import ./runs { Run }
+import ./shop_requests { expected_of, is_started }
 
 // The gilder never opens the kiln to find that a later firing has burnt an earlier layer.
 pub proof fn no_layer_is_burnt(job: Job) {
@@ -90,5 +94,19 @@ pub proof fn no_pair_is_contradicted(order: Order) {
 pub proof fn nothing_sparks(job: Job) {
   claim if job.order.wishes.has(:microwave) {
     every layer in job.order.layers { not layer.material.has_metal }
+  }
+}
+
+// Once a run has been started, no piece is expected short, and the works hasn't drawn one blank
+// more than it needed for that. edits.stet claims `is_started` of every start.
+pub proof fn no_run_is_short_or_wasteful(was: Order, now: [Run], number: Int, plan: [Firing]) {
+  require is_started(was, now, number) and now.size > was.runs.size
+  require firings.schedule(was.layers) is some(own) and own == plan
+  claim every piece in was.pieces { expected_of(piece, now, plan, was.losses) >= piece.quantity }
+  claim every piece in was.pieces {
+    if now[now.size - 1].lot_of(piece.id) is some(lot) {
+      with_one_fewer = left_after(lot.blanks - 1, routes.losses_on_route(piece, plan, was.losses))
+      expected_of(piece, was.runs, plan, was.losses) + with_one_fewer < piece.quantity
+    }
   }
 }

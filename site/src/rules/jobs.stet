@@ -52,6 +52,12 @@ pub fn stages_for(piece: Piece, plan: [Firing]) -> List<Stage> {
   stages
 }
 
+pub fn losses_for(piece: Piece, plan: [Firing], losses: Losses) -> List<Loss> {
+  claim result == routes.losses_on_route(piece, plan, losses)
+
+  stages_for(piece, plan).map(stage => stage.loss(plan, losses))
+}
+
 // One shape's way through the shop. `counts` has the number that go into each stage, and then the
 // number that are delivered.
 pub data Batch { piece: Piece, stages: List<Stage>, counts: List<Quantity> }

@@ -1,22 +1,28 @@
-// Which runs and counts an order could have come by. A file or a saved book with others is refused,
-// and edits.stet claims that no edit makes them. Lot's own claims cover how its counts fall.
+// Finds out whether an order could have come by its runs and counts. A file or a saved book with
+// others is refused. Run's and Lot's own claims cover a repeated piece, and how counts fall.
+import ./breakage { remaining }
 import ./firings { Firing }
 import ./jobs
 import ./lots { Lot }
 import ./names
-import ./orders { Order, Piece }
+import ./orders { Losses, Order, Piece }
+import ./routes
 import ./runs { Run }
+import ./shop_requests { are_possible, could_be_sent, is_lot_of, is_run_of }
 
 pub fn has_possible_runs(order: Order) -> Bool {
+  claim result == are_possible(order.runs, order)
+
   first = order.runs.first() else return true
   plan = firings.schedule(order.layers) else return false
-  could_be_sent(order)
-    and order.pieces.all(piece => first.lot_of(piece.id) is not none)
-    and order.runs.all(run => is_possible(run, order, plan))
+  has_sound_pattern(order)
+    and order.pieces.all(piece => first.lots.any(lot => lot.piece == piece.id))
+    and order.runs.all(run => run_fits(run, order.pieces, plan, order.losses))
 }
 
-// The customer's name and the quantities may have changed since, so a problem with those is let by.
-pub fn could_be_sent(order: Order) -> Bool {
+fn has_sound_pattern(order: Order) -> Bool {
+  claim result == could_be_sent(order)
+
   not order.layers.is_empty()
     and order.wishes.all(wish => order.layers.all(layer => layer.suits(wish)))
     and order.layers.all(layer => layer.motif != :cypher or not layer.lettering.is_blank())
@@ -26,19 +32,51 @@ pub fn could_be_sent(order: Order) -> Bool {
     and names.repeated(order.piece_titles()).is_empty()
 }
 
-// It has some of the order's pieces, once each.
-pub fn is_possible(run: Run, order: Order, plan: [Firing]) -> Bool {
+fn run_fits(run: Run, pieces: [Piece], plan: [Firing], losses: Losses) -> Bool {
+  claim result == is_run_of(run, pieces, plan, losses)
+
   not run.lots.is_empty()
-    and (every later in 0..run.lots.size {
-      every earlier in 0..later { run.lots[earlier].piece != run.lots[later].piece }
-    })
-    and run.lots.all(lot => order.pieces.any(piece => fits(lot, piece, order, plan)))
+    and run.lots.all(lot => pieces.any(piece => lot_fits(lot, piece, plan, losses)))
 }
 
-// It has the blanks that it was to deliver its quantity from, and no more counts than stages.
-pub fn fits(lot: Lot, piece: Piece, order: Order, plan: [Firing]) -> Bool {
-  lot.piece == piece.id
-    and jobs.batch_for(Piece { ..piece, quantity: lot.quantity }, plan, order.losses) is some(batch)
-    and batch.blanks() == lot.blanks
-    and lot.counts.size <= batch.stages.size
+fn lot_fits(lot: Lot, piece: Piece, plan: [Firing], losses: Losses) -> Bool {
+  claim result == is_lot_of(lot, piece, plan, losses)
+
+  if lot.piece != piece.id { return false }
+  on_route = jobs.losses_for(piece, plan, losses)
+  lot.counts.size <= on_route.size
+    and remaining(lot.blanks - 1, on_route) < lot.quantity <= remaining(lot.blanks, on_route)
+}
+
+// Whether runs are possible rests only on the parts of an order that they fix.
+pub proof fn stay_possible(runs: [Run], was: Order, now: Order) {
+  require are_possible(runs, was)
+  require now.layers == was.layers and now.wishes == was.wishes and now.losses == was.losses
+  require now.pieces.size == was.pieces.size
+  require every at, piece in now.pieces {
+    piece == Piece { ..was.pieces[at], quantity: piece.quantity }
+  }
+
+  claim are_possible(runs, now)
+
+  if runs.size > 0 and firings.schedule(was.layers) is some(plan) {
+    prove now.piece_titles() == was.piece_titles()
+    prove could_be_sent(now)
+    prove every at, piece in was.pieces {
+      routes.route(piece, plan) == routes.route(now.pieces[at], plan)
+    } by {
+      routes.route_goes_by_layers(piece, now.pieces[at], plan, plan.size)
+    }
+
+    prove every run in runs {
+      every lot in run.lots {
+        every at, piece in was.pieces {
+          is_lot_of(lot, piece, plan, was.losses)
+            == is_lot_of(lot, now.pieces[at], plan, now.losses)
+        }
+      }
+    }
+
+    prove every run in runs { is_run_of(run, now.pieces, plan, now.losses) }
+  }
 }

@@ -23,6 +23,14 @@ pub spec fn firings_of(piece: Piece, plan: [Firing], count: Int) -> List<Stage> 
   if is_in { earlier + [Stage.firing(count - 1)] } else { earlier }
 }
 
+// A piece's quantity has no bearing on its firings.
+pub proof fn route_goes_by_layers(one: Piece, other: Piece, plan: [Firing], count: Int) {
+  require one.without == other.without
+  claim firings_of(one, plan, count) == firings_of(other, plan, count)
+
+  if count > 0 { route_goes_by_layers(one, other, plan, count - 1) }
+}
+
 pub spec fn is_in_turn(stages: [Stage]) -> Bool {
   every later in 0..stages.size {
     every earlier in 0..later { comes_before(stages[earlier], stages[later]) }

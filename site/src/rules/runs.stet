@@ -1,15 +1,25 @@
 // The runs that an order is made in. The first has every piece, and each later one makes up those
 // that were short. A run has no plan of its own, since its order's is fixed while it has any run.
+import json { Json }
 import ./breakage { Quantity }
 import ./firings { Firing }
 import ./jobs { Stage }
 import ./lots { Lot }
 import ./orders { Order, Piece }
 import ./problems
-import ./shop_requests { is_cancelled, is_counted, is_started, makes_up }
+import ./readiness { can_be_made, is_complete }
+import ./shop_requests {
+  expected_of, are_possible, is_cancelled, is_counted, is_lot_of, is_run_of, is_started, makes_up,
+}
 import ./standings
 
-pub data Run { lots: List<Lot> }
+pub type Run { pub readonly lots: List<Lot> }
+  // allow(slow-guard): a run has no more lots than its order has pieces, which are tested the same way.
+  claim every later in 0..@lots.size {
+    every earlier in 0..later { @lots[earlier].piece != @lots[later].piece }
+  }
+
+pub Run is Json
 
 pub fn Run.lot_of(self, piece: Int) -> Lot? { @lots.first_where(lot => lot.piece == piece) }
 
@@ -35,16 +45,41 @@ pub fn RunEdit.applied(self, number: Int, order: Order) -> List<Run> {
 // Before the first run, every piece is short of its whole quantity.
 fn started(order: Order, number: Int) -> List<Run> {
   claim is_started(order, result, number)
+  claim if are_possible(order.runs, order) { are_possible(result, order) }
 
   if number != order.runs.size + 1 or not problems.find(order).is_empty() { return order.runs }
   plan = firings.schedule(order.layers) else panic("an order with no problems has a plan")
-  lots = order.pieces.filter_map(piece => lot_for(piece, order, plan))
+  var lots = List<Lot>()
+  for at, piece in order.pieces {
+    invariant every lot in lots {
+      any done in order.pieces[..at] { is_lot_of(lot, done, plan, order.losses) }
+    }
+
+    invariant every later in 0..lots.size {
+      every earlier in 0..later { lots[earlier].piece != lots[later].piece }
+    }
+
+    invariant every done in order.pieces[..at] {
+      makes_up(lots.first_where(lot => lot.piece == done.id), done, order, plan)
+    }
+
+    if lot_for(piece, order, plan) is some(lot) { lots.push(lot) }
+  }
+
+  prove can_be_made(order) and is_complete(order)
+  prove every piece in order.pieces { makes_up(Run { lots }.lot_of(piece.id), piece, order, plan) }
+  prove lots.is_empty() == every piece in order.pieces {
+    expected_of(piece, order.runs, plan, order.losses) >= piece.quantity
+  }
+
+  prove lots.is_empty() or is_run_of(Run { lots }, order.pieces, plan, order.losses)
   if lots.is_empty() { order.runs } else { order.runs + [Run { lots }] }
 }
 
 // Returns none if the piece isn't short.
 fn lot_for(piece: Piece, order: Order, plan: [Firing]) -> Lot? {
   claim makes_up(result, piece, order, plan)
+  claim if result is some(lot) { is_lot_of(lot, piece, plan, order.losses) }
 
   short = try Quantity.of(standings.of(piece, order, plan).short())
   batch = jobs.batch_for(Piece { ..piece, quantity: short }, plan, order.losses)
@@ -59,12 +94,14 @@ pub fn can_cancel(order: Order, number: Int) -> Bool {
 
 fn cancelled(order: Order, number: Int) -> List<Run> {
   claim is_cancelled(order, result, number)
+  claim if are_possible(order.runs, order) { are_possible(result, order) }
 
   if can_cancel(order, number) { order.runs[..number - 1] } else { order.runs }
 }
 
 fn counted(order: Order, number: Int, piece_id: Int, stage: Stage, good: Int?) -> List<Run> {
   claim is_counted(order, result, number, piece_id, stage, good)
+  claim if are_possible(order.runs, order) { are_possible(result, order) }
 
   var runs = copy order.runs
   if number < 1 or number > runs.size { return runs }

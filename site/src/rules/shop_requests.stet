@@ -1,29 +1,32 @@
-// What's asked of an order's runs. These definitions never run. runs.stet and standings.stet prove
-// that they meet them.
-import ./breakage { left_after }
+// What's asked of an order's runs. These definitions never run. runs.stet, standings.stet and
+// possible_runs.stet prove that they meet them.
+import ./breakage { Loss, left_after }
 import ./firings { Firing }
 import ./jobs { Stage }
 import ./lots { Lot, is_entered }
 import ./orders { Losses, Order, Piece }
-import ./readiness { can_be_made, is_complete }
+import ./readiness { can_be_made, has_clear_names, is_complete, meets_wishes }
 import ./routes { losses_on_route, route }
 import ./runs { Run }
 
-// In each run, it's the last count or the blanks, less the loss of each stage still to come.
 pub spec fn expected_of(piece: Piece, runs: [Run], plan: [Firing], losses: Losses) -> Int {
-  to_come = losses_on_route(piece, plan, losses)
-  runs.sum(run => match run.lot_of(piece.id) {
-    some(lot) => left_after(lot.counts.last() else lot.blanks, to_come[lot.counts.size..])
-    none => 0
-  })
+  runs.sum(run => expected_in(run.lot_of(piece.id), losses_on_route(piece, plan, losses)))
+}
+
+// It's the last count or the blanks, less the loss of each stage still to come.
+pub spec fn expected_in(share: Lot?, losses: [Loss]) -> Int {
+  lot = share else return 0
+  left_after(lot.counts.last() else lot.blanks, losses[min(lot.counts.size, losses.size)..])
+}
+
+pub spec fn packed_of(piece: Piece, runs: [Run], plan: [Firing]) -> Int {
+  runs.sum(run => packed_in(run.lot_of(piece.id), route(piece, plan)))
 }
 
 // Inspection is the last stage of every route.
-pub spec fn packed_of(piece: Piece, runs: [Run], plan: [Firing]) -> Int {
-  runs.sum(run => match run.lot_of(piece.id) {
-    some(lot) => lot.counts.get(route(piece, plan).size - 1) else 0
-    none => 0
-  })
+pub spec fn packed_in(share: Lot?, stages: [Stage]) -> Int {
+  lot = share else return 0
+  lot.counts.get(stages.size - 1) else 0
 }
 
 // The next run starts just when the order has no problem and some piece is short.
@@ -84,4 +87,42 @@ pub spec fn place_of(order: Order, piece_id: Int, stage: Stage) -> Int? {
   piece = order.pieces.first_where(it => it.id == piece_id) else return none
   plan = firings.schedule(order.layers) else return none
   route(piece, plan).find(stage)
+}
+
+// The order could have come by these runs. The first has every piece.
+pub spec fn are_possible(runs: [Run], order: Order) -> Bool {
+  first = runs.first() else return true
+  plan = firings.schedule(order.layers) else return false
+  could_be_sent(order)
+    and (every piece in order.pieces {
+      any lot in first.lots { lot.piece == piece.id }
+    })
+    and every run in runs { is_run_of(run, order.pieces, plan, order.losses) }
+}
+
+// The customer's name and the quantities may have changed since, so a problem with those is let by.
+pub spec fn could_be_sent(order: Order) -> Bool {
+  meets_wishes(order)
+    and has_clear_names(order)
+    and order.layers.size > 0
+    and (every piece in order.pieces { not piece.name.is_blank() })
+    and (every layer in order.layers { layer.motif != :cypher or not layer.lettering.is_blank() })
+    and every layer in order.layers {
+      any piece in order.pieces { not piece.without.has(layer.id) }
+    }
+}
+
+// It has some of these pieces, and no other.
+pub spec fn is_run_of(run: Run, pieces: [Piece], plan: [Firing], losses: Losses) -> Bool {
+  run.lots.size > 0 and every lot in run.lots {
+    any piece in pieces { is_lot_of(lot, piece, plan, losses) }
+  }
+}
+
+// It has the fewest blanks for what it was to deliver, and no more counts than stages.
+pub spec fn is_lot_of(lot: Lot, piece: Piece, plan: [Firing], losses: Losses) -> Bool {
+  on_route = losses_on_route(piece, plan, losses)
+  lot.piece == piece.id
+    and lot.counts.size <= on_route.size
+    and left_after(lot.blanks - 1, on_route) < lot.quantity <= left_after(lot.blanks, on_route)
 }

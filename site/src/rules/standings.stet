@@ -13,13 +13,19 @@ pub fn Standing.spare(self) -> Int { max(0, @expected - @piece.quantity) }
 pub fn of(piece: Piece, order: Order, plan: [Firing]) -> Standing {
   claim result.piece == piece
     and result.expected == expected_of(piece, order.runs, plan, order.losses)
+  claim result.expected >= 0
   claim result.packed == packed_of(piece, order.runs, plan)
 
-  losses = jobs.stages_for(piece, plan).map(stage => stage.loss(plan, order.losses))
-  lots = order.runs.filter_map(run => run.lot_of(piece.id))
-  Standing {
-    piece,
-    expected: lots.sum(lot => lot.expected(losses)),
-    packed: lots.sum(lot => lot.counts.get(losses.size - 1) else 0),
+  losses = jobs.losses_for(piece, plan, order.losses)
+  var expected = 0, packed = 0
+  for at, run in order.runs {
+    invariant expected == expected_of(piece, order.runs[..at], plan, order.losses)
+    invariant packed == packed_of(piece, order.runs[..at], plan)
+
+    lot = run.lot_of(piece.id) else continue
+    expected += lot.expected(losses)
+    packed += lot.counts.get(losses.size - 1) else 0
   }
+
+  Standing { piece, expected, packed }
 }

@@ -10,7 +10,9 @@ const tour: List<(Int, Text)> = [
 
 pub view ExampleNote(showing: Int) {
   <p class="example">
-    <span>"This order is an example" if desk.is_sent { "." } else { ", so change whatever you like." }</span>
+    <span>
+      "This order is an example" if desk.is_sent { "." } else { ", so change whatever you like." }
+    </span>
     for (number, label) in tour key number {
       if number == showing or not desk.orders.any(order => order.number == number) { continue }
       <button class="link" on.click={desk.open(number)}>"See {label}"</button>

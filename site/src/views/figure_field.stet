@@ -1,5 +1,5 @@
-// A field for a heat, a quantity, a loss or a count. Stet's own fields refuse a bad one with only "This
-// isn't valid.", and leave out the sentence that its type has for it.
+// A field for a heat, a quantity, a loss or a count. Stet's own fields refuse a bad one with only
+// "This isn't valid.", and leave out the sentence that its type has for it.
 import fields { Fields }
 import widgets/toasts
 import ../desk
