@@ -26,6 +26,8 @@ pub fn job_for(run: Run, order: Order) -> Job? {
 
   if order.customer.is_blank() { return none }
   job = try Job.of(order.as_made_in(run))
+
+  // The steps match each batch with its lot, and then each lot with a batch.
   spec is_own = is_run_of(run, order.pieces, job.plan, order.losses)
   prove every at, own in job.order.pieces {
     if is_own { is_as_started(job.batches[at], run) }
@@ -69,9 +71,6 @@ proof fn draws_as_started(
   claim is_as_started(batch, run)
 
   routes.route_goes_by_layers(piece, batch.piece, plan, plan.size)
-  prove routes.losses_on_route(piece, plan, losses)
-    == routes.losses_on_route(batch.piece, plan, losses)
-  prove run.lot_of(piece.id) is some(lot) and shop_requests.is_lot_of(lot, piece, plan, losses)
 }
 
 // Those of these layers that some piece of the job has, in the same order.

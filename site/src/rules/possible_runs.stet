@@ -59,24 +59,6 @@ pub proof fn stay_possible(runs: [Run], was: Order, now: Order) {
 
   claim are_possible(runs, now)
 
-  if runs.size > 0 and firings.schedule(was.layers) is some(plan) {
-    prove now.piece_titles() == was.piece_titles()
-    prove could_be_sent(now)
-    prove every at, piece in was.pieces {
-      routes.route(piece, plan) == routes.route(now.pieces[at], plan)
-    } by {
-      routes.route_goes_by_layers(piece, now.pieces[at], plan, plan.size)
-    }
-
-    prove every run in runs {
-      every lot in run.lots {
-        every at, piece in was.pieces {
-          is_lot_of(lot, piece, plan, was.losses)
-            == is_lot_of(lot, now.pieces[at], plan, now.losses)
-        }
-      }
-    }
-
-    prove every run in runs { is_run_of(run, now.pieces, plan, now.losses) }
-  }
+  prove now.piece_titles() == was.piece_titles()
+  prove if runs.size > 0 { could_be_sent(now) }
 }

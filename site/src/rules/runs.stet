@@ -66,6 +66,7 @@ fn started(order: Order, number: Int) -> List<Run> {
     if lot_for(piece, order, plan) is some(lot) { lots.push(lot) }
   }
 
+  // The steps show that there are lots just when some piece is short, and that they make a run.
   prove can_be_made(order) and is_complete(order)
   prove every piece in order.pieces { makes_up(Run { lots }.lot_of(piece.id), piece, order, plan) }
   prove lots.is_empty() == every piece in order.pieces {
