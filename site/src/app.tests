@@ -1,5 +1,5 @@
 import test_tabs { css, open_tab }
-import ./views/reading { cover, enter, refusals }
+import ./views/reading { count, cover, enter, refusals, sent_tab }
 
 with test_tabs
 
@@ -63,4 +63,12 @@ test "every tooltip is on a control that the keyboard can reach" {
   tab.click("Details of Rosebuds")
   expect tab.count(css("[data-tip]")) > 0
   expect tab.count(css("[data-tip]:not(a[href], button, input, select, textarea)")) == 0
+}
+
+test "random clicking and typing never breaks an order that's in the shop" {
+  set_time_limit(180s)
+  tab = sent_tab()
+  count(tab, 1, "Saucer", [("sorting", 20)])
+  tab.click("Start a make-up run")
+  tab.run_random_steps(60)
 }

@@ -1,7 +1,7 @@
 import json
 import test_tabs { BrowserTab, css, open_tab }
 import ../rules/books { Book }
-import ./reading { choose_for, copy_by_file, cover, enter, firings_shown, rows_of }
+import ./reading { choose_for, copy_by_file, count, cover, enter, firings_shown, rows_of, sent_tab }
 
 with test_tabs
 
@@ -233,4 +233,18 @@ test "every book that couldn't be read is on offer, however and whenever that ha
   if tab.count(css(".unread")) > 0 { tab.click(css(".unread button")) }
   expect tab.downloads().map(file => file.text())
     == if lost.is_empty() { [] } else { [lost.join("\n")] }
+}
+
+test "a file or a book with an impossible count is refused whole" {
+  tab = sent_tab()
+  count(tab, 1, "Saucer", [("sorting", 28)])
+  choose_for(tab, 1001, "Save to a file")
+  (sound, broken) = (`"counts":[28]`, each(`"counts":[30]`, `"counts":[9,9,9,9,9]`))
+  file = tab.downloads()[0].text().replace(sound, broken)
+  tab.add_file("order.json", "application/json", file.bytes)
+  tab.type(css("input[type=file]"), "order.json")
+  expect tab.is_visible("order.json isn't an order that was saved from this page.")
+  tab.store(:local, "order book", (tab.stored(:local, "order book") else "").replace(sound, broken))
+  tab.reload()
+  expect tab.is_visible("The saved order book couldn't be read, so these are the examples.")
 }
