@@ -27,7 +27,7 @@ nav :global([role=tab][aria-selected=true]) { border-color: var(--gilt); color: 
   .top-bar { position: sticky; z-index: 5; top: 0; }
 }
 
-@media (width < 60rem) {
+@media (width < 64rem) {
   .top-bar { column-gap: .5rem; }
   nav { order: 1; width: 100%; }
 }
