@@ -140,3 +140,14 @@ test "only the chosen run's card is printed, and it fits a phone however many ru
   tab.set_printing(true)
   expect tab.is_visible("Route card No. 1001, run 2") and not tab.is_visible("Run 1")
 }
+
+test "a plain piece is made up with no firing at all" {
+  tab = open_tab("/")
+  for layer in ["Mazarine ground", "Gold scrolls", "Gold lines"] { tab.click("{layer} on Saucer") }
+  tab.click("Shop")
+  tab.click("Send to the shop")
+  count(tab, 1, "Saucer", [("sorting", 25), ("inspection", 23)])
+  make_up(tab)
+  expect tab.texts(css(".step h3")) == ["Draw and sort the blanks", "Inspect and pack"]
+  expect rows_of(tab, ".counts") == ["Saucer | 3 | 2 (−1) | 1 (−1)"]
+}

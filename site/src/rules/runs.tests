@@ -68,3 +68,17 @@ test "a sent order keeps its layers, ticks, wishes and losses" (asked: List<Edit
   expect now.pieces.map(it => Piece { ..it, quantity: 1 })
     == was.pieces.map(it => Piece { ..it, quantity: 1 })
 }
+
+test "a run of a million blanks that's lost whole is made up with a million more" {
+  order = after([
+    Edit.loss(:sorting, 50),
+    :loss(:hard_firing, 0),
+    :loss(:enamel_firing, 0),
+    :loss(:inspection, 0),
+    :piece(1, :quantity(500_000)),
+    send,
+    :run(1, :count(1, :sorting, 0)),
+    :run(2, :start),
+  ])
+  expect blanks(order)[0][0] == (1, 1_000_000) and blanks(order)[1] == [(1, 1_000_000)]
+}

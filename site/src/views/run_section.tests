@@ -1,6 +1,6 @@
 import test_tabs { BrowserTab, css, open_tab, wait }
 import ./reading {
-  blanks_in, choose_for, copy_by_file, count, enter, refusals, rows_of, sent_tab, standings,
+  blanks_in, choose_for, copy_by_file, count, cover, enter, refusals, rows_of, sent_tab, standings,
   state_in_book,
 }
 
@@ -164,4 +164,16 @@ test "a count for a run that another tab has cancelled is refused aloud" {
   _ = behind_the_back_of(tab, other => other.click("Cancel run 1"))
   enter(tab, sorted, "55")
   expect refusals(tab) == ["{sorted} wasn't entered, since that run has been cancelled."]
+}
+
+test "a long route's counts stay within the page, and its last can be reached" {
+  tab = open_tab("/")
+  cover(tab, "Gold scrolls", "Rosebuds")
+  cover(tab, "Gold lines", "Gold scrolls")
+  tab.click("Shop")
+  tab.click("Send to the shop")
+  tab.resize(800, 700)
+  tab.focus("Saucer out of inspection in run 1")
+  expect not tab.overflows_horizontally(css("html"))
+  expect tab.bounding_box("Saucer out of inspection in run 1").x < 800.0
 }
