@@ -9,12 +9,12 @@ import ./orders { Order, Piece }
 import ./problems
 import ./readiness { can_be_made, is_complete }
 import ./shop_requests {
-  expected_of, are_possible, is_cancelled, is_counted, is_lot_of, is_run_of, is_started, makes_up,
+  are_possible, expected_of, is_cancelled, is_counted, is_lot_of, is_run_of, is_started, makes_up,
 }
 import ./standings
 
 pub type Run { pub readonly lots: List<Lot> }
-  // allow(slow-guard): a run has no more lots than its order has pieces, which are tested the same way.
+  // allow(slow-guard): a run has a lot for each piece at most, and those are tested the same way.
   claim every later in 0..@lots.size {
     every earlier in 0..later { @lots[earlier].piece != @lots[later].piece }
   }

@@ -42,7 +42,8 @@ pub view LossesSection(losses: Losses, review: Review) {
       <CountTable stages={stages_of(plan)} batches={review.batches}/>
       if desk.is_sent {
         <p class="muted">
-          "That's what these quantities would take from the start. The Shop sheet has each run's own blanks."
+          "That's what these quantities would take from the start. "
+          "The Shop sheet has each run's own blanks."
         </p>
       }
     } else {

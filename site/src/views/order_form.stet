@@ -11,9 +11,9 @@ pub view OrderForm() {
   if desk.order.is_example { <ExampleNote showing={desk.order.number}/> }
   if desk.is_sent {
     <p class="alert primary fixed">
-      "This order is in the shop, so its wishes, layers, pieces and losses are fixed: every run has "
-      "to be fired like the first. You can still change the customer, pattern name, date, notes and "
-      "quantities. To free the rest, cancel its runs on the Shop sheet."
+      "This order is in the shop, so its wishes, layers, pieces and losses are fixed: every run "
+      "has to be fired like the first. You can still change the customer, pattern name, date, "
+      "notes and quantities. To free the rest, cancel its runs on the Shop sheet."
     </p>
   }
   <div class="order-form" class.sent={desk.is_sent}>
