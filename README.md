@@ -3,7 +3,8 @@
 A pottery's order form for decorated dinner services. It groups colours, transfers and gilding into
 kiln firings, catches a layer that a later, hotter firing would ruin, and works backward through the
 expected breakage to the blanks that are needed. It prints a confirmation for the customer and a
-route card for the decorating shop.
+route card for the decorating shop. Then it follows the order through the shop, and makes up what
+breaks.
 
 It's a web page with no server, written in Stet. Stet's pages are experimental, and this one has
 only been tried in Chromium.
@@ -24,13 +25,16 @@ It opens on an example, with links to two more that have something wrong with th
 4. Watch the plate and the firing plan. If the order can't be made, the form says why, and usually
    offers changes that would mend it. **Keep A clear of B** takes that covering away, and lists the
    two under the layers as a pair that mustn't overlap.
-5. Print the **Confirmation** and the **Route card**. Neither is issued while there's a problem.
+5. Print the **Confirmation** and the **Route card**. Until the order is sent, neither is issued
+   while there's a problem. The card has a box to write in for each piece at each stage.
+6. On the **Shop** sheet, send the order, and enter the counts as they come back.
 
 Orders are saved in the browser as you go. A figure is saved when you press Enter or leave its
 field, and a piece when you press **Add piece**. The browser asks before a reload would lose either.
 A piece that's only typed stays in the form until another order is opened. While it has a name, a
-warning above each paper says that it isn't added. That isn't printed, and doesn't hold the papers
-back. If saving fails, a warning stays until it works again, and the papers can still be printed.
+warning above each paper and the Shop sheet says that it isn't added. That isn't printed, and holds
+nothing back. If saving fails, a warning stays until it works again, and the papers can still be
+printed.
 
 The **Order book** opens, repeats and deletes orders, and saves one to a file or opens one from a
 file. A repeat starts with no "Wanted by", and an order from a file keeps its date. If the saved
@@ -69,8 +73,8 @@ The **Shop** sheet follows an order from its blanks to its packing.
 ### Proved
 
 These are proved, for every order. In site/src/rules, what's asked is written out in soundness.stet,
-routes.stet, readiness.stet and requests.stet, and the claims are on the code that has to meet it.
-harms.stet says the main ones again in other terms.
+routes.stet, readiness.stet, requests.stet and shop_requests.stet, and the claims are on the code
+that has to meet it. harms.stet says the main ones again in other terms.
 
 The firings:
 
@@ -99,7 +103,8 @@ The papers:
   two layers or two pieces have one name, every layer is on some piece, and nothing is missing: the
   customer, a layer, a piece, a piece's name or a cypher's letters. Which names count as the same is
   only tested, as is naming the right problem when it isn't about the firings.
-- **The papers are given the same firings and counts as the form.**
+- **The papers are given the same firings and counts as the form,** until the order is sent.
+  Then each card has its run's counts.
 - **A piece counts as microwave safe only if none of its materials has metal,** which all gilding
   but mica gold does, and as dishwasher safe only if each of its layers is marked so. The advice on
   care calls the whole service safe just when every layer is.
@@ -111,9 +116,27 @@ Layers that are kept clear:
   removed, or one is said to cover the other, by hand or by a remedy. Dropping it brings no covering
   back.
 - **Both papers are given a pair just while some piece has both layers,** and the route card is
-  given it for each of the two. Putting that into words is only tested.
+  given it for each of the two. A run's card goes by that run's pieces. Putting that into words is
+  only tested.
 
-Changing an order:
+Runs:
+
+- **Starting a run leaves no piece expected short, and one blank fewer of any piece in it would.**
+  It starts just when it's the next, the order has no problem and some piece is short, and it has
+  just the short pieces.
+- **While an order has a run, no edit changes its layers, pairs, ticks, wishes or losses, or which
+  pieces it has,** from any tab. A run keeps its pieces and blanks until it's cancelled whole, which
+  only the latest can be, while it has no counts. That Undo takes one back whole is only tested.
+- **Within a run, a piece's count never rises from one stage to the next,** and none follows a 0. A
+  count is taken just when the rules above allow it, and changes no other piece or run.
+- **What's expected and packed, and the book's three states for a sent order,** are as given above.
+  The figures in the Short and Spare columns are only tested.
+- **A run's card is given the order's own firings, and just that run's pieces and blanks,** whatever
+  the quantities have become. It's given a layer or a stage just if one of those pieces has it. That
+  each run gets a card, and that it prints no more than it's given, are only tested.
+- **No edit makes runs or counts that a file or a book would be refused for.**
+
+Changing an order, in the parts that no run has fixed:
 
 - **No two layers or two pieces have one id, and nothing names a layer that isn't there,** whatever
   edits, remedies and Undo have been through.
@@ -131,8 +154,8 @@ Changing an order:
   clerk has said yes to a question. That it's the one that was asked about, and that nothing puts
   another book in its place, are only tested.
 - **A file gives back the order that was saved in it,** and that's entered under a new number with
-  the same details, notes, layers, pairs, pieces, wishes and losses. That leaves out an order whose
-  ids were put beyond 0 to 4,294,967,295 by editing the browser's storage.
+  the same details, notes, layers, pairs, pieces, wishes, losses and runs. That leaves out an order
+  whose ids were put beyond 0 to 4,294,967,295 by editing the browser's storage.
 
 The proofs stop at the views and at the browser's storage. They don't cover a call that panics, and
 the one about deleting relies on Stet's experimental model of a page.
@@ -142,22 +165,27 @@ the one about deleting relies on Stet's experimental model of a page.
 - A file or a saved book is tested against the rules on ids, pairs, order numbers and the ranges of
   its figures as it's read, and is refused whole if it breaks one. A field that's been cut out by
   hand gets its default, if it has one, so a layer with no material becomes an enamel. A book or a
-  file from before there were pairs opens with none.
-- A heat, a quantity or a loss is tested against its range as it's entered. If it's refused, the old
-  one stays, and a message for that figure says so until it's mended or dismissed, or the page is
-  reloaded.
+  file from before there were pairs or runs opens with none.
+- So are its runs. Run 1 has every piece, and each later run has some, once each. Their blanks are
+  the fewest for what they were to deliver, their counts keep the rules and fit the route, and the
+  order has no problem but with its customer or a quantity.
+- A heat, a quantity, a loss or a count is tested against its range as it's entered. If it's
+  refused, the old one stays, and a message for that figure says so until it's mended or dismissed,
+  or the page is reloaded.
 
 ### Only tested
 
 - That each control asks for the edit that its label says, that the form and the papers show the
-  results above, and that only an order that has been passed gets papers. Page tests read back the
-  firings, the charts, the counts and both papers. site/src/clerk.tests also plays random sessions,
-  and judges the printed route card by the brief alone. site/src/pairs.tests plays others, and
-  checks what both papers say about pairs.
+  results above, and that only an order that has been passed or sent gets papers. Page tests read
+  back the firings, the charts, the counts and both papers. site/src/clerk.tests also plays random
+  sessions, and judges the printed route card by the brief alone. site/src/pairs.tests plays others,
+  and checks what both papers say about pairs. site/src/shop_sessions.tests plays the Shop sheet in
+  two tabs, against a plain model.
+- That the form shows as fixed just what a run fixes.
 - Which remedies are suggested, that they help, and that a press takes only the one that it's on.
 - That a list of names on the papers can be read in only one way.
 - That a piece which is only typed is kept, is warned of, and never passes to another order.
-- That a repeat has no date, and keeps all the rest.
+- That a repeat has no date and no runs, and keeps all the rest.
 - Undo's steps, saving, the warnings about what isn't saved, a tab that has missed another's
   changes, the date of issue, and the phone and print layouts.
 
@@ -176,6 +204,20 @@ These four have limits that the owner has accepted:
 - **Order numbers belong to one book.** Each browser counts from 1004, and does so again if its book
   can't be read. So orders in two books can have one number, and an order that's opened from a file
   no longer has the number on its signed confirmation.
+
+About runs:
+
+- A sent order can still come to have a problem, with its customer or a quantity. It then goes on
+  taking counts. A missing customer holds back every paper, since each names one. A quantity that
+  would take too many blanks holds back the confirmation, but not a started run's card, which no
+  quantity may change. That's the one time that an order with a problem gets a paper.
+- A count can be corrected to 0 if the next is 0. The run then ends there, so that next count goes.
+- A card that's printed again has the customer, pattern name, date and notes as they now stand, and
+  its boxes are empty.
+- The form goes on showing the blanks that its quantities would take from the start, and says so.
+- A run is known by its number. So if another tab cancels run 2 and starts it afresh, a count or a
+  cancelling from a tab that missed that goes to the new run 2.
+- A piece that's only typed doesn't stop the order from being sent. It can then only be cleared.
 
 The rest:
 
@@ -209,7 +251,12 @@ The rest:
 site/src/rules has the rules, with no vars or views. site/src/desk.stet has the state, and
 site/src/views has the views, with their styles and their page tests. A control changes an order by
 passing an `Edit` to `desk.change`. So a new control needs a case in edits.stet, and if it changes
-anything that's proved to stay, a line in requests.stet.
+anything that's proved to stay, a line in requests.stet. A new edit is refused for a sent order,
+unless both files allow it.
+
+A run saves its blanks and counts, but its firings are worked out afresh from the fixed layers. So a
+change to how firings are planned, or losses charged, would have to keep the old way for orders that
+have runs. Otherwise their cards would change, and their book might be refused.
 
 It uses Stet's look, data_table, undo, dialog, tabs, menus, tooltips, shortcuts, combobox, toasts,
 uploads and icons. These parts might have fitted, and were left out:
@@ -219,7 +266,7 @@ uploads and icons. These parts might have fitted, and were left out:
 - **tree_view,** since a layer can cover several others, so they don't form a tree.
 - **range_slider,** since heats are copied exactly from a supplier's sheet.
 - **data_table for the list of layers,** since each is a small form that unfolds, or for the pairs,
-  which are sentences.
+  which are sentences, or for the route card's boxes, which wrap to fit the paper.
 - **panes** and **zoomable,** since the plan and the plate are seen whole at one size.
 - **Stet's own reading of a number field,** since outside a form it doesn't say what the field
   takes.
