@@ -26,7 +26,7 @@ It opens on an example, with links to two more that have something wrong with th
    offers changes that would mend it. **Keep A clear of B** takes that covering away, and lists the
    two under the layers as a pair that mustn't overlap.
 5. Print the **Confirmation** and the **Route card**. Until the order is sent, neither is issued
-   while there's a problem. The card has a box to write in for each piece at each stage.
+   while there's a problem. Each stage on the card has a box for each piece's "Good pieces out".
 6. On the **Shop** sheet, send the order, and enter the counts as they come back.
 
 Orders are saved in the browser as you go. A figure is saved when you press Enter or leave its
@@ -44,6 +44,22 @@ another tab.
 
 The materials' ranges and care are illustrative figures for bone china. Correct the range and the
 dishwasher rating from your supplier's sheet, since the plan is only as good as those.
+
+## The kiln's setting
+
+- **A firing is set to the multiple of 10 °C that's nearest the exact middle of its window,** or the
+  cooler of two that are equally near. Its loss is charged by that setting. A layer's range is still
+  entered to the degree.
+- **A window with no multiple of 10 in it is set to its middle,** to the degree and rounded down. So
+  781 to 788 is fired at 784, since 780 would underfire a layer and 790 would burn one.
+- **An order that was sent before the steps came in keeps its settings,** which are the middle of
+  each window to the degree, and the losses that go with them. So do its make-up runs, and its copy
+  in a file. It takes the steps if run 1 is cancelled, and a repeat of it has them.
+- **A window of under 10 °C gets a caution** that says how little room there is. A wider one gets a
+  caution if its setting is less than 5 °C from the bottom or the top.
+
+A question for the owner: the dial can't be set inside a window such as 781 to 788. Such an order
+still gets its papers, with the caution for a narrow window. Should it be held back instead?
 
 ## In the shop
 
@@ -196,7 +212,7 @@ These four have limits that the owner has accepted:
 - **The book is kept whole in the browser's storage.** A browser that's killed can lose about a
   minute of changes, and then use those orders' numbers again. If two tabs save within a few
   milliseconds, one change is lost.
-- **The blank's own heat limit isn't checked.** The kiln is set to the middle of its window, so a
+- **The blank's own heat limit isn't checked.** The kiln is set near the middle of its window, so a
   range of 1020 to 1400 °C is fired at 1210.
 - **A covering counts even when no piece has both layers,** since a service is fired together. So an
   order can be refused, with a reason that says that both would be on the ware, although each shape
@@ -224,8 +240,7 @@ The rest:
 - The top of a layer's range is its limit, both when it's fired and when it's fired again.
 - A service is fired together, so that its colours match. There's one plan for the whole pattern,
   and a piece stays out of any firing that has none of its layers.
-- No firing is hotter than the one before it, and the kiln is set to the middle of its window. A
-  window of under 10 °C gets a caution.
+- No firing is hotter than the one before it.
 - Each loss is a share of the pieces that go into that stage, and is rounded up at every stage. So
   even a single tureen gets a spare for each stage that has a loss.
 - A wish holds the papers back until it's met or given up.
