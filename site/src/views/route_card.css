@@ -56,9 +56,11 @@ h3 { font-size: 1.125rem; }
   font-size: .625rem;
 }
 
+.good-out { grid-column: 2 / -1; margin: 0; }
+.good-out figcaption { margin: 0 0 .15rem; color: inherit; font-size: .75rem; font-weight: 600; }
+
 .boxes {
   display: grid;
-  grid-column: 2 / -1;
   grid-template-columns: repeat(auto-fill, minmax(6.5rem, 1fr));
   gap: .35rem;
   padding: 0;

@@ -149,9 +149,12 @@ view SignOff(job: Job, stage: Stage) {
 
 // Room for the shop to write how many of each piece came out of the stage.
 view CountBoxes(job: Job, stage: Stage) {
-  <ul class="boxes" aria-label="Good pieces out">
-    for batch in job.batches key batch.piece.id {
-      if batch.passage(stage) is not none { <li class="blank">{batch.piece.title()}</li> }
-    }
-  </ul>
+  <figure class="good-out">
+    <figcaption>"Good pieces out"</figcaption>
+    <ul class="boxes">
+      for batch in job.batches key batch.piece.id {
+        if batch.passage(stage) is not none { <li class="blank">{batch.piece.title()}</li> }
+      }
+    </ul>
+  </figure>
 }

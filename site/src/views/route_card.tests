@@ -129,3 +129,17 @@ test "each stage has a box to write in for each piece that goes through it" {
   room = tab.bounding_box(css(".step:first-child .boxes li:first-child"))
   expect room.width >= 90.0 and room.height >= 30.0
 }
+
+test "the printed card says what to write, just above each stage's boxes" {
+  tab = open_tab("/")
+  tab.click("Route card")
+  tab.resize(688, 1000)
+  tab.set_printing(true)
+  for step in 1..=5 {
+    caption = css(".step:nth-child({step}) figcaption", text: "Good pieces out")
+    expect tab.is_visible(caption)
+    (words, boxes) =
+      (tab.bounding_box(caption), tab.bounding_box(css(".step:nth-child({step}) .boxes")))
+    expect words.height >= 12.0 and 0.0 <= boxes.y - (words.y + words.height) <= 8.0
+  }
+}
