@@ -1,0 +1,75 @@
+// Orders that were sent to the shop before the kiln's setting went in steps of 10 °C.
+import test_tabs { BrowserTab, css, open_blank_tab }
+import ./views/reading { blanks_in, copy_by_file, count, firings_on_card, standings }
+
+with test_tabs
+
+// The page wrote this at that time. Firing 1 was at 995 °C, and charged the enamel rate. In steps
+// it would be a hard firing, and these blanks would be too few.
+const older_order = """
+  \{"number":1001,"customer":"Ada","pattern":"","notes":"","wishes":[],"layers":[
+  \{"id":1,"name":"","material":"in_glaze_colour","colour":"mazarine","motif":"rim_ground",
+  "lettering":"","low":970,"high":1021,"beneath":[],"takes_cover_unfired":false,
+  "is_dishwasher_safe":true},
+  \{"id":2,"name":"","material":"burnish_gold","colour":"gold","motif":"lines","lettering":"",
+  "low":740,"high":790,"beneath":[],"takes_cover_unfired":false,"is_dishwasher_safe":false}],
+  "pieces":[\{"id":1,"name":"Plate","quantity":48,"without":[]}],"kept_clear":[],
+  "losses":\{"sorting":2.0,"hard_firing":5.0,"enamel_firing":2.0,"inspection":1.5},
+  "is_example":false,"runs":[RUNS]}
+  """
+
+const just_sent = `{"lots":[{"piece":1,"quantity":48,"blanks":54,"counts":[]}]}`
+
+const made_up =
+  just_sent.replace("[]", "[50]") + `,{"lots":[{"piece":1,"quantity":1,"blanks":5,"counts":[]}]}`
+
+const to_the_degree: List<Text> = ["Firing 1 at 995 °C", "Firing 2 at 765 °C"]
+
+fn open_older_book(runs: Str) -> BrowserTab {
+  tab = open_blank_tab()
+  order = older_order.replace("RUNS", runs)
+  tab.store(:local, "order book", "\{\"orders\":[{order}],\"last_number\":1001}")
+  tab.visit("/")
+  tab
+}
+
+// The form and every run's card have these settings.
+fn check_settings(tab: BrowserTab, runs: Int, settings: List<Text>) {
+  tab.click("Order form")
+  expect tab.texts(css(".firing h3")) == settings
+  tab.click("Route card")
+  expect tab.count(css(".runs [role=tab]")) == runs and firings_on_card(tab) == settings
+  for run in 1..runs {
+    tab.click(css("[role=tab]", text: "Run {run}"))
+    expect firings_on_card(tab) == settings
+  }
+}
+
+test "a book's sent order keeps its settings, losses and blanks" {
+  tab = open_older_book(made_up)
+  check_settings(tab, 2, to_the_degree)
+  expect tab.texts(css(".allowance"))[1] == "Allows 2.0% loss"
+  expect tab.texts(css(".step:first-child .work p")) == ["Plate × 54"]
+  expect standings(tab) == ["Plate | 48 | 48 | 0 | 0 | 0"]
+}
+
+test "so does a file's" {
+  tab = open_older_book("")
+  tab.click("Order book")
+  tab.add_file("order.json", "application/json", older_order.replace("RUNS", made_up).bytes)
+  tab.type(css("input[type=file]"), "order.json")
+  check_settings(tab, 2, to_the_degree)
+}
+
+test "its next make-up run is fired and charged as the first was, even once it's saved again" {
+  tab = open_older_book(made_up)
+  count(tab, 1, "Plate", [("firing 1", 0)])
+  tab.click("Start a make-up run")
+  expect blanks_in(tab, 3) == ["Plate × 52"]
+  check_settings(tab, 3, to_the_degree)
+  tab.reload()
+  check_settings(tab, 3, to_the_degree)
+  copy_by_file(tab, 1001)
+  check_settings(tab, 3, to_the_degree)
+  expect tab.texts(css(".paper h2")) == ["Route card No. 1002, run 2"]
+}
