@@ -147,6 +147,10 @@ fn check_route_card(tab: BrowserTab, order: Order) {
   in_turn = loads.flat_map(load => load)
   expect in_turn.sorted() == order.layers.map(layer => layer.title()).sorted()
 
+  for at, window in windows {
+    expect settings[at] % 10 == 0 and -10 <= 2 * settings[at] - window[0] - window[1] < 10
+  }
+
   for layer in order.layers {
     own = loads.find_where(load => load.has(layer.title())) else panic("every layer is listed")
     expect layer.low <= windows[own][0] <= settings[own] <= windows[own][1]

@@ -1,6 +1,6 @@
 // Orders that were sent to the shop before the kiln's setting went in steps of 10 °C.
 import test_tabs { BrowserTab, css, open_blank_tab }
-import ./views/reading { blanks_in, copy_by_file, count, firings_on_card, standings }
+import ./views/reading { blanks_in, choose_for, copy_by_file, count, firings_on_card, standings }
 
 with test_tabs
 
@@ -24,6 +24,8 @@ const made_up =
   just_sent.replace("[]", "[50]") + `,{"lots":[{"piece":1,"quantity":1,"blanks":5,"counts":[]}]}`
 
 const to_the_degree: List<Text> = ["Firing 1 at 995 °C", "Firing 2 at 765 °C"]
+
+const in_steps: List<Text> = ["Firing 1 at 1000 °C", "Firing 2 at 760 °C"]
 
 fn open_older_book(runs: Str) -> BrowserTab {
   tab = open_blank_tab()
@@ -72,4 +74,25 @@ test "its next make-up run is fired and charged as the first was, even once it's
   copy_by_file(tab, 1001)
   check_settings(tab, 3, to_the_degree)
   expect tab.texts(css(".paper h2")) == ["Route card No. 1002, run 2"]
+}
+
+test "an order that wasn't sent takes the steps, and so does a repeat of one that was" {
+  was_sent = each(false, true)
+  tab = open_older_book(if was_sent { made_up } else { "" })
+  if was_sent { choose_for(tab, 1001, "Repeat as a new order") }
+  check_settings(tab, 0, in_steps)
+}
+
+test "cancelling run 1 brings in the steps, and Undo takes them back" {
+  tab = open_older_book(just_sent)
+  tab.click("Shop")
+  tab.click("Cancel run 1")
+  check_settings(tab, 0, in_steps)
+  tab.click("Shop")
+  tab.click("Send to the shop")
+  expect blanks_in(tab, 1) == ["Plate × 55"]
+  check_settings(tab, 1, in_steps)
+  for _ in 0..2 { tab.click("Undo") }
+  expect blanks_in(tab, 1) == ["Plate × 54"]
+  check_settings(tab, 1, to_the_degree)
 }

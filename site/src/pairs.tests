@@ -56,7 +56,7 @@ test "both papers say that two layers are to be kept clear" {
     "Claret cypher. Enamel, claret, lettered SC.",
     "Gold lines. Burnish gold. Over Blue trellis.",
   ]
-  expect tab.texts(css(".step h3"))[1..3] == ["Firing 1 at 1025 °C", "Firing 2 at 780 °C"]
+  expect tab.texts(css(".step h3"))[1..3] == ["Firing 1 at 1020 °C", "Firing 2 at 780 °C"]
   expect tab.texts(css(".step:first-child .work p")) == ["Dinner plate × 135, Side plate × 135"]
   expect on_the_confirmation(tab) == [promise("Gold garland and Blue trellis")]
 }
@@ -153,7 +153,7 @@ test "two layers that cover each other can be put either way up, and make no pai
   tab.click("Put Painted roses over Printed leaves instead")
   expect on_the_card(tab) == at_first
   expect tab.texts(css(".step h3"))[1..4]
-    == ["Firing 1 at 1040 °C", "Firing 2 at 830 °C", "Firing 3 at 765 °C"]
+    == ["Firing 1 at 1040 °C", "Firing 2 at 830 °C", "Firing 3 at 760 °C"]
   expect on_the_confirmation(tab) == [] and on_the_form(tab) == []
 }
 

@@ -42,7 +42,7 @@ test "a make-up card leaves out the firings and layers that its pieces don't hav
   count(tab, 1, "Saucer", [("sorting", 28), ("firing 1", 26), ("firing 3", 20)])
   make_up(tab)
   expect tab.texts(css(".step h3"))
-    == ["Draw and sort the blanks", "Firing 1 at 1040 °C", "Firing 3 at 765 °C", "Inspect and pack"]
+    == ["Draw and sort the blanks", "Firing 1 at 1040 °C", "Firing 3 at 760 °C", "Inspect and pack"]
   expect tab.texts(css(".coats li")) == [
     "Mazarine ground. In-glaze colour, mazarine blue.",
     "Gold scrolls. Burnish gold. Over Mazarine ground.",

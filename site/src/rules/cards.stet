@@ -13,7 +13,7 @@ import ./shop_requests { is_run_of }
 pub fn job_for(run: Run, order: Order) -> Job? {
   // The run keeps the order's own firings, even where its pieces could be fired differently.
   claim if result is some(job) {
-    job.plan == firings.schedule(order.layers) and job.order.losses == order.losses
+    job.plan == order.plan() and job.order.losses == order.losses
   }
 
   // However the quantities have changed, the card has just the run's own pieces, and tells the shop

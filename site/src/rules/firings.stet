@@ -6,21 +6,35 @@ import ./layers { Layer }
 import ./materials { Celsius }
 import ./soundness { is_in_order, is_sound, keeps_order, matures_all, none_covers, ruins_none }
 
+// How finely the kiln is set. Only an order that was sent before there were steps goes by degrees.
+pub type Dial = tens | degrees
+
+const dial_step = 10
+
 // The layers are in the order that they go on. The kiln may peak anywhere from `coolest` to
 // `hottest`, whatever the other firings do within their own windows.
-pub data Firing { layers: List<Layer>, coolest: Celsius, hottest: Celsius }
+pub data Firing { layers: List<Layer>, coolest: Celsius, hottest: Celsius, dial: Dial = :tens }
 
-// The kiln is set to the middle of the window, which leaves the most room for it to stray.
+// The kiln is set near the middle of the window, which leaves the most room for it to stray. If no
+// step of the dial is in the window, it's set between two, since either would spoil a layer.
 pub fn Firing.heat(self) -> Int {
   claim if @coolest <= @hottest { @coolest <= result <= @hottest }
 
-  (@coolest + @hottest) / 2
+  // The middle may be a half degree, so it's kept doubled. A tie goes to the cooler step.
+  twice_middle = @coolest + @hottest
+  nearest = (twice_middle + dial_step - 1) / (2 * dial_step) * dial_step
+  if @dial == :tens and @coolest <= nearest <= @hottest { nearest } else { twice_middle / 2 }
 }
 
 // A firing that's set this hot softens the glaze, and has a rate of loss of its own.
 pub const hard_firing_heat = 1000
 
 pub fn Firing.is_hard(self) -> Bool { @heat() >= hard_firing_heat }
+
+// The layers are grouped first, so the dial has no say in that.
+pub fn plan_for(layers: [Layer], dial: Dial) -> List<Firing>? {
+  (try schedule(layers)).map(firing => Firing { ..firing, dial })
+}
 
 // Returns none if the layers can't be fired in any order.
 pub fn schedule(layers: [Layer]) -> List<Firing>? {

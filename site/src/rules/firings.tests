@@ -16,7 +16,7 @@ test "layers whose ranges overlap share a firing, in the middle of the overlap" 
 test "ranges that only touch share a firing, and a degree apart they don't" {
   expect summary([layer(1, 700, 800), layer(2, 800, 900)]) == some(["L1 L2 at 800 (800-800)"])
   expect summary([layer(1, 700, 799), layer(2, 800, 900)])
-    == some(["L2 at 850 (800-900)", "L1 at 749 (700-799)"])
+    == some(["L2 at 850 (800-900)", "L1 at 750 (700-799)"])
 }
 
 test "a layer is fired before it's covered, and still limits the later firing" {
@@ -32,7 +32,7 @@ test "a layer that takes cover unfired shares the firing, and goes on first" {
 test "a delicate layer waits until an unrelated hot one is done" {
   layers = [layer(1, 700, 750), layer(2, 800, 900), layer(3, 800, 850, over: [2])]
   expect summary(layers)
-    == some(["L2 at 850 (800-900)", "L3 at 825 (800-850)", "L1 at 725 (700-750)"])
+    == some(["L2 at 850 (800-900)", "L3 at 820 (800-850)", "L1 at 720 (700-750)"])
 }
 
 test "a hot layer can't go over a delicate one, even with another between them" {
@@ -48,6 +48,32 @@ test "a circle of layers, and a range that's upside down, can't be fired" {
   expect schedule([layer(1, 700, 800, over: [2]), layer(2, 700, 800, over: [1])]) is none
   expect schedule([layer(1, 700, 800, over: [1])]) is none
   expect schedule([layer(1, 800, 700)]) is none
+}
+
+fn setting(coolest: Celsius, hottest: Celsius) -> Int {
+  Firing { layers: [], coolest, hottest }.heat()
+}
+
+test "the setting is the step that's nearest the exact middle, and the cooler of two" {
+  expect setting(740, 790) == 760 and setting(741, 790) == 770
+  expect setting(400, 400) == 400 and setting(1400, 1400) == 1400 and setting(400, 1400) == 900
+}
+
+test "a narrow window is set to a step if it has one, and otherwise to its middle" {
+  expect setting(780, 789) == 780 and setting(781, 790) == 790
+  expect setting(781, 789) == 785 and setting(781, 788) == 784 and setting(783, 783) == 783
+}
+
+test "the setting is the best of the steps in the window, when each is tried" {
+  steps = List.filled_by(101, at => 400 + 10 * at)
+  for coolest in 960..=1040 {
+    for hottest in coolest..=1040 {
+      best = steps
+        .filter(step => coolest <= step <= hottest)
+        .min_by(step => (((step - coolest) - (hottest - step)).abs(), step))
+      expect setting(coolest, hottest) == (best else coolest + (hottest - coolest) / 2)
+    }
+  }
 }
 
 // This tries every way to deal the layers into so many firings, straight from the brief.

@@ -101,7 +101,7 @@ pub proof fn nothing_sparks(job: Job) {
 // more than it needed for that. edits.stet claims `is_started` of every start.
 pub proof fn no_run_is_short_or_wasteful(was: Order, now: [Run], number: Int, plan: [Firing]) {
   require is_started(was, now, number) and now.size > was.runs.size
-  require firings.schedule(was.layers) is some(own) and own == plan
+  require was.plan() is some(own) and own == plan
   claim every piece in was.pieces { expected_of(piece, now, plan, was.losses) >= piece.quantity }
   claim every piece in was.pieces {
     if now[now.size - 1].lot_of(piece.id) is some(lot) {

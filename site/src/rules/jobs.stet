@@ -109,15 +109,13 @@ pub type Job {
 pub fn Job.of(order: Order) -> Job? {
   claim (result is not none) == readiness.can_be_made(order)
   claim if result is some(job) {
-    job.order == order
-      and firings.schedule(order.layers) == job.plan
-      and batches_for(order, job.plan) == job.batches
+    job.order == order and order.plan() == job.plan and batches_for(order, job.plan) == job.batches
   }
 
   if order.wishes.any(wish => order.layers.any(layer => not layer.suits(wish))) { return none }
   if not names.repeated(order.layer_titles()).is_empty() { return none }
   if not names.repeated(order.piece_titles()).is_empty() { return none }
-  plan = try firings.schedule(order.layers)
+  plan = try order.plan()
   batches = try batches_for(order, plan)
   Job { order, plan, batches }
 }

@@ -27,14 +27,17 @@ test "a piece stays out of a firing that has none of its layers" {
 
 test "a firing is hard from 1000 degrees up" {
   expect Firing { layers: [], coolest: 990, hottest: 1010 }.is_hard()
-  expect not Firing { layers: [], coolest: 990, hottest: 1008 }.is_hard()
+  expect Firing { layers: [], coolest: 990, hottest: 1001 }.is_hard()
+  expect not Firing { layers: [], coolest: 990, hottest: 1000 }.is_hard()
+  expect not Firing { layers: [], coolest: 996, hottest: 999 }.is_hard()
+  expect not Firing { layers: [], coolest: 990, hottest: 1008, dial: :degrees }.is_hard()
 }
 
 test "a firing is charged by its setting, on either side of 1000 degrees" {
   losses = Losses { sorting: 0, hard_firing: 50, enamel_firing: 20, inspection: 0 }
   plan = [
     Firing { layers: [layer(1, 990, 1010)], coolest: 990, hottest: 1010 },
-    Firing { layers: [layer(2, 990, 1009)], coolest: 990, hottest: 1009 },
+    Firing { layers: [layer(2, 990, 1000)], coolest: 990, hottest: 1000 },
   ]
   expect batch_for(Piece { id: 1, name: "Cup", quantity: 8 }, plan, losses)?.counts
     == some([20, 20, 10, 8, 8])

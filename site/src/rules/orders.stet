@@ -4,6 +4,7 @@ import fields
 import json { Json }
 import time
 import ./breakage { Loss, Quantity }
+import ./firings { Dial, Firing }
 import ./layers { Layer, LayerEdit, Wish }
 import ./materials { Material }
 import ./pairs { Pair }
@@ -105,9 +106,15 @@ pub fn Order.to_repeat(self) -> Order { Order { ..self, due: none, runs: [] } }
 
 pub fn Order.is_sent(self) -> Bool { not @runs.is_empty() }
 
-// The order as one run makes it. It keeps every layer, so it has the same firings.
+// A sent order goes on being fired as its first run was.
+pub fn Order.dial(self) -> Dial { @runs.first()?.dial else :tens }
+
+// Returns none if the layers can't be fired.
+pub fn Order.plan(self) -> List<Firing>? { firings.plan_for(@layers, @dial()) }
+
+// The order as one run makes it. It keeps every layer and run, so it has the same plan.
 pub fn Order.as_made_in(self, run: Run) -> Order {
-  claim result == Order { ..self, pieces: result.pieces, runs: [] }
+  claim result == Order { ..self, pieces: result.pieces }
   claim every own in result.pieces {
     any piece in @pieces { run.share_of(piece) == own }
   }
@@ -116,7 +123,7 @@ pub fn Order.as_made_in(self, run: Run) -> Order {
     if run.share_of(piece) is some(own) { result.pieces.has(own) }
   }
 
-  Order { ..self, pieces: @pieces.filter_map(piece => run.share_of(piece)), runs: [] }
+  Order { ..self, pieces: @pieces.filter_map(piece => run.share_of(piece)) }
 }
 
 pub fn Order.layer_titles(self) -> List<Text> { @layers.map(layer => layer.title()) }

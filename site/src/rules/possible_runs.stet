@@ -14,9 +14,10 @@ pub fn has_possible_runs(order: Order) -> Bool {
   claim result == are_possible(order.runs, order)
 
   first = order.runs.first() else return true
-  plan = firings.schedule(order.layers) else return false
+  plan = order.plan() else return false
   has_sound_pattern(order)
     and order.pieces.all(piece => first.lots.any(lot => lot.piece == piece.id))
+    and order.runs.all(run => run.dial == first.dial)
     and order.runs.all(run => run_fits(run, order.pieces, plan, order.losses))
 }
 

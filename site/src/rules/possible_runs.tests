@@ -44,6 +44,7 @@ test "a file or a book with impossible runs or counts is refused" {
     (make_up, ""),
     (make_up, "{make_up},{make_up}"),
     (make_up, make_up.replace(`"piece":1`, `"piece":5`)),
+    (make_up + `],"dial":"tens"`, make_up + `],"dial":"degrees"`),
     (`"blanks":9`, `"blanks":8`),
     (`"blanks":9`, `"blanks":10`),
     (`"sorting":2.0`, `"sorting":20.0`),

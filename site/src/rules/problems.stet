@@ -187,9 +187,9 @@ fn wish_problems(order: Order) -> List<Problem> {
 }
 
 fn count_problems(order: Order) -> List<Problem> {
-  claim result.is_empty() == (can_be_counted(order) or firings.schedule(order.layers) is none)
+  claim result.is_empty() == (can_be_counted(order) or order.plan() is none)
 
-  plan = firings.schedule(order.layers) else return []
+  plan = order.plan() else return []
   order.pieces
     .filter(piece => jobs.batch_for(piece, plan, order.losses) is none)
     .map(piece => Problem.too_many_blanks(piece))

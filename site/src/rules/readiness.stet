@@ -11,7 +11,7 @@ pub spec fn can_be_made(order: Order) -> Bool {
 
 // The layers can be fired, and no piece would take over a million blanks.
 pub spec fn can_be_counted(order: Order) -> Bool {
-  firings.schedule(order.layers) is some(plan)
+  order.plan() is some(plan)
     and every piece in order.pieces { is_countable(piece, plan, order.losses) }
 }
 

@@ -33,7 +33,7 @@ pub fn Review.of(order: Order) -> Review {
   }
 
   // The form has them right even while the papers are held back.
-  claim result.plan == firings.schedule(order.layers)
+  claim result.plan == order.plan()
   claim if result.plan is some(shown) { soundness.is_sound(shown, order.layers) }
   claim if can_be_counted(order) {
     result.plan is some(shown) and routes.are_batches_for(result.batches, order, shown)
@@ -49,7 +49,7 @@ pub fn Review.of(order: Order) -> Review {
     }
   }
 
-  plan = firings.schedule(order.layers)
+  plan = order.plan()
   batches = if plan is some(known) { jobs.batches_for(order, known) else [] } else { [] }
   found = problems.find(order)
   Review {

@@ -45,12 +45,20 @@ spec fn comes_before(first: Stage, second: Stage) -> Bool {
   }
 }
 
-// A firing is charged the hard rate if the middle of its window is 1000 °C or more.
+// A firing is set to 1000 °C or more if its middle is that hot. In steps it also is if its middle
+// is over 995, and its window has 1000 in it.
+spec fn is_set_hard(firing: Firing) -> Bool {
+  twice_middle = firing.coolest + firing.hottest
+  twice_middle >= 2 * 1000
+    or (firing.dial == :tens
+      and twice_middle > 2 * 995
+      and firing.coolest <= 1000 <= firing.hottest)
+}
+
 pub spec fn stated_loss(stage: Stage, plan: [Firing], losses: Losses) -> Loss {
   match stage {
     :sorting => losses.sorting
-    :firing(at) if at < plan.size and plan[at].coolest + plan[at].hottest >= 2 * 1000 =>
-      losses.hard_firing
+    :firing(at) if at < plan.size and is_set_hard(plan[at]) => losses.hard_firing
     :firing(_) => losses.enamel_firing
     :inspection => losses.inspection
   }

@@ -2,7 +2,7 @@
 // that were short. A run has no plan of its own, since its order's is fixed while it has any run.
 import json { Json }
 import ./breakage { Quantity }
-import ./firings { Firing }
+import ./firings { Dial, Firing }
 import ./jobs { Stage }
 import ./lots { Lot }
 import ./orders { Order, Piece }
@@ -13,7 +13,8 @@ import ./shop_requests {
 }
 import ./standings
 
-pub type Run { pub readonly lots: List<Lot> }
+// A run that was saved with no dial is from before there were steps.
+pub type Run { pub readonly lots: List<Lot>, pub readonly dial: Dial = :degrees }
   // allow(slow-guard): a run has a lot for each piece at most, and those are tested the same way.
   claim every later in 0..@lots.size {
     every earlier in 0..later { @lots[earlier].piece != @lots[later].piece }
@@ -48,7 +49,7 @@ fn started(order: Order, number: Int) -> List<Run> {
   claim if are_possible(order.runs, order) { are_possible(result, order) }
 
   if number != order.runs.size + 1 or not problems.find(order).is_empty() { return order.runs }
-  plan = firings.schedule(order.layers) else panic("an order with no problems has a plan")
+  plan = order.plan() else panic("an order with no problems has a plan")
   var lots = List<Lot>()
   for at, piece in order.pieces {
     invariant every lot in lots {
@@ -66,15 +67,17 @@ fn started(order: Order, number: Int) -> List<Run> {
     if lot_for(piece, order, plan) is some(lot) { lots.push(lot) }
   }
 
+  run = Run { lots, dial: order.dial() }
+
   // The steps show that there are lots just when some piece is short, and that they make a run.
   prove can_be_made(order) and is_complete(order)
-  prove every piece in order.pieces { makes_up(Run { lots }.lot_of(piece.id), piece, order, plan) }
+  prove every piece in order.pieces { makes_up(run.lot_of(piece.id), piece, order, plan) }
   prove lots.is_empty() == every piece in order.pieces {
     expected_of(piece, order.runs, plan, order.losses) >= piece.quantity
   }
 
-  prove lots.is_empty() or is_run_of(Run { lots }, order.pieces, plan, order.losses)
-  if lots.is_empty() { order.runs } else { order.runs + [Run { lots }] }
+  prove lots.is_empty() or is_run_of(run, order.pieces, plan, order.losses)
+  if lots.is_empty() { order.runs } else { order.runs + [run] }
 }
 
 // Returns none if the piece isn't short.
@@ -120,5 +123,5 @@ pub fn find_count(order: Order, number: Int, piece_id: Int, stage: Stage) -> (Lo
 // Returns none for a firing that the piece stays out of.
 fn place_on_route(order: Order, piece_id: Int, stage: Stage) -> Size? {
   piece = try order.pieces.first_where(it => it.id == piece_id)
-  jobs.stages_for(piece, try firings.schedule(order.layers)).find(stage)
+  jobs.stages_for(piece, try order.plan()).find(stage)
 }

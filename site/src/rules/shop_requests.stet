@@ -31,7 +31,7 @@ pub spec fn packed_in(share: Lot?, stages: [Stage]) -> Int {
 
 // The next run starts just when the order has no problem and some piece is short.
 pub spec fn is_started(was: Order, now: [Run], number: Int) -> Bool {
-  plan = firings.schedule(was.layers) else return now == was.runs
+  plan = was.plan() else return now == was.runs
   is_short = any piece in was.pieces {
     expected_of(piece, was.runs, plan, was.losses) < piece.quantity
   }
@@ -39,6 +39,7 @@ pub spec fn is_started(was: Order, now: [Run], number: Int) -> Bool {
   if number == was.runs.size + 1 and can_be_made(was) and is_complete(was) and is_short {
     now.last() is some(run)
       and now == was.runs + [run]
+      and run.dial == (if was.runs.size == 0 { :tens } else { was.runs[0].dial })
       and every piece in was.pieces { makes_up(run.lot_of(piece.id), piece, was, plan) }
   } else {
     now == was.runs
@@ -73,7 +74,7 @@ pub spec fn is_counted(
   good: Int?,
 ) -> Bool {
   now.size == was.runs.size and every i, run in was.runs {
-    now[i].lots.size == run.lots.size and every j, lot in run.lots {
+    now[i].dial == run.dial and now[i].lots.size == run.lots.size and every j, lot in run.lots {
       match place_of(was, piece, stage) {
         some(at) if i == number - 1 and run.lots.find_where(it => it.piece == piece) == j =>
           is_entered(lot, now[i].lots[j], at, good)
@@ -85,19 +86,21 @@ pub spec fn is_counted(
 
 pub spec fn place_of(order: Order, piece_id: Int, stage: Stage) -> Int? {
   piece = order.pieces.first_where(it => it.id == piece_id) else return none
-  plan = firings.schedule(order.layers) else return none
+  plan = order.plan() else return none
   route(piece, plan).find(stage)
 }
 
-// The order could have come by these runs. The first has every piece.
+// The order could have come by these runs. The first has every piece, and all have its dial.
 pub spec fn are_possible(runs: [Run], order: Order) -> Bool {
   first = runs.first() else return true
-  plan = firings.schedule(order.layers) else return false
+  plan = firings.plan_for(order.layers, first.dial) else return false
   could_be_sent(order)
     and (every piece in order.pieces {
       any lot in first.lots { lot.piece == piece.id }
     })
-    and every run in runs { is_run_of(run, order.pieces, plan, order.losses) }
+    and every run in runs {
+      run.dial == first.dial and is_run_of(run, order.pieces, plan, order.losses)
+    }
 }
 
 // The customer's name and the quantities may have changed since, so a problem with those is let by.

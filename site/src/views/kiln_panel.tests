@@ -6,7 +6,7 @@ test "the first screen shows the example's three firings" {
   tab = open_tab("/")
   expect tab.texts(css(".verdict h2")) == ["3 firings"]
   expect tab.texts(css(".firing h3"))
-    == ["Firing 1 at 1040 °C", "Firing 2 at 830 °C", "Firing 3 at 765 °C"]
+    == ["Firing 1 at 1040 °C", "Firing 2 at 830 °C", "Firing 3 at 760 °C"]
   expect tab.texts(css(".firing small"))[1..]
     == ["Firing 1 is too hot for Ivory panels.", "Firing 2 is too hot for Rosebuds."]
   expect tab.texts(css("[aria-label='Firing 2'] .name"))
@@ -22,7 +22,7 @@ test "the chart draws a layer's range against each firing that it endures" {
   bar = tab.attribute(css("[aria-label='Firing 1'] .bar"), "style") else ""
   expect bar.contains("left: 83.3%") and bar.contains("width: 11.1%")
   expect tab.attribute(css("[aria-label='Firing 2'] .heat:not(.later)"), "style") == "left: 30.5%;"
-  expect tab.attribute(css("[aria-label='Firing 2'] .later"), "style") == "left: 12.5%;"
+  expect tab.attribute(css("[aria-label='Firing 2'] .later"), "style") == "left: 11.1%;"
   expect tab.count(css("[aria-label='Firing 1'] .later")) == 2
   expect tab.count(css("[aria-label='Firing 3'] .later")) == 0
 }

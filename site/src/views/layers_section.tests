@@ -18,10 +18,10 @@ test "covering a layer that has to be fired first adds a firing, unless it takes
   tab = open_tab("/")
   cover(tab, "Gold lines", "Gold scrolls")
   expect firings_shown(tab)[2..]
-    == ["Firing 3 at 765 °C: Rosebuds, Gold scrolls", "Firing 4 at 765 °C: Gold lines"]
+    == ["Firing 3 at 760 °C: Rosebuds, Gold scrolls", "Firing 4 at 760 °C: Gold lines"]
   tab.click("Details of Gold scrolls")
   tab.click("Can be covered before it's fired")
-  expect firings_shown(tab)[2..] == ["Firing 3 at 765 °C: Rosebuds, Gold scrolls, Gold lines"]
+  expect firings_shown(tab)[2..] == ["Firing 3 at 760 °C: Rosebuds, Gold scrolls, Gold lines"]
 }
 
 test "a layer that no longer takes cover unfired is fired before what covers it" {
@@ -29,8 +29,8 @@ test "a layer that no longer takes cover unfired is fired before what covers it"
   tab.click("Details of Printed leaves")
   tab.click("Can be covered before it's fired")
   expect firings_shown(tab)[1..] == [
-    "Firing 2 at 835 °C: Ivory panels, Printed leaves",
-    "Firing 3 at 785 °C: Rosebuds, Painted roses, Gold scrolls, Gold lines",
+    "Firing 2 at 830 °C: Ivory panels, Printed leaves",
+    "Firing 3 at 780 °C: Rosebuds, Painted roses, Gold scrolls, Gold lines",
   ]
 }
 
@@ -40,7 +40,7 @@ test "taking a covering away lets the layer go in an earlier firing" {
   expect firings_shown(tab)[2].contains("Rosebuds")
   tab.click(css(".layer:nth-child(3) .chip-remove"))
   expect firings_shown(tab)[1]
-    == "Firing 2 at 825 °C: Ivory panels, Rosebuds, Printed leaves, Painted roses"
+    == "Firing 2 at 820 °C: Ivory panels, Rosebuds, Printed leaves, Painted roses"
 }
 
 test "the supplier's word on dishwashers overrides the material's" {
@@ -55,7 +55,7 @@ test "a new range regroups the firings, and a tight one gets a caution" {
   tab = open_tab("/")
   enter(tab, "Heat limit for Gold lines", "825")
   expect firings_shown(tab)[1]
-    == "Firing 2 at 822 °C: Ivory panels, Printed leaves, Painted roses, Gold lines"
+    == "Firing 2 at 820 °C: Ivory panels, Printed leaves, Painted roses, Gold lines"
   expect tab.texts(css(".caution")) == ["The kiln has only 5 °C to stray in this firing."]
 }
 

@@ -43,7 +43,7 @@ test "an order is taken from a blank form to its route card" {
   tab.click("Add piece")
   expect firings_shown(tab) == [
     "Firing 1 at 1040 °C: Mazarine blue rim ground",
-    "Firing 2 at 765 °C: Gold edge and verge lines",
+    "Firing 2 at 760 °C: Gold edge and verge lines",
   ]
   tab.click("Route card")
   expect rows_of(tab, ".counts") == ["Charger | 17 | 16 (−1) | 14 (−2) | 13 (−1) | 12 (−1)"]

@@ -11,9 +11,7 @@ pub fn firings_shown(tab: BrowserTab) -> List<Text> {
 }
 
 // The heading of each firing on the route card that's showing.
-pub fn firings_on_card(tab: BrowserTab) -> List<Text> {
-  tab.texts(css(".step:has(.window) h3"))
-}
+pub fn firings_on_card(tab: BrowserTab) -> List<Text> { tab.texts(css(".step:has(.window) h3")) }
 
 pub fn enter(tab: BrowserTab, field: Str, text: Str) {
   tab.type(field, text)

@@ -10,7 +10,7 @@ test "the route card takes the shop through each stage in turn" {
     "Draw and sort the blanks",
     "Firing 1 at 1040 °C",
     "Firing 2 at 830 °C",
-    "Firing 3 at 765 °C",
+    "Firing 3 at 760 °C",
     "Inspect and pack",
   ]
   expect tab.texts(css(".window")) == [
