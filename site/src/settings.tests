@@ -21,6 +21,15 @@ fn set_range(tab: BrowserTab, layer: Str, low: Int, high: Int) {
 
 fn window(tab: BrowserTab, firing: Int) -> Text { tab.texts(css(".window"))[firing - 1] }
 
+// The form and the card have to agree on these too.
+fn cautions(tab: BrowserTab) -> List<Text> {
+  tab.click("Order form")
+  on_form = tab.texts(css(".caution"))
+  tab.click("Route card")
+  expect tab.texts(css(".window strong")) == on_form
+  on_form
+}
+
 fn blanks(tab: BrowserTab) -> Text { tab.texts(css(".step:first-child .work p")).join("") }
 
 const usual_blanks = "Dinner plate × 57, Soup plate × 30, Teacup × 30, Saucer × 29"
@@ -29,7 +38,7 @@ test "a middle that's halfway between two steps takes the cooler" {
   tab = open_tab("/")
   expect settings(tab) == ["Firing 1 at 1040 °C", "Firing 2 at 830 °C", "Firing 3 at 760 °C"]
   expect window(tab, 3) == "The kiln must reach 740 °C, and never pass 790 °C."
-  expect blanks(tab) == usual_blanks
+  expect blanks(tab) == usual_blanks and cautions(tab).is_empty()
 }
 
 test "half a degree more takes the hotter" {
@@ -37,6 +46,7 @@ test "half a degree more takes the hotter" {
   set_range(tab, "Gold lines", 741, 790)
   expect settings(tab)[2] == "Firing 3 at 770 °C"
   expect window(tab, 3) == "The kiln must reach 741 °C, and never pass 790 °C."
+  expect cautions(tab).is_empty()
 }
 
 test "the hard rate goes by the setting" {
@@ -49,6 +59,35 @@ test "the hard rate goes by the setting" {
   expect settings(tab)[0] == "Firing 1 at 1000 °C"
   expect tab.texts(css(".allowance"))[1] == "Allows 5.0% loss"
   expect blanks(tab) == usual_blanks
+}
+
+test "a setting that's close to the bottom of its window gets a caution" {
+  tab = open_tab("/")
+  set_range(tab, "Gold lines", 780, 790)
+  expect settings(tab)[2] == "Firing 3 at 780 °C"
+  expect window(tab, 3).starts_with("The kiln must reach 780 °C, and never pass 790 °C.")
+  expect cautions(tab) == ["The kiln is set close to the bottom of its window."]
+  set_range(tab, "Gold lines", 775, 790)
+  expect settings(tab)[2] == "Firing 3 at 780 °C" and cautions(tab).is_empty()
+}
+
+test "so does one that's close to the top" {
+  tab = open_tab("/")
+  set_range(tab, "Gold lines", 771, 784)
+  expect settings(tab)[2] == "Firing 3 at 780 °C"
+  expect cautions(tab) == ["The kiln is set close to the top of its window."]
+  set_range(tab, "Gold lines", 771, 785)
+  expect settings(tab)[2] == "Firing 3 at 780 °C" and cautions(tab).is_empty()
+}
+
+test "a narrow window has only its own caution" {
+  tab = open_tab("/")
+  tab.click("See one that the kiln would ruin")
+  tab.click("Keep Blue trellis clear of Gold garland")
+  expect settings(tab) == ["Firing 1 at 1020 °C", "Firing 2 at 780 °C"]
+  expect window(tab, 1) == "The kiln must reach 1000 °C, and never pass 1050 °C."
+  expect cautions(tab) == ["The kiln has no room to stray in this firing."]
+  expect blanks(tab) == "Dinner plate × 135, Side plate × 135"
 }
 
 test "a window with no step in it is still fired within its limits" {

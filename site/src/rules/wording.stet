@@ -39,8 +39,19 @@ pub fn why_separate(plan: [Firing], at: Size) -> Text? {
 // Few kilns hold their heat more closely than this.
 const narrowest_easy_window = 10
 
+// A setting needs this much room on each side of it.
+const least_easy_margin = 5
+
 pub fn caution(firing: Firing) -> Text? {
   room = firing.hottest - firing.coolest
-  if room >= narrowest_easy_window { return none }
-  "The kiln has {if room == 0 { "no room" } else { "only {degrees(room)}" }} to stray in this firing."
+  if room < narrowest_easy_window {
+    amount = if room == 0 { "no room" } else { "only {degrees(room)}" }
+    return "The kiln has {amount} to stray in this firing."
+  }
+
+  if firing.heat() - firing.coolest < least_easy_margin { return close_to("bottom") }
+  if firing.hottest - firing.heat() < least_easy_margin { return close_to("top") }
+  none
 }
+
+fn close_to(end: Str) -> Text { "The kiln is set close to the {end} of its window." }

@@ -15,11 +15,27 @@ test "every firing but the first has a reason" (sketches: List<Sketch>) {
 }
 
 test "a window of under ten degrees gets a caution" {
-  expect caution(Firing { layers: [], coolest: 800, hottest: 810 }) is none
+  expect caution(Firing { layers: [], coolest: 795, hottest: 805 }) is none
   expect caution(Firing { layers: [], coolest: 800, hottest: 809 })
     == "The kiln has only 9\u{a0}°C to stray in this firing."
   expect caution(Firing { layers: [], coolest: 800, hottest: 800 })
     == "The kiln has no room to stray in this firing."
+}
+
+test "a wider window gets a caution if its setting is under five degrees from an end" {
+  bottom = "The kiln is set close to the bottom of its window."
+  top = "The kiln is set close to the top of its window."
+  expect caution(Firing { layers: [], coolest: 800, hottest: 810 }) == bottom
+  expect caution(Firing { layers: [], coolest: 796, hottest: 814 }) == bottom
+  expect caution(Firing { layers: [], coolest: 795, hottest: 815 }) is none
+  expect caution(Firing { layers: [], coolest: 801, hottest: 811 }) == top
+  expect caution(Firing { layers: [], coolest: 787, hottest: 804 }) == top
+  expect caution(Firing { layers: [], coolest: 787, hottest: 805 }) is none
+}
+
+test "an order that was sent before the steps gets no new caution" {
+  expect caution(Firing { layers: [], coolest: 800, hottest: each(810..830), dial: :degrees })
+    is none
 }
 
 const pool: List<Text> = [
