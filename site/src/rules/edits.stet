@@ -73,6 +73,9 @@ pub fn Edit.apply(self, edit order: Order) {
       }
   }
 
+  // An order goes to the shop with the settings that the form showed, and keeps them there.
+  claim if order.runs.size > 0 { order.plan() == old order.plan() }
+
   // A run keeps its pieces and their blanks, unless it's cancelled whole.
   claim every at, was in old order.runs {
     if at >= order.runs.size {

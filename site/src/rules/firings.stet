@@ -19,6 +19,7 @@ pub data Firing { layers: List<Layer>, coolest: Celsius, hottest: Celsius, dial:
 // step of the dial is in the window, it's set between two, since either would spoil a layer.
 pub fn Firing.heat(self) -> Int {
   claim if @coolest <= @hottest { @coolest <= result <= @hottest }
+  claim soundness.is_setting(result, self)
 
   // The middle may be a half degree, so it's kept doubled. A tie goes to the cooler step.
   twice_middle = @coolest + @hottest
@@ -33,6 +34,20 @@ pub fn Firing.is_hard(self) -> Bool { @heat() >= hard_firing_heat }
 
 // The layers are grouped first, so the dial has no say in that.
 pub fn plan_for(layers: [Layer], dial: Dial) -> List<Firing>? {
+  claim (result is none) == (schedule(layers) is none)
+  claim if result is some(plan) and schedule(layers) is some(grouped) {
+    plan.size == grouped.size and every at, firing in plan {
+      (firing.layers, firing.coolest, firing.hottest, firing.dial)
+        == (grouped[at].layers, grouped[at].coolest, grouped[at].hottest, dial)
+    }
+  }
+
+  claim if result is some(plan) { is_sound(plan, layers) }
+
+  proof if schedule(layers) is some(grouped) {
+    soundness.have_same_layers(grouped.map(firing => Firing { ..firing, dial }), grouped)
+  }
+
   (try schedule(layers)).map(firing => Firing { ..firing, dial })
 }
 

@@ -76,6 +76,16 @@ test "the setting is the best of the steps in the window, when each is tried" {
   }
 }
 
+// Neither end of a window rises from one firing to the next, so the setting mustn't either.
+test "a window that's a degree cooler at either end never gets a hotter setting" {
+  for coolest in 760..=800 {
+    for hottest in coolest + 1..=800 {
+      expect setting(coolest - 1, hottest) <= setting(coolest, hottest)
+      expect setting(coolest, hottest - 1) <= setting(coolest, hottest)
+    }
+  }
+}
+
 // This tries every way to deal the layers into so many firings, straight from the brief.
 fn fits_by_trial(layers: [Layer], count: Int, dealt: List<Int> = []) -> Bool {
   if dealt.size < layers.size {

@@ -25,6 +25,16 @@ pub proof fn no_layer_is_underfired(job: Job) {
   }
 }
 
+// Unless its order was sent before there were steps, the shop is never given a setting that isn't
+// on the dial when one that is would have done.
+pub proof fn no_setting_is_left_to_guess(order: Order) {
+  claim if order.runs.all(run => run.dial == :tens) and order.plan() is some(plan) {
+    every firing in plan {
+      firing.heat() % 10 == 0 or every heat in firing.coolest..=firing.hottest { heat % 10 != 0 }
+    }
+  }
+}
+
 // A stage can lose its whole stated share, with no help from rounding, and the shop still has
 // enough to go on with. What comes out of the last stage is what the customer ordered.
 pub proof fn no_order_is_short(job: Job) {

@@ -26,6 +26,11 @@ pub fn stages_of(plan: [Firing]) -> List<Stage> {
 pub fn Stage.loss(self, plan: [Firing], losses: Losses) -> Loss {
   claim result == stated_loss(self, plan, losses)
 
+  // A firing is charged by the very setting that the form and the route card give it.
+  claim if self is :firing(at) and at < plan.size {
+    result == if plan[at].heat() >= 1000 { losses.hard_firing } else { losses.enamel_firing }
+  }
+
   match self {
     :sorting => losses.sorting
     :firing(at) => if plan.get(at)?.is_hard() == true {

@@ -11,6 +11,16 @@ pub spec fn fires_each_once(plan: [Firing], layers: [Layer]) -> Bool {
   is_permutation(plan.flat_map(firing => firing.layers), layers)
 }
 
+// The dial has no bearing on which layers a plan fires.
+pub proof fn have_same_layers(one: [Firing], other: [Firing]) {
+  require one.size == other.size and every at, firing in one { firing.layers == other[at].layers }
+  claim one.flat_map(firing => firing.layers) == other.flat_map(firing => firing.layers)
+
+  if one.size > 0 {
+    have_same_layers(one[..one.size - 1], other[..other.size - 1])
+  }
+}
+
 // Even at the bottom of its window, a firing is hot enough for each layer in it.
 pub spec fn matures_all(plan: [Firing]) -> Bool {
   every firing in plan {
@@ -48,4 +58,27 @@ pub spec fn is_in_order(load: [Layer]) -> Bool {
       if upper.beneath.has(lower.id) { j < i and lower.takes_cover_unfired }
     }
   }
+}
+
+// No multiple of 10 is nearer the exact middle of the window, or as near and cooler. If the window
+// has none, or the firing goes by degrees, the setting is the middle, rounded down.
+pub spec fn is_setting(heat: Int, firing: Firing) -> Bool {
+  if firing.dial == :degrees or not has_step(firing) {
+    return heat == (firing.coolest + firing.hottest) / 2
+  }
+
+  heat % 10 == 0 and every step: Int {
+    if step % 10 == 0 and step != heat {
+      off_middle(heat, firing) < off_middle(step, firing)
+        or (off_middle(heat, firing) == off_middle(step, firing) and heat < step)
+    }
+  }
+}
+
+// The last step at or below the top of the window isn't below its bottom.
+spec fn has_step(firing: Firing) -> Bool { firing.hottest - firing.hottest % 10 >= firing.coolest }
+
+// It's in half degrees.
+spec fn off_middle(heat: Int, firing: Firing) -> Int {
+  max(2 * heat - firing.coolest - firing.hottest, firing.coolest + firing.hottest - 2 * heat)
 }

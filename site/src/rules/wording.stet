@@ -43,6 +43,9 @@ const narrowest_easy_window = 10
 const least_easy_margin = 5
 
 pub fn caution(firing: Firing) -> Text? {
+  // There's a caution just when a kiln that strayed by 5 °C could leave the window.
+  claim (result is none) == (firing.coolest + 5 <= firing.heat() <= firing.hottest - 5)
+
   room = firing.hottest - firing.coolest
   if room < narrowest_easy_window {
     amount = if room == 0 { "no room" } else { "only {degrees(room)}" }
