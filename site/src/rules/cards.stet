@@ -70,6 +70,7 @@ proof fn draws_as_started(
     and routes.is_batch_for(batch, batch.piece, plan, losses)
   claim is_as_started(batch, run)
 
+  // The run's share of the piece has another quantity, but the same route and so the same losses.
   routes.route_goes_by_layers(piece, batch.piece, plan, plan.size)
 }
 
