@@ -96,6 +96,10 @@ The firings:
 
 - **No layer gets more heat than its limit,** in its own firing or any later one. That holds
   anywhere in the window that's given for each firing, and the kiln's setting is inside that window.
+- **The setting is as given above,** and an order that isn't sent always has the steps. They never
+  change which layers go into a firing, or its window.
+- **A firing gets a caution just when its setting is less than 5 °C from an end of its window,**
+  as it always is in a narrow one. Which caution it gets is only tested.
 - **Every layer is fired once,** in a firing that's hot enough for it.
 - **A covering layer never comes before the one beneath it.** They share a firing only if the lower
   one can be covered before it's fired, and then it goes on first.
@@ -119,8 +123,8 @@ The papers:
   two layers or two pieces have one name, every layer is on some piece, and nothing is missing: the
   customer, a layer, a piece, a piece's name or a cypher's letters. Which names count as the same is
   only tested, as is naming the right problem when it isn't about the firings.
-- **The papers are given the same firings and counts as the form,** until the order is sent.
-  Then each card has its run's counts.
+- **The papers are given the same firings, settings and counts as the form,** until the order is
+  sent. Then each card has its run's counts.
 - **A piece counts as microwave safe only if none of its materials has metal,** which all gilding
   but mica gold does, and as dishwasher safe only if each of its layers is marked so. The advice on
   care calls the whole service safe just when every layer is.
@@ -143,13 +147,15 @@ Runs:
 - **While an order has a run, no edit changes its layers, pairs, ticks, wishes or losses, or which
   pieces it has,** from any tab. A run keeps its pieces and blanks until it's cancelled whole, which
   only the latest can be, while it has no counts. That Undo takes one back whole is only tested.
+- **An order is sent with the settings that the form had, and no edit changes them while it has a
+  run.** That an order which was saved before the steps opens with its old ones is only tested.
 - **Within a run, a piece's count never rises from one stage to the next,** and none follows a 0. A
   count is taken just when the rules above allow it, and changes no other piece or run.
 - **What's expected and packed, and the book's three states for a sent order,** are as given above.
   The figures in the Short and Spare columns are only tested.
-- **A run's card is given the order's own firings, and just that run's pieces and blanks,** whatever
-  the quantities have become. It's given a layer or a stage just if one of those pieces has it. That
-  each run gets a card, and that it prints no more than it's given, are only tested.
+- **A run's card is given the order's own firings and settings, and just that run's pieces and
+  blanks,** whatever the quantities have become. It's given a layer or a stage just if one of those
+  pieces has it. That each run gets a card, and prints no more than it's given, are only tested.
 - **No edit makes runs or counts that a file or a book would be refused for.**
 
 Changing an order, in the parts that no run has fixed:
@@ -184,7 +190,7 @@ the one about deleting relies on Stet's experimental model of a page.
   file from before there were pairs or runs opens with none.
 - So are its runs. Run 1 has every piece, and each later run has some, once each. Their blanks are
   the fewest for what they were to deliver, their counts keep the rules and fit the route, and the
-  order has no problem but with its customer or a quantity.
+  order has no problem but with its customer or a quantity. Either all go in steps, or none does.
 - A heat, a quantity, a loss or a count is tested against its range as it's entered. If it's
   refused, the old one stays, and a message for that figure says so until it's mended or dismissed,
   or the page is reloaded.
@@ -196,7 +202,8 @@ the one about deleting relies on Stet's experimental model of a page.
   back the firings, the charts, the counts and both papers. site/src/clerk.tests also plays random
   sessions, and judges the printed route card by the brief alone. site/src/pairs.tests plays others,
   and checks what both papers say about pairs. site/src/shop_sessions.tests plays the Shop sheet in
-  two tabs, against a plain model.
+  two tabs, against a plain model. site/src/older_runs.tests opens an order that was sent before
+  the steps.
 - That the form shows as fixed just what a run fixes.
 - Which remedies are suggested, that they help, and that a press takes only the one that it's on.
 - That a list of names on the papers can be read in only one way.
@@ -271,7 +278,9 @@ unless both files allow it.
 
 A run saves its blanks and counts, but its firings are worked out afresh from the fixed layers. So a
 change to how firings are planned, or losses charged, would have to keep the old way for orders that
-have runs. Otherwise their cards would change, and their book might be refused.
+have runs. Otherwise their cards would change, and their book might be refused. That's why a run
+saves its `dial`, and one that has none goes by degrees. Take an order's firings from
+`order.plan()`, which knows that.
 
 It uses Stet's look, data_table, undo, dialog, tabs, menus, tooltips, shortcuts, combobox, toasts,
 uploads and icons. These parts might have fitted, and were left out:
