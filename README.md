@@ -88,19 +88,20 @@ The **Shop** sheet follows an order from its blanks to its packing.
 
 ### Proved
 
-These are proved, for every order. In site/src/rules, what's asked is written out in soundness.stet,
-routes.stet, readiness.stet, requests.stet and shop_requests.stet, and the claims are on the code
-that has to meet it. harms.stet says the main ones again in other terms.
+These are proved for every order, with three limits that they all share:
+
+- **They go by the order as it's saved.** That a control saves what the clerk meant, that the
+  browser keeps it, and that the screen and the papers show the results, are only tested. So a name
+  that's typed under "Covers" isn't a covering until it's picked.
+- **They're about this version of the page.** A tab that's still open from an older one can change a
+  sent order's settings, or lose its runs. Reload every tab after an update.
+- **They don't rule out a panic,** which is an error that stops the page from finishing a step.
 
 The firings:
 
 - **No layer gets more heat than its limit,** in its own firing or any later one. That holds
   anywhere in the window that's given for each firing, and the kiln's setting is inside that window.
-- **The setting is as given above,** and an order that isn't sent always has the steps. They never
-  change which layers go into a firing, or its window.
-- **A firing gets a caution just when its setting is less than 5 °C from an end of its window,**
-  as it always is in a narrow one. Which caution it gets is only tested.
-- **Every layer is fired once,** in a firing that's hot enough for it.
+- **Every layer goes on for just one firing,** and that's hot enough for it.
 - **A covering layer never comes before the one beneath it.** They share a firing only if the lower
   one can be covered before it's fired, and then it goes on first.
 - **The plan has the fewest firings** that keep those three rules for the pattern as a whole, and
@@ -108,6 +109,14 @@ The firings:
 - **Layers that are refused always get a reason, and a true one:** a range that's upside down, a
   circle of coverings, or a chain whose top needs more heat than its bottom can stand. Putting that
   into words is only tested.
+
+The kiln's setting:
+
+- **It's the step of 10 °C that's nearest the middle of the window,** or the cooler of two. It's the
+  middle itself if the window has no step in it, or the order was sent before the steps came in.
+- **The steps never change which layers go into a firing, or its window.**
+- **A firing gets a caution just when its setting is less than 5 °C from an end of its window,**
+  as it always is in a narrow one. Which caution it gets is only tested.
 
 The blanks:
 
@@ -118,12 +127,12 @@ The blanks:
 
 The papers:
 
-- **An order is passed for the shop just when it has no problems.** That's when its layers can be
+- **An order is ready for the shop just when it has no problems.** That's when its layers can be
   fired and meet the customer's wishes, no piece would take over a million blanks on that plan, no
   two layers or two pieces have one name, every layer is on some piece, and nothing is missing: the
   customer, a layer, a piece, a piece's name or a cypher's letters. Which names count as the same is
   only tested, as is naming the right problem when it isn't about the firings.
-- **The papers are given the same firings, settings and counts as the form,** until the order is
+- **The papers have the same firings, settings and counts as the form,** until the order is
   sent. Then each card has its run's counts.
 - **A piece counts as microwave safe only if none of its materials has metal,** which all gilding
   but mica gold does, and as dishwasher safe only if each of its layers is marked so. The advice on
@@ -135,15 +144,14 @@ Layers that are kept clear:
 - **Only the "Keep clear" remedy makes a pair.** It lasts until it's dropped, either layer is
   removed, or one is said to cover the other, by hand or by a remedy. Dropping it brings no covering
   back.
-- **Both papers are given a pair just while some piece has both layers,** and the route card is
-  given it for each of the two. A run's card goes by that run's pieces. Putting that into words is
-  only tested.
+- **Both papers have a pair just while some piece has both layers,** and the route card has it
+  under each of the two. A run's card goes by that run's pieces.
 
 Runs:
 
 - **Starting a run leaves no piece expected short, and one blank fewer of any piece in it would.**
-  It starts just when it's the next, the order has no problem and some piece is short, and it has
-  just the short pieces.
+  The next run can start just when the order has no problem and some piece is short. It has only
+  the short pieces.
 - **While an order has a run, no edit changes its layers, pairs, ticks, wishes or losses, or which
   pieces it has,** from any tab. A run keeps its pieces and blanks until it's cancelled whole, which
   only the latest can be, while it has no counts. That Undo takes one back whole is only tested.
@@ -151,11 +159,11 @@ Runs:
   run.** That an order which was saved before the steps opens with its old ones is only tested.
 - **Within a run, a piece's count never rises from one stage to the next,** and none follows a 0. A
   count is taken just when the rules above allow it, and changes no other piece or run.
-- **What's expected and packed, and the book's three states for a sent order,** are as given above.
-  The figures in the Short and Spare columns are only tested.
-- **A run's card is given the order's own firings and settings, and just that run's pieces and
-  blanks,** whatever the quantities have become. It's given a layer or a stage just if one of those
-  pieces has it. That each run gets a card, and prints no more than it's given, are only tested.
+- **What's expected and packed, and whether an order is "Complete", "Short" or "In the shop",**
+  follow the rules under "In the shop". The figures in the Short and Spare columns are only tested.
+- **A run's card has the order's own firings and settings, and just that run's pieces and blanks,**
+  whatever the quantities have become. It has a layer or a stage just if one of those pieces does.
+  That every run gets a card is only tested.
 - **No edit makes runs or counts that a file or a book would be refused for.**
 
 Changing an order, in the parts that no run has fixed:
@@ -172,15 +180,17 @@ Changing an order, in the parts that no run has fixed:
 - **An edit is made to the order as it's saved,** or dropped if that's been deleted, and leaves the
   other orders alone. Undo and Redo are refused if the saved order isn't the one on the screen.
   Which version they put back is only tested.
-- **Within one book, order numbers are distinct and aren't reused.** A book loses no order until the
-  clerk has said yes to a question. That it's the one that was asked about, and that nothing puts
-  another book in its place, are only tested.
+- **Within one book, order numbers are distinct and aren't reused.**
+- **No order is deleted until the clerk has said yes to a question.** That the right order goes,
+  and that the whole book is never replaced, are only tested. This proof relies on Stet's
+  experimental model of a page.
 - **A file gives back the order that was saved in it,** and that's entered under a new number with
   the same details, notes, layers, pairs, pieces, wishes, losses and runs. That leaves out an order
   whose ids were put beyond 0 to 4,294,967,295 by editing the browser's storage.
 
-The proofs stop at the views and at the browser's storage. They don't cover a call that panics, and
-the one about deleting relies on Stet's experimental model of a page.
+In site/src/rules, what's asked is written out in soundness.stet, routes.stet, readiness.stet,
+requests.stet and shop_requests.stet, and the claims are on the code that has to meet it. harms.stet
+says the main ones again in other terms.
 
 ### Checked as it runs
 
@@ -198,7 +208,7 @@ the one about deleting relies on Stet's experimental model of a page.
 ### Only tested
 
 - That each control asks for the edit that its label says, that the form and the papers show the
-  results above, and that only an order that has been passed or sent gets papers. Page tests read
+  results above, and that only an order that's ready or sent gets papers. Page tests read
   back the firings, the charts, the counts and both papers. site/src/clerk.tests also plays random
   sessions, and judges the printed route card by the brief alone. site/src/pairs.tests plays others,
   and checks what both papers say about pairs. site/src/shop_sessions.tests plays the Shop sheet in
