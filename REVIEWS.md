@@ -71,3 +71,51 @@ place.** Both begin by sending the order.
 - **A narrow window's caution can now promise room that isn't there.** Gold lines at 781–790 is set
   to 790, its very limit, and the card says "The kiln has only 9 °C to stray". One degree hotter
   would burn it. That's just what the ticket asks for. Should it also say "close to the top"?
+
+## 9 January 2027, a second look, at 7850161
+
+I tried the built page in Chromium, where the review above hadn't looked: Undo from the keyboard,
+a phone's touch screen, accents and odd characters, the Back button, blocked storage, and the order
+book's search, sorting and pages. I printed both papers from dark mode, with 22 pieces.
+
+In 50 random orders, pressing remedies at random always ended with no problem, and Undo and Redo
+retraced each. Twelve sessions of 260 random clicks and keys raised no error, and the form kept in
+step with the saved order. I found one bug. The program hasn't changed since the three above.
+
+### Bug
+
+**4. Ctrl+Z can keep the last change, and silently take back an earlier heat limit in its place.**
+It can be worse than bug 1, since nothing on the screen shows it.
+
+- *Input:* from a first visit, on 1001, in a window of 1366 × 768, change Gold lines' limit to 750
+  and press Enter. Scroll down, pick Teapot from the list of shapes, and press **Add piece**. Press
+  Ctrl+Z once. Open the route card, and send the order.
+- *Right:* the teapot goes, and the limit stays 750, so firing 3 is at 740 °C. That's what the Undo
+  button does here, and what Ctrl+Z does after a layer is unticked. Even doing nothing would be
+  safe. The spec says that no decoration endures more heat than its stated limit.
+- *Seen:* the key seems to do nothing. The teapot stays, the page doesn't scroll, and the chart
+  still reads "Firing 3 at 740 °C" and 740–750 for Gold lines. But the limit's field, which is off
+  the top of the screen, has gone back to 790, and the next click saves that with no message. The
+  card says "Firing 3 at 760 °C" and "never pass 790", and the order is sent and fixed like that.
+  That's 10 °C over the limit that the clerk entered.
+- Ctrl+Z also takes back the limit, and keeps the last change, after a layer is added, or a covering
+  is picked or dropped with its ×. It takes back other typing too. Saucer's quantity of 36 went back
+  to 24, out of sight. In a new order for "Lady Grey", adding a layer and pressing Ctrl+Z kept the
+  layer, and saved the customer as "L".
+
+### For the owner to decide
+
+- **Looking through the materials by keyboard loses the supplier's range.** Give Gold lines a limit
+  of 750, Tab to its Material, and press Down and then Up. It's burnish gold again, but its limit is
+  790, and the card fires it at 760 °C. README.md does say that another material brings its own
+  range. Should the page say so when that replaces a range that the clerk entered?
+- **The works' own losses don't reach the first order of a new tab.** In a new order, set "Each
+  enamel firing" to 8%. Open the page in another tab, and press **New order**. It allows 2%, and
+  would draw too few blanks. A new order takes the losses of the open one, as README.md says, but a
+  new tab opens on the oldest, which is the example. Should it take the newest order's?
+- **A layer's exact name, with Enter, can pick another layer under "Covers".** Rename Printed leaves
+  "Printed roses", and Painted roses "Roses". For Gold lines, type `Roses` and Enter. It covers
+  Printed roses, which is first in the list, and the form shows that. Should an exact name win?
+- **Only a card's first page says whose it is.** The example's card takes two A4 pages, and the
+  second has no order number, run or customer. On a longer card, whole firings are on such pages.
+  Should each page carry the order and run, in case two cards' pages get mixed?
