@@ -1,6 +1,14 @@
 // Steps and readings that several page tests share.
 import test_tabs { BrowserTab, css, open_tab }
 
+// Opens the page in Chromium, for keys that the browser acts on by itself. Asking where something
+// is moves a test there.
+pub fn real_tab() -> BrowserTab {
+  tab = open_tab("/")
+  _ = tab.bounding_box(css("html"))
+  tab
+}
+
 // Each firing's heading, and then its layers in the order that they go on.
 pub fn firings_shown(tab: BrowserTab) -> List<Text> {
   headings = tab.texts(css(".firing h3"))
