@@ -42,6 +42,10 @@ book can't be read, the page starts again from the examples, and the order book 
 text as a file. Undo covers the open order, until you open another, reload, or change the book in
 another tab.
 
+Ctrl+Z and Ctrl+Shift+Z do what the Undo and Redo buttons do. While a field is being typed in, they
+undo and redo only that field's typing, until it's entered or left. In the letterhead and the order
+book, they change no order.
+
 The materials' ranges and care are illustrative figures for bone china. Correct the range and the
 dishwasher rating from your supplier's sheet, since the plan is only as good as those.
 
@@ -219,6 +223,8 @@ says the main ones again in other terms.
 - That a list of names on the papers can be read in only one way.
 - That a piece which is only typed is kept, is warned of, and never passes to another order.
 - That a repeat has no date and no runs, and keeps all the rest.
+- That Ctrl+Z never changes a field that the clerk isn't in, except as Undo would. Those tests press
+  real keys in Chromium.
 - Undo's steps, saving, the warnings about what isn't saved, a tab that has missed another's
   changes, the date of issue, and the phone and print layouts.
 

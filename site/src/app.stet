@@ -1,7 +1,6 @@
 // A pottery's order form, which arranges layers of decoration into kiln firings.
 import site
 import widgets/dialog { ConfirmDialog }
-import widgets/shortcuts { Command }
 import widgets/toasts { ToastList }
 import widgets/tooltips { Tooltips }
 import ./desk
@@ -9,6 +8,7 @@ import ./rules/books
 import ./views/plate { Paints }
 import ./views/sheets { OpenSheet }
 import ./views/top_bar { TopBar }
+import ./views/undo_keys { UndoKeys }
 import ./views/unsaved { AskBeforeLeaving, UnsavedWarning }
 
 // The released site works from any folder.
@@ -17,22 +17,8 @@ const config = site.Config { base: "./" }
 // Undo doesn't bring a deleted order back, so nothing deletes one without asking.
 claim before books.Book.remove(_, _) { dialog.confirm returned true }
 
-type Shortcut = undo | redo
-
 view Page() {
-  var listener = shortcuts.Listener()
-  live commands = [
-    Command { id: Shortcut.undo, label: "Undo", keys: "mod+z" },
-    Command { id: Shortcut.redo, label: "Redo", keys: "mod+shift+z" },
-  ]
-
-  <div
-    on.keydown={match @listener.press(event, @commands) {
-      some(:undo) => desk.undo()
-      some(:redo) => desk.redo()
-      none => {}
-    }}
-  >
+  <UndoKeys>
     <title>"No. {desk.order.number} · China Decoration Order"</title>
     <Paints/>
     <TopBar/>
@@ -49,5 +35,5 @@ view Page() {
     <ConfirmDialog/>
     <ToastList/>
     <Tooltips/>
-  </div>
+  </UndoKeys>
 }

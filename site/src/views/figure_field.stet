@@ -6,6 +6,7 @@ import ../desk
 import ../rules/figures
 import ../rules/jobs { Stage }
 import ../rules/orders { LossKind }
+import ./undo_keys { is_stray_undo }
 import ./unsaved { AskBeforeLeaving }
 
 // Which of an order's figures a field is for. Its label won't do, since that follows a name.
@@ -41,7 +42,7 @@ pub view EnteredField(shown: Text, on.enter: Text, ...input) {
   <input
     autocomplete="off"
     value={shown}
-    on.beforeinput={@is_being_typed = true}
+    on.beforeinput={if not is_stray_undo(event) { @is_being_typed = true }}
     on.change={
       @is_being_typed = false
       on.enter(value)

@@ -38,7 +38,13 @@ view Toolbar(name: Str) {
   <div class="toolbar">
     <label>
       "Letterhead"
-      <input autocomplete="organization" value={desk.works} on.input={desk.rename_works(value)}/>
+      // This is no part of an order, so its Ctrl+Z never undoes one.
+      <input
+        autocomplete="organization"
+        value={desk.works}
+        on.input={desk.rename_works(value)}
+        on.keydown={event.stop_propagation()}
+      />
     </label>
     <button class="primary" on.click={Window.print()}>
       <Icon name={icons.printer}/>"Print the {name}"
