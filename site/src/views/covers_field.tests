@@ -1,6 +1,6 @@
 // A layer's name that's typed under Covers, and not picked from the list.
 import test_tabs { BrowserTab, css, open_tab, wait }
-import ./reading { firings_shown, refusals }
+import ./reading { choose_for, firings_shown, real_tab, refusals, sent_tab }
 
 with test_tabs
 
@@ -61,4 +61,108 @@ test "anything else is cleared, with a message that stays until a covering is ma
   tab.press("tab")
   wait(2s)
   expect covered(tab, 4) == ["Gold lines"] and refusals(tab).is_empty()
+}
+
+fn rename(tab: BrowserTab, layer: Str, name: Str) {
+  tab.click("Details of {layer}")
+  tab.type("Layer's name", name)
+}
+
+// What's typed for Printed leaves, and the layer that it names, once two are called Rosebuds.
+const typings: List<(Text, Text?)> = [
+  ("Gold lines", "Gold lines"),
+  ("  GOLD   lines ", "Gold lines"),
+  ("ivory panels", "Ivory panels"),
+  ("Gold", "Gold"),
+  ("Gold line", none),
+  ("Goldlines", none),
+  ("Gold lines, Gold", none),
+  ("Printed leaves", none),
+  ("Rosebuds", none),
+  ("   ", none),
+]
+
+test "however the field is left, what's typed is made a covering or the clerk is told" {
+  set_time_limit(120s)
+  tab = real_tab()
+  rename(tab, "Painted roses", "rosebuds")
+  rename(tab, "Gold scrolls", "Gold")
+  start = each(0, 3)
+  for at, (typed, named) in typings {
+    way = ["tab", "shift+tab", "Pattern", "Gold lines covers", "Shop"][(start + at) % 5]
+    tab.type(leaves, typed)
+    if way.ends_with("tab") { tab.press(way) } else { tab.click(way) }
+    tab.click("Order form")
+    wait(1s)
+    expect tab.value(leaves) == ""
+    if named is some(lower) {
+      expect covered(tab, 4) == [lower] and refusals(tab).is_empty()
+      tab.click("Undo")
+    } else if not typed.is_blank() {
+      expect refusals(tab) == [refusal(typed, "Printed leaves")]
+      tab.click("OK")
+    }
+
+    wait(1s)
+    expect covered(tab, 4).is_empty() and refusals(tab).is_empty()
+  }
+}
+
+test "a pick takes only what's picked, even when another layer's full name was typed" {
+  tab = real_tab()
+  rename(tab, "Gold lines", "Gold")
+  tab.type(leaves, "Gold")
+  scrolls = css("[role=option]", text: "Gold scrolls")
+  match each("mouse", "finger", "key") {
+    "mouse" => tab.click(scrolls)
+    "finger" => tab.tap(scrolls)
+    else => tab.press("enter")
+  }
+
+  tab.press("tab")
+  expect covered(tab, 4) == ["Gold scrolls"] and refusals(tab).is_empty()
+}
+
+test "a covering can be dropped while the next is being typed" {
+  tab = real_tab()
+  tab.type("Painted roses covers", "Rosebuds")
+  tab.click("Remove: Printed leaves")
+  tab.press("tab")
+  expect covered(tab, 5) == ["Rosebuds"]
+}
+
+test "the browser asks before a reload would lose what's typed, but not once it's taken" {
+  tab = open_tab("/")
+  type_and_leave(tab, leaves, "Gold lines")
+  tab.reload()
+  expect tab.browser_messages().is_empty() and covered(tab, 4) == ["Gold lines"]
+  tab.type(leaves, "Gold scrolls")
+  tab.reload()
+  expect tab.browser_messages() == ["Leave site?"]
+}
+
+const too_late = "Another tab changed the order before “Mazarine ground” was entered, so no covering was added for "
+
+test "a covering that a tab which has fallen behind can't save is refused aloud" {
+  (tab, other) = (open_tab("/"), open_tab("/", browser: "other"))
+  if each(true, false) {
+    other.click("Shop")
+    other.click("Send to the shop")
+  } else {
+    choose_for(other, 1001, "Delete…")
+    other.click("Delete")
+  }
+
+  saved = other.stored(:local, "order book")
+  tab.store(:local, "order book", saved, is_heard: false)
+  type_and_leave(tab, leaves, "Mazarine ground")
+  expect tab.stored(:local, "order book") == saved
+  expect refusals(tab) == ["{too_late}Printed leaves."]
+}
+
+test "so is one that's still in its field when another tab sends the order" {
+  tab = open_tab("/")
+  tab.type(leaves, "Mazarine ground")
+  _ = sent_tab()
+  expect tab.value(leaves) == "" and refusals(tab) == ["{too_late}Printed leaves."]
 }

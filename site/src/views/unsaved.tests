@@ -10,6 +10,7 @@ const fields: List<Text> = [
   "Quantity of Teacup",
   "Sorting",
   "New piece",
+  "Gold lines covers",
 ]
 
 // A loss comes back with a decimal place, so it's typed with one.
