@@ -36,6 +36,12 @@ warning above each paper and the Shop sheet says that it isn't added. That isn't
 nothing back. If saving fails, a warning stays until it works again, and the papers can still be
 printed.
 
+Under **Covers**, pick a layer from the list, or type its full name and leave the field. Capitals
+and extra spaces don't matter, but it has to name exactly one other layer. Anything else that isn't
+blank is cleared, and a message says that no covering was added. That stays until it's dismissed, a
+covering is made in that field, or the page is reloaded. A pick takes only what's picked. The
+browser asks before a reload would lose what's typed there.
+
 The **Order book** opens, repeats and deletes orders, and saves one to a file or opens one from a
 file. A repeat starts with no "Wanted by", and an order from a file keeps its date. If the saved
 book can't be read, the page starts again from the examples, and the order book offers the old one's
@@ -95,8 +101,7 @@ The **Shop** sheet follows an order from its blanks to its packing.
 These are proved for every order, with three limits that they all share:
 
 - **They go by the order as it's saved.** That a control saves what the clerk meant, that the
-  browser keeps it, and that the screen and the papers show the results, are only tested. So a name
-  that's typed under "Covers" isn't a covering until it's picked.
+  browser keeps it, and that the screen and the papers show the results, are only tested.
 - **They're about this version of the page.** A tab that's still open from an older one can change a
   sent order's settings, or lose its runs. Reload every tab after an update.
 - **They don't rule out a panic,** which is an error that stops the page from finishing a step.
@@ -223,6 +228,7 @@ says the main ones again in other terms.
 - That a list of names on the papers can be read in only one way.
 - That a piece which is only typed is kept, is warned of, and never passes to another order.
 - That a repeat has no date and no runs, and keeps all the rest.
+- That a covering which is typed and left is saved, or the clerk is told otherwise.
 - That Ctrl+Z never changes a field that the clerk isn't in, except as Undo would. Those tests press
   real keys in Chromium.
 - Undo's steps, saving, the warnings about what isn't saved, a tab that has missed another's

@@ -28,3 +28,16 @@ pub fn repeated(names: [Text]) -> List<Text> {
 
   found
 }
+
+// Gives the place of the name that was typed. It's none unless exactly one reads the same.
+pub fn find_only(names: [Text], typed: Str) -> Size? {
+  claim if result is some(at) { at < names.size }
+  claim every at in 0..names.size {
+    (result == at) == every other, name in names {
+      (as_read(name) == as_read(typed)) == (other == at)
+    }
+  }
+
+  first = try names.find_where(name => as_read(name) == as_read(typed))
+  if names.find_last_where(name => as_read(name) == as_read(typed)) == first { first } else { none }
+}

@@ -9,10 +9,11 @@ import ../rules/orders { LossKind }
 import ./undo_keys { is_stray_undo }
 import ./unsaved { AskBeforeLeaving }
 
-// Which of an order's figures a field is for. Its label won't do, since that follows a name.
+// Which part of an order a field is for. Its label won't do, since that follows a name.
 pub type Entry =
   | low(layer: Int)
   | high(layer: Int)
+  | covers(layer: Int)
   | quantity(piece: Int)
   | new_piece
   | loss(LossKind)
@@ -60,7 +61,7 @@ pub fn checked_figure<T: Fields + Owned + Copy>(entry: Entry, typed: Str, outcom
   figure
 }
 
-// Says why a figure was refused, or with none, takes that back.
+// Says why an entry was refused, or with none, takes that back.
 pub fn report(entry: Entry, refusal: Text?) {
   place = (desk.order.number, entry)
   if refusal is some(sentence) { complain(place, sentence) } else { complain.stop_for(place) }
