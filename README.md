@@ -81,6 +81,9 @@ The **Shop** sheet follows an order from its blanks to its packing.
 - **Counts** are the good pieces out of each stage, entered in the order of the piece's route. Each
   is a whole number from 0 up to the count before it, or the blanks. A 0 ends that piece's run. A
   count can be corrected, though not to below the next, and only the last can be cleared.
+- **After a count is typed, Tab goes to the next count's field,** as the sheet stands once that
+  count is taken or cleared, and on into the next run. Shift+Tab goes to the one before. With
+  nothing typed, they also stop at the buttons between runs.
 - **What's expected** of a piece is its last count in each run, or its blanks, less the stated loss
   of each stage still to come. It's short or spare by that, against the quantity as it now stands.
   What's counted out of inspection is packed.
@@ -229,6 +232,7 @@ says the main ones again in other terms.
 - That a piece which is only typed is kept, is warned of, and never passes to another order.
 - That a repeat has no date and no runs, and keeps all the rest.
 - That a covering which is typed and left is saved, or the clerk is told otherwise.
+- Where Tab goes from a count.
 - That Ctrl+Z never changes a field that the clerk isn't in, except as Undo would. Those tests press
   real keys in Chromium.
 - Undo's steps, saving, the warnings about what isn't saved, a tab that has missed another's

@@ -1,4 +1,5 @@
 // The field for how many good pieces came out of a stage.
+import browser
 import ../desk
 import ../rules/explanations { count_rule }
 import ../rules/figures
@@ -9,6 +10,10 @@ import ./figure_field { EnteredField, report }
 
 pub view CountField(run: Int, piece: Piece, stage: Stage, count: Int?, ...input) {
   live label = "{piece.title()} out of {stage_name(stage)} in run {run}"
+
+  // What has happened since the cursor came here. Tab's step is 1, and Shift+Tab's is -1.
+  var was_typed_in = false
+  var tab_step: Int? = none
 
   fn enter(typed: Str) {
     good = figures.read<Int>(typed)
@@ -31,8 +36,29 @@ pub view CountField(run: Int, piece: Piece, stage: Stage, count: Int?, ...input)
     inputmode="numeric"
     shown={count.map(good => "{good}") else ""}
     on.enter={enter(value)}
+    on.focus={(@was_typed_in, @tab_step) = (false, none)}
+    on.beforeinput={@was_typed_in = true}
+    on.keydown={
+      if event.key == "Tab" {
+        @tab_step = if event.shift { -1 } else { 1 }
+      }
+    }
+    on.blur={if @was_typed_in and @tab_step is some(step) { go_on(@label, step) }}
     ...
   />
+}
+
+// The browser chooses where Tab goes before the count is taken. But a 0 takes away the rest of its
+// row's fields, and correcting one brings them back, so the choice is made again afterward.
+action go_on(from: Text, step: Int) {
+  restart if running
+
+  await next_draw()
+  fields = document.query_selector_all("input.count")
+  at = fields.find_where(field => field.get_attribute("aria-label") == from) else return
+  next = fields.get(at + step) else return
+  next.focus()
+  next.select()
 }
 
 fn stage_name(stage: Stage) -> Text {
