@@ -90,6 +90,22 @@ test "a narrow window has only its own caution" {
   expect blanks(tab) == "Dinner plate × 135, Side plate × 135"
 }
 
+test "a narrow window's caution gives the room on each side of the setting" {
+  tab = open_tab("/")
+  for (low, high, setting, caution) in [
+    (781, 790, 790, "The kiln has little room to stray: 9 °C down and 0 °C up."),
+    (780, 789, 780, "The kiln has little room to stray: 0 °C down and 9 °C up."),
+    (780, 780, 780, "The kiln has no room to stray in this firing."),
+    (781, 788, 784, "The kiln has little room to stray: 3 °C down and 4 °C up."),
+  ] {
+    set_range(tab, "Gold lines", low, high)
+    expect settings(tab)[2] == "Firing 3 at {setting} °C" and cautions(tab) == [caution]
+  }
+
+  tab.click("Confirmation")
+  expect tab.is_visible("Print the confirmation")
+}
+
 test "a window with no step in it is still fired within its limits" {
   tab = open_tab("/")
   set_range(tab, "Gold lines", 786, 789)
