@@ -22,6 +22,32 @@ test "a window of under ten degrees gets a caution" {
     == "The kiln has no room to stray in this firing."
 }
 
+// How far down and up a kiln may stray, by the figures in this sentence. A figure that isn't
+// followed by a direction is taken to go for both.
+fn room_promised(sentence: Str) -> (Int, Int) {
+  var down = 0, up = 0
+  words = sentence.replace(".", "").split(' ').list().map(word => Text(word))
+  for at, word in words {
+    figure = word.strip_suffix("\u{a0}°C")?.to_int() else continue
+    if words.get(at + 1) != "up" { down = max(down, figure) }
+    if words.get(at + 1) != "down" { up = max(up, figure) }
+  }
+
+  (down, up)
+}
+
+test "no caution promises more room than its window leaves, and a narrow one gives all there is" {
+  dial = each(firings.Dial.tens, :degrees)
+  for coolest in 400..=1400 {
+    for hottest in coolest..=1400 {
+      firing = Firing { layers: [], coolest, hottest, dial }
+      (down, up) = room_promised(caution(firing) else "")
+      expect coolest <= firing.heat() - down and firing.heat() + up <= hottest
+      if hottest - coolest < 10 { expect down + up == hottest - coolest }
+    }
+  }
+}
+
 test "a wider window gets a caution if its setting is under five degrees from an end" {
   bottom = "The kiln is set close to the bottom of its window."
   top = "The kiln is set close to the top of its window."
