@@ -65,8 +65,9 @@ dishwasher rating from your supplier's sheet, since the plan is only as good as 
 - **An order that was sent before the steps came in keeps its settings,** which are the middle of
   each window to the degree, and the losses that go with them. So do its make-up runs, and its copy
   in a file. It takes the steps if run 1 is cancelled, and a repeat of it has them.
-- **A window of under 10 °C gets a caution** that says how little room there is. A wider one gets a
-  caution if its setting is less than 5 °C from the bottom or the top.
+- **A window of under 10 °C gets a caution** that gives the room on each side of the setting, as in
+  "9 °C down and 0 °C up", or says that there's none. A wider one gets a caution if its setting is
+  less than 5 °C from the bottom or the top.
 
 A question for the owner: the dial can't be set inside a window such as 781 to 788. Such an order
 still gets its papers, with the caution for a narrow window. Should it be held back instead?
@@ -128,7 +129,8 @@ The kiln's setting:
   middle itself if the window has no step in it, or the order was sent before the steps came in.
 - **The steps never change which layers go into a firing, or its window.**
 - **A firing gets a caution just when its setting is less than 5 °C from an end of its window,**
-  as it always is in a narrow one. Which caution it gets is only tested.
+  as it always is in a narrow one. Which caution it gets is only tested. So is that none promises
+  more room than the window leaves, though that test tries every window.
 
 The blanks:
 

@@ -46,14 +46,14 @@ pub fn caution(firing: Firing) -> Text? {
   // There's a caution just when a kiln that strayed by 5 °C could leave the window.
   claim (result is none) == (firing.coolest + 5 <= firing.heat() <= firing.hottest - 5)
 
-  room = firing.hottest - firing.coolest
-  if room < narrowest_easy_window {
-    amount = if room == 0 { "no room" } else { "only {degrees(room)}" }
-    return "The kiln has {amount} to stray in this firing."
+  (down, up) = (firing.heat() - firing.coolest, firing.hottest - firing.heat())
+  if down + up == 0 { return "The kiln has no room to stray in this firing." }
+  if down + up < narrowest_easy_window {
+    return "The kiln has little room to stray: {degrees(down)} down and {degrees(up)} up."
   }
 
-  if firing.heat() - firing.coolest < least_easy_margin { return close_to("bottom") }
-  if firing.hottest - firing.heat() < least_easy_margin { return close_to("top") }
+  if down < least_easy_margin { return close_to("bottom") }
+  if up < least_easy_margin { return close_to("top") }
   none
 }
 

@@ -17,7 +17,7 @@ test "every firing but the first has a reason" (sketches: List<Sketch>) {
 test "a window of under ten degrees gets a caution" {
   expect caution(Firing { layers: [], coolest: 795, hottest: 805 }) is none
   expect caution(Firing { layers: [], coolest: 800, hottest: 809 })
-    == "The kiln has only 9\u{a0}°C to stray in this firing."
+    == "The kiln has little room to stray: 0\u{a0}°C down and 9\u{a0}°C up."
   expect caution(Firing { layers: [], coolest: 800, hottest: 800 })
     == "The kiln has no room to stray in this firing."
 }
