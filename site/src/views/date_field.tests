@@ -1,6 +1,6 @@
 // "Wanted by", typed a key at a time. It passes through other dates on the way.
-import test_tabs { BrowserTab, css, wait }
-import ./reading { real_tab, refusals }
+import test_tabs { BrowserTab, css, open_tab, wait }
+import ./reading { choose_for, real_tab, refusals }
 
 with test_tabs
 
@@ -54,4 +54,106 @@ test "a refused date leaves the one from before it was typed" {
   expect on_confirmation(tab) == "July 31, 2027" and refusals(tab).is_empty()
   tab.click("Undo")
   expect on_confirmation(tab) == "June 15, 2027"
+}
+
+// Some keys, and what the field has after them if that's a date or is empty. Each of these does the
+// same over June 15, 2027 as in an empty field.
+const typings: List<(Text, Text?)> = [
+  ("12012026", "2026-12-01"),
+  ("02292028", "2028-02-29"),
+  ("02292027", none),
+  ("04312027", none),
+  ("0115202", none),
+  ("011520277", none),
+  ("0704#", none),
+  ("07>#", none),
+  ("#>#>#", ""),
+]
+
+test "a date that's typed and left is saved as one step, or the old one stays, with a message" {
+  set_time_limit(120s)
+  tab = real_tab()
+  (before, left) = each(("2027-06-15", "at June 15, 2027"), ("", "empty"))
+  if before != "" { key_in(tab, "06152027") }
+  tab.click("Must be microwave safe")
+  saved = tab.stored(:local, "order book")
+  for at, (keys, meant) in typings {
+    key_in(tab, keys)
+    expect tab.stored(:local, "order book") == saved
+    if at % 2 == 0 { tab.click("Pattern") } else { tab.press("enter") }
+    wait(1s)
+    expect tab.value("Wanted by") == (meant else before) and tab.count(css("input:invalid")) == 0
+    expect refusals(tab) == (if meant is none { refusal(left) } else { [] })
+    if (meant else before) != before {
+      expect tab.stored(:local, "order book") != saved
+      tab.click("Undo")
+    }
+
+    expect tab.stored(:local, "order book") == saved and tab.value("Wanted by") == before
+  }
+}
+
+test "two changes of date are two steps, which the keys go through from inside the field" {
+  tab = real_tab()
+  for keys in ["06152027", "07312027"] {
+    key_in(tab, keys)
+    tab.press("enter")
+  }
+
+  for (key, date) in [
+    ("control+z", "2027-06-15"), ("control+z", ""), ("control+shift+z", "2027-06-15"),
+  ] {
+    tab.press(key)
+    expect tab.value("Wanted by") == date
+  }
+}
+
+test "Ctrl+Z in a date that's being typed takes back only that typing" {
+  tab = real_tab()
+  key_in(tab, "06152027")
+  tab.type("Name", "Ada")
+  key_in(tab, each(">31", ">20"))
+  tab.press("control+z")
+  expect tab.value("Wanted by") == "2027-06-15" and tab.value("Name") == "Ada"
+  expect on_confirmation(tab) == "June 15, 2027" and refusals(tab).is_empty()
+}
+
+test "a reload asks before it loses a date that's being typed, and leaves the old one" {
+  tab = real_tab()
+  key_in(tab, "06152027")
+  key_in(tab, ">3")
+  tab.reload()
+  expect tab.browser_messages() == ["Leave site?"] and tab.value("Wanted by") == "2027-06-15"
+}
+
+test "a refusal stays while the cursor only passes through the field" {
+  tab = real_tab()
+  key_in(tab, "0631")
+  key_in(tab, ">>")
+  expect on_confirmation(tab) is none and refusals(tab) == refusal("empty")
+}
+
+test "a date from the calendar is saved at once, and is one step however it was reached" {
+  tab = real_tab()
+  key_in(tab, "06152027")
+  key_in(tab, "")
+  for key in ["space", "right", "right", "enter"] {
+    tab.press(key)
+    wait(1s)
+  }
+
+  expect (tab.stored(:local, "order book") else "").contains("2027-06-17")
+  tab.click("Undo")
+  expect tab.value("Wanted by") == "2027-06-15"
+}
+
+test "a date for an order that another tab has deleted is refused aloud" {
+  (tab, other) = (real_tab(), open_tab("/", browser: "other"))
+  choose_for(other, 1001, "Delete…")
+  other.click("Delete")
+  tab.store(:local, "order book", other.stored(:local, "order book"), is_heard: false)
+  key_in(tab, "06152027")
+  tab.press("enter")
+  expect refusals(tab) == ["Wanted by wasn't changed, since that order has been deleted."]
+  expect tab.value("Wanted by") == ""
 }
