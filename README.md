@@ -29,12 +29,18 @@ It opens on an example, with links to two more that have something wrong with th
    while there's a problem. Each stage on the card has a box for each piece's "Good pieces out".
 6. On the **Shop** sheet, send the order, and enter the counts as they come back.
 
-Orders are saved in the browser as you go. A figure is saved when you press Enter or leave its
-field, and a piece when you press **Add piece**. The browser asks before a reload would lose either.
+Orders are saved in the browser as you go. A figure or a typed date is saved when you press Enter or
+leave its field, and a piece when you press **Add piece**. The browser asks before a reload would
+lose any of those.
+
 A piece that's only typed stays in the form until another order is opened. While it has a name, a
 warning above each paper and the Shop sheet says that it isn't added. That isn't printed, and holds
 nothing back. If saving fails, a warning stays until it works again, and the papers can still be
 printed.
+
+A **Wanted by** date has to be whole, and in the years 1000 to 9999. If it's refused, the one from
+before the typing stays, and a message says so, as it does for a figure. Emptying the whole field
+removes the date, and one from the calendar is saved at once. One Undo takes back a whole change.
 
 Under **Covers**, pick a layer from the list, or type its full name and leave the field. Capitals
 and extra spaces don't matter, but it has to name exactly one other layer. Anything else that isn't
@@ -233,7 +239,7 @@ says the main ones again in other terms.
 - That a list of names on the papers can be read in only one way.
 - That a piece which is only typed is kept, is warned of, and never passes to another order.
 - That a repeat has no date and no runs, and keeps all the rest.
-- That a covering which is typed and left is saved, or the clerk is told otherwise.
+- That a covering, count or date which is typed and left is saved, or the clerk is told otherwise.
 - Where Tab goes from a count.
 - That Ctrl+Z never changes a field that the clerk isn't in, except as Undo would. Those tests press
   real keys in Chromium.

@@ -61,6 +61,9 @@ pub fn change(asked: Edit) {
   @typing_in = field
 }
 
+// The next change is a step of its own, even if it's made in the same field as the last.
+pub fn end_step() { @typing_in = none }
+
 pub fn undo() {
   var restored = copy @order
   @typing_in = none

@@ -119,7 +119,7 @@ fn Edit.is_allowed_once_sent(self) -> Bool {
   self is :customer(_) | :pattern(_) | :due(_) | :notes(_) | :piece(_, :quantity(_)) | :run(_, _)
 }
 
-// Names the field, if this edit is made a keystroke at a time.
+// Names the field, if this edit is made a keystroke at a time, or a move at a time in the calendar.
 pub fn Edit.typed_field(self) -> Text? {
   match self {
     :customer(_) => "customer"

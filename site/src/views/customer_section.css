@@ -1,5 +1,5 @@
 .fields { display: grid; grid-template-columns: 3fr 2fr auto; gap: .75rem; }
-.fields input, textarea { width: 100%; min-width: 0; }
+.fields :global(input), textarea { width: 100%; min-width: 0; }
 .wishes { --gap: .5rem 1.75rem; }
 
 @media (width < 36rem) {

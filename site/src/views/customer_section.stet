@@ -2,6 +2,7 @@
 import ../desk
 import ../rules/layers { Wish }
 import ../rules/orders { Order }
+import ./date_field { DateField }
 
 pub view CustomerSection(order: Order) {
   <section class="part">
@@ -20,10 +21,7 @@ pub view CustomerSection(order: Order) {
         "Pattern"
         <input autocomplete="off" value={order.pattern} on.input={desk.change(:pattern(value))}/>
       </label>
-      <label>
-        "Wanted by"
-        <input type="date" value={order.due} on.change={desk.change(:due(value))}/>
-      </label>
+      <DateField due={order.due}/>
     </div>
     <div class="row wishes">
       for wish in Wish.all {

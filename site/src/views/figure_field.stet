@@ -11,6 +11,7 @@ import ./unsaved { AskBeforeLeaving }
 
 // Which part of an order a field is for. Its label won't do, since that follows a name.
 pub type Entry =
+  | due
   | low(layer: Int)
   | high(layer: Int)
   | covers(layer: Int)
