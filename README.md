@@ -56,7 +56,7 @@ another tab.
 
 Ctrl+Z and Ctrl+Shift+Z do what the Undo and Redo buttons do. While a field is being typed in, they
 undo and redo only that field's typing, until it's entered or left. In the letterhead and the order
-book, they change no order.
+book, they change no order. A date's typing can be undone, but not redone.
 
 The materials' ranges and care are illustrative figures for bone china. Correct the range and the
 dishwasher rating from your supplier's sheet, since the plan is only as good as those.
@@ -67,16 +67,14 @@ dishwasher rating from your supplier's sheet, since the plan is only as good as 
   cooler of two that are equally near. Its loss is charged by that setting. A layer's range is still
   entered to the degree.
 - **A window with no multiple of 10 in it is set to its middle,** to the degree and rounded down. So
-  781 to 788 is fired at 784, since 780 would underfire a layer and 790 would burn one.
+  781 to 788 is fired at 784, since 780 would underfire a layer and 790 would burn one. The order
+  still gets its papers.
 - **An order that was sent before the steps came in keeps its settings,** which are the middle of
   each window to the degree, and the losses that go with them. So do its make-up runs, and its copy
   in a file. It takes the steps if run 1 is cancelled, and a repeat of it has them.
 - **A window of under 10 °C gets a caution** that gives the room on each side of the setting, as in
   "9 °C down and 0 °C up", or says that there's none. A wider one gets a caution if its setting is
   less than 5 °C from the bottom or the top.
-
-A question for the owner: the dial can't be set inside a window such as 781 to 788. Such an order
-still gets its papers, with the caution for a narrow window. Should it be held back instead?
 
 ## In the shop
 
@@ -248,7 +246,7 @@ says the main ones again in other terms.
 
 ## What was decided where the brief is silent
 
-These four have limits that the owner has accepted:
+These have limits that the owner has accepted:
 
 - **The book is kept whole in the browser's storage.** A browser that's killed can lose about a
   minute of changes, and then use those orders' numbers again. If two tabs save within a few
@@ -261,6 +259,12 @@ These four have limits that the owner has accepted:
 - **Order numbers belong to one book.** Each browser counts from 1004, and does so again if its book
   can't be read. So orders in two books can have one number, and an order that's opened from a file
   no longer has the number on its signed confirmation.
+- **Tabs need reloading after an update.** One that's still open from an older version can spoil a
+  sent order.
+- **Another material brings its own range, unannounced,** in place of one that the clerk entered.
+- **A new order takes the open one's losses.** In a new tab, that's the oldest order in the book.
+- **Enter under Covers picks the highlighted layer,** even if another's full name was typed.
+- **Only a card's first page names its order.**
 
 About runs:
 
@@ -296,8 +300,7 @@ The rest:
   one link of a longer circle.
 - A piece that's only typed isn't saved, and doesn't come back with its order. In an emptied book,
   it's also dropped if another tab enters an order under the blank one's number.
-- A new order starts with the losses of the one that was open. Order numbers aren't reused, so an
-  order that's opened from a file gets a new one.
+- Order numbers aren't reused, so an order that's opened from a file gets a new one.
 - Heats run from 400 to 1400 °C, a loss has one decimal place, and one shape can take up to a
   million blanks. In a figure, a comma may set off thousands or be a decimal mark. A loss may end in
   a per cent sign.
@@ -309,6 +312,9 @@ site/src/views has the views, with their styles and their page tests. A control 
 passing an `Edit` to `desk.change`. So a new control needs a case in edits.stet, and if it changes
 anything that's proved to stay, a line in requests.stet. A new edit is refused for a sent order,
 unless both files allow it.
+
+The browser's own Undo goes back through every field on the page, so views/undo_keys.stet keeps it
+to the one that has the cursor. A test of keys that the browser acts on starts with `real_tab()`.
 
 A run saves its blanks and counts, but its firings are worked out afresh from the fixed layers. So a
 change to how firings are planned, or losses charged, would have to keep the old way for orders that

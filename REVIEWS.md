@@ -1,5 +1,8 @@
 # Reviews
 
+The four bugs below have been mended, and the owner has answered every question. README.md says what
+holds now.
+
 ## 9 January 2027, at 28fea1b
 
 I tried the built page in Chromium, with real keys and clicks. That took in the ticket's cases 1 to
