@@ -110,8 +110,9 @@ test "a window with no step in it is still fired within its limits" {
   tab = open_tab("/")
   set_range(tab, "Gold lines", 786, 789)
   expect settings(tab)[2] == "Firing 3 at 787 °C"
-  expect window(tab, 3) == "The kiln must reach 786 °C, and never pass 789 °C. "
-    + "The kiln has little room to stray: 1 °C down and 2 °C up."
+  expect window(tab, 3)
+    == "The kiln must reach 786 °C, and never pass 789 °C. "
+      + "The kiln has little room to stray: 1 °C down and 2 °C up."
 }
 
 test "both runs' cards have the steps, after a reload and in a copy from a file" {

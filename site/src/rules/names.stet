@@ -33,9 +33,8 @@ pub fn repeated(names: [Text]) -> List<Text> {
 pub fn find_only(names: [Text], typed: Str) -> Size? {
   claim if result is some(at) { at < names.size }
   claim every at in 0..names.size {
-    (result == at) == every other, name in names {
-      (as_read(name) == as_read(typed)) == (other == at)
-    }
+    (result == at)
+      == every other, name in names { (as_read(name) == as_read(typed)) == (other == at) }
   }
 
   first = try names.find_where(name => as_read(name) == as_read(typed))

@@ -17,7 +17,8 @@ fn covered(tab: BrowserTab, row: Int) -> List<Text> {
 }
 
 fn refusal(typed: Str, layer: Str) -> Text {
-  "“{typed}” isn't the full name of exactly one other layer, so no covering was added for {layer}."
+  "“{typed}” isn't the full name of exactly one other layer, "
+    + "so no covering was added for {layer}."
 }
 
 test "a layer's full name makes the covering when the field is left" {

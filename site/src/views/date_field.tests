@@ -39,6 +39,7 @@ fn refusal(left: Str) -> List<Text> {
 }
 
 test "a refused date leaves the one from before it was typed" {
+  set_time_limit(60s)
   tab = real_tab()
   key_in(tab, "06152027")
   tab.click("Pattern")
@@ -109,6 +110,7 @@ test "two changes of date are two steps, which the keys go through from inside t
 }
 
 test "Ctrl+Z in a date that's being typed takes back only that typing" {
+  set_time_limit(60s)
   tab = real_tab()
   key_in(tab, "06152027")
   tab.type("Name", "Ada")

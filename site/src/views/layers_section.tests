@@ -56,8 +56,7 @@ test "a new range regroups the firings, and a tight one gets a caution" {
   enter(tab, "Heat limit for Gold lines", "825")
   expect firings_shown(tab)[1]
     == "Firing 2 at 820 °C: Ivory panels, Printed leaves, Painted roses, Gold lines"
-  expect tab.texts(css(".caution"))
-    == ["The kiln has little room to stray: 0 °C down and 5 °C up."]
+  expect tab.texts(css(".caution")) == ["The kiln has little room to stray: 0 °C down and 5 °C up."]
 }
 
 test "a heat that isn't a kiln's changes nothing, and the clerk is told what is" {

@@ -71,7 +71,7 @@ test "the shop is warned of a tight window" {
   tab.click("Route card")
   expect tab.texts(css(".window"))[1]
     == "The kiln must reach 820 °C, and never pass 825 °C. "
-    + "The kiln has little room to stray: 0 °C down and 5 °C up."
+      + "The kiln has little room to stray: 0 °C down and 5 °C up."
 }
 
 test "there are no papers while two pieces have one name" {

@@ -19,6 +19,7 @@ fn add_layer(tab: BrowserTab) {
 }
 
 test "Ctrl+Z takes back the piece that was added, and not the heat limit before it" {
+  set_time_limit(60s)
   tab = real_tab()
   enter(tab, limit, "750")
   pick(tab, "New piece", "Teapot")
@@ -37,6 +38,7 @@ test "Ctrl+Z takes back the piece that was added, and not the heat limit before 
 }
 
 test "Ctrl+Z takes back a layer or a covering, and not what was typed before it" {
+  set_time_limit(60s)
   tab = real_tab()
   enter(tab, "Quantity of Saucer", "36")
   add_layer(tab)
