@@ -1,5 +1,6 @@
 import test_tabs { css, open_tab }
-import ./views/reading { count, cover, enter, refusals, sent_tab }
+import ./views/readings { refusals }
+import ./views/steps { count, cover, enter, sent_tab }
 
 with test_tabs
 

@@ -9,7 +9,7 @@ import ./rules/edits { Edit }
 import ./rules/examples
 import ./rules/materials { Celsius }
 import ./rules/orders { Order }
-import ./views/reading { cover, enter }
+import ./views/steps { count, cover, enter }
 
 with test_tabs
 

@@ -1,5 +1,5 @@
 import test_tabs { BrowserTab, css, open_tab, role }
-import ./views/reading { cover, enter }
+import ./views/steps { behind_the_back_of, cover, delete_order, enter }
 
 with test_tabs
 
@@ -57,14 +57,13 @@ test "two tabs share an order, and neither can undo the other's work" {
   expect first.is_disabled("Undo")
 }
 
-// A tab that's frozen in the background doesn't hear what another saves meanwhile.
-fn correct_behind_the_back_of(tab: BrowserTab) {
-  other = open_tab("/", browser: "other")
-  other.store(:local, "order book", tab.stored(:local, "order book"))
-  enter(other, "Heat limit for Gold lines", "760")
-  other.click("Gold scrolls on Teacup")
-  cover(other, "Gold lines", "Rosebuds")
-  tab.store(:local, "order book", other.stored(:local, "order book"), is_heard: false)
+fn miss_corrections(tab: BrowserTab) {
+  _ = behind_the_back_of(tab, other => {
+    enter(other, "Heat limit for Gold lines", "760")
+    other.click("Gold scrolls on Teacup")
+    cover(other, "Gold lines", "Rosebuds")
+  })
+
   expect tab.value("Heat limit for Gold lines") == "790"
 }
 
@@ -77,7 +76,7 @@ fn has_the_corrections(tab: BrowserTab) -> Bool {
 test "an edit in a tab that has fallen behind keeps what another tab corrected" {
   tab = open_tab("/")
   tab.type("Name", "A")
-  correct_behind_the_back_of(tab)
+  miss_corrections(tab)
   tab.type("Name", "Ada")
   expect has_the_corrections(tab) and tab.value("Name") == "Ada"
 
@@ -90,7 +89,7 @@ test "an edit in a tab that has fallen behind keeps what another tab corrected" 
 
 test "a covering that's added in a tab that has fallen behind joins the others" {
   tab = open_tab("/")
-  correct_behind_the_back_of(tab)
+  miss_corrections(tab)
   cover(tab, "Gold lines", "Gold scrolls")
   expect has_the_corrections(tab) and tab.count(css(".layer:nth-child(7) .chip")) == 3
 }
@@ -100,7 +99,7 @@ test "a tab that has fallen behind can't undo or redo over what another tab corr
   tab.type("Name", "Ada")
   tab.type("Pattern", "Engine")
   tab.click("Undo")
-  correct_behind_the_back_of(tab)
+  miss_corrections(tab)
   tab.click(each("Undo", "Redo"))
   expect has_the_corrections(tab)
     and (tab.value("Name"), tab.value("Pattern")) == ("Ada", "Trentham")
@@ -110,7 +109,7 @@ test "a tab that has fallen behind can't undo or redo over what another tab corr
 test "an edit that another tab has already made still ends what Undo can go back over" {
   tab = open_tab("/")
   tab.type("Name", "Ada")
-  correct_behind_the_back_of(tab)
+  miss_corrections(tab)
   tab.click("Gold scrolls on Teacup")
   expect has_the_corrections(tab) and tab.is_disabled("Undo")
 }
@@ -118,10 +117,7 @@ test "an edit that another tab has already made still ends what Undo can go back
 test "a heat that's half typed when another tab deletes the order doesn't land in the next one" {
   (tab, other) = (open_tab("/"), open_tab("/"))
   tab.type("Heat limit for Mazarine ground", "1100")
-  other.click("Order book")
-  other.click("More for order 1001")
-  other.click("Delete…")
-  other.click("Delete")
+  delete_order(other, 1001)
   tab.press("enter")
   tab.reload()
   expect tab.value("Heat limit for Gold garland") == "780"
@@ -170,12 +166,8 @@ test "a heat that's typed but not entered isn't lost to a reload without a quest
 }
 
 test "a tab that has fallen behind doesn't bring back an order that another tab deleted" {
-  (tab, other) = (open_tab("/"), open_tab("/", browser: "other"))
-  other.click("Order book")
-  other.click("More for order 1001")
-  other.click("Delete…")
-  other.click("Delete")
-  tab.store(:local, "order book", other.stored(:local, "order book"), is_heard: false)
+  tab = open_tab("/")
+  _ = behind_the_back_of(tab, other => delete_order(other, 1001))
   tab.click("Must be microwave safe")
   tab.click("Order book")
   expect tab.texts(css(".opener strong"))

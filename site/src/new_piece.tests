@@ -2,7 +2,8 @@
 import test_tabs { BrowserTab, css, open_tab, role }
 import ./rules/examples
 import ./rules/order_files
-import ./views/reading { choose_for, enter, rows_of }
+import ./views/readings { rows_of }
+import ./views/steps { choose_for, delete_order, enter, open_file }
 
 with test_tabs
 
@@ -78,9 +79,8 @@ table Event        | leaves_it_open: Bool {
   delete_elsewhere | false
 }
 
-fn delete(tab: BrowserTab, number: Int) {
-  choose_for(tab, number, "Delete…")
-  tab.click("Delete")
+fn delete_and_close(tab: BrowserTab, number: Int) {
+  delete_order(tab, number)
   tab.click("Close")
 }
 
@@ -90,9 +90,7 @@ fn open_from_the_book(tab: BrowserTab, number: Int) {
 }
 
 fn open_a_file(tab: BrowserTab) {
-  tab.add_file("order.json", "application/json", order_files.write(examples.trentham()).bytes)
-  tab.click("Order book")
-  tab.type(css("input[type=file]"), "order.json")
+  open_file(tab, "order.json", order_files.write(examples.trentham()))
 }
 
 fn befall(tab: BrowserTab, event: Event) {
@@ -103,7 +101,7 @@ fn befall(tab: BrowserTab, event: Event) {
       tab.click("Undo")
     }
     :open_it_again => open_from_the_book(tab, 1001)
-    :delete_another => delete(tab, 1002)
+    :delete_another => delete_and_close(tab, 1002)
     :edit_elsewhere => open_tab("/").type("Name", "Ada")
     :go_and_return => {
       open_from_the_book(tab, 1002)
@@ -112,8 +110,8 @@ fn befall(tab: BrowserTab, event: Event) {
     :start_another => tab.click("New order")
     :repeat_it => choose_for(tab, 1001, "Repeat as a new order")
     :open_a_file => open_a_file(tab)
-    :delete_it => delete(tab, 1001)
-    :delete_elsewhere => delete(open_tab("/"), 1001)
+    :delete_it => delete_and_close(tab, 1001)
+    :delete_elsewhere => delete_and_close(open_tab("/"), 1001)
   }
 }
 
@@ -149,7 +147,7 @@ test "whatever happens, the typing is kept and warned of just while its order st
 test "the typing stays with an emptied book's blank order, and not with that order's number" {
   set_time_limit(120s)
   (tab, other) = (open_tab("/"), open_tab("/"))
-  for number in 1001..=1003 { delete(tab, number) }
+  for number in 1001..=1003 { delete_and_close(tab, number) }
   type_teapot(tab)
   way = each(0..4)
   match way {

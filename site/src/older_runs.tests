@@ -1,6 +1,7 @@
 // Orders that were sent to the shop before the kiln's setting went in steps of 10 °C.
 import test_tabs { BrowserTab, css, open_blank_tab }
-import ./views/reading { blanks_in, choose_for, copy_by_file, count, firings_on_card, standings }
+import ./views/readings { blanks_in, firings_on_card, standings }
+import ./views/steps { choose_for, copy_by_file, count, open_file, send }
 
 with test_tabs
 
@@ -57,9 +58,7 @@ test "a book's sent order keeps its settings, losses and blanks" {
 
 test "so does a file's" {
   tab = open_older_book("")
-  tab.click("Order book")
-  tab.add_file("order.json", "application/json", older_order.replace("RUNS", made_up).bytes)
-  tab.type(css("input[type=file]"), "order.json")
+  open_file(tab, "order.json", older_order.replace("RUNS", made_up))
   check_settings(tab, 2, to_the_degree)
 }
 
@@ -88,8 +87,7 @@ test "cancelling run 1 brings in the steps, and Undo takes them back" {
   tab.click("Shop")
   tab.click("Cancel run 1")
   check_settings(tab, 0, in_steps)
-  tab.click("Shop")
-  tab.click("Send to the shop")
+  send(tab)
   expect blanks_in(tab, 1) == ["Plate × 55"]
   check_settings(tab, 1, in_steps)
   for _ in 0..2 { tab.click("Undo") }

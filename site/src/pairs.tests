@@ -4,17 +4,9 @@ import random
 import test_tabs { BrowserTab, css, open_blank_tab, open_tab, wait }
 import ./rules/books { Book }
 import ./rules/fixtures { layer, order_of }
-import ./views/reading { choose_for, copy_by_file, cover }
+import ./views/steps { choose_for, copy_by_file, cover, keep_blue_clear }
 
 with test_tabs
-
-// Opens example 1002, and keeps its blue clear of its gold.
-fn keep_blue_clear() -> BrowserTab {
-  tab = open_tab("/")
-  tab.click("See one that the kiln would ruin")
-  tab.click("Keep Blue trellis clear of Gold garland")
-  tab
-}
 
 fn remove(tab: BrowserTab, title: Str) {
   tab.click("Order form")

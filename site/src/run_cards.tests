@@ -1,6 +1,7 @@
 // The route cards of an order that has runs.
 import test_tabs { BrowserTab, css, open_tab }
-import ./views/reading { count, cover, enter, rows_of, sent_tab }
+import ./views/readings { rows_of }
+import ./views/steps { count, cover, enter, send, sent_tab }
 
 with test_tabs
 
@@ -20,8 +21,7 @@ fn make_up(tab: BrowserTab) {
 test "run 1 has the order's card, and the sheet opens on the latest run's" {
   tab = open_tab("/")
   (confirmation, card) = (paper(tab, "Confirmation"), paper(tab, "Route card"))
-  tab.click("Shop")
-  tab.click("Send to the shop")
+  send(tab)
   count(tab, 1, "Dinner plate", [("sorting", 56), ("firing 1", 47)])
   make_up(tab)
   expect heading(tab) == "Route card No. 1001, run 2"
@@ -105,8 +105,7 @@ test "a make-up card names a covered layer or a pair only if its own pieces have
   tab.click("Gold scrolls on Teacup")
   tab.click("Printed leaves on Soup plate")
   tab.click("Ivory panels on Soup plate")
-  tab.click("Shop")
-  tab.click("Send to the shop")
+  send(tab)
   for piece in ["Soup plate", "Teacup"] { count(tab, 1, piece, [("sorting", 20)]) }
 
   // Each layer of the pair is in run 2, but no piece of it has both.
@@ -144,8 +143,7 @@ test "only the chosen run's card is printed, and it fits a phone however many ru
 test "a plain piece is made up with no firing at all" {
   tab = open_tab("/")
   for layer in ["Mazarine ground", "Gold scrolls", "Gold lines"] { tab.click("{layer} on Saucer") }
-  tab.click("Shop")
-  tab.click("Send to the shop")
+  send(tab)
   count(tab, 1, "Saucer", [("sorting", 25), ("inspection", 23)])
   make_up(tab)
   expect tab.texts(css(".step h3")) == ["Draw and sort the blanks", "Inspect and pack"]

@@ -1,6 +1,7 @@
 // The kiln's setting, as the form and the route card give it.
 import test_tabs { BrowserTab, css, open_tab }
-import ./views/reading { blanks_in, copy_by_file, count, enter, firings_on_card, sent_tab }
+import ./views/readings { blanks_in, firings_on_card }
+import ./views/steps { copy_by_file, count, enter, keep_blue_clear, sent_tab }
 
 with test_tabs
 
@@ -81,9 +82,7 @@ test "so does one that's close to the top" {
 }
 
 test "a narrow window has only its own caution" {
-  tab = open_tab("/")
-  tab.click("See one that the kiln would ruin")
-  tab.click("Keep Blue trellis clear of Gold garland")
+  tab = keep_blue_clear()
   expect settings(tab) == ["Firing 1 at 1020 °C", "Firing 2 at 780 °C"]
   expect window(tab, 1) == "The kiln must reach 1000 °C, and never pass 1050 °C."
   expect cautions(tab) == ["The kiln has no room to stray in this firing."]

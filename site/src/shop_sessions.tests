@@ -2,7 +2,8 @@
 // order 1001, which is written from the README's words and uses none of the rules' code.
 import random
 import test_tabs { BrowserTab, css, open_tab, wait }
-import ./views/reading { blanks_in, enter, standings }
+import ./views/readings { blanks_in, standings }
+import ./views/steps { enter }
 
 with test_tabs
 

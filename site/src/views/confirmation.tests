@@ -1,5 +1,5 @@
 import test_tabs { css, open_tab, wait }
-import ./reading { rows_of }
+import ./readings { rows_of }
 
 with test_tabs
 

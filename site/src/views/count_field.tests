@@ -1,20 +1,14 @@
 // Going from count to count with Tab.
 import random
 import test_tabs { BrowserTab }
-import ./reading { count, real_tab, standings }
+import ./readings { standings }
+import ./steps { count, sent_tab }
 
 with test_tabs
 
 const stages: List<Text> = ["sorting", "firing 1", "firing 2", "firing 3", "inspection"]
 
 fn field(piece: Str, stage: Str, run: Int = 1) -> Text { "{piece} out of {stage} in run {run}" }
-
-fn at_the_shop() -> BrowserTab {
-  tab = real_tab()
-  tab.click("Shop")
-  tab.click("Send to the shop")
-  tab
-}
 
 // Types each figure wherever the cursor is, with Tab after it.
 fn key_in(tab: BrowserTab, figures: [Int]) {
@@ -25,7 +19,7 @@ fn key_in(tab: BrowserTab, figures: [Int]) {
 }
 
 test "once a 0 is corrected, Tab goes to the stage that it had cut off" {
-  tab = at_the_shop()
+  tab = sent_tab(is_real: true)
   count(tab, 1, "Soup plate", [("sorting", 29), ("firing 1", 0)])
   count(tab, 1, "Teacup", [("sorting", 29)])
   tab.type(field("Soup plate", "firing 1"), "27")
@@ -37,7 +31,7 @@ test "once a 0 is corrected, Tab goes to the stage that it had cut off" {
 }
 
 test "after a 0, Tab goes to the next piece" {
-  tab = at_the_shop()
+  tab = sent_tab(is_real: true)
   tab.click(field("Soup plate", "sorting"))
   key_in(tab, [29, 0, 29, 27, 26, 25, 24])
   expect stages[..2].map(stage => tab.value(field("Soup plate", stage))) == ["29", "0"]
@@ -62,7 +56,7 @@ fn places() -> List<Text> {
 
 // Both runs have a Teacup and a Saucer, and run 2 can still be cancelled.
 fn with_two_runs() -> BrowserTab {
-  tab = at_the_shop()
+  tab = sent_tab(is_real: true)
   for piece in ["Teacup", "Saucer"] { count(tab, 1, piece, [("sorting", 9)]) }
   tab.click("Start a make-up run")
   tab

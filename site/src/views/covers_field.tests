@@ -1,6 +1,7 @@
 // A layer's name that's typed under Covers, and not picked from the list.
 import test_tabs { BrowserTab, css, open_tab, wait }
-import ./reading { choose_for, firings_shown, real_tab, refusals, sent_tab }
+import ./readings { firings_shown, refusals }
+import ./steps { behind_the_back_of, delete_order, real_tab, send, sent_tab }
 
 with test_tabs
 
@@ -145,17 +146,9 @@ test "the browser asks before a reload would lose what's typed, but not once it'
 const too_late = "Another tab changed the order before “Mazarine ground” was entered, so no covering was added for "
 
 test "a covering that a tab which has fallen behind can't save is refused aloud" {
-  (tab, other) = (open_tab("/"), open_tab("/", browser: "other"))
-  if each(true, false) {
-    other.click("Shop")
-    other.click("Send to the shop")
-  } else {
-    choose_for(other, 1001, "Delete…")
-    other.click("Delete")
-  }
-
-  saved = other.stored(:local, "order book")
-  tab.store(:local, "order book", saved, is_heard: false)
+  (tab, is_sent) = (open_tab("/"), each(true, false))
+  saved =
+    behind_the_back_of(tab, other => if is_sent { send(other) } else { delete_order(other, 1001) })
   type_and_leave(tab, leaves, "Mazarine ground")
   expect tab.stored(:local, "order book") == saved
   expect refusals(tab) == ["{too_late}Printed leaves."]

@@ -1,6 +1,7 @@
 // "Wanted by", typed a key at a time. It passes through other dates on the way.
-import test_tabs { BrowserTab, css, open_tab, wait }
-import ./reading { choose_for, real_tab, refusals }
+import test_tabs { BrowserTab, css, wait }
+import ./readings { refusals }
+import ./steps { behind_the_back_of, delete_order, real_tab }
 
 with test_tabs
 
@@ -150,10 +151,8 @@ test "a date from the calendar is saved at once, and is one step however it was 
 }
 
 test "a date for an order that another tab has deleted is refused aloud" {
-  (tab, other) = (real_tab(), open_tab("/", browser: "other"))
-  choose_for(other, 1001, "Delete…")
-  other.click("Delete")
-  tab.store(:local, "order book", other.stored(:local, "order book"), is_heard: false)
+  tab = real_tab()
+  _ = behind_the_back_of(tab, other => delete_order(other, 1001))
   key_in(tab, "06152027")
   tab.press("enter")
   expect refusals(tab) == ["Wanted by wasn't changed, since that order has been deleted."]

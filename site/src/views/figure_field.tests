@@ -1,6 +1,7 @@
 import random
 import test_tabs { BrowserTab, open_tab, wait }
-import ./reading { enter, refusals }
+import ./readings { refusals }
+import ./steps { enter }
 
 with test_tabs
 

@@ -1,5 +1,6 @@
 import test_tabs { becomes_true, css, open_tab, wait }
-import ./reading { cover, enter, firings_shown, refusals }
+import ./readings { firings_shown, refusals }
+import ./steps { cover, enter }
 
 with test_tabs
 

@@ -1,5 +1,6 @@
 import test_tabs { css, open_tab }
-import ./reading { cover, enter, refusals, rows_of }
+import ./readings { refusals, rows_of }
+import ./steps { cover, enter }
 
 with test_tabs
 

@@ -1,17 +1,12 @@
 import json
 import test_tabs { BrowserTab, css, open_tab }
 import ../rules/books { Book }
-import ./reading { choose_for, copy_by_file, count, cover, enter, firings_shown, rows_of, sent_tab }
+import ./readings { firings_shown, rows_of }
+import ./steps { choose_for, copy_by_file, count, cover, delete_order, enter, open_file, sent_tab }
 
 with test_tabs
 
 fn heading(tab: BrowserTab) -> Text { tab.texts(css(".serial")).join("") }
-
-fn delete(tab: BrowserTab, number: Int) {
-  tab.click("More for order {number}")
-  tab.click("Delete…")
-  tab.click("Delete")
-}
 
 test "the book lists each order with its state, and opens one" {
   tab = open_tab("/")
@@ -60,9 +55,7 @@ test "Undo never carries one order's changes into another" {
 
 test "a repeat is a separate order" {
   tab = open_tab("/")
-  tab.click("Order book")
-  tab.click("More for order 1001")
-  tab.click("Repeat as a new order")
+  choose_for(tab, 1001, "Repeat as a new order")
   expect heading(tab) == "No. 1004" and firings_shown(tab).size == 3
   tab.type("Name", "Ada")
   tab.click("Order book")
@@ -131,12 +124,10 @@ test "however an order is started, only a file gives it a date, and nothing else
 test "deleting asks first, and Undo doesn't bring back the deleted order" {
   tab = open_tab("/")
   tab.type("Name", "Ada")
-  tab.click("Order book")
-  tab.click("More for order 1001")
-  tab.click("Delete…")
+  choose_for(tab, 1001, "Delete…")
   tab.click("Cancel")
   expect tab.count(css(".opener")) == 3
-  delete(tab, 1001)
+  delete_order(tab, 1001)
   tab.click("Close")
   expect heading(tab) == "No. 1002" and tab.is_disabled("Undo")
   expect not tab.is_visible("See one that works")
@@ -144,8 +135,7 @@ test "deleting asks first, and Undo doesn't bring back the deleted order" {
 
 test "an emptied book starts a blank order, under a number that hasn't been used" {
   tab = open_tab("/")
-  tab.click("Order book")
-  for number in 1001..=1003 { delete(tab, number) }
+  for number in 1001..=1003 { delete_order(tab, number) }
   expect tab.is_visible("The book is empty.")
   tab.click("Close")
   tab.type("Name", "Ada")
@@ -166,25 +156,19 @@ test "two tabs start different orders, and each keeps its own open" {
 test "an order that's saved to a file opens in another browser, as a new order" {
   office = open_tab("/")
   office.type("Name", "Ada")
-  office.click("Order book")
-  office.click("More for order 1001")
-  office.click("Save to a file")
+  choose_for(office, 1001, "Save to a file")
   saved = office.downloads()[0]
   expect saved.name == "china-order-1001.json"
 
   shop = open_tab("/", browser: "shop")
-  shop.add_file(saved.name, "application/json", saved.body)
-  shop.click("Order book")
-  shop.type(css("input[type=file]"), saved.name)
+  open_file(shop, saved.name, saved.body)
   expect (heading(shop), shop.value("Name")) == ("No. 1004", "Ada")
   expect firings_shown(shop).size == 3
 }
 
 test "a file that isn't an order is refused, and adds nothing" {
   tab = open_tab("/")
-  tab.add_file("menu.json", "application/json", `{"soup": "leek"}`.bytes)
-  tab.click("Order book")
-  tab.type(css("input[type=file]"), "menu.json")
+  open_file(tab, "menu.json", `{"soup": "leek"}`)
   expect tab.is_visible("menu.json isn't an order that was saved from this page.")
   expect tab.count(css(".opener")) == 3
 }
@@ -240,9 +224,7 @@ test "a file or a book with an impossible count is refused whole" {
   count(tab, 1, "Saucer", [("sorting", 28)])
   choose_for(tab, 1001, "Save to a file")
   (sound, broken) = (`"counts":[28]`, each(`"counts":[30]`, `"counts":[9,9,9,9,9]`))
-  file = tab.downloads()[0].text().replace(sound, broken)
-  tab.add_file("order.json", "application/json", file.bytes)
-  tab.type(css("input[type=file]"), "order.json")
+  open_file(tab, "order.json", tab.downloads()[0].text().replace(sound, broken))
   expect tab.is_visible("order.json isn't an order that was saved from this page.")
   tab.store(:local, "order book", (tab.stored(:local, "order book") else "").replace(sound, broken))
   tab.reload()

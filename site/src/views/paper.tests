@@ -1,5 +1,5 @@
 import test_tabs { css, open_blank_tab, open_tab, wait }
-import ./reading { cover, enter }
+import ./steps { cover, enter }
 
 with test_tabs
 

@@ -1,5 +1,6 @@
 import test_tabs { BrowserTab, css, open_tab, role, wait }
-import ./reading { enter, refusals }
+import ./readings { refusals }
+import ./steps { enter }
 
 with test_tabs
 

@@ -1,5 +1,6 @@
 import test_tabs { BrowserTab, css, open_tab }
-import ./reading { cover, enter, firings_shown }
+import ./readings { firings_shown }
+import ./steps { cover, enter }
 
 with test_tabs
 

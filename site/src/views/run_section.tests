@@ -1,8 +1,6 @@
 import test_tabs { BrowserTab, css, open_tab, wait }
-import ./reading {
-  blanks_in, choose_for, copy_by_file, count, cover, enter, refusals, rows_of, sent_tab, standings,
-  state_in_book,
-}
+import ./readings { blanks_in, refusals, rows_of, standings, state_in_book }
+import ./steps { behind_the_back_of, choose_for, copy_by_file, count, cover, enter, send, sent_tab }
 
 with test_tabs
 
@@ -123,19 +121,9 @@ test "an order is completed, and its counts follow Undo, a reload and a file, bu
   expect tab.value("Sorting") == "3.0" and state_in_book(tab, 1005) == "Ready"
 }
 
-// The other tab's work is saved without this one's hearing of it.
-fn behind_the_back_of(tab: BrowserTab, work: fn(BrowserTab)) -> Text? {
-  other = open_tab("/", browser: "other")
-  other.store(:local, "order book", tab.stored(:local, "order book"))
-  other.click("Shop")
-  work(other)
-  tab.store(:local, "order book", other.stored(:local, "order book"), is_heard: false)
-  tab.stored(:local, "order book")
-}
-
 test "a tab that has fallen behind can't cancel or undo a run that another has counted" {
   tab = sent_tab()
-  saved = behind_the_back_of(tab, other => enter(other, sorted, "55"))
+  saved = behind_the_back_of(tab, other => count(other, 1, "Dinner plate", [("sorting", 55)]))
   tab.click(each("Cancel run 1", "Undo"))
   expect tab.stored(:local, "order book") == saved and tab.value(sorted) == "55"
 }
@@ -144,7 +132,7 @@ test "a tab that has fallen behind doesn't start a make-up run by sending the or
   tab = open_tab("/")
   tab.click("Shop")
   saved = behind_the_back_of(tab, other => {
-    other.click("Send to the shop")
+    send(other)
     enter(other, sorted, "10")
   })
 
@@ -155,13 +143,17 @@ test "a tab that has fallen behind doesn't start a make-up run by sending the or
 test "a count is judged by the counts that are saved, and not by those on the screen" {
   tab = sent_tab()
   enter(tab, sorted, "55")
-  _ = behind_the_back_of(tab, other => enter(other, sorted, "50"))
+  _ = behind_the_back_of(tab, other => count(other, 1, "Dinner plate", [("sorting", 50)]))
   expect refusal(tab, fired, "52") == ["was left empty. Enter a whole number, from 0 to 50."]
 }
 
 test "a count for a run that another tab has cancelled is refused aloud" {
   tab = sent_tab()
-  _ = behind_the_back_of(tab, other => other.click("Cancel run 1"))
+  _ = behind_the_back_of(tab, other => {
+    other.click("Shop")
+    other.click("Cancel run 1")
+  })
+
   enter(tab, sorted, "55")
   expect refusals(tab) == ["{sorted} wasn't entered, since that run has been cancelled."]
 }
@@ -170,8 +162,7 @@ test "a long route's counts stay within the page, and its last can be reached" {
   tab = open_tab("/")
   cover(tab, "Gold scrolls", "Rosebuds")
   cover(tab, "Gold lines", "Gold scrolls")
-  tab.click("Shop")
-  tab.click("Send to the shop")
+  send(tab)
   tab.resize(800, 700)
   tab.focus("Saucer out of inspection in run 1")
   expect not tab.overflows_horizontally(css("html"))

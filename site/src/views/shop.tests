@@ -1,5 +1,6 @@
 import test_tabs { css, open_tab }
-import ./reading { blanks_in, enter, sent_tab, standings, state_in_book }
+import ./readings { blanks_in, standings, state_in_book }
+import ./steps { enter, sent_tab }
 
 with test_tabs
 

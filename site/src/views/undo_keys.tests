@@ -1,7 +1,8 @@
 // Ctrl+Z and Ctrl+Shift+Z, in a browser that has an Undo of its own for what's typed.
 import random
 import test_tabs { BrowserTab, css, wait }
-import ./reading { choose_for, enter, firings_on_card, real_tab }
+import ./readings { firings_on_card }
+import ./steps { choose_for, delete_order, enter, real_tab }
 
 with test_tabs
 
@@ -153,10 +154,7 @@ test "in the order book, the keys change no order, and no field behind it" {
     0 => {}
     1 => tab.type("Search the orders", "Hotel")
     2 => choose_for(tab, 1002, "Delete…")
-    else => {
-      choose_for(tab, 1002, "Delete…")
-      tab.click("Delete")
-    }
+    else => delete_order(tab, 1002)
   }
 
   before = state(tab)

@@ -1,6 +1,6 @@
 import random
 import test_tabs { BrowserTab, css, open_tab }
-import ./reading { enter }
+import ./steps { choose_for, enter }
 
 with test_tabs
 
@@ -48,8 +48,6 @@ test "an order that couldn't be saved can be taken away in a file, as the warnin
   tab = open_tab("/")
   tab.set_storage_full(true)
   tab.type("Name", "Ada")
-  tab.click("Order book")
-  tab.click("More for order 1001")
-  tab.click("Save to a file")
+  choose_for(tab, 1001, "Save to a file")
   expect tab.downloads()[0].text().contains("Ada") and tab.browser_messages().is_empty()
 }

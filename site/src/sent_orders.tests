@@ -1,6 +1,7 @@
 // The form of an order that has been sent to the shop.
 import test_tabs { BrowserTab, css, open_tab, role }
-import ./reading { blanks_in, cover, enter, firings_shown, sent_tab }
+import ./views/readings { blanks_in, firings_shown }
+import ./views/steps { behind_the_back_of, cover, enter, keep_blue_clear, send, sent_tab }
 
 with test_tabs
 
@@ -18,13 +19,10 @@ test "a sent order's form is fixed and says why, until run 1 is cancelled" {
     "Quantity of Dinner plate",
     "Quantity of Side plate",
   ]
-  tab = open_tab("/")
-  tab.click("See one that the kiln would ruin")
-  tab.click("Keep Blue trellis clear of Gold garland")
+  tab = keep_blue_clear()
   tab.click("Details of Claret cypher")
   at_first = working(tab)
-  tab.click("Shop")
-  tab.click("Send to the shop")
+  send(tab)
   tab.click("Order form")
   tab.click("Details of Claret cypher")
   expect open.all(field => not tab.is_disabled(field)) and working(tab) == open.size
@@ -51,19 +49,11 @@ test "the notes can be changed while the range, the ticks and the losses can't" 
   expect tab.value("Notes for the shop") == "Pack in straw." and tab.is_disabled("Sorting")
 }
 
-fn send_behind_the_back_of(tab: BrowserTab) -> Text? {
-  other = open_tab("/", browser: "other")
-  other.click("Shop")
-  other.click("Send to the shop")
-  tab.store(:local, "order book", other.stored(:local, "order book"), is_heard: false)
-  tab.stored(:local, "order book")
-}
-
 test "a tab that hasn't heard of the sending changes nothing that's fixed" {
   set_time_limit(60s)
   tab = open_tab("/")
   tab.type("Pattern", "Engine")
-  sent = send_behind_the_back_of(tab)
+  sent = behind_the_back_of(tab, send)
   match each(0..7) {
     0 => enter(tab, "Heat limit for Ivory panels", "830")
     1 => enter(tab, "Sorting", "20")
@@ -107,7 +97,7 @@ test "a typed piece is warned of before the order is sent, and can be cleared af
 test "a piece that's added too late, in a tab that has fallen behind, stays typed" {
   tab = open_tab("/")
   tab.type("New piece", "Egg cup")
-  sent = send_behind_the_back_of(tab)
+  sent = behind_the_back_of(tab, send)
   tab.click("Add piece")
   expect tab.stored(:local, "order book") == sent and tab.value("New piece") == "Egg cup"
 }
