@@ -1,14 +1,13 @@
 // Generated sessions at the form. The proofs stop at the views, so these check the edit that each
 // control asks for, the versions that Undo goes through, and what the route card prints.
-import json
 import random
 import test_tabs { BrowserTab, css, open_tab, wait }
-import ./rules/books { Book }
 import ./rules/breakage { Percent }
 import ./rules/edits { Edit }
 import ./rules/examples
 import ./rules/materials { Celsius }
 import ./rules/orders { Order }
+import ./views/readings { blanks_on_card, saved_orders }
 import ./views/steps { count, cover, enter }
 
 with test_tabs
@@ -101,11 +100,6 @@ fn take_step(tab: BrowserTab, step: Step, order: Order) -> Edit? {
   }
 }
 
-fn saved_orders(tab: BrowserTab) -> List<Order> {
-  text = tab.stored(:local, "order book") else return examples.all()
-  (json.try_decode<Book>(text) else panic("the saved book can't be read")).orders
-}
-
 test "the saved book follows a plain list of the order's versions" {
   tab = open_tab("/")
   var versions: List<Order> = [examples.trentham()], at = 0
@@ -161,7 +155,7 @@ fn check_route_card(tab: BrowserTab, order: Order) {
     }
   }
 
-  drawn = numbers_in(tab.texts(css(".step:first-child .work p"))[0])
+  drawn = numbers_in(blanks_on_card(tab))
   for which, piece in order.pieces {
     var rates: List<Percent> = [order.losses.sorting]
     for at, load in loads {

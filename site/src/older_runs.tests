@@ -1,6 +1,6 @@
 // Orders that were sent to the shop before the kiln's setting went in steps of 10 °C.
 import test_tabs { BrowserTab, css, open_blank_tab }
-import ./views/readings { blanks_in, firings_on_card, standings }
+import ./views/readings { blanks_in, blanks_on_card, firings_on_card, standings }
 import ./views/steps { choose_for, copy_by_file, count, open_file, send }
 
 with test_tabs
@@ -52,7 +52,7 @@ test "a book's sent order keeps its settings, losses and blanks" {
   tab = open_older_book(made_up)
   check_settings(tab, 2, to_the_degree)
   expect tab.texts(css(".allowance"))[1] == "Allows 2.0% loss"
-  expect tab.texts(css(".step:first-child .work p")) == ["Plate × 54"]
+  expect blanks_on_card(tab) == "Plate × 54"
   expect standings(tab) == ["Plate | 48 | 48 | 0 | 0 | 0"]
 }
 

@@ -4,6 +4,7 @@ import random
 import test_tabs { BrowserTab, css, open_blank_tab, open_tab, wait }
 import ./rules/books { Book }
 import ./rules/fixtures { layer, order_of }
+import ./views/readings { blanks_on_card }
 import ./views/steps { choose_for, copy_by_file, cover, keep_blue_clear }
 
 with test_tabs
@@ -49,7 +50,7 @@ test "both papers say that two layers are to be kept clear" {
     "Gold lines. Burnish gold. Over Blue trellis.",
   ]
   expect tab.texts(css(".step h3"))[1..3] == ["Firing 1 at 1020 °C", "Firing 2 at 780 °C"]
-  expect tab.texts(css(".step:first-child .work p")) == ["Dinner plate × 135, Side plate × 135"]
+  expect blanks_on_card(tab) == "Dinner plate × 135, Side plate × 135"
   expect on_the_confirmation(tab) == [promise("Gold garland and Blue trellis")]
 }
 

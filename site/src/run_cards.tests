@@ -1,6 +1,6 @@
 // The route cards of an order that has runs.
 import test_tabs { BrowserTab, css, open_tab }
-import ./views/readings { rows_of }
+import ./views/readings { blanks_on_card, rows_of }
 import ./views/steps { count, cover, enter, send, sent_tab }
 
 with test_tabs
@@ -61,7 +61,7 @@ test "replacement teacups are fired as the first ones were" {
   tab = sent_tab()
   count(tab, 1, "Teacup", [("sorting", 29), ("firing 1", 0)])
   make_up(tab)
-  expect tab.texts(css(".step:first-child .work p")) == ["Teacup × 30"]
+  expect blanks_on_card(tab) == "Teacup × 30"
   expect tab.texts(css(".step:nth-child(3) :is(h3, .coats li, .window)")) == [
     "Firing 2 at 830 °C",
     "Ivory panels. Groundlay, ivory. Over Mazarine ground.",

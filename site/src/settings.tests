@@ -1,6 +1,6 @@
 // The kiln's setting, as the form and the route card give it.
 import test_tabs { BrowserTab, css, open_tab }
-import ./views/readings { blanks_in, firings_on_card }
+import ./views/readings { blanks_in, blanks_on_card, firings_on_card }
 import ./views/steps { copy_by_file, count, enter, keep_blue_clear, sent_tab }
 
 with test_tabs
@@ -31,15 +31,13 @@ fn cautions(tab: BrowserTab) -> List<Text> {
   on_form
 }
 
-fn blanks(tab: BrowserTab) -> Text { tab.texts(css(".step:first-child .work p")).join("") }
-
 const usual_blanks = "Dinner plate × 57, Soup plate × 30, Teacup × 30, Saucer × 29"
 
 test "a middle that's halfway between two steps takes the cooler" {
   tab = open_tab("/")
   expect settings(tab) == ["Firing 1 at 1040 °C", "Firing 2 at 830 °C", "Firing 3 at 760 °C"]
   expect window(tab, 3) == "The kiln must reach 740 °C, and never pass 790 °C."
-  expect blanks(tab) == usual_blanks and cautions(tab).is_empty()
+  expect blanks_on_card(tab) == usual_blanks and cautions(tab).is_empty()
 }
 
 test "half a degree more takes the hotter" {
@@ -55,11 +53,11 @@ test "the hard rate goes by the setting" {
   set_range(tab, "Mazarine ground", 970, 1020)
   expect settings(tab)[0] == "Firing 1 at 990 °C"
   expect tab.texts(css(".allowance"))[1] == "Allows 2.0% loss"
-  expect blanks(tab) == "Dinner plate × 56, Soup plate × 29, Teacup × 29, Saucer × 28"
+  expect blanks_on_card(tab) == "Dinner plate × 56, Soup plate × 29, Teacup × 29, Saucer × 28"
   set_range(tab, "Mazarine ground", 970, 1021)
   expect settings(tab)[0] == "Firing 1 at 1000 °C"
   expect tab.texts(css(".allowance"))[1] == "Allows 5.0% loss"
-  expect blanks(tab) == usual_blanks
+  expect blanks_on_card(tab) == usual_blanks
 }
 
 test "a setting that's close to the bottom of its window gets a caution" {
@@ -86,7 +84,7 @@ test "a narrow window has only its own caution" {
   expect settings(tab) == ["Firing 1 at 1020 °C", "Firing 2 at 780 °C"]
   expect window(tab, 1) == "The kiln must reach 1000 °C, and never pass 1050 °C."
   expect cautions(tab) == ["The kiln has no room to stray in this firing."]
-  expect blanks(tab) == "Dinner plate × 135, Side plate × 135"
+  expect blanks_on_card(tab) == "Dinner plate × 135, Side plate × 135"
 }
 
 test "a narrow window's caution gives the room on each side of the setting" {

@@ -2,7 +2,7 @@
 // order 1001, which is written from the README's words and uses none of the rules' code.
 import random
 import test_tabs { BrowserTab, css, open_tab, wait }
-import ./views/readings { blanks_in, standings }
+import ./views/readings { blanks_in, blanks_on_card, standings }
 import ./views/steps { enter }
 
 with test_tabs
@@ -146,8 +146,7 @@ test "the Shop sheet and each run's card follow a plain model, through Undo and 
   for at, run in model.runs {
     first.click(css("[role=tab]", text: "Run {at + 1}"))
     own = [0, 1, 2, 3].filter(piece => not run[piece].is_empty())
-    expect first.texts(css(".step:first-child .work p"))
-      == [own.map(piece => "{names[piece]} × {run[piece][0]}").join(", ")]
+    expect blanks_on_card(first) == own.map(piece => "{names[piece]} × {run[piece][0]}").join(", ")
   }
 }
 

@@ -1,12 +1,6 @@
-import ./examples
 import ./explanations
+import ./fixtures { after }
 import ./problems
-
-fn after(asked: [Edit]) -> Order {
-  var order = examples.trentham()
-  for each_edit in asked { each_edit.apply(edit order) }
-  order
-}
 
 test "choosing a layer's own material again keeps what was copied from the supplier's sheet" {
   corrections = [Edit.layer(7, :high(760)), :layer(7, :is_dishwasher_safe(true))]

@@ -1,4 +1,6 @@
 // Layers and orders for the tests of the rules.
+import ./edits { Edit }
+import ./examples
 import ./layers { Layer, Wish }
 import ./materials { Celsius }
 import ./orders { Order, Piece }
@@ -12,6 +14,13 @@ pub fn order_of(layers: [Layer], wishes: [Wish] = []) -> Order {
   Order(1, customer: "Ann", wishes: wishes, layers: layers, pieces: [
     Piece { id: 1, name: "Plate", quantity: 6 },
   ])
+}
+
+// Example 1001, after these edits.
+pub fn after(asked: [Edit]) -> Order {
+  var order = examples.trentham()
+  for one in asked { one.apply(edit order) }
+  order
 }
 
 // With so few heats and ids, generated layers often tie, overlap and cover each other.

@@ -1,11 +1,6 @@
 import ./edits { Edit }
 import ./examples
-
-fn after(asked: [Edit]) -> Order {
-  var order = examples.trentham()
-  for one in asked { one.apply(edit order) }
-  order
-}
+import ./fixtures { after }
 
 // Each run's pieces and their blanks.
 fn blanks(order: Order) -> List<List<(Int, Int)>> {

@@ -1,6 +1,6 @@
 // A layer's name that's typed under Covers, and not picked from the list.
 import test_tabs { BrowserTab, css, open_tab, wait }
-import ./readings { firings_shown, refusals }
+import ./readings { blanks_on_card, firings_shown, refusals }
 import ./steps { behind_the_back_of, delete_order, real_tab, send, sent_tab }
 
 with test_tabs
@@ -33,8 +33,7 @@ test "a layer's full name makes the covering when the field is left" {
   ]
   expect tab.value(leaves) == "" and tab.is_focused("Details of Painted roses")
   tab.click("Route card")
-  expect tab.texts(css(".step:first-child .work p"))
-    == ["Dinner plate × 59, Soup plate × 31, Teacup × 30, Saucer × 29"]
+  expect blanks_on_card(tab) == "Dinner plate × 59, Soup plate × 31, Teacup × 30, Saucer × 29"
 
   tab.click("Undo")
   tab.click("Order form")

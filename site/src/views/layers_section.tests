@@ -1,5 +1,5 @@
 import test_tabs { becomes_true, css, open_tab, wait }
-import ./readings { firings_shown, refusals }
+import ./readings { blanks_on_card, firings_shown, refusals }
 import ./steps { cover, enter }
 
 with test_tabs
@@ -137,8 +137,7 @@ test "a print that's changed to gold is fired before it's painted over" {
     == ["Firing 1 at 1040 °C", "Firing 2 at 850 °C", "Firing 3 at 780 °C", "Firing 4 at 780 °C"]
   expect tab.texts(css(".step:nth-child(5) .coats li"))
     == ["Painted roses. Enamel, rose. Over Printed leaves. Not on Teacup and Saucer."]
-  expect tab.texts(css(".step:first-child .work p"))
-    == ["Dinner plate × 59, Soup plate × 31, Teacup × 30, Saucer × 29"]
+  expect blanks_on_card(tab) == "Dinner plate × 59, Soup plate × 31, Teacup × 30, Saucer × 29"
 
   tab.click("Undo")
   tab.click("Order form")

@@ -1,7 +1,5 @@
-import json
 import test_tabs { BrowserTab, css, open_tab }
-import ../rules/books { Book }
-import ./readings { firings_shown, rows_of }
+import ./readings { firings_shown, rows_of, saved_orders }
 import ./steps { choose_for, copy_by_file, count, cover, delete_order, enter, open_file, sent_tab }
 
 with test_tabs
@@ -88,11 +86,6 @@ test "a repeat has no date, while the first order and a copy from a file keep th
   expect dates_shown(tab) == dated
   copy_by_file(tab, 1001)
   expect heading(tab) == "No. 1005" and dates_shown(tab) == dated
-}
-
-fn saved_orders(tab: BrowserTab) -> List<Order> {
-  book = json.try_decode<Book>(tab.stored(:local, "order book") else "")
-  (book else panic("the saved book can't be read")).orders
 }
 
 test "however an order is started, only a file gives it a date, and nothing else is lost" {

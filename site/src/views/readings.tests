@@ -1,5 +1,9 @@
 // What the page shows, for the page tests to share. steps.tests has what the clerk does.
+import json
 import test_tabs { BrowserTab, css }
+import ../rules/books { Book }
+import ../rules/examples
+import ../rules/orders { Order }
 
 // Each firing's heading, and then its layers in the order that they go on.
 pub fn firings_shown(tab: BrowserTab) -> List<Text> {
@@ -13,7 +17,13 @@ pub fn firings_shown(tab: BrowserTab) -> List<Text> {
 // The heading of each firing on the route card that's showing.
 pub fn firings_on_card(tab: BrowserTab) -> List<Text> { tab.texts(css(".step:has(.window) h3")) }
 
-// What the page is saying about a figure that it refused.
+// The blanks that the route card that's showing says to draw, as in "Teacup × 30, Saucer × 29".
+pub fn blanks_on_card(tab: BrowserTab) -> Text {
+  [line] = tab.texts(css(".step:first-child .work p")) else panic("a card has one line of blanks")
+  line
+}
+
+// What the page is saying about the entries that it refused.
 pub fn refusals(tab: BrowserTab) -> List<Text> {
   tab.texts(css("[data-kind=error]")).map(toast => Text(toast.cut_text(" OK").0))
 }
@@ -41,4 +51,10 @@ pub fn state_in_book(tab: BrowserTab, number: Int) -> Text {
   state = tab.texts(css(".orders tr:has([aria-label='More for order {number}']) .badge")).join("")
   tab.click("Close")
   state
+}
+
+// Nothing is saved until the first change, and the book has the examples till then.
+pub fn saved_orders(tab: BrowserTab) -> List<Order> {
+  text = tab.stored(:local, "order book") else return examples.all()
+  (json.try_decode<Book>(text) else panic("the saved book can't be read")).orders
 }

@@ -1,5 +1,5 @@
 import test_tabs { css, open_tab }
-import ./readings { rows_of }
+import ./readings { blanks_on_card, rows_of }
 import ./steps { cover, enter }
 
 with test_tabs
@@ -36,8 +36,7 @@ test "the route card takes the shop through each stage in turn" {
 test "its counts start at the blanks and end at the order" {
   tab = open_tab("/")
   tab.click("Route card")
-  expect tab.texts(css(".step:first-child .work p"))
-    == ["Dinner plate × 57, Soup plate × 30, Teacup × 30, Saucer × 29"]
+  expect blanks_on_card(tab) == "Dinner plate × 57, Soup plate × 30, Teacup × 30, Saucer × 29"
   expect tab.texts(css(".step:last-child .work p"))
     == ["Dinner plate × 48, Soup plate × 24, Teacup × 24, Saucer × 24"]
   expect tab.texts(css(".flow-count")) == [

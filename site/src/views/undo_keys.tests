@@ -1,7 +1,7 @@
 // Ctrl+Z and Ctrl+Shift+Z, in a browser that has an Undo of its own for what's typed.
 import random
 import test_tabs { BrowserTab, css, wait }
-import ./readings { firings_on_card }
+import ./readings { blanks_on_card, firings_on_card }
 import ./steps { choose_for, delete_order, enter, real_tab }
 
 with test_tabs
@@ -35,7 +35,7 @@ test "Ctrl+Z takes back the piece that was added, and not the heat limit before 
   tab.press("control+shift+z")
   expect tab.value(limit) == "750"
   tab.click("Route card")
-  expect tab.texts(css(".step:first-child .work p"))[0].ends_with("Teapot × 17")
+  expect blanks_on_card(tab).ends_with("Teapot × 17")
 }
 
 test "Ctrl+Z takes back a layer or a covering, and not what was typed before it" {
