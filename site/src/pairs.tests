@@ -5,7 +5,7 @@ import test_tabs { BrowserTab, css, open_blank_tab, open_tab, wait }
 import ./rules/books { Book }
 import ./rules/fixtures { layer, order_of }
 import ./views/readings { blanks_on_card }
-import ./views/steps { choose_for, copy_by_file, cover, keep_blue_clear }
+import ./views/steps { choose_for, copy_by_file, cover, keep_blue_clear, type_and_leave }
 
 with test_tabs
 
@@ -107,6 +107,17 @@ test "a covering ends a pair, Undo brings it back, and dropping it brings no cov
   expect on_the_form(tab) == [] and mentions(tab) == (0, 0)
   expect on_the_card(tab)[..2]
     == ["Blue trellis. In-glaze transfer, willow blue.", "Gold garland. Bright gold."]
+}
+
+test "a typed covering ends a pair too, and one Ctrl+Z brings the pair back" {
+  tab = keep_blue_clear(is_real: true)
+  garland_covers = css(".layer:first-child .chip")
+  type_and_leave(tab, "Gold garland covers", "blue trellis")
+  expect tab.texts(garland_covers) == ["Blue trellis ×"] and tab.count(css(".pairs")) == 0
+  expect tab.texts(css(".firing h3")) == ["Firing 1 at 1020 °C", "Firing 2 at 780 °C"]
+  tab.press("control+z")
+  expect on_the_form(tab) == ["Gold garland and Blue trellis are kept clear of each other."]
+  expect tab.count(garland_covers) == 0
 }
 
 test "a pair outlasts a layer between the two, and goes with either of its own" {

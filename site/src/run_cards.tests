@@ -149,3 +149,11 @@ test "a plain piece is made up with no firing at all" {
   expect tab.texts(css(".step h3")) == ["Draw and sort the blanks", "Inspect and pack"]
   expect rows_of(tab, ".counts") == ["Saucer | 3 | 2 (−1) | 1 (−1)"]
 }
+
+test "the Shop sheet and the card have the same headings, but for the last" {
+  shared: List<Text> = ["Piece", "Blanks", "Sorted", "Firing 1", "Firing 2", "Firing 3"]
+  tab = sent_tab()
+  expect tab.texts(css("[aria-label='Run 1'] thead th")) == shared + ["Inspected"]
+  tab.click("Route card")
+  expect tab.texts(css(".counts thead th")) == shared + ["Delivered"]
+}

@@ -1,8 +1,8 @@
 // Going from count to count with Tab.
 import random
 import test_tabs { BrowserTab }
-import ./readings { standings }
-import ./steps { count, sent_tab }
+import ./readings { blanks_on_card, standings }
+import ./steps { count, real_tab, send, sent_tab }
 
 with test_tabs
 
@@ -97,4 +97,19 @@ test "with nothing typed, Tab still reaches the button between two runs" {
   tab = with_two_runs()
   tab.press_in(field("Saucer", "inspection"), "tab")
   expect tab.is_focused("Cancel run 2")
+}
+
+test "Tab finds the next count whatever a piece is called" {
+  name = `10" plate, Ann's`
+  tab = real_tab()
+  tab.type("Name of Dinner plate", name)
+  send(tab)
+  tab.click(field(name, "sorting"))
+  key_in(tab, [55, 0, 29])
+  expect tab.value(field("Soup plate", "sorting")) == "29"
+  expect tab.is_focused(field("Soup plate", "firing 1"))
+  expect standings(tab)[0] == "{name} | 48 | 0 | 0 | 48 | 0"
+  tab.click("Start a make-up run")
+  tab.click("Route card")
+  expect blanks_on_card(tab) == "{name} × 57"
 }

@@ -1,16 +1,11 @@
 // A layer's name that's typed under Covers, and not picked from the list.
 import test_tabs { BrowserTab, css, open_tab, wait }
 import ./readings { blanks_on_card, firings_shown, refusals }
-import ./steps { behind_the_back_of, delete_order, real_tab, send, sent_tab }
+import ./steps { behind_the_back_of, delete_order, real_tab, send, sent_tab, type_and_leave }
 
 with test_tabs
 
 const leaves = "Printed leaves covers"
-
-fn type_and_leave(tab: BrowserTab, field: Str, typed: Str) {
-  tab.type(field, typed)
-  tab.press("tab")
-}
 
 // What the layer in this row covers, counting from 1.
 fn covered(tab: BrowserTab, row: Int) -> List<Text> {

@@ -1,23 +1,9 @@
 // "Wanted by", typed a key at a time. It passes through other dates on the way.
 import test_tabs { BrowserTab, css, wait }
-import ./readings { refusals }
-import ./steps { behind_the_back_of, delete_order, real_tab }
+import ./readings { blanks_on_card, refusals }
+import ./steps { behind_the_back_of, count, delete_order, key_in_date, real_tab, sent_tab }
 
 with test_tabs
-
-// Puts the cursor in the month, and presses these keys. A > moves on, and a # deletes a part.
-fn key_in(tab: BrowserTab, keys: Str) {
-  tab.click("Order form")
-  tab.focus("Pattern")
-  tab.press("tab")
-  for key in keys.chars {
-    tab.press(match key {
-      '>' => "right"
-      '#' => "backspace"
-      else => "{key}"
-    })
-  }
-}
 
 // Leaves the field by opening the confirmation.
 fn on_confirmation(tab: BrowserTab) -> Text? {
@@ -42,17 +28,17 @@ fn refusal(left: Str) -> List<Text> {
 test "a refused date leaves the one from before it was typed" {
   set_time_limit(60s)
   tab = real_tab()
-  key_in(tab, "06152027")
+  key_in_date(tab, "06152027")
   tab.click("Pattern")
-  key_in(tab, ">31")
+  key_in_date(tab, ">31")
   expect on_confirmation(tab) == "June 15, 2027" and on_form(tab) == "2027-06-15"
   wait(10m)
   expect refusals(tab) == refusal("at June 15, 2027")
 
-  key_in(tab, "011528")
+  key_in_date(tab, "011528")
   tab.click("Pattern")
   expect tab.value("Wanted by") == "2027-06-15" and on_confirmation(tab) == "June 15, 2027"
-  key_in(tab, "07312027")
+  key_in_date(tab, "07312027")
   expect on_confirmation(tab) == "July 31, 2027" and refusals(tab).is_empty()
   tab.click("Undo")
   expect on_confirmation(tab) == "June 15, 2027"
@@ -76,11 +62,11 @@ test "a date that's typed and left is saved as one step, or the old one stays, w
   set_time_limit(120s)
   tab = real_tab()
   (before, left) = each(("2027-06-15", "at June 15, 2027"), ("", "empty"))
-  if before != "" { key_in(tab, "06152027") }
+  if before != "" { key_in_date(tab, "06152027") }
   tab.click("Must be microwave safe")
   saved = tab.stored(:local, "order book")
   for at, (keys, meant) in typings {
-    key_in(tab, keys)
+    key_in_date(tab, keys)
     expect tab.stored(:local, "order book") == saved
     if at % 2 == 0 { tab.click("Pattern") } else { tab.press("enter") }
     wait(1s)
@@ -98,7 +84,7 @@ test "a date that's typed and left is saved as one step, or the old one stays, w
 test "two changes of date are two steps, which the keys go through from inside the field" {
   tab = real_tab()
   for keys in ["06152027", "07312027"] {
-    key_in(tab, keys)
+    key_in_date(tab, keys)
     tab.press("enter")
   }
 
@@ -113,9 +99,9 @@ test "two changes of date are two steps, which the keys go through from inside t
 test "Ctrl+Z in a date that's being typed takes back only that typing" {
   set_time_limit(60s)
   tab = real_tab()
-  key_in(tab, "06152027")
+  key_in_date(tab, "06152027")
   tab.type("Name", "Ada")
-  key_in(tab, each(">31", ">20"))
+  key_in_date(tab, each(">31", ">20"))
   tab.press("control+z")
   expect tab.value("Wanted by") == "2027-06-15" and tab.value("Name") == "Ada"
   expect on_confirmation(tab) == "June 15, 2027" and refusals(tab).is_empty()
@@ -123,23 +109,23 @@ test "Ctrl+Z in a date that's being typed takes back only that typing" {
 
 test "a reload asks before it loses a date that's being typed, and leaves the old one" {
   tab = real_tab()
-  key_in(tab, "06152027")
-  key_in(tab, ">3")
+  key_in_date(tab, "06152027")
+  key_in_date(tab, ">3")
   tab.reload()
   expect tab.browser_messages() == ["Leave site?"] and tab.value("Wanted by") == "2027-06-15"
 }
 
 test "a refusal stays while the cursor only passes through the field" {
   tab = real_tab()
-  key_in(tab, "0631")
-  key_in(tab, ">>")
+  key_in_date(tab, "0631")
+  key_in_date(tab, ">>")
   expect on_confirmation(tab) is none and refusals(tab) == refusal("empty")
 }
 
 test "a date from the calendar is saved at once, and is one step however it was reached" {
   tab = real_tab()
-  key_in(tab, "06152027")
-  key_in(tab, "")
+  key_in_date(tab, "06152027")
+  key_in_date(tab, "")
   for key in ["space", "right", "right", "enter"] {
     tab.press(key)
     wait(1s)
@@ -153,8 +139,23 @@ test "a date from the calendar is saved at once, and is one step however it was 
 test "a date for an order that another tab has deleted is refused aloud" {
   tab = real_tab()
   _ = behind_the_back_of(tab, other => delete_order(other, 1001))
-  key_in(tab, "06152027")
+  key_in_date(tab, "06152027")
   tab.press("enter")
   expect refusals(tab) == ["Wanted by wasn't changed, since that order has been deleted."]
   expect tab.value("Wanted by") == ""
+}
+
+test "a sent order's date goes on its card, and Ctrl+Z takes back that and no count" {
+  set_time_limit(60s)
+  tab = sent_tab(is_real: true)
+  count(tab, 1, "Saucer", [("sorting", 28)])
+  key_in_date(tab, "06152027")
+  tab.click("Route card")
+  expect tab.is_visible("Route card No. 1001, run 1")
+  expect tab.texts(css(".facts div")).has("Wanted by June 15, 2027")
+  expect blanks_on_card(tab) == "Dinner plate × 57, Soup plate × 30, Teacup × 30, Saucer × 29"
+  tab.press("control+z")
+  expect tab.texts(css(".facts dt")) == ["Customer", "Pattern", "Issued"]
+  tab.click("Shop")
+  expect tab.value("Saucer out of sorting in run 1") == "28"
 }

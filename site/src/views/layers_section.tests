@@ -1,13 +1,12 @@
 import test_tabs { becomes_true, css, open_tab, wait }
 import ./readings { blanks_on_card, firings_shown, refusals }
-import ./steps { cover, enter }
+import ./steps { add_layer, cover, enter }
 
 with test_tabs
 
 test "a new layer starts with its material's range, and joins a firing that suits it" {
   tab = open_tab("/")
-  tab.click("Add a layer")
-  tab.click("Litho transfer")
+  add_layer(tab, "Litho transfer")
   expect tab.is_focused("Layer's name")
   expect tab.value("Lowest heat for Iron red blossoms") == "800"
   expect tab.value("Heat limit for Iron red blossoms") == "860"

@@ -1,6 +1,8 @@
-import test_tabs { BrowserTab, css, open_tab }
+import test_tabs { BrowserTab, css, open_tab, wait }
 import ./readings { firings_shown, rows_of, saved_orders }
-import ./steps { choose_for, copy_by_file, count, cover, delete_order, enter, open_file, sent_tab }
+import ./steps {
+  add_layer, choose_for, copy_by_file, count, cover, delete_order, enter, open_file, sent_tab,
+}
 
 with test_tabs
 
@@ -19,6 +21,20 @@ test "the book lists each order with its state, and opens one" {
   expect tab.texts(css(".problem h3")) == ["Firing Blue trellis would ruin Gold garland"]
 }
 
+test "a new order heads the book, which is searched by pattern or number but not by state" {
+  tab = open_tab("/")
+  tab.click("New order")
+  tab.click("Order book")
+  expect tab.texts(css(".opener strong"))[0] == "No name yet"
+  expect tab.texts(css(".orders .badge"))[0] == "Unfinished"
+  searches: List<(Text, List<Text>)> = [("high table", ["1002"]), ("1003", ["1003"]), ("ready", [])]
+  for (words, numbers) in searches {
+    tab.type("Search the orders", words)
+    wait(1s)
+    expect tab.texts(css(".orders tr:has(.opener) > :nth-child(2)")) == numbers
+  }
+}
+
 test "an order is taken from a blank form to its route card" {
   tab = open_tab("/")
   enter(tab, "Each hard firing", "10")
@@ -26,11 +42,7 @@ test "an order is taken from a blank form to its route card" {
   expect heading(tab) == "No. 1004" and tab.is_focused("Name") and tab.is_disabled("Undo")
   expect tab.count(css(".to-do")) == 3 and tab.count(css(".example")) == 0
   tab.type("Name", "Ada")
-  for material in ["Burnish gold", "In-glaze colour"] {
-    tab.click("Add a layer")
-    tab.click(material)
-  }
-
+  for material in ["Burnish gold", "In-glaze colour"] { add_layer(tab, material) }
   cover(tab, "Gold edge and verge lines", "Mazarine blue rim ground")
   tab.type("New piece", "Charger")
   tab.click("Add piece")

@@ -17,8 +17,8 @@ pub fn sent_tab(is_real: Bool = false) -> BrowserTab {
 }
 
 // Opens example 1002, and keeps its blue clear of its gold.
-pub fn keep_blue_clear() -> BrowserTab {
-  tab = open_tab("/")
+pub fn keep_blue_clear(is_real: Bool = false) -> BrowserTab {
+  tab = if is_real { real_tab() } else { open_tab("/") }
   tab.click("See one that the kiln would ruin")
   tab.click("Keep Blue trellis clear of Gold garland")
   tab
@@ -27,6 +27,31 @@ pub fn keep_blue_clear() -> BrowserTab {
 pub fn enter(tab: BrowserTab, field: Str, text: Str) {
   tab.type(field, text)
   tab.press("enter")
+}
+
+pub fn type_and_leave(tab: BrowserTab, field: Str, typed: Str) {
+  tab.type(field, typed)
+  tab.press("tab")
+}
+
+// Puts the cursor in the month of "Wanted by", and presses these keys. A > moves on, and a #
+// deletes a part.
+pub fn key_in_date(tab: BrowserTab, keys: Str) {
+  tab.click("Order form")
+  tab.focus("Pattern")
+  tab.press("tab")
+  for key in keys.chars {
+    tab.press(match key {
+      '>' => "right"
+      '#' => "backspace"
+      else => "{key}"
+    })
+  }
+}
+
+pub fn add_layer(tab: BrowserTab, material: Str) {
+  tab.click("Add a layer")
+  tab.click(material)
 }
 
 pub fn cover(tab: BrowserTab, upper: Str, lower: Str) {

@@ -2,7 +2,7 @@
 import random
 import test_tabs { BrowserTab, css, wait }
 import ./readings { blanks_on_card, firings_on_card }
-import ./steps { choose_for, delete_order, enter, real_tab }
+import ./steps { add_layer, choose_for, delete_order, enter, real_tab }
 
 with test_tabs
 
@@ -12,11 +12,6 @@ fn pick(tab: BrowserTab, field: Str, option: Str) {
   tab.click(field)
   tab.press("down")
   tab.click(css("[role=option]", text: option))
-}
-
-fn add_layer(tab: BrowserTab) {
-  tab.click("Add a layer")
-  tab.click("Enamel")
 }
 
 test "Ctrl+Z takes back the piece that was added, and not the heat limit before it" {
@@ -42,7 +37,7 @@ test "Ctrl+Z takes back a layer or a covering, and not what was typed before it"
   set_time_limit(60s)
   tab = real_tab()
   enter(tab, "Quantity of Saucer", "36")
-  add_layer(tab)
+  add_layer(tab, "Enamel")
   tab.press("control+z")
   expect tab.count(css(".layer")) == 7 and tab.value("Quantity of Saucer") == "36"
 
@@ -55,7 +50,7 @@ test "Ctrl+Z takes back a layer or a covering, and not what was typed before it"
 
   tab.click("New order")
   tab.type("Name", "Lady Grey")
-  add_layer(tab)
+  add_layer(tab, "Enamel")
   tab.press("control+z")
   expect tab.count(css(".layer")) == 0 and tab.value("Name") == "Lady Grey"
 }
@@ -81,7 +76,7 @@ fn worked_tab() -> BrowserTab {
 // Makes one change, and leaves the cursor wherever that puts it.
 fn change(tab: BrowserTab, kind: Int) {
   match kind {
-    0 => add_layer(tab)
+    0 => add_layer(tab, "Enamel")
     1 => {
       tab.type("New piece", "Egg cup")
       tab.click("How many")
