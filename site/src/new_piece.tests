@@ -3,7 +3,7 @@ import test_tabs { BrowserTab, css, open_tab, role }
 import ./rules/examples
 import ./rules/order_files
 import ./views/readings { rows_of }
-import ./views/steps { choose_for, delete_order, enter, open_file }
+import ./views/steps { behind_the_back_of, choose_for, delete_order, enter, open_file }
 
 with test_tabs
 
@@ -162,4 +162,13 @@ test "the typing stays with an emptied book's blank order, and not with that ord
 
   expect tab.texts(css(".serial")) == ["No. 1004"]
   expect_teapot(tab, way >= 3, "Confirmation")
+}
+
+test "a piece that's added to an order that another tab has deleted doesn't pass to the next" {
+  tab = open_tab("/")
+  type_teapot(tab)
+  saved = behind_the_back_of(tab, other => delete_order(other, 1001))
+  tab.click("Add piece")
+  expect tab.stored(:local, "order book") == saved and tab.is_focused("New piece")
+  expect typed(tab) == ("", "12")
 }

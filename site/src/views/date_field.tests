@@ -122,18 +122,48 @@ test "a refusal stays while the cursor only passes through the field" {
   expect on_confirmation(tab) is none and refusals(tab) == refusal("empty")
 }
 
-test "a date from the calendar is saved at once, and is one step however it was reached" {
-  tab = real_tab()
-  key_in_date(tab, "06152027")
-  key_in_date(tab, "")
+// Opens the calendar from the field, and goes on by two days.
+fn pick_later(tab: BrowserTab) {
   for key in ["space", "right", "right", "enter"] {
     tab.press(key)
     wait(1s)
   }
+}
 
+test "a date from the calendar is saved at once, and is one step however it was reached" {
+  tab = real_tab()
+  key_in_date(tab, "06152027")
+  key_in_date(tab, "")
+  pick_later(tab)
   expect (tab.stored(:local, "order book") else "").contains("2027-06-17")
   tab.click("Undo")
   expect tab.value("Wanted by") == "2027-06-15"
+}
+
+test "changes of date join into one step, until the field is left" {
+  set_time_limit(60s)
+  tab = real_tab()
+  key_in_date(tab, "06152027")
+  key_in_date(tab, "")
+  pick_later(tab)
+  key_in_date(tab, "")
+  for _ in 0..2 { pick_later(tab) }
+  tab.press("up")
+  tab.press("enter")
+  expect tab.value("Wanted by") == "2027-07-21"
+  for date in ["2027-06-17", "2027-06-15"] {
+    tab.click("Undo")
+    expect tab.value("Wanted by") == date
+  }
+}
+
+test "leaving the date also ends a run of typing in another field" {
+  tab = real_tab()
+  tab.type("Name", "A")
+  key_in_date(tab, "")
+  tab.type("Name", "Ada")
+  tab.click("Undo")
+  expect tab.value("Name") == "A"
 }
 
 test "a date for an order that another tab has deleted is refused aloud" {

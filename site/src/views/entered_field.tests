@@ -1,7 +1,9 @@
 // What the fields that are saved when they're entered or left have in common.
 import test_tabs { css, wait }
 import ./readings { refusals }
-import ./steps { enter, key_in_date, real_tab, type_and_leave }
+import ./steps {
+  behind_the_back_of, count, cover, enter, key_in_date, real_tab, send, type_and_leave,
+}
 
 with test_tabs
 
@@ -30,4 +32,24 @@ test "a figure, a covering and a date each have a message, which goes when that 
   expect refusals(tab) == told[..1]
   expect tab.texts(css(".firing h3"))
     == ["Firing 1 at 1040 °C", "Firing 2 at 850 °C", "Firing 3 at 780 °C"]
+}
+
+test "an entry that the order already has gets no message, and makes no step" {
+  set_time_limit(60s)
+  tab = real_tab()
+  saved = behind_the_back_of(tab, other => {
+    other.type("Wanted by", "2027-06-15")
+    cover(other, "Printed leaves", "Ivory panels")
+    send(other)
+    count(other, 1, "Saucer", [("sorting", 28)])
+  })
+
+  type_and_leave(tab, "Printed leaves covers", "Ivory panels")
+  key_in_date(tab, "06152027")
+  tab.click("Shop")
+  enter(tab, "Saucer out of sorting in run 1", " 28")
+  enter(tab, "Saucer out of firing 1 in run 1", " ")
+  wait(2s)
+  expect refusals(tab).is_empty() and tab.is_disabled("Undo")
+  expect tab.stored(:local, "order book") == saved
 }

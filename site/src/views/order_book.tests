@@ -1,8 +1,6 @@
 import test_tabs { BrowserTab, css, open_tab, wait }
 import ./readings { firings_shown, rows_of, saved_orders }
-import ./steps {
-  add_layer, choose_for, copy_by_file, count, cover, delete_order, enter, open_file, sent_tab,
-}
+import ./steps { add_layer, choose_for, copy_by_file, count, cover, delete_order, enter, open_file, sent_tab }
 
 with test_tabs
 

@@ -1,6 +1,8 @@
 import test_tabs { BrowserTab, css, open_tab, wait }
 import ./readings { blanks_in, refusals, rows_of, standings, state_in_book }
-import ./steps { behind_the_back_of, choose_for, copy_by_file, count, cover, enter, send, sent_tab }
+import ./steps {
+  behind_the_back_of, choose_for, copy_by_file, count, cover, delete_order, enter, send, sent_tab,
+}
 
 with test_tabs
 
@@ -167,4 +169,11 @@ test "a long route's counts stay within the page, and its last can be reached" {
   tab.focus("Saucer out of inspection in run 1")
   expect not tab.overflows_horizontally(css("html"))
   expect tab.bounding_box("Saucer out of inspection in run 1").x < 800.0
+}
+
+test "a count for an order that another tab has deleted is refused aloud" {
+  tab = sent_tab()
+  _ = behind_the_back_of(tab, other => delete_order(other, 1001))
+  enter(tab, sorted, "55")
+  expect refusals(tab) == ["{sorted} wasn't entered, since that run has been cancelled."]
 }
