@@ -20,7 +20,7 @@ type Step =
   | high(Pick, heat: Pick)
   | cover(upper: Pick, lower: Pick)
   | tick(piece: Pick, layer: Pick)
-  | quantity(Pick, count: Pick)
+  | quantity(Pick, size: Pick)
   | hard_loss(Pick)
   | remove_layer(Pick)
   | undo
@@ -74,10 +74,10 @@ fn take_step(tab: BrowserTab, step: Step, order: Order) -> Edit? {
       tab.click("{layer.title()} on {piece.title()}")
       :carrying(piece.id, layer.id, not piece.carries(layer))
     }
-    :quantity(which, count) => {
+    :quantity(which, size) => {
       piece = pieces[which % pieces.size]
-      enter(tab, "Quantity of {piece.title()}", "{1 + 33 * count}")
-      :piece(piece.id, :quantity(1 + 33 * count))
+      enter(tab, "Quantity of {piece.title()}", "{1 + 33 * size}")
+      :piece(piece.id, :quantity(1 + 33 * size))
     }
     :hard_loss(rate) => {
       enter(tab, "Each hard firing", "{10 * rate}")

@@ -18,7 +18,7 @@ fn typed(tab: BrowserTab) -> (Text, Text) {
 
 // The warnings above each paper, and how many pieces it lists.
 fn papers(tab: BrowserTab) -> List<(List<Text>, Int)> {
-  [("Confirmation", ".service"), ("Route card", ".counts")].map(((sheet, table)) => {
+  [("Confirmation", ".service"), ("Route card", ".forecast")].map(((sheet, table)) => {
     tab.click(sheet)
     (tab.texts(role(:alert)), rows_of(tab, table).size)
   })

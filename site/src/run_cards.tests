@@ -25,7 +25,7 @@ test "run 1 has the order's card, and the sheet opens on the latest run's" {
   count(tab, 1, "Dinner plate", [("sorting", 56), ("firing 1", 47)])
   make_up(tab)
   expect heading(tab) == "Route card No. 1001, run 2"
-  expect rows_of(tab, ".counts")
+  expect rows_of(tab, ".forecast")
     == ["Dinner plate | 9 | 8 (−1) | 7 (−1) | 6 (−1) | 5 (−1) | 4 (−1)"]
   tab.click("Run 1")
   expect tab.texts(css(".paper")) == [card.replace("No. 1001", "No. 1001, run 1")]
@@ -48,9 +48,9 @@ test "a make-up card leaves out the firings and layers that its pieces don't hav
     "Gold scrolls. Burnish gold. Over Mazarine ground.",
     "Gold lines. Burnish gold. Over Mazarine ground.",
   ]
-  expect tab.texts(css(".counts thead th"))
+  expect tab.texts(css(".forecast thead th"))
     == ["Piece", "Blanks", "Sorted", "Firing 1", "Firing 3", "Delivered"]
-  expect rows_of(tab, ".counts") == ["Saucer | 9 | 8 (−1) | 7 (−1) | 6 (−1) | 5 (−1)"]
+  expect rows_of(tab, ".forecast") == ["Saucer | 9 | 8 (−1) | 7 (−1) | 6 (−1) | 5 (−1)"]
   expect tab.texts(css(".boxes li")) == ["Saucer", "Saucer", "Saucer", "Saucer"]
   expect [1, 2, 3, 4].map(step => tab.count(css(".step:nth-child({step}) [data-motif]")))
     == [0, 1, 3, 3]
@@ -79,11 +79,11 @@ test "a changed quantity goes on the confirmation, and not on a started run's ca
   expect rows_of(tab, ".service")[1].starts_with("Soup plate | 30 |")
   expect rows_of(tab, ".service")[2].starts_with("Teacup | 20 |")
   expect paper(tab, "Route card") == card
-  expect rows_of(tab, ".counts")[1..3] == ["Soup plate", "Teacup"].map(
+  expect rows_of(tab, ".forecast")[1..3] == ["Soup plate", "Teacup"].map(
     name => "{name} | 30 | 29 (−1) | 27 (−2) | 26 (−1) | 25 (−1) | 24 (−1)"
   )
   make_up(tab)
-  expect rows_of(tab, ".counts")
+  expect rows_of(tab, ".forecast")
     == ["Soup plate | 11 | 10 (−1) | 9 (−1) | 8 (−1) | 7 (−1) | 6 (−1)"]
 }
 
@@ -147,7 +147,7 @@ test "a plain piece is made up with no firing at all" {
   count(tab, 1, "Saucer", [("sorting", 25), ("inspection", 23)])
   make_up(tab)
   expect tab.texts(css(".step h3")) == ["Draw and sort the blanks", "Inspect and pack"]
-  expect rows_of(tab, ".counts") == ["Saucer | 3 | 2 (−1) | 1 (−1)"]
+  expect rows_of(tab, ".forecast") == ["Saucer | 3 | 2 (−1) | 1 (−1)"]
 }
 
 test "the Shop sheet and the card have the same headings, but for the last" {
@@ -155,5 +155,5 @@ test "the Shop sheet and the card have the same headings, but for the last" {
   tab = sent_tab()
   expect tab.texts(css("[aria-label='Run 1'] thead th")) == shared + ["Inspected"]
   tab.click("Route card")
-  expect tab.texts(css(".counts thead th")) == shared + ["Delivered"]
+  expect tab.texts(css(".forecast thead th")) == shared + ["Delivered"]
 }

@@ -23,7 +23,7 @@ test "Lady Grey's chargers go from a new order to a make-up run" {
 
   tab.click("Put Gold over Blue instead")
   expect firings_shown(tab) == ["Firing 1 at 1040 °C: Blue", "Firing 2 at 760 °C: Gold"]
-  expect rows_of(tab, ".counts") == ["Charger | 16 | 15 (−1) | 14 (−1) | 13 (−1) | 12 (−1)"]
+  expect rows_of(tab, ".forecast") == ["Charger | 16 | 15 (−1) | 14 (−1) | 13 (−1) | 12 (−1)"]
 
   tab.click("Confirmation")
   expect tab.is_visible("Print the confirmation")

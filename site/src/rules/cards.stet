@@ -51,7 +51,7 @@ pub fn job_for(run: Run, order: Order) -> Job? {
 
 spec fn is_as_started(batch: Batch, run: Run) -> Bool {
   run.lot_of(batch.piece.id) is some(lot)
-    and batch.counts[0] == lot.blanks
+    and batch.forecast[0] == lot.blanks
     and batch.piece.quantity == lot.quantity
 }
 

@@ -1,9 +1,9 @@
 // Reads a heat, a quantity or a loss as the clerk typed it.
 import fields { Fields }
 
-data Entry<T> { figure: T }
+data OneFigure<T> { figure: T }
 
-Entry<T: Fields> is Fields
+OneFigure<T: Fields> is Fields
 
 fn entered(text: Str) -> Map<Text, Text> {
   var typed = Map<Text, Text>()
@@ -15,7 +15,9 @@ fn entered(text: Str) -> Map<Text, Text> {
 pub fn read<T: Fields + Owned + Copy>(typed: Str) -> T? {
   digits = typed.trim().replace(",", "")
   is_grouped = digits.to_int()?.with_commas() == typed.trim()
-  fields.read<Entry<T>>(entered(if is_grouped { digits } else { typed.replace(",", ".") }))?.figure
+  fields.read<OneFigure<T>>(
+    entered(if is_grouped { digits } else { typed.replace(",", ".") })
+  )?.figure
 }
 
 // The clerk may type the unit that's shown beside a field, as in 6%.
@@ -26,5 +28,5 @@ pub fn without_unit(typed: Str, unit: Str) -> Text {
 
 // Gives the sentence in the type's `where`. No figure may be negative, so -1 draws that out.
 pub fn rule<T: Fields + Owned + Copy>() -> Text {
-  "{fields.inspect<Entry<T>>(entered("-1"))[1].problem else panic("no figure is negative")}"
+  "{fields.inspect<OneFigure<T>>(entered("-1"))[1].problem else panic("no figure is negative")}"
 }

@@ -51,6 +51,6 @@ test percentage {
   "%"       => none
 }
 
-test "a figure reads back as its field shows it" (degrees: Celsius, count: Quantity, rate: Loss) {
-  expect heat("{degrees}") == degrees and quantity("{count}") == count and loss("{rate}") == rate
+test "a figure reads back as its field shows it" (degrees: Celsius, wanted: Quantity, rate: Loss) {
+  expect heat("{degrees}") == degrees and quantity("{wanted}") == wanted and loss("{rate}") == rate
 }

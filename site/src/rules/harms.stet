@@ -38,11 +38,11 @@ pub proof fn no_setting_is_left_to_guess(order: Order) {
 // A stage can lose its whole stated share, with no help from rounding, and the shop still has
 // enough to go on with. What comes out of the last stage is what the customer ordered.
 pub proof fn no_order_is_short(job: Job) {
-  claim every at, piece in job.order.pieces { job.batches[at].counts.last() == piece.quantity }
+  claim every at, piece in job.order.pieces { job.batches[at].forecast.last() == piece.quantity }
   claim every batch in job.batches {
     every at, stage in batch.stages {
-      batch.counts[at] * (1000 - stage.loss(job.plan, job.order.losses).units)
-        >= batch.counts[at + 1] * 1000
+      batch.forecast[at] * (1000 - stage.loss(job.plan, job.order.losses).units)
+        >= batch.forecast[at + 1] * 1000
     }
   }
 }

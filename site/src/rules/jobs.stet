@@ -5,7 +5,7 @@ import ./firings { Firing }
 import ./names
 import ./orders { Losses, Order, Piece }
 import ./readiness
-import ./routes { firings_of, are_batches_for, is_batch_for, is_countable, route, stated_loss }
+import ./routes { firings_of, are_batches_for, is_batch_for, has_forecast, route, stated_loss }
 import ./soundness { is_sound }
 
 // A place where pieces are lost. A firing is known by its position in the plan.
@@ -63,34 +63,34 @@ pub fn losses_for(piece: Piece, plan: [Firing], losses: Losses) -> List<Loss> {
   stages_for(piece, plan).map(stage => stage.loss(plan, losses))
 }
 
-// One shape's way through the shop. `counts` has the number that go into each stage, and then the
+// One shape's way through the shop. `forecast` has the number that go into each stage, and then the
 // number that are delivered.
-pub data Batch { piece: Piece, stages: List<Stage>, counts: List<Quantity> }
-  where counts.size == stages.size + 1
+pub data Batch { piece: Piece, stages: List<Stage>, forecast: List<Quantity> }
+  where forecast.size == stages.size + 1
 
-pub fn Batch.blanks(self) -> Quantity { @counts[0] }
+pub fn Batch.blanks(self) -> Quantity { @forecast[0] }
 
 // How many go into a stage, and how many should come out. It's none for a stage that's skipped.
 pub fn Batch.passage(self, stage: Stage) -> (Quantity, Quantity)? {
   at = try @stages.find(stage)
-  (@counts[at], @counts[at + 1])
+  (@forecast[at], @forecast[at + 1])
 }
 
 // Returns none if the piece would take too many blanks.
 pub fn batch_for(piece: Piece, plan: [Firing], losses: Losses) -> Batch? {
   claim if result is some(batch) { is_batch_for(batch, piece, plan, losses) }
-  claim (result is not none) == is_countable(piece, plan, losses)
+  claim (result is not none) == has_forecast(piece, plan, losses)
 
   stages = stages_for(piece, plan)
-  counts = try breakage.counts(piece.quantity, stages.map(stage => stage.loss(plan, losses)))
-  Batch { piece, stages, counts }
+  forecast = try breakage.forecast(piece.quantity, stages.map(stage => stage.loss(plan, losses)))
+  Batch { piece, stages, forecast }
 }
 
-// Returns none unless every piece can be counted.
+// Returns none unless every piece has a forecast.
 pub fn batches_for(order: Order, plan: [Firing]) -> List<Batch>? {
   claim (result is not none)
-    == every piece in order.pieces { is_countable(piece, plan, order.losses) }
-  claim if result is some(counted) { are_batches_for(counted, order, plan) }
+    == every piece in order.pieces { has_forecast(piece, plan, order.losses) }
+  claim if result is some(found) { are_batches_for(found, order, plan) }
 
   var batches = List<Batch>()
   for piece in order.pieces { batches.push(try batch_for(piece, plan, order.losses)) }

@@ -15,13 +15,13 @@ fn gilded_blue_service() -> Order {
 test "each firing costs a piece the loss for its kind of kiln" {
   job = Job.of(gilded_blue_service()) else panic("the order is possible")
   expect job.batches[0].stages == [:sorting, :firing(0), :firing(1), :inspection]
-  expect job.batches[0].counts == [59, 57, 51, 48, 48]
+  expect job.batches[0].forecast == [59, 57, 51, 48, 48]
   expect job.batches[0].passage(:firing(1)) == (51, 48)
 }
 
 test "a piece stays out of a firing that has none of its layers" {
   job = Job.of(gilded_blue_service()) else panic("the order is possible")
-  expect job.batches[1].counts == [56, 54, 48, 48]
+  expect job.batches[1].forecast == [56, 54, 48, 48]
   expect job.batches[1].passage(:firing(1)) is none
 }
 
@@ -39,7 +39,7 @@ test "a firing is charged by its setting, on either side of 1000 degrees" {
     Firing { layers: [layer(1, 990, 1010)], coolest: 990, hottest: 1010 },
     Firing { layers: [layer(2, 990, 1000)], coolest: 990, hottest: 1000 },
   ]
-  expect batch_for(Piece { id: 1, name: "Cup", quantity: 8 }, plan, losses)?.counts
+  expect batch_for(Piece { id: 1, name: "Cup", quantity: 8 }, plan, losses)?.forecast
     == some([20, 20, 10, 8, 8])
 }
 

@@ -1,6 +1,6 @@
 // One piece's share of a run, and the counts that the shop has made of it.
 import json { Json }
-import ./breakage { Count, Loss, Quantity, left_after }
+import ./breakage { Amount, Loss, Quantity, left_after }
 
 // The blanks were drawn to deliver `quantity`. `counts` has the good ones out of each stage of the
 // piece's route, as far as it has come.
@@ -8,7 +8,7 @@ pub type Lot {
   pub readonly piece: Int,
   pub readonly quantity: Quantity,
   pub readonly blanks: Quantity,
-  pub readonly counts: List<Count>,
+  pub readonly counts: List<Amount>,
 }
   // A count never rises from one stage to the next.
   claim every at, count in @counts {
@@ -27,8 +27,8 @@ pub fn Lot.is_ended(self) -> Bool { @counts.last() == 0 }
 
 // The least and the most that can be entered at this place on the route. It's none if the stage
 // before has no count yet, or nothing came out of that.
-pub fn Lot.range_at(self, at: Size) -> (Count, Count)? {
-  most: Count = if at == 0 { @blanks } else { try @counts.get(at - 1) }
+pub fn Lot.range_at(self, at: Size) -> (Amount, Amount)? {
+  most: Amount = if at == 0 { @blanks } else { try @counts.get(at - 1) }
   if most == 0 { return none }
   (@counts.get(at + 1) else 0, most)
 }
@@ -44,7 +44,7 @@ pub fn Lot.enter(edit self, at: Size, good: Int?) {
 
   (least, most) = @range_at(at) else return
   if count < least or count > most { return }
-  later: List<Count> = if count > 0 and at < @counts.size { @counts[at + 1..] } else { [] }
+  later: List<Amount> = if count > 0 and at < @counts.size { @counts[at + 1..] } else { [] }
   @counts = @counts[..at] + [count] + later
 }
 
@@ -71,7 +71,7 @@ spec fn is_allowed(lot: Lot, at: Int, count: Int) -> Bool {
 }
 
 // `losses` has the stated loss of each stage on the piece's route.
-pub fn Lot.expected(self, losses: [Loss]) -> Count {
+pub fn Lot.expected(self, losses: [Loss]) -> Amount {
   claim result == left_after(@counts.last() else @blanks, losses[@counts.size..])
 
   breakage.remaining(@counts.last() else @blanks, losses[@counts.size..])

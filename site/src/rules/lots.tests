@@ -1,6 +1,6 @@
-fn plates(counts: List<Count>) -> Lot { Lot { piece: 1, quantity: 48, blanks: 57, counts } }
+fn plates(counts: List<Amount>) -> Lot { Lot { piece: 1, quantity: 48, blanks: 57, counts } }
 
-fn entered(counts: List<Count>, at: Size, good: Int?) -> List<Count> {
+fn entered(counts: List<Amount>, at: Size, good: Int?) -> List<Amount> {
   var lot = plates(counts)
   lot.enter(at, good)
   lot.counts

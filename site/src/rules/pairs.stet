@@ -1,4 +1,4 @@
-// Two layers that mustn't overlap. The firings and the counts are worked out without these.
+// Two layers that mustn't overlap. The firings and the forecast are worked out without these.
 import ./layers { Layer }
 import ./orders { Order, has_id }
 import ./requests { are_kept_clear }

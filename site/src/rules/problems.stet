@@ -6,7 +6,7 @@ import ./layers { Layer, Wish }
 import ./materials { Family }
 import ./names
 import ./orders { Order, Piece }
-import ./readiness { can_be_counted, can_be_made, has_clear_names, is_complete, meets_wishes }
+import ./readiness { can_be_forecast, can_be_made, has_clear_names, is_complete, meets_wishes }
 
 pub type Problem =
   | upside_down(Layer)
@@ -42,7 +42,7 @@ pub fn Problem.subject(self) -> Text {
 pub fn find(order: Order) -> List<Problem> {
   claim result.is_empty() == (can_be_made(order) and is_complete(order))
 
-  sequence_problems(order.layers) + wish_problems(order) + count_problems(order) + slips(order)
+  sequence_problems(order.layers) + wish_problems(order) + forecast_problems(order) + slips(order)
 }
 
 // There's at least one of these just when the layers can't be scheduled.
@@ -186,8 +186,8 @@ fn wish_problems(order: Order) -> List<Problem> {
   found
 }
 
-fn count_problems(order: Order) -> List<Problem> {
-  claim result.is_empty() == (can_be_counted(order) or order.plan() is none)
+fn forecast_problems(order: Order) -> List<Problem> {
+  claim result.is_empty() == (can_be_forecast(order) or order.plan() is none)
 
   plan = order.plan() else return []
   order.pieces

@@ -3,16 +3,16 @@
 import ./firings
 import ./names
 import ./orders { Order }
-import ./routes { is_countable }
+import ./routes { has_forecast }
 
 pub spec fn can_be_made(order: Order) -> Bool {
-  can_be_counted(order) and meets_wishes(order) and has_clear_names(order)
+  can_be_forecast(order) and meets_wishes(order) and has_clear_names(order)
 }
 
 // The layers can be fired, and no piece would take over a million blanks.
-pub spec fn can_be_counted(order: Order) -> Bool {
+pub spec fn can_be_forecast(order: Order) -> Bool {
   order.plan() is some(plan)
-    and every piece in order.pieces { is_countable(piece, plan, order.losses) }
+    and every piece in order.pieces { has_forecast(piece, plan, order.losses) }
 }
 
 pub spec fn meets_wishes(order: Order) -> Bool {

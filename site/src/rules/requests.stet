@@ -217,7 +217,7 @@ spec fn keeps_pieces(asked: Edit, was: Order, now: Order) -> Bool {
 spec fn keeps_entries(asked: Edit, was: Piece, now: Piece) -> Bool {
   match asked {
     :piece(id, :name(name)) if id == was.id => now.name == name and now.quantity == was.quantity
-    :piece(id, :quantity(count)) if id == was.id => now.name == was.name and now.quantity == count
+    :piece(id, :quantity(wanted)) if id == was.id => now.name == was.name and now.quantity == wanted
     else => now.name == was.name and now.quantity == was.quantity
   }
 }

@@ -5,7 +5,7 @@ import ./jobs { Batch, Job }
 import ./layers { Layer }
 import ./orders { Order }
 import ./problems { Problem }
-import ./readiness { can_be_counted, can_be_made, is_complete }
+import ./readiness { can_be_forecast, can_be_made, is_complete }
 import ./routes
 import ./shop_requests { expected_of, packed_of }
 import ./soundness
@@ -27,7 +27,7 @@ pub fn Review.of(order: Order) -> Review {
   claim (result.job is not none) == (can_be_made(order) and is_complete(order))
   claim (result.job is not none) == result.problems.is_empty()
 
-  // The papers have the firings and the counts that the form shows.
+  // The papers have the firings and the forecast that the form shows.
   claim if result.job is some(job) {
     job.order == order and result.plan == job.plan and result.batches == job.batches
   }
@@ -35,7 +35,7 @@ pub fn Review.of(order: Order) -> Review {
   // The form has them right even while the papers are held back.
   claim result.plan == order.plan()
   claim if result.plan is some(shown) { soundness.is_sound(shown, order.layers) }
-  claim if can_be_counted(order) {
+  claim if can_be_forecast(order) {
     result.plan is some(shown) and routes.are_batches_for(result.batches, order, shown)
   } else {
     result.batches.is_empty()

@@ -1,6 +1,6 @@
 // What's asked of a piece's way through the shop. These definitions never run, and call none of the
 // code that they judge. jobs.stet proves that its batches meet them.
-import ./breakage { Loss, is_tally, left_after }
+import ./breakage { Loss, is_forecast, left_after }
 import ./firings { Firing }
 import ./jobs { Batch, Stage }
 import ./orders { Losses, Order, Piece }
@@ -71,7 +71,7 @@ pub spec fn losses_on_route(piece: Piece, plan: [Firing], losses: Losses) -> Lis
 pub spec fn is_batch_for(batch: Batch, piece: Piece, plan: [Firing], losses: Losses) -> Bool {
   batch.piece == piece
     and batch.stages == route(piece, plan)
-    and is_tally(batch.counts, piece.quantity, losses_on_route(piece, plan, losses))
+    and is_forecast(batch.forecast, piece.quantity, losses_on_route(piece, plan, losses))
 }
 
 pub spec fn are_batches_for(batches: [Batch], order: Order, plan: [Firing]) -> Bool {
@@ -80,6 +80,6 @@ pub spec fn are_batches_for(batches: [Batch], order: Order, plan: [Firing]) -> B
 }
 
 // A million blanks would be enough.
-pub spec fn is_countable(piece: Piece, plan: [Firing], losses: Losses) -> Bool {
+pub spec fn has_forecast(piece: Piece, plan: [Firing], losses: Losses) -> Bool {
   left_after(1_000_000, losses_on_route(piece, plan, losses)) >= piece.quantity
 }

@@ -87,7 +87,7 @@ fn lot_for(piece: Piece, order: Order, plan: [Firing]) -> Lot? {
 
   short = try Quantity.of(standings.of(piece, order, plan).short())
   batch = jobs.batch_for(Piece { ..piece, quantity: short }, plan, order.losses)
-    else panic("the whole quantity can be counted, so a part of it can")
+    else panic("the whole quantity has a forecast, so a part of it has")
   Lot(piece.id, short, batch.blanks())
 }
 

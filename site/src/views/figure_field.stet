@@ -10,7 +10,7 @@ import ./undo_keys { is_stray_undo }
 import ./unsaved { AskBeforeLeaving }
 
 // Which part of an order a field is for. Its label won't do, since that follows a name.
-pub type Entry =
+pub type Field =
   | due
   | low(layer: Int)
   | high(layer: Int)
@@ -22,7 +22,7 @@ pub type Entry =
 
 // The old figure comes back if the new one is refused, so the clerk is told which it is.
 pub view FigureField<T: Fields + Shown + Owned + Copy>(
-  entry: Entry,
+  field: Field,
   label: Str,
   figure: T,
   unit: Str = "",
@@ -31,7 +31,7 @@ pub view FigureField<T: Fields + Shown + Owned + Copy>(
 ) {
   fn enter(typed: Str) {
     digits = figures.without_unit(typed, unit)
-    on.set(checked_figure<T>(entry, digits, "{label} was left at {figure}.") else return)
+    on.set(checked_figure<T>(field, digits, "{label} was left at {figure}.") else return)
   }
 
   <EnteredField aria-label={label} shown="{figure}" on.enter={enter(value)} .../>
@@ -56,20 +56,20 @@ pub view EnteredField(shown: Text, on.enter: Text, ...input) {
 }
 
 // Reads a figure, or else tells the clerk the `outcome`, and what the field takes.
-pub fn checked_figure<T: Fields + Owned + Copy>(entry: Entry, typed: Str, outcome: Str) -> T? {
+pub fn checked_figure<T: Fields + Owned + Copy>(field: Field, typed: Str, outcome: Str) -> T? {
   figure = figures.read<T>(typed)
-  report(entry, if figure is none { "{outcome} {figures.rule<T>()}" } else { none })
+  report(field, if figure is none { "{outcome} {figures.rule<T>()}" } else { none })
   figure
 }
 
 // Says why an entry was refused, or with none, takes that back.
-pub fn report(entry: Entry, refusal: Text?) {
-  place = (desk.order.number, entry)
+pub fn report(field: Field, refusal: Text?) {
+  place = (desk.order.number, field)
   if refusal is some(sentence) { complain(place, sentence) } else { complain.stop_for(place) }
 }
 
 // It stays until it's dismissed or mended, even if the clerk goes straight on to the papers.
-action complain(place: (Int, Entry), sentence: Text) {
+action complain(place: (Int, Field), sentence: Text) {
   restart if running for place
 
   _ = await toasts.show_with_button(sentence, "OK", kind: :error, duration: 0s)

@@ -9,7 +9,7 @@ import ./problem_list { ProblemList }
 pub view KilnPanel(order: Order, review: Review, ...aside) {
   <aside class="kiln" aria-label="Firing plan" ...>
     match review.plan {
-      some(plan) => <Progress plan={plan} review={review}/>
+      some(plan) => <FiredPlate plan={plan} review={review}/>
       none => <Spoilt order={order} review={review}/>
     }
     <ProblemList problems={review.problems} order={order}/>
@@ -38,7 +38,7 @@ view Spoilt(order: Order, review: Review) {
 }
 
 // Shows the finished plate, or how it looks after any one of its firings.
-view Progress(plan: [Firing], review: Review) {
+view FiredPlate(plan: [Firing], review: Review) {
   var chosen: Size? = none
   live fired = min(@chosen else plan.size, plan.size)
 

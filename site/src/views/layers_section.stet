@@ -100,7 +100,7 @@ view RangeFields(layer: Layer) {
     <FigureField
       inputmode="numeric"
       disabled={desk.is_sent}
-      entry={:low(layer.id)}
+      field={:low(layer.id)}
       label="Lowest heat for {layer.title()}"
       aria-invalid={layer.low > layer.high}
       figure={layer.low}
@@ -110,7 +110,7 @@ view RangeFields(layer: Layer) {
     <FigureField
       inputmode="numeric"
       disabled={desk.is_sent}
-      entry={:high(layer.id)}
+      field={:high(layer.id)}
       label="Heat limit for {layer.title()}"
       aria-invalid={layer.low > layer.high}
       figure={layer.high}

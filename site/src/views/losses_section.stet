@@ -6,7 +6,7 @@ import ../rules/jobs { stages_of }
 import ../rules/orders { LossKind, Losses }
 import ../rules/review { Review }
 import ../rules/wording { degrees }
-import ./count_table { CountTable }
+import ./forecast_table { ForecastTable }
 import ./figure_field { FigureField }
 
 pub view LossesSection(losses: Losses, review: Review) {
@@ -39,7 +39,7 @@ pub view LossesSection(losses: Losses, review: Review) {
       />
     </div>
     if review.plan is some(plan) and not review.batches.is_empty() {
-      <CountTable stages={stages_of(plan)} batches={review.batches}/>
+      <ForecastTable stages={stages_of(plan)} batches={review.batches}/>
       if desk.is_sent {
         <p class="muted">
           "That's what these quantities would take from the start. "
@@ -57,7 +57,7 @@ view Rate(label: Str, hint: Str, loss: Loss, kind: LossKind) {
     {label}
     <span class="input">
       <FigureField
-        entry={:loss(kind)}
+        field={:loss(kind)}
         label={label}
         inputmode="decimal"
         disabled={desk.is_sent}

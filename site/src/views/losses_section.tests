@@ -6,9 +6,9 @@ with test_tabs
 
 test "each piece is followed from its blanks to its delivery" {
   tab = open_tab("/")
-  expect tab.texts(css(".counts thead th"))
+  expect tab.texts(css(".forecast thead th"))
     == ["Piece", "Blanks", "Sorted", "Firing 1", "Firing 2", "Firing 3", "Delivered"]
-  expect rows_of(tab, ".counts") == [
+  expect rows_of(tab, ".forecast") == [
     "Dinner plate | 57 | 55 (−2) | 52 (−3) | 50 (−2) | 49 (−1) | 48 (−1)",
     "Soup plate | 30 | 29 (−1) | 27 (−2) | 26 (−1) | 25 (−1) | 24 (−1)",
     "Teacup | 30 | 29 (−1) | 27 (−2) | 26 (−1) | 25 (−1) | 24 (−1)",
@@ -22,7 +22,7 @@ test "each rate applies to its own stages" {
   enter(tab, "Each hard firing", "50")
   enter(tab, "Each enamel firing", "20")
   enter(tab, "Final inspection", "12.5")
-  expect rows_of(tab, ".counts")[0]
+  expect rows_of(tab, ".forecast")[0]
     == "Dinner plate | 174 | 174 (−0) | 87 (−87) | 69 (−18) | 55 (−14) | 48 (−7)"
 }
 
@@ -40,25 +40,25 @@ test "ruinous losses are reported, and no total is given without them" {
   tab = open_tab("/")
   enter(tab, "Each enamel firing", "99.9")
   expect tab.texts(css(".problem h3"))[0] == "Dinner plate would take too many blanks"
-  expect tab.count(css(".counts")) == 0
+  expect tab.count(css(".forecast")) == 0
   expect tab.texts(css(".verdict p")) == [""]
 }
 
-test "no blanks are counted for layers that can't be fired" {
+test "no blanks are forecast for layers that can't be fired" {
   tab = open_tab("/")
   cover(tab, "Mazarine ground", "Printed leaves")
-  expect tab.count(css(".counts")) == 0
+  expect tab.count(css(".forecast")) == 0
 }
 
 test "a long route goes on in a second table" {
   tab = open_tab("/")
   cover(tab, "Gold scrolls", "Rosebuds")
   cover(tab, "Gold lines", "Gold scrolls")
-  expect tab.count(css(".counts")) == 2
-  expect tab.texts(css(".counts + .counts thead th")) == ["Piece", "Blanks", "Delivered"]
+  expect tab.count(css(".forecast")) == 2
+  expect tab.texts(css(".forecast + .forecast thead th")) == ["Piece", "Blanks", "Delivered"]
 
-  // Working backward, the counts are 48, 49, 50, 52, 54, 56, 59 and 61.
-  expect rows_of(tab, ".counts + .counts")[0] == "Dinner plate | 61 | 48 (−1)"
+  // Working backward, the figures are 48, 49, 50, 52, 54, 56, 59 and 61.
+  expect rows_of(tab, ".forecast + .forecast")[0] == "Dinner plate | 61 | 48 (−1)"
 }
 
 test "a loss that's refused for its decimal places is told so" {

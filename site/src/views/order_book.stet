@@ -14,7 +14,8 @@ import ../rules/review { Review, State, bottom_up }
 import ./plate { Plate }
 import ./sheets
 
-data Entry {
+// An order's row in the table.
+data Listing {
   number: Int,
   customer: Text,
   pattern: Text,
@@ -23,10 +24,10 @@ data Entry {
   state: State,
 }
 
-Entry is fields.Fields
+Listing is fields.Fields
 
-fn Entry.of(order: Order) -> Entry {
-  Entry {
+fn Listing.of(order: Order) -> Listing {
+  Listing {
     number: order.number,
     customer: if order.customer.is_blank() { "No name yet" } else { order.customer.trim() },
     pattern: order.pattern.trim(),
@@ -37,7 +38,7 @@ fn Entry.of(order: Order) -> Entry {
 }
 
 pub view OrderBook(on.close) {
-  live entries = desk.orders.map(Entry.of)
+  live listings = desk.orders.map(Listing.of)
   live columns = [
     data_table.column("customer", "Customer", cell_class: "wrap", also_shows: ["pattern"]),
     data_table.column("number", "No."),
@@ -47,7 +48,7 @@ pub view OrderBook(on.close) {
     data_table.actions_column("Actions"),
   ]
   live table =
-    data_table.table(@entries, entry => "{entry.number}", @columns, default_sort: "-number")
+    data_table.table(@listings, listing => "{listing.number}", @columns, default_sort: "-number")
 
   fn open(number: Int) {
     desk.open(number)
@@ -67,16 +68,16 @@ pub view OrderBook(on.close) {
       <FileOpener on.read={open(desk.add(value))}/>
     </div>
     <data_table.Table class="orders" table={@table} label="Orders" empty="The book is empty.">
-      view cell(entry, field) {
+      view cell(listing, field) {
         match field {
-          "customer" => <Opener entry={entry} on.click={open(entry.number)}/>
-          "number" => "{entry.number}"
-          "state" => <span class="badge {entry.state.tone}">{entry.state.label}</span>
+          "customer" => <Opener listing={listing} on.click={open(listing.number)}/>
+          "number" => "{listing.number}"
+          "state" => <span class="badge {listing.state.tone}">{listing.state.label}</span>
           "actions" => <Actions
-            number={entry.number}
-            on.repeat={open(desk.add(desk.find(entry.number).to_repeat()))}
+            number={listing.number}
+            on.repeat={open(desk.add(desk.find(listing.number).to_repeat()))}
           />
-          else => "{@table.cell_text(entry, field)}"
+          else => "{@table.cell_text(listing, field)}"
         }
       }
     </data_table.Table>
@@ -88,12 +89,12 @@ pub view OrderBook(on.close) {
   </Dialog>
 }
 
-view Opener(entry: Entry, ...button) {
-  order = desk.find(entry.number)
+view Opener(listing: Listing, ...button) {
+  order = desk.find(listing.number)
 
-  <button class="plain opener" aria-label="Open order {entry.number}, {entry.customer}" ...>
+  <button class="plain opener" aria-label="Open order {listing.number}, {listing.customer}" ...>
     <Plate class="thumbnail" layers={bottom_up(order.layers)}/>
-    <span><strong>{entry.customer}</strong><small>{entry.pattern}</small></span>
+    <span><strong>{listing.customer}</strong><small>{listing.pattern}</small></span>
   </button>
 }
 

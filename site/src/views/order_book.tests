@@ -1,6 +1,8 @@
 import test_tabs { BrowserTab, css, open_tab, wait }
 import ./readings { firings_shown, rows_of, saved_orders }
-import ./steps { add_layer, choose_for, copy_by_file, count, cover, delete_order, enter, open_file, sent_tab }
+import ./steps {
+  add_layer, choose_for, copy_by_file, count, cover, delete_order, enter, open_file, sent_tab,
+}
 
 with test_tabs
 
@@ -49,7 +51,7 @@ test "an order is taken from a blank form to its route card" {
     "Firing 2 at 760 °C: Gold edge and verge lines",
   ]
   tab.click("Route card")
-  expect rows_of(tab, ".counts") == ["Charger | 17 | 16 (−1) | 14 (−2) | 13 (−1) | 12 (−1)"]
+  expect rows_of(tab, ".forecast") == ["Charger | 17 | 16 (−1) | 14 (−2) | 13 (−1) | 12 (−1)"]
 }
 
 test "Undo never carries one order's changes into another" {

@@ -64,7 +64,7 @@ view NameField(piece: Piece) {
 view QuantityField(piece: Piece) {
   <FigureField
     class="quantity"
-    entry={:quantity(piece.id)}
+    field={:quantity(piece.id)}
     label="Quantity of {piece.title()}"
     inputmode="numeric"
     figure={piece.quantity}
@@ -111,8 +111,8 @@ view NewPieceForm() {
   }
 
   fn add() {
-    count = checked_figure<Quantity>(:new_piece, @quantity, "The piece wasn't added.") else return
-    desk.change(:add_piece(@name.trim(), count))
+    wanted = checked_figure<Quantity>(:new_piece, @quantity, "The piece wasn't added.") else return
+    desk.change(:add_piece(@name.trim(), wanted))
 
     // Another tab has sent the order, so the piece wasn't added.
     if desk.is_sent { return }

@@ -45,7 +45,7 @@ h3 { font-size: 1.125rem; }
 .out { font-style: italic; }
 
 .sign-off { font-variant-numeric: tabular-nums; }
-.flow-count { font-weight: 600; }
+.passage { font-weight: 600; }
 .allowance, .blank { color: var(--muted-foreground); font-size: .75rem; }
 
 .blank {

@@ -9,7 +9,7 @@ import ../rules/orders { Order }
 import ../rules/pairs
 import ../rules/review { layers_of }
 import ../rules/wording { degrees, listed, titles }
-import ./count_table { CountTable }
+import ./forecast_table { ForecastTable }
 import ./paper { Facts, Paper }
 import ./plate { Plate }
 
@@ -56,7 +56,7 @@ view RouteCard(job: Job, run: Int?) {
   </ol>
   <section class="tally">
     <h3>"The fewest that must come through each stage"</h3>
-    <CountTable stages={stages} batches={job.batches}/>
+    <ForecastTable stages={stages} batches={job.batches}/>
   </section>
 }
 
@@ -141,7 +141,7 @@ view SignOff(job: Job, stage: Stage) {
   coming_out = passages.sum(passage => passage.1)
 
   <div class="sign-off">
-    <p class="flow-count">"{going_in.with_commas()} in, {coming_out.with_commas()} out"</p>
+    <p class="passage">"{going_in.with_commas()} in, {coming_out.with_commas()} out"</p>
     <p class="allowance">"Allows {stage.loss(job.plan, job.order.losses)}% loss"</p>
     <p class="blank">"Initials"</p>
   </div>

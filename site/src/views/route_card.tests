@@ -33,18 +33,18 @@ test "the route card takes the shop through each stage in turn" {
   expect tab.texts(css(".notes"))[0].starts_with("Match the blue")
 }
 
-test "its counts start at the blanks and end at the order" {
+test "its forecast starts at the blanks and ends at the order" {
   tab = open_tab("/")
   tab.click("Route card")
   expect blanks_on_card(tab) == "Dinner plate × 57, Soup plate × 30, Teacup × 30, Saucer × 29"
   expect tab.texts(css(".step:last-child .work p"))
     == ["Dinner plate × 48, Soup plate × 24, Teacup × 24, Saucer × 24"]
-  expect tab.texts(css(".flow-count")) == [
+  expect tab.texts(css(".passage")) == [
     "146 in, 141 out", "141 in, 132 out", "106 in, 102 out", "128 in, 124 out", "124 in, 120 out",
   ]
   expect tab.texts(css(".allowance"))
     == ["2.0", "5.0", "2.0", "2.0", "1.5"].map(rate => "Allows {rate}% loss")
-  expect rows_of(tab, ".counts")[3]
+  expect rows_of(tab, ".forecast")[3]
     == "Saucer | 29 | 28 (−1) | 26 (−2) | stays out | 25 (−1) | 24 (−1)"
 }
 
@@ -107,7 +107,7 @@ test "a name that's pasted with a soft hyphen is the same as it looks" {
   expect tab.is_visible("The route card can't be issued yet")
 }
 
-test "a large order's counts stay within the printed page" {
+test "a large order's forecast stays within the printed page" {
   tab = open_tab("/")
   cover(tab, "Gold lines", "Gold scrolls")
   enter(tab, "Quantity of Dinner plate", "12000")
@@ -116,7 +116,7 @@ test "a large order's counts stay within the printed page" {
   // That's A4, less the margins.
   tab.resize(688, 1000)
   tab.set_printing(true)
-  expect tab.bounding_box(css(".counts table")).width <= 688.0
+  expect tab.bounding_box(css(".forecast table")).width <= 688.0
 }
 
 test "each stage has a box to write in for each piece that goes through it" {

@@ -12,7 +12,7 @@ pub view Shop(order: Order, review: Review) {
   <NotAdded/>
   <div class="shop" tabindex="-1">
     if order.is_sent() {
-      <Progress order={order} review={review}/>
+      <Outlook order={order} review={review}/>
     } else {
       <Sending order={order} review={review}/>
     }
@@ -42,7 +42,7 @@ view Sending(order: Order, review: Review) {
   </section>
 }
 
-view Progress(order: Order, review: Review) {
+view Outlook(order: Order, review: Review) {
   next = order.runs.size + 1
   state = review.state()
 

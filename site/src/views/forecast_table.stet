@@ -1,16 +1,16 @@
-// Follows each piece from its blanks to its delivery, loss by loss.
+// The forecast, which follows each piece from its blanks to its delivery, loss by loss.
 import ../rules/jobs { Batch, Stage }
 import ./tables { Cell, Heading, TextTable }
 
 // A table that's any wider would lose columns on paper, so a long route goes on in another.
 const most_stages_across = 6
 
-pub view CountTable(stages: [Stage], batches: [Batch]) {
+pub view ForecastTable(stages: [Stage], batches: [Batch]) {
   for part in 0..stages.size.ceil_div(most_stages_across) {
     from = part * most_stages_across
     across = stages[from..min(from + most_stages_across, stages.size)]
     <TextTable
-      class="counts"
+      class="forecast"
       label="Pieces left after each stage"
       headings={headings(across)}
       rows={batches.map(batch => row(batch, across))}
