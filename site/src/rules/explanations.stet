@@ -2,7 +2,6 @@
 // sentence is worded to suit both.
 import ./breakage { most_blanks }
 import ./layers { Layer }
-import ./lots { Lot }
 import ./problems { Problem, top_of }
 import ./remedies { Remedy }
 import ./wording { degrees, joined, titles }
@@ -50,17 +49,6 @@ fn clash_detail(chain: [Layer]) -> Text {
 
 fn stacking(chain: [Layer]) -> Text {
   joined(List.filled_by(chain.size - 1, at => "{chain[at + 1].title()} over {chain[at].title()}"))
-}
-
-// Says what a count's field would have taken.
-pub fn count_rule(lot: Lot, at: Size, was_cleared: Bool) -> Text {
-  if was_cleared { return "Only the last count can be cleared." }
-  match lot.range_at(at) {
-    some((least, most)) =>
-      "Enter a whole number, from {least.with_commas()} to {most.with_commas()}."
-    none if lot.is_ended() => "None of them are left in this run."
-    none => "Enter the count before it first."
-  }
 }
 
 pub fn offer(remedy: Remedy) -> Text {

@@ -2,7 +2,6 @@
 import fields
 import ./firings { Firing }
 import ./jobs { Batch, Job }
-import ./layers { Layer }
 import ./orders { Order }
 import ./problems { Problem }
 import ./readiness { can_be_forecast, can_be_made, is_complete }
@@ -62,15 +61,6 @@ pub fn Review.of(order: Order) -> Review {
       else => []
     },
   }
-}
-
-// The layers of these firings, in the order that they go on.
-pub fn layers_of(plan: [Firing]) -> List<Layer> { plan.flat_map(firing => firing.layers) }
-
-// The layers in an order to draw them in, even if they can't be fired.
-pub fn bottom_up(layers: [Layer]) -> List<Layer> {
-  if firings.schedule(layers) is some(plan) { return layers_of(plan) }
-  layers.sorted_by(layer => -problems.chains_up_from(layer, layers).size)
 }
 
 // The ids of the layers that a later firing would ruin.

@@ -4,6 +4,7 @@ import ./explanations
 import ./fixtures { layer, order_of }
 import ./orders { Losses }
 import ./remedies
+import ./stacking { bottom_up }
 
 test "an order of exactly a million blanks gets its papers, and one more doesn't" {
   var order = order_of([layer(1, 700, 800)])

@@ -5,7 +5,7 @@ import ../rules/jobs { Job }
 import ../rules/layers { Wish }
 import ../rules/orders { Order }
 import ../rules/pairs
-import ../rules/review { layers_of }
+import ../rules/stacking { layers_of }
 import ./paper { Facts }
 import ./plate { Plate, Sample }
 import ./tables { Cell, Heading, TextTable }

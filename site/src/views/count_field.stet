@@ -1,11 +1,11 @@
 // The field for how many good pieces came out of a stage.
 import browser
 import ../desk
-import ../rules/explanations { count_rule }
 import ../rules/figures
 import ../rules/jobs { Stage }
 import ../rules/orders { Piece }
 import ../rules/runs
+import ../rules/wording { count_rule, stage_name }
 import ./figure_field { EnteredField, report }
 
 pub view CountField(run: Int, piece: Piece, stage: Stage, count: Int?, ...input) {
@@ -59,12 +59,4 @@ action go_on(from: Text, step: Int) {
   next = fields.get(at + step) else return
   next.focus()
   next.select()
-}
-
-fn stage_name(stage: Stage) -> Text {
-  match stage {
-    :sorting => "sorting"
-    :firing(at) => "firing {at + 1}"
-    :inspection => "inspection"
-  }
 }

@@ -1,5 +1,6 @@
 // The forecast, which follows each piece from its blanks to its delivery, loss by loss.
 import ../rules/jobs { Batch, Stage }
+import ../rules/wording { forecast_heading }
 import ./tables { Cell, Heading, TextTable }
 
 // A table that's any wider would lose columns on paper, so a long route goes on in another.
@@ -23,16 +24,8 @@ fn headings(stages: [Stage]) -> List<Heading> {
     Heading { label: "Piece" },
     Heading { label: "Blanks", is_figure: true },
   ]
-  for stage in stages { all.push(Heading { label: heading(stage), is_figure: true }) }
+  for stage in stages { all.push(Heading { label: forecast_heading(stage), is_figure: true }) }
   all
-}
-
-fn heading(stage: Stage) -> Text {
-  match stage {
-    :sorting => "Sorted"
-    :firing(at) => "Firing {at + 1}"
-    :inspection => "Delivered"
-  }
 }
 
 fn row(batch: Batch, stages: [Stage]) -> List<Cell> {

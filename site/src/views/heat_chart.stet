@@ -2,7 +2,7 @@
 import ../rules/firings { Firing }
 import ../rules/layers { Layer }
 import ../rules/problems { top_of }
-import ../rules/review { layers_of }
+import ../rules/stacking { layers_of }
 import ../rules/wording { degree_range, degrees }
 
 data Scale { from: Int, to: Int }

@@ -1,7 +1,8 @@
 // The side of the form that shows what the order comes to.
 import ../rules/firings { Firing }
 import ../rules/orders { Order }
-import ../rules/review { Review, bottom_up, layers_of }
+import ../rules/review { Review }
+import ../rules/stacking { bottom_up, layers_of }
 import ./heat_chart { HeatChart }
 import ./plate { Plate }
 import ./problem_list { ProblemList }
@@ -43,22 +44,22 @@ view FiredPlate(plan: [Firing], review: Review) {
   live fired = min(@chosen else plan.size, plan.size)
 
   <div class="showcase">
-    <Plate class="hero" layers={layers_of(plan[..@fired])} label="The plate: {stage_name(@fired)}"/>
+    <Plate class="hero" layers={layers_of(plan[..@fired])} label="The plate: {caption(@fired)}"/>
     <div class="verdict">
       <h2>
         if plan.is_empty() { "A blank plate" } else { {plan.size.with_noun("firing", "firings")} }
       </h2>
       <p role="status"><Totals review={review}/></p>
       <div class="stages" role="group" aria-label="Show the plate">
-        for count in 0..=plan.size if plan.size > 0 {
+        for done in 0..=plan.size if plan.size > 0 {
           <button
             class="plain"
-            aria-label={stage_name(count)}
-            aria-pressed={count == @fired}
-            on.click={@chosen = if count == plan.size { none } else { count }}
+            aria-label={caption(done)}
+            aria-pressed={done == @fired}
+            on.click={@chosen = if done == plan.size { none } else { done }}
           >
-            <Plate layers={layers_of(plan[..count])}/>
-            if count == 0 { "Blank" } else { "{count}" }
+            <Plate layers={layers_of(plan[..done])}/>
+            if done == 0 { "Blank" } else { "{done}" }
           </button>
         }
       </div>
@@ -66,7 +67,7 @@ view FiredPlate(plan: [Firing], review: Review) {
   </div>
 }
 
-fn stage_name(fired: Int) -> Text {
+fn caption(fired: Int) -> Text {
   if fired == 0 { "Blank" } else { "After firing {fired}" }
 }
 

@@ -10,7 +10,8 @@ import widgets/menus { Menu, MenuItem }
 import ../desk
 import ../rules/order_files
 import ../rules/orders { Order }
-import ../rules/review { Review, State, bottom_up }
+import ../rules/review { Review, State }
+import ../rules/stacking { bottom_up }
 import ./plate { Plate }
 import ./sheets
 

@@ -7,7 +7,7 @@ import ../rules/jobs { Job, Stage }
 import ../rules/layers { Layer }
 import ../rules/orders { Order }
 import ../rules/pairs
-import ../rules/review { layers_of }
+import ../rules/stacking { layers_of }
 import ../rules/wording { degrees, listed, titles }
 import ./forecast_table { ForecastTable }
 import ./paper { Facts, Paper }

@@ -6,6 +6,7 @@ import ../rules/jobs { Stage, stages_for, stages_of }
 import ../rules/lots { Lot }
 import ../rules/orders { Order, Piece }
 import ../rules/runs { Run }
+import ../rules/wording { count_heading }
 import ./count_field { CountField }
 import ./tables { all_rows }
 
@@ -38,7 +39,7 @@ view Counts(number: Int, run: Run, pieces: [Piece], plan: [Firing]) {
   live columns = [
     data_table.column("name", "Piece", sortable: false, cell_class: "wrap"),
     figure_column("blanks", "Blanks"),
-  ] + List.filled_by(@stages.size, at => figure_column("{at}", heading(@stages[at])))
+  ] + List.filled_by(@stages.size, at => figure_column("{at}", count_heading(@stages[at])))
   live table = data_table.table(@own, piece => "{piece.id}", @columns, query: all_rows)
 
   <data_table.Table table={@table} label="Counts in run {number}">
@@ -58,14 +59,6 @@ view Counts(number: Int, run: Run, pieces: [Piece], plan: [Firing]) {
 
 fn figure_column(field: Str, label: Str) -> data_table.Column {
   data_table.column(field, label, numeric: true, has_data: false)
-}
-
-fn heading(stage: Stage) -> Text {
-  match stage {
-    :sorting => "Sorted"
-    :firing(at) => "Firing {at + 1}"
-    :inspection => "Inspected"
-  }
 }
 
 // A stage that has to wait still has a working field, so that Tab goes to it from the one before.
