@@ -4,6 +4,7 @@ import ./breakage { Loss, Quantity }
 import ./firings { Firing }
 import ./names
 import ./orders { Losses, Order, Piece }
+import ./problems
 import ./readiness
 import ./routes { firings_of, are_batches_for, is_batch_for, has_forecast, route, stated_loss }
 import ./soundness { is_sound }
@@ -117,9 +118,7 @@ pub fn Job.of(order: Order) -> Job? {
     job.order == order and order.plan() == job.plan and batches_for(order, job.plan) == job.batches
   }
 
-  if order.wishes.any(wish => order.layers.any(layer => not layer.suits(wish))) { return none }
-  if not names.repeated(order.layer_titles()).is_empty() { return none }
-  if not names.repeated(order.piece_titles()).is_empty() { return none }
+  if not problems.is_workable(order) { return none }
   plan = try order.plan()
   batches = try batches_for(order, plan)
   Job { order, plan, batches }

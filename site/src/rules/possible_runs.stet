@@ -4,8 +4,8 @@ import ./breakage { remaining }
 import ./firings { Firing }
 import ./jobs
 import ./lots { Lot }
-import ./names
 import ./orders { Losses, Order, Piece }
+import ./problems
 import ./routes
 import ./runs { Run }
 import ./shop_requests { are_possible, could_be_sent, is_lot_of, is_run_of }
@@ -15,22 +15,10 @@ pub fn has_possible_runs(order: Order) -> Bool {
 
   first = order.runs.first() else return true
   plan = order.plan() else return false
-  has_sound_pattern(order)
+  problems.has_sound_pattern(order)
     and order.pieces.all(piece => first.lots.any(lot => lot.piece == piece.id))
     and order.runs.all(run => run.dial == first.dial)
     and order.runs.all(run => run_fits(run, order.pieces, plan, order.losses))
-}
-
-fn has_sound_pattern(order: Order) -> Bool {
-  claim result == could_be_sent(order)
-
-  not order.layers.is_empty()
-    and order.wishes.all(wish => order.layers.all(layer => layer.suits(wish)))
-    and order.layers.all(layer => layer.motif != :cypher or not layer.lettering.is_blank())
-    and order.layers.all(layer => order.pieces.any(piece => piece.carries(layer)))
-    and order.pieces.all(piece => not piece.name.is_blank())
-    and names.repeated(order.layer_titles()).is_empty()
-    and names.repeated(order.piece_titles()).is_empty()
 }
 
 fn run_fits(run: Run, pieces: [Piece], plan: [Firing], losses: Losses) -> Bool {

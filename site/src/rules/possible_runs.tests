@@ -54,6 +54,7 @@ test "a file or a book with impossible runs or counts is refused" {
     (`"name":"Soup plate"`, `"name":""`),
     (`"name":"Rosebuds"`, `"name":"Gold lines"`),
     (`"motif":"blossoms"`, `"motif":"cypher"`),
+    (`"without":[]`, `"without":[5]`),
   )
   (file, book) = (order_files.write(book_in_work().nearest(1001)), json.encode(book_in_work()))
   expect file.contains(sound) and order_files.read(file.replace(sound, broken)) is none

@@ -1,4 +1,5 @@
-// Finds out why an order can't go to the shop.
+// Finds out why an order can't go to the shop. Each rule is checked here and nowhere else: a job
+// and a saved order's runs are held to some of the same checks, by the two functions after `find`.
 import ./chains { has_fault, has_top, ids_differ, is_chain, is_circle, is_clash, is_followed_up }
 import ./firings
 import ./jobs
@@ -7,6 +8,7 @@ import ./materials { Family }
 import ./names
 import ./orders { Order, Piece }
 import ./readiness { can_be_forecast, can_be_made, has_clear_names, is_complete, meets_wishes }
+import ./shop_requests { could_be_sent }
 
 pub type Problem =
   | upside_down(Layer)
@@ -43,6 +45,22 @@ pub fn find(order: Order) -> List<Problem> {
   claim result.is_empty() == (can_be_made(order) and is_complete(order))
 
   sequence_problems(order.layers) + wish_problems(order) + forecast_problems(order) + slips(order)
+}
+
+// A job needs this, besides its plan and its batches. Its order needn't be complete, since a
+// make-up run's has only some of the pieces.
+pub fn is_workable(order: Order) -> Bool {
+  claim result == (meets_wishes(order) and has_clear_names(order))
+
+  wish_problems(order).is_empty() and name_problems(order).is_empty()
+}
+
+// An order with a run needs this, besides its plan. Its customer and quantities may have changed
+// since it was sent. A book that fails it is refused, so a new rule has to let older orders by.
+pub fn has_sound_pattern(order: Order) -> Bool {
+  claim result == could_be_sent(order)
+
+  wish_problems(order).is_empty() and slips(order).all(slip => slip is :missing(:customer))
 }
 
 // There's at least one of these just when the layers can't be scheduled.
@@ -195,9 +213,20 @@ fn forecast_problems(order: Order) -> List<Problem> {
     .map(piece => Problem.too_many_blanks(piece))
 }
 
+fn name_problems(order: Order) -> List<Problem> {
+  claim result.is_empty() == has_clear_names(order)
+  claim every problem in result { problem is :same_title(_) | :same_piece_title(_) }
+
+  names.repeated(order.layer_titles()).map(title => Problem.same_title(title))
+    + names.repeated(order.piece_titles()).map(title => Problem.same_piece_title(title))
+}
+
 // These would leave the papers incomplete, or open to being misread in the shop.
 fn slips(order: Order) -> List<Problem> {
   claim result.is_empty() == (is_complete(order) and has_clear_names(order))
+  claim if meets_wishes(order) {
+    result.all(slip => slip is :missing(:customer)) == could_be_sent(order)
+  }
 
   unused = order.layers.filter(layer => not order.pieces.any(piece => piece.carries(layer)))
   var found = List<Problem>()
@@ -205,13 +234,10 @@ fn slips(order: Order) -> List<Problem> {
     found.append(unused.map(layer => Problem.on_no_piece(layer)))
   }
 
-  found.append(names.repeated(order.layer_titles()).map(title => Problem.same_title(title)))
-
   // Pieces that have no names yet aren't also told that they share one.
   has_unnamed_piece = order.pieces.any(piece => piece.name.is_blank())
-  if not has_unnamed_piece {
-    found.append(names.repeated(order.piece_titles()).map(title => Problem.same_piece_title(title)))
-  }
+  found.append(name_problems(order))
+  if has_unnamed_piece { found.retain(problem => problem is not :same_piece_title(_)) }
 
   if order.customer.is_blank() { found.push(:missing(:customer)) }
   if order.layers.is_empty() { found.push(:missing(:layers)) }

@@ -24,7 +24,10 @@ fn headings(stages: [Stage]) -> List<Heading> {
     Heading { label: "Piece" },
     Heading { label: "Blanks", is_figure: true },
   ]
-  for stage in stages { all.push(Heading { label: forecast_heading(stage), is_figure: true }) }
+  for stage in stages {
+    all.push(Heading { label: forecast_heading(stage), is_figure: true })
+  }
+
   all
 }
 
