@@ -6,7 +6,7 @@ import ../rules/jobs { Stage }
 import ../rules/orders { Piece }
 import ../rules/runs
 import ../rules/wording { count_rule, stage_name }
-import ./figure_field { EnteredField, report }
+import ./entered_field { EnteredField, report }
 
 pub view CountField(run: Int, piece: Piece, stage: Stage, count: Int?, ...input) {
   live label = "{piece.title()} out of {stage_name(stage)} in run {run}"

@@ -4,7 +4,7 @@ import browser
 import locale
 import time
 import ../desk
-import ./figure_field { report }
+import ./entered_field { report }
 import ./undo_keys { undo_key }
 import ./unsaved { AskBeforeLeaving }
 
