@@ -49,16 +49,31 @@ pub live new_piece = match @typed_piece {
 pub fn type_piece(piece: NewPiece) { @typed_piece = (@identity, piece) }
 
 // Changes the open order as one step. Keystrokes in the same field join into one step.
-pub fn change(asked: Edit) {
+pub fn change(asked: Edit) { _ = make(asked) }
+
+// An edit can break a rule, or come after another tab has changed, sent or deleted its order.
+pub type Outcome = saved | refused | order_gone
+
+// Does as `change` does, for a field that has to tell the clerk what came of its entry.
+pub fn try_change(asked: Edit) -> Outcome {
+  number = @order.number
+  is_changed = make(asked)
+  if @order.number != number { return :order_gone }
+  if is_changed or asked.is_already_in(@order) { :saved } else { :refused }
+}
+
+// Returns whether the edit made a difference.
+fn make(asked: Edit) -> Bool {
   shown = copy @order
   piece = copy @new_piece
-  before = @store.change(book => book.change(shown, asked)) else return
+  before = @store.change(book => book.change(shown, asked)) else return false
 
   // The blank order is still the same one, once its first change has entered it in the book.
   type_piece(piece)
   field = asked.typed_field()
   if field is none or field != @typing_in { @history.record(before) }
   @typing_in = field
+  true
 }
 
 // The next change is a step of its own, even if it's made in the same field as the last.

@@ -119,6 +119,19 @@ fn Edit.is_allowed_once_sent(self) -> Bool {
   self is :customer(_) | :pattern(_) | :due(_) | :notes(_) | :piece(_, :quantity(_)) | :run(_, _)
 }
 
+// Tells an entry that had nothing to change from one that was refused. It knows only the edits that
+// a field reports on, and of those a new piece is never there already.
+pub fn Edit.is_already_in(self, order: Order) -> Bool {
+  match self {
+    :due(date) => order.due == date
+    :covering(upper, lower, does_cover) =>
+      order.layers.any(layer => layer.id == upper and layer.beneath.has(lower) == does_cover)
+    :run(number, :count(piece, stage, good)) =>
+      runs.find_count(order, number, piece, stage) is some((lot, at)) and lot.counts.get(at) == good
+    else => false
+  }
+}
+
 // Names the field, if this edit is made a keystroke at a time, or a move at a time in the calendar.
 pub fn Edit.typed_field(self) -> Text? {
   match self {

@@ -22,6 +22,22 @@ test "swapping the ends of a range swaps the heats that it has now" {
   expect (swapped.low, swapped.high) == (790, 820)
 }
 
+test "a date, a covering or a count is in an order once it's made, and not if it's refused" {
+  sent: List<Edit> = [:run(1, :start)]
+  (before, asked, is_taken): (List<Edit>, Edit, Bool) = each(
+    (sent, :due(time.Date.parse("2027-06-15")), true),
+    ([], :covering(4, 2, true), true),
+    ([], :covering(5, 4, false), true),
+    ([], :covering(4, 8, true), false),
+    (sent, :covering(4, 2, true), false),
+    (sent, :run(1, :count(4, :sorting, 29)), true),
+    (sent, :run(1, :count(4, :sorting, 30)), false),
+    (sent, :run(2, :count(4, :sorting, none)), false),
+  )
+  expect not asked.is_already_in(after(before))
+  expect asked.is_already_in(after(before + [asked])) == is_taken
+}
+
 test "keystrokes join only within one field" {
   typed = [
     Edit.customer("A"), :pattern("A"), :due(none), :notes("A"), :layer(1, :name("A")),

@@ -1,6 +1,7 @@
 // The field for how many good pieces came out of a stage.
 import browser
 import ../desk
+import ../rules/edits { Edit }
 import ../rules/figures
 import ../rules/jobs { Stage }
 import ../rules/orders { Piece }
@@ -18,17 +19,16 @@ pub view CountField(run: Int, piece: Piece, stage: Stage, count: Int?, ...input)
   fn enter(typed: Str) {
     good = figures.read<Int>(typed)
     is_read = good is not none or typed.is_blank()
-    if is_read { desk.change(:run(run, :count(piece.id, stage, good))) }
+    is_taken = is_read and take_count(:run(run, :count(piece.id, stage, good)))
+    report(:count(run, piece.id, stage), if is_taken { none } else { refusal(typed.is_blank()) })
+  }
 
-    // This goes by the order as it's now saved, since another tab may have changed its counts.
-    report(:count(run, piece.id, stage), match runs.find_count(desk.order, run, piece.id, stage) {
-      some((lot, at)) if is_read and lot.counts.get(at) == good => none
-      some((lot, at)) => {
-        left = lot.counts.get(at).map(kept => "at {kept}") else "empty"
-        "{@label} was left {left}. {count_rule(lot, at, typed.is_blank())}"
-      }
-      none => "{@label} wasn't entered, since that run has been cancelled."
-    })
+  // This goes by the order as it's now saved, since another tab may have changed its counts.
+  fn refusal(was_cleared: Bool) -> Text {
+    (lot, at) = runs.find_count(desk.order, run, piece.id, stage)
+      else return "{@label} wasn't entered, since that run has been cancelled."
+    left = lot.counts.get(at).map(kept => "at {kept}") else "empty"
+    "{@label} was left {left}. {count_rule(lot, at, was_cleared)}"
   }
 
   <EnteredField
@@ -46,6 +46,13 @@ pub view CountField(run: Int, piece: Piece, stage: Stage, count: Int?, ...input)
     on.blur={if @was_typed_in and @tab_step is some(step) { go_on(@label, step) }}
     ...
   />
+}
+
+// Once an order has gone, a refusal speaks of the one in its place, so there's none if that has the
+// very count.
+fn take_count(asked: Edit) -> Bool {
+  outcome = desk.try_change(asked)
+  outcome == :saved or (outcome == :order_gone and asked.is_already_in(desk.order))
 }
 
 // The browser chooses where Tab goes before the count is taken. But a 0 takes away the rest of its

@@ -74,10 +74,7 @@ fn cover_by_name(upper: Layer, others: [Layer], typed: Str) {
     return report(:covers(upper.id), "{reason}, {outcome}")
   }
 
-  (number, lower) = (desk.order.number, others[at])
-  desk.change(:covering(upper.id, lower.id, true))
-  is_saved = desk.order.number == number
-    and desk.order.layers.any(now => now.id == upper.id and now.covers(lower))
+  is_saved = desk.try_change(:covering(upper.id, others[at].id, true)) == :saved
   reason = "Another tab changed the order before “{typed}” was entered"
   report(:covers(upper.id), if is_saved { none } else { "{reason}, {outcome}" })
 }

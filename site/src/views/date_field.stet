@@ -66,10 +66,9 @@ fn enter(field: HTMLInputElement) {
     return report(:due, "Wanted by was left {left}. {date_rule}")
   }
 
-  number = desk.order.number
-  desk.change(:due(date))
+  is_saved = desk.try_change(:due(date)) == :saved
   gone = "Wanted by wasn't changed, since that order has been deleted."
-  report(:due, if desk.order.number == number and desk.order.due == date { none } else { gone })
+  report(:due, if is_saved { none } else { gone })
 }
 
 fn changes_a_part(key: KeyEvent) -> Bool {

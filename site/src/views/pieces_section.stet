@@ -112,10 +112,9 @@ view NewPieceForm() {
 
   fn add() {
     wanted = checked_figure<Quantity>(:new_piece, @quantity, "The piece wasn't added.") else return
-    desk.change(:add_piece(@name.trim(), wanted))
 
-    // Another tab has sent the order, so the piece wasn't added.
-    if desk.is_sent { return }
+    // It's refused if another tab has sent the order, and then it stays typed.
+    if desk.try_change(:add_piece(@name.trim(), wanted)) == :refused { return }
     set_name("")
     Window.focus("new-piece")
   }
