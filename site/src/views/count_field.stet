@@ -12,6 +12,9 @@ import ./entered_field { EnteredField, report }
 pub view CountField(run: Int, piece: Piece, stage: Stage, count: Int?, ...input) {
   live label = "{piece.title()} out of {stage_name(stage)} in run {run}"
 
+  // Marks this as a count's field, and tells it from the others, for `go_on`.
+  live mark = "{run} {piece.id} {stage}"
+
   // What has happened since the cursor came here. Tab's step is 1, and Shift+Tab's is -1.
   var was_typed_in = false
   var tab_step: Int? = none
@@ -33,6 +36,7 @@ pub view CountField(run: Int, piece: Piece, stage: Stage, count: Int?, ...input)
 
   <EnteredField
     aria-label={@label}
+    data-count={@mark}
     inputmode="numeric"
     shown={count.map(good => "{good}") else ""}
     on.enter={enter(value)}
@@ -43,7 +47,7 @@ pub view CountField(run: Int, piece: Piece, stage: Stage, count: Int?, ...input)
         @tab_step = if event.shift { -1 } else { 1 }
       }
     }
-    on.blur={if @was_typed_in and @tab_step is some(step) { go_on(@label, step) }}
+    on.blur={if @was_typed_in and @tab_step is some(step) { go_on(@mark, step) }}
     ...
   />
 }
@@ -61,8 +65,8 @@ action go_on(from: Text, step: Int) {
   restart if running
 
   await next_draw()
-  fields = document.query_selector_all("input.count")
-  at = fields.find_where(field => field.get_attribute("aria-label") == from) else return
+  fields = document.query_selector_all("input[data-count]")
+  at = fields.find_where(field => field.get_attribute("data-count") == from) else return
   next = fields.get(at + step) else return
   next.focus()
   next.select()
