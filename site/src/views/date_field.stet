@@ -5,7 +5,7 @@ import locale
 import time
 import ../desk
 import ./entered_field { report }
-import ./undo_keys { undo_key }
+import ./undo_keys
 import ./unsaved { AskBeforeLeaving }
 
 // The browser takes 28 for the year 28.
@@ -20,12 +20,7 @@ pub view DateField(due: time.Date?) {
     if changes_a_part(key) { @is_being_typed = true }
     if not @is_being_typed { return }
     if key.key == "Enter" { finish(field_of(key.handle)) }
-
-    // The browser has no Undo for a date's typing.
-    asked = undo_key(key) else return
-    key.stop_propagation()
-    key.prevent_default()
-    if asked == :undo { show_saved(field_of(key.handle)) }
+    if undo_keys.press(key, :date_being_typed) { show_saved(field_of(key.handle)) }
   }
 
   // A change is also reported once a refused date has been cleared away, and that isn't a pick.

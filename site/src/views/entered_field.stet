@@ -4,7 +4,6 @@ import widgets/toasts
 import ../desk
 import ../rules/jobs { Stage }
 import ../rules/orders { LossKind }
-import ./undo_keys { is_stray_undo }
 import ./unsaved { AskBeforeLeaving }
 
 // Which part of an order a field is for. Its label won't do, since that follows a name.
@@ -25,7 +24,7 @@ pub view EnteredField(shown: Text, on.enter: Text, ...input) {
   <input
     autocomplete="off"
     value={shown}
-    on.beforeinput={if not is_stray_undo(event) { @is_being_typed = true }}
+    on.beforeinput={@is_being_typed = true}
     on.change={
       @is_being_typed = false
       on.enter(value)

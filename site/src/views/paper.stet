@@ -5,6 +5,7 @@ import ../desk
 import ../rules/jobs { Job }
 import ../rules/orders { Order }
 import ./problem_list { ProblemList }
+import ./undo_keys
 
 // Draws the paper if there's a job for it, and otherwise says what's holding it up.
 pub view Paper(name: Str, issued: Job?, content: view(Job)) {
@@ -38,12 +39,11 @@ view Toolbar(name: Str) {
   <div class="toolbar">
     <label>
       "Letterhead"
-      // This is no part of an order, so its Ctrl+Z never undoes one.
       <input
         autocomplete="organization"
         value={desk.works}
         on.input={desk.rename_works(value)}
-        on.keydown={event.stop_propagation()}
+        on.keydown={_ = undo_keys.press(event, :letterhead)}
       />
     </label>
     <button class="primary" on.click={Window.print()}>

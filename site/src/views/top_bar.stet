@@ -3,9 +3,9 @@ import ../desk
 import ./order_book { OrderBook }
 import ./sheets { SheetTabs }
 
-pub var is_book_open = false
-
 pub view TopBar() {
+  var is_book_open = false
+
   // The second half of a double click would leave a blank order behind in the book.
   fn start_order(click_count: Int) {
     if click_count <= 1 { desk.start_order() }

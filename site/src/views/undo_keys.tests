@@ -162,6 +162,15 @@ test "in the order book, the keys change no order, and no field behind it" {
   expect tab.browser_messages().is_empty()
 }
 
+test "a message or an open menu doesn't keep the keys from the order" {
+  tab = real_tab()
+  tab.click("Must be microwave safe")
+  enter(tab, limit, "76")
+  tab.click("Add a layer")
+  tab.press("control+z")
+  expect tab.is_visible("OK") and not tab.is_checked("Must be microwave safe")
+}
+
 test "in the letterhead, the keys undo and redo only its own typing" {
   tab = worked_tab()
   tab.click("Route card")
