@@ -1,5 +1,6 @@
 // The page's state: the order book, the order that's open, its undo history and its next piece.
 import storage
+import time
 import extra/undo
 import ./rules/books { Book }
 import ./rules/edits { Edit }
@@ -13,8 +14,12 @@ live opened = storage.slot("open order", 0, area: :tab)
 
 var history = undo.History<Order>.new(max_steps: 200)
 
-// The field that made the last change, if that was a keystroke.
-var typing_in: Text? = none
+// Most changes are each a step of Undo. But keystrokes in one field join into a step, and so do the
+// dates that the calendar passes through.
+type OpenStep = keystrokes(field: Text) | dates
+
+// The last step, while more changes can join it.
+var open_step: OpenStep? = none
 
 // What has been typed for a piece that hasn't been added yet.
 pub data NewPiece { name: Text = "", quantity: Text = "12" }
@@ -48,46 +53,50 @@ pub live new_piece = match @typed_piece {
 
 pub fn type_piece(piece: NewPiece) { @typed_piece = (@identity, piece) }
 
-// Changes the open order as one step. Keystrokes in the same field join into one step.
-pub fn change(asked: Edit) { _ = make(asked) }
+pub fn change(asked: Edit) {
+  _ = make(asked, asked.typed_field().map(field => OpenStep.keystrokes(field)))
+}
 
 // An edit can break a rule, or come after another tab has changed, sent or deleted its order.
 pub type Outcome = saved | refused | order_gone
 
-// Does as `change` does, for a field that has to tell the clerk what came of its entry.
-pub fn try_change(asked: Edit) -> Outcome {
+// For a field that has to tell the clerk what came of its entry.
+pub fn try_change(asked: Edit) -> Outcome { attempt(asked, none) }
+
+// The dates that are tried are one step, until `finish_date`.
+pub fn try_date(date: time.Date?) -> Outcome { attempt(:due(date), :dates) }
+
+pub fn finish_date() { @open_step = none }
+
+fn attempt(asked: Edit, step: OpenStep?) -> Outcome {
   number = @order.number
-  is_changed = make(asked)
+  is_changed = make(asked, step)
   if @order.number != number { return :order_gone }
   if is_changed or asked.is_already_in(@order) { :saved } else { :refused }
 }
 
 // Returns whether the edit made a difference.
-fn make(asked: Edit) -> Bool {
+fn make(asked: Edit, step: OpenStep?) -> Bool {
   shown = copy @order
   piece = copy @new_piece
   before = @store.change(book => book.change(shown, asked)) else return false
 
   // The blank order is still the same one, once its first change has entered it in the book.
   type_piece(piece)
-  field = asked.typed_field()
-  if field is none or field != @typing_in { @history.record(before) }
-  @typing_in = field
+  if step is none or step != @open_step { @history.record(before) }
+  @open_step = step
   true
 }
 
-// The next change is a step of its own, even if it's made in the same field as the last.
-pub fn end_step() { @typing_in = none }
-
 pub fn undo() {
   var restored = copy @order
-  @typing_in = none
+  @open_step = none
   if @history.undo(edit restored) { restore(restored) }
 }
 
 pub fn redo() {
   var restored = copy @order
-  @typing_in = none
+  @open_step = none
   if @history.redo(edit restored) { restore(restored) }
 }
 
@@ -129,5 +138,5 @@ fn restore(version: Order) {
 
 fn forget_history() {
   @history.clear()
-  @typing_in = none
+  @open_step = none
 }

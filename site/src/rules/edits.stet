@@ -132,12 +132,11 @@ pub fn Edit.is_already_in(self, order: Order) -> Bool {
   }
 }
 
-// Names the field, if this edit is made a keystroke at a time, or a move at a time in the calendar.
+// Names the field, if this edit is made a keystroke at a time.
 pub fn Edit.typed_field(self) -> Text? {
   match self {
     :customer(_) => "customer"
     :pattern(_) => "pattern"
-    :due(_) => "due"
     :notes(_) => "notes"
     :layer(id, :name(_)) => "name {id}"
     :layer(id, :lettering(_)) => "letters {id}"

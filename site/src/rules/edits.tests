@@ -40,12 +40,12 @@ test "a date, a covering or a count is in an order once it's made, and not if it
 
 test "keystrokes join only within one field" {
   typed = [
-    Edit.customer("A"), :pattern("A"), :due(none), :notes("A"), :layer(1, :name("A")),
+    Edit.customer("A"), :pattern("A"), :notes("A"), :layer(1, :name("A")),
     :layer(2, :name("A")), :layer(1, :lettering("A")), :piece(1, :name("A")), :piece(2, :name("A")),
   ]
   expect Set.of(typed.filter_map(it => it.typed_field())).size == typed.size
   expect Edit.layer(1, :name("A")).typed_field() == Edit.layer(1, :name("Ab")).typed_field()
-  expect Edit.layer(1, :high(800)).typed_field() is none
+  expect Edit.layer(1, :high(800)).typed_field() is none and Edit.due(none).typed_field() is none
 }
 
 test "a layer can be covered unfired until it's given another material, and then if it's ticked" {

@@ -31,7 +31,7 @@ pub view DateField(due: time.Date?) {
   fn finish(field: HTMLInputElement) {
     if @is_being_typed { enter(field) }
     show_saved(field)
-    desk.end_step()
+    desk.finish_date()
   }
 
   // This also clears a date that's only partly there, which the browser counts as empty.
@@ -61,7 +61,7 @@ fn enter(field: HTMLInputElement) {
     return report(:due, "Wanted by was left {left}. {date_rule}")
   }
 
-  is_saved = desk.try_change(:due(date)) == :saved
+  is_saved = desk.try_date(date) == :saved
   gone = "Wanted by wasn't changed, since that order has been deleted."
   report(:due, if is_saved { none } else { gone })
 }
