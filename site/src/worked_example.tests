@@ -1,7 +1,7 @@
 // The example in README.md, step by step. If one changes, so must the other.
 import test_tabs { css }
 import ./views/readings { blanks_on_card, firings_shown, rows_of, standings }
-import ./views/steps { add_layer, count, real_tab, send, type_and_leave }
+import ./views/steps { add_layer, real_tab, send, type_and_leave }
 
 with test_tabs
 
@@ -31,7 +31,8 @@ test "Lady Grey's chargers go from a new order to a make-up run" {
   expect tab.is_visible("Print the route card") and blanks_on_card(tab) == "Charger × 16"
 
   send(tab)
-  count(tab, 1, "Charger", [("sorting", 16), ("firing 1", 10)])
+  type_and_leave(tab, "Charger out of sorting in run 1", "16")
+  type_and_leave(tab, "Charger out of firing 1 in run 1", "10")
   expect standings(tab) == ["Charger | 12 | 8 | 0 | 4 | 0"]
 
   tab.click("Start a make-up run")
